@@ -1,0 +1,85 @@
+// Hours that come round every week: when a customer works, when they're awake, and when an agent is
+// on shift. A moment is a number of minutes since Monday began in Lisbon.
+
+pub const hour = 60
+pub const day = 24 * hour
+
+// Days are numbered from Monday, which is 0.
+pub table Days       | first: Int | count: Int {
+  every_day          | 0          | 7
+  monday_to_friday   | 0          | 5
+  sunday_to_thursday | 6          | 5
+  weekend            | 5          | 2
+}
+
+fn Days.has(self, date: Int) -> Bool { (date - @first).floor_mod(7) < @count }
+
+// A running count of these days, of which only differences mean anything.
+fn Days.total_before(self, date: Int) -> Int {
+  since = date - @first
+  since.floor_div(7) * @count + min(since.floor_mod(7), @count)
+}
+
+// The one of these days that has `total` of them before it.
+fn Days.at(self, total: Int) -> Int {
+  claim @has(result) and @total_before(result) == total
+
+  @first + total.floor_div(@count) * 7 + total.floor_mod(@count)
+}
+
+// `from` and `to` are local times of day, on a clock that's `offset` minutes ahead of Lisbon's.
+pub data Hours { offset: Int = 0, from: Int, to: Int, days: Days = :every_day }
+  where 0 <= from < to <= day
+
+// Whether the minute that starts at this moment is one of these hours.
+pub fn Hours.includes(self, moment: Int) -> Bool {
+  local = moment + @offset
+  @days.has(local.floor_div(day)) and @from <= local.floor_mod(day) < @to
+}
+
+// How many of the minutes from `start` up to `end` are in these hours.
+pub fn Hours.minutes_between(self, start: Int, end: Int) -> Int {
+  require start <= end
+  claim result == range_list(start, end).count(moment => @includes(moment))
+
+  proof totals_count(self, start, end)
+  @total_before(end) - @total_before(start)
+}
+
+// The first minute of these hours that's left once `minutes` of them have been spent since `start`.
+pub fn Hours.after(self, start: Int, minutes: Int) -> Int {
+  require minutes >= 0
+  claim result >= start and @includes(result)
+  claim @minutes_between(start, result) == minutes
+
+  total = @total_before(start) + minutes
+  length = @to - @from
+  date = @days.at(total.floor_div(length))
+  found = date * day + @from + total.floor_mod(length) - @offset
+  prove (found + @offset).floor_div(day) == date
+  prove @total_before(found) == total
+  found
+}
+
+// The end of the stretch that this moment is in, or else of the next one.
+pub fn Hours.next_end(self, moment: Int) -> Int {
+  inside = @after(moment, 0)
+  inside + @to - (inside + @offset).floor_mod(day)
+}
+
+// A running total of the minutes in these hours, of which only differences mean anything.
+fn Hours.total_before(self, moment: Int) -> Int {
+  local = moment + @offset
+  date = local.floor_div(day)
+  today = if @days.has(date) { local.floor_mod(day).clamp(@from, @to) - @from } else { 0 }
+  @days.total_before(date) * (@to - @from) + today
+}
+
+proof fn totals_count(hours: Hours, start: Int, end: Int) {
+  require start <= end
+  claim hours.total_before(end) - hours.total_before(start)
+    == range_list(start, end).count(moment => hours.includes(moment))
+  decreases end - start
+
+  if start < end { totals_count(hours, start, end - 1) }
+}
