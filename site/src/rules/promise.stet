@@ -1,0 +1,98 @@
+// A ticket's promise: that the hub will keep its customer waiting for no more than so many of their
+// working minutes, over the whole conversation. A promise knows nothing about agents, so nothing
+// that happens inside the hub can move its clock.
+import ./hours { Hours }
+
+// A stretch of time in which the hub owed an answer.
+pub data Wait { from: Int, to: Int }
+
+pub type Promise {
+  pub readonly hours: Hours,
+  pub readonly allowed: Int,
+  pub readonly is_waiting: Bool,
+  // When `is_waiting` last changed.
+  pub readonly since: Int,
+  ended_waits: List<Wait>,
+  // What the clock read at `since`.
+  banked: Int,
+}
+  claim @since >= 0 and every wait in @ended_waits { wait.to <= @since }
+  claim @banked == range_list(0, @since).count(moment => @counts(moment))
+
+pub fn Promise.new(hours: Hours, allowed: Int) -> Promise {
+  claim result.hours == hours and result.allowed == allowed
+  claim every moment: Int { not result.waited_at(moment) }
+
+  Promise { hours, allowed, is_waiting: false, since: 0, ended_waits: [], banked: 0 }
+}
+
+// Whether the hub owed an answer during this minute.
+pub spec fn Promise.waited_at(self, moment: Int) -> Bool {
+  (@is_waiting and moment >= @since) or @ended_waits.any(wait => wait.from <= moment < wait.to)
+}
+
+spec fn Promise.counts(self, moment: Int) -> Bool { @waited_at(moment) and @hours.includes(moment) }
+
+// What the clock reads: exactly the customer's working minutes that were spent waiting on the hub.
+pub fn Promise.used(self, now: Int) -> Int {
+  require now >= @since
+  claim result == range_list(0, now).count(moment => @counts(moment))
+
+  if @is_waiting { @banked + @hours.minutes_between(@since, now) } else { @banked }
+}
+
+// Using the very last minute still keeps the promise.
+pub fn Promise.is_broken(self, now: Int) -> Bool {
+  require now >= @since
+
+  @used(now) > @allowed
+}
+
+// The last moment at which an answer keeps the promise. It's none if the hub owes no answer, or if
+// the promise was broken in an earlier wait.
+pub fn Promise.deadline(self) -> Int? {
+  claim (result is none) == (not @is_waiting or @is_broken(@since))
+  claim if result is some(due) {
+    every now: Int {
+      if now >= @since { @is_broken(now) == (now > due) }
+    }
+  }
+
+  if not @is_waiting or @banked > @allowed { return none }
+  @hours.after(@since, @allowed - @banked)
+}
+
+// The customer has written.
+pub fn Promise.start_waiting(edit self, now: Int) {
+  require not @is_waiting and now >= @since
+  claim every moment: Int {
+    @waited_at(moment) == ((old self).waited_at(moment) or moment >= now)
+  }
+
+  claim @used(now) == (old self).used(now)
+
+  prove @banked == @used(now)
+  @is_waiting = true
+  @since = now
+  proof count_same(range_list(0, now), m => (old self).counts(m), m => @counts(m))
+}
+
+// The hub has answered.
+pub fn Promise.stop_waiting(edit self, now: Int) {
+  require @is_waiting and now >= @since
+  claim every moment: Int {
+    @waited_at(moment) == ((old self).waited_at(moment) and moment < now)
+  }
+
+  claim @used(now) == (old self).used(now)
+
+  @banked = @used(now)
+  @ended_waits.push(Wait { from: @since, to: now })
+  @is_waiting = false
+  @since = now
+}
+
+// Every wait so far, with the one that's still going on cut off at `now`.
+pub fn Promise.waits(self, now: Int) -> List<Wait> {
+  if @is_waiting { @ended_waits + [Wait { from: @since, to: now }] } else { @ended_waits }
+}
