@@ -1,0 +1,56 @@
+// The agents in Lisbon, and who may answer in which language.
+import ./cities { Language }
+import ./hours { Days, Hours, hour }
+
+pub const hub_hours = Hours { from: 6 * hour, to: 23 * hour }
+
+// An answer that goes through translation takes this many times as long.
+pub const translation_factor = 2
+
+// Everyone speaks English as well as the language that's listed.
+pub table Agent | label: Str | language: Language | from: Int | to: Int | days: Days {
+  haruka        | "Haruka"   | :japanese          | 6         | 14      | :monday_to_friday
+  samira        | "Samira"   | :arabic            | 6         | 14      | :monday_to_friday
+  jonas         | "Jonas"    | :german            | 8         | 16      | :monday_to_friday
+  duarte        | "Duarte"   | :portuguese        | 11        | 19      | :monday_to_friday
+  ines          | "Inês"     | :portuguese        | 14        | 22      | :monday_to_friday
+  mateo         | "Mateo"    | :spanish           | 15        | 23      | :monday_to_friday
+  tomas         | "Tomás"    | :portuguese        | 6         | 15      | :weekend
+  lucia         | "Lucía"    | :spanish           | 14        | 23      | :weekend
+}
+
+pub fn Agent.shift(self) -> Hours { Hours { from: @from * hour, to: @to * hour, days: @days } }
+
+pub fn Agent.is_on_shift(self, now: Int) -> Bool { @shift().includes(now) }
+
+pub fn Agent.speaks(self, language: Language) -> Bool {
+  language == :english or language == @language
+}
+
+pub fn has_fluent_agent(language: Language, now: Int) -> Bool {
+  Agent.all.any(agent => agent.speaks(language) and agent.is_on_shift(now))
+}
+
+pub fn Agent.may_answer(self, language: Language, now: Int) -> Bool {
+  // Nobody works outside their shift, or translates while a fluent colleague is in.
+  claim if result { @is_on_shift(now) }
+  claim if result and not @speaks(language) {
+    every other: Agent { not (other.speaks(language) and other.is_on_shift(now)) }
+  }
+
+  @is_on_shift(now) and (@speaks(language) or not has_fluent_agent(language, now))
+}
+
+// The next moment after `now` at which somebody's shift starts or ends.
+pub fn next_shift_change(now: Int) -> Int {
+  changes = Agent.all.map(agent => {
+    if agent.is_on_shift(now) { agent.shift().next_end(now) } else { agent.shift().after(now, 0) }
+  })
+
+  changes.min() else panic("the team is empty")
+}
+
+// While the hub is open, no language is left without somebody who may answer it.
+pub proof fn every_language_is_covered(language: Language, now: Int) {
+  claim hub_hours.includes(now) == any agent: Agent { agent.may_answer(language, now) }
+}
