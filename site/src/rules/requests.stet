@@ -1,0 +1,95 @@
+// A week of customers and their questions. Everything that chance decides is drawn here, before the
+// week starts, so any two ways of running the hub meet exactly the same people.
+import random
+import ./cities { City }
+import ./hours { Hours, day, hour }
+import ./topics { Topic }
+
+// `allowed` is the promise, in the customer's working minutes.
+pub table Plan | label: Str | allowed: Int {
+  priority     | "Priority" | 4 * hour
+  standard     | "Standard" | 8 * hour
+  basic        | "Basic"    | 16 * hour
+}
+
+pub table Demand | label: Str | tickets: Int {
+  quiet          | "Quiet"    | 170
+  busy           | "Busy"     | 215
+  swamped        | "Swamped"  | 245
+}
+
+// `pace` is how many waking minutes the customer usually takes to write back. Any one reply takes
+// from half of that to one and a half times it.
+pub data Customer { name: Text, city: City, working: Hours, waking: Hours, pace: Int }
+
+// `reply_times` has the waking minutes that each reply will really take, which the console doesn't
+// look at when it ranks.
+pub data Request {
+  customer: Customer,
+  topic: Topic,
+  plan: Plan,
+  opens_at: Int,
+  reply_times: List<Int>,
+}
+
+// The tickets that are opened from Monday to Friday, Lisbon time, in order.
+pub fn draw_week(seed: Int, demand: Demand) -> List<Request> {
+  var rng = random.new(seed)
+  var requests = List<Request>()
+  for _ in 0..demand.tickets { requests.push(draw_request(edit rng)) }
+  requests.sort_by(request => request.opens_at)
+  requests
+}
+
+fn draw_request(edit rng: random.Rng) -> Request {
+  customer = draw_customer(edit rng)
+  topic = pick(edit rng, Topic.all)
+  plan = pick(edit rng, [Plan.priority, :standard, :standard, :standard, :basic])
+
+  // Most people write while they're at work, and the rest at any time that they're up.
+  hours = if rng.chance(0.8) { customer.working } else { customer.waking }
+  opens_at = hours.after(0, rng.below(hours.minutes_between(0, 5 * day)))
+
+  var reply_times = List<Int>()
+  for _ in topic.script() {
+    reply_times.push(customer.pace / 2 + rng.below(customer.pace + 1))
+  }
+
+  Request { customer, topic, plan, opens_at, reply_times }
+}
+
+fn draw_customer(edit rng: random.Rng) -> Customer {
+  city = pick(edit rng, City.all)
+  (given_names, family_names) = names_in(city)
+  name =
+    "{pick(edit rng, given_names.words().list())} {pick(edit rng, family_names.words().list())}"
+
+  starts = 8 * hour + 30 * rng.below(4)
+  bedtime = 21 * hour + 30 * rng.below(5)
+  Customer {
+    name,
+    city,
+    working: Hours {
+      offset: city.offset,
+      from: starts,
+      to: starts + 8 * hour,
+      days: city.workdays,
+    },
+    waking: Hours { offset: city.offset, from: starts - 90, to: bedtime },
+    pace: pick(edit rng, [20, 30, 40, 60, 90, 120]),
+  }
+}
+
+fn pick<T: Copy>(edit rng: random.Rng, items: [T]) -> T { items[rng.below(items.size)] }
+
+table names_in(city: City) -> (Str, Str) {
+  :san_francisco => ("Maya Ethan Zoe Marcus Nora Theo", "Chen Brooks Okafor Reed Nguyen Walsh")
+  :mexico_city   => ("Ximena Diego Paola Emilio Renata Iker", "Ortiz Vega Robles Luna Ibarra Solís")
+  :sao_paulo     => ("Bia Caio Luana Davi Yara Otávio", "Souza Lima Prado Rocha Teles Moraes")
+  :berlin        => ("Lena Felix Ayla Moritz Greta Emre", "Vogel Krause Yilmaz Brandt Winter Lang")
+  :cairo         => ("Nour Omar Salma Karim Laila Youssef", "Hassan Farouk Mansour Saleh Naguib Adel")
+  :mumbai        => ("Priya Arjun Meera Kabir Anaya Rohan", "Shah Patil Desai Iyer Khan Mehta")
+  :jakarta       => ("Putri Budi Sari Agus Dewi Rizky", "Wijaya Santoso Halim Pratama Lubis Utama")
+  :tokyo         => ("Yui Kenji Aoi Sora Mei Takumi", "Sato Mori Ito Kondo Abe Hayashi")
+  :sydney        => ("Isla Lachlan Ruby Ned Matilda Angus", "Kelly Tran Doyle Hart Russo Webb")
+}
