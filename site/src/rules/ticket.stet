@@ -1,0 +1,140 @@
+// One conversation, as it goes back and forth between a customer and the hub.
+import ./cities { Language }
+import ./promise { Promise }
+import ./requests { Request }
+import ./team { Agent, translation_factor }
+
+// Whoever picks up a colleague's draft spends this many minutes reading into it.
+const catch_up = 4
+
+pub data Draft { agent: Agent, is_translated: Bool, started: Int, done_at: Int }
+
+pub type Stage =
+  | unsent
+  | queued
+  | writing(Draft)
+  | with_customer(replies_at: Int)
+  | resolved(at: Int)
+
+// What has happened to a ticket. `number` says which of its topic's exchanges that was.
+pub type Happening =
+  | asked(number: Int)
+  | handed_over(Draft)
+  | answered(number: Int, Draft)
+  | thanked
+
+pub data Event { at: Int, what: Happening }
+
+pub type Ticket {
+  pub readonly request: Request,
+  pub readonly stage: Stage,
+  pub readonly promise: Promise,
+  pub readonly answers_sent: Int,
+  // What a fluent agent would need to finish the answer that's owed.
+  pub readonly minutes_left: Int,
+  pub readonly is_pinned: Bool,
+  pub readonly events: List<Event>,
+}
+  // The clock is the customer's own, and runs just while the hub owes an answer.
+  claim @promise.hours == @request.customer.working and @promise.allowed == @request.plan.allowed
+  claim @promise.is_waiting == (@stage is :queued | :writing(_))
+
+pub fn Ticket.new(request: Request) -> Ticket {
+  Ticket {
+    request,
+    stage: :unsent,
+    promise: Promise(request.customer.working, request.plan.allowed),
+    answers_sent: 0,
+    minutes_left: 0,
+    is_pinned: false,
+    events: [],
+  }
+}
+
+pub fn Ticket.language(self) -> Language { @request.customer.city.language }
+
+pub fn Ticket.answers_left(self) -> Int { @request.topic.script().size - @answers_sent }
+
+pub fn Ticket.is_with(self, agent: Agent) -> Bool {
+  @stage is :writing(draft) and draft.agent == agent
+}
+
+pub fn Ticket.writing_time(self, is_translated: Bool) -> Int {
+  if is_translated { @minutes_left * translation_factor } else { @minutes_left }
+}
+
+// When the ticket will next move by itself.
+pub fn Ticket.next_change(self) -> Int? {
+  match @stage {
+    :unsent => @request.opens_at
+    :writing(draft) => draft.done_at
+    :with_customer(replies_at) => replies_at
+    :queued | :resolved(_) => none
+  }
+}
+
+// Delivers the message that's due, whether it's the customer's or the agent's.
+pub fn Ticket.deliver(edit self, now: Int) {
+  require now >= @promise.since
+  claim @promise.since <= now and @promise.used(now) == (old @promise).used(now)
+
+  match @stage {
+    :unsent | :with_customer(_) => @receive(now)
+    :writing(draft) => @send(draft, now)
+    :queued | :resolved(_) => panic("no message is due")
+  }
+}
+
+fn Ticket.receive(edit self, now: Int) {
+  require not @promise.is_waiting and now >= @promise.since
+
+  if @answers_left() == 0 {
+    @stage = :resolved(now)
+    @events.push(Event { at: now, what: :thanked })
+  } else {
+    @minutes_left = @request.topic.script()[@answers_sent].minutes
+    @stage = :queued
+    @promise.start_waiting(now)
+    @events.push(Event { at: now, what: :asked(@answers_sent) })
+  }
+}
+
+fn Ticket.send(edit self, take draft: Draft, now: Int) {
+  require @promise.is_waiting and now >= @promise.since
+
+  // Only waking minutes bring a reply closer, which is how a late answer comes to cost a night.
+  replies_at = @request.customer.waking.after(now, @request.reply_times[@answers_sent])
+  @stage = :with_customer(replies_at)
+  @promise.stop_waiting(now)
+  @events.push(Event { at: now, what: :answered(@answers_sent, draft) })
+  @answers_sent += 1
+  @is_pinned = false
+}
+
+// An agent starts on the answer.
+pub fn Ticket.pick_up(edit self, agent: Agent, now: Int) {
+  require @stage is :queued
+  proved require agent.may_answer(@language(), now)
+  claim identical(self, Ticket { ..old self, stage: @stage }) and @is_with(agent)
+
+  is_translated = not agent.speaks(@language())
+  done_at = now + @writing_time(is_translated)
+  @stage = :writing(Draft { agent, is_translated, started: now, done_at })
+}
+
+// An agent leaves an answer unfinished, and it goes back to the queue for someone else.
+pub fn Ticket.put_down(edit self, now: Int) {
+  claim identical(@promise, old @promise) and identical(@request, old @request)
+  claim @stage is :queued
+
+  :writing(draft) = copy @stage else panic("nobody is writing this answer")
+  slowdown = if draft.is_translated { translation_factor } else { 1 }
+
+  // The next agent could always start afresh, so a draft never adds to their work.
+  @minutes_left = min(@minutes_left, (draft.done_at - now).ceil_div(slowdown) + catch_up)
+  @stage = :queued
+  @events.push(Event { at: now, what: :handed_over(draft) })
+}
+
+// A pin lasts until the next answer is sent.
+pub fn Ticket.set_pinned(edit self, is_pinned: Bool) { @is_pinned = is_pinned }
