@@ -1,0 +1,53 @@
+// What the team lead can change about the order of the queue.
+
+pub const max_weight = 10
+
+pub type Weight = Int where 0 <= it <= max_weight
+
+// The warning can't be set to nothing, since that would switch the first rule off.
+pub type Warning = Int where 30 <= it <= 240
+
+pub table Factor | label: Str               | hint: Str {
+  today          | "Another exchange today" | "Likely to write back before their day ends"
+  promise        | "Promise running down"   | "Has used the most of its promise"
+  waiting        | "Longest wait"           | "Has been in the queue the longest"
+  finish         | "Closest to done"        | "Has the least work left in it"
+}
+
+// A ticket is about to break its promise once it has no more than `warning` minutes to spare.
+pub data Priorities {
+  today: Weight = 0,
+  promise: Weight = 0,
+  waiting: Weight = 0,
+  finish: Weight = 0,
+  warning: Warning = 60,
+}
+
+pub fn Priorities.weight(self, factor: Factor) -> Weight {
+  match factor {
+    :today => @today
+    :promise => @promise
+    :waiting => @waiting
+    :finish => @finish
+  }
+}
+
+pub fn Priorities.with_weight(self, factor: Factor, weight: Weight) -> Priorities {
+  claim every other: Factor {
+    result.weight(other) == if other == factor { weight } else { @weight(other) }
+  }
+
+  match factor {
+    :today => Priorities { ..self, today: weight }
+    :promise => Priorities { ..self, promise: weight }
+    :waiting => Priorities { ..self, waiting: weight }
+    :finish => Priorities { ..self, finish: weight }
+  }
+}
+
+pub table Preset | label: Str       | priorities: Priorities {
+  awake          | "Awake first"    | Priorities { today: 10, promise: 3, finish: 2 }
+  promises       | "Promises first" | Priorities { promise: 10, warning: 180 }
+  oldest         | "Oldest first"   | Priorities { waiting: 10 }
+  quickest       | "Quickest first" | Priorities { finish: 10 }
+}

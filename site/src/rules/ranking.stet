@@ -1,0 +1,106 @@
+// The order in which waiting tickets are answered.
+import ./hours { day, hour }
+import ./outlook { Outlook, outlook }
+import ./priorities { Factor, Priorities }
+import ./team { has_fluent_agent, hub_hours }
+import ./ticket { Ticket }
+
+// The queue goes through the bands in this order, and the lead's weights only matter within one.
+pub table Band   | label: Str {
+  about_to_break | "About to break"
+  pinned         | "Pinned by you"
+  broken         | "Promise already broken"
+  in_time        | "In time"
+}
+
+// A waiting ticket's place. `score` is the sum of its factors, each times the lead's weight.
+pub data Standing { id: Int, band: Band, deadline: Int?, score: Int, waiting_since: Int }
+
+pub fn needs_translation(ticket: Ticket, now: Int) -> Bool {
+  not has_fluent_agent(ticket.language(), now)
+}
+
+pub fn time_to_write(ticket: Ticket, now: Int) -> Int {
+  ticket.writing_time(needs_translation(ticket, now))
+}
+
+pub fn outlook_of(ticket: Ticket, now: Int) -> Outlook {
+  outlook(ticket.request.customer, time_to_write(ticket, now), now)
+}
+
+// Only the time that the hub is open is any use, so a promise that runs out overnight is about to
+// break in the evening.
+pub fn is_about_to_break(ticket: Ticket, warning: Int, now: Int) -> Bool {
+  due = ticket.promise.deadline() else return false
+  now <= due and hub_hours.minutes_between(now, due) <= time_to_write(ticket, now) + warning
+}
+
+// How strongly a factor speaks for a ticket, from 0 to 100.
+pub fn strength(factor: Factor, ticket: Ticket, now: Int) -> Int {
+  match factor {
+    :today => strength_of_outlook(outlook_of(ticket, now), now)
+    :promise => min(100 * ticket.promise.used(now) / ticket.promise.allowed, 100)
+    :waiting => min(100 * (now - ticket.promise.since) / day, 100)
+    :finish => max(100 - work_left(ticket, now), 0)
+  }
+}
+
+// Of two customers who are equally likely to reply, the one whose day ends first can't wait.
+fn strength_of_outlook(outlook: Outlook, now: Int) -> Int {
+  :likely(chance, ends_at) = outlook else return 0
+  horizon = 16 * hour
+  chance * max(horizon - (ends_at - now), 0) / horizon
+}
+
+fn work_left(ticket: Ticket, now: Int) -> Int {
+  later = ticket.request.topic.script()[ticket.answers_sent + 1..]
+  time_to_write(ticket, now) + later.sum(exchange => exchange.minutes)
+}
+
+pub fn standing(id: Int, ticket: Ticket, priorities: Priorities, now: Int) -> Standing {
+  claim result.id == id and result.deadline == ticket.promise.deadline()
+  claim (result.band == :about_to_break) == is_about_to_break(ticket, priorities.warning, now)
+
+  Standing {
+    id,
+    band: band_of(ticket, priorities.warning, now),
+    deadline: ticket.promise.deadline(),
+    score: Factor.all.sum(factor => priorities.weight(factor) * strength(factor, ticket, now)),
+    waiting_since: ticket.promise.since,
+  }
+}
+
+fn band_of(ticket: Ticket, warning: Int, now: Int) -> Band {
+  if is_about_to_break(ticket, warning, now) { return :about_to_break }
+  if ticket.is_pinned { return :pinned }
+  if ticket.promise.is_broken(now) { :broken } else { :in_time }
+}
+
+pub fn rank(standings: [Standing]) -> List<Standing> {
+  claim is_permutation(result, standings)
+
+  // Whatever the scores, only a promise that breaks as soon comes before one that's about to break.
+  claim every later in 0..result.size {
+    every earlier in 0..later {
+      if result[later].band == :about_to_break {
+        result[earlier].band == :about_to_break
+          and result[earlier].urgency() <= result[later].urgency()
+      }
+    }
+  }
+
+  standings.sorted_by(it => (Int(it.band), it.urgency(), -it.score, it.waiting_since))
+}
+
+fn Standing.urgency(self) -> Int {
+  if @band == :about_to_break and @deadline is some(due) { due } else { 0 }
+}
+
+// The harm would be a promise that breaks without warning. One that's still whole, and would be
+// broken by waiting out the warning, always counts as about to break.
+pub proof fn no_promise_breaks_unannounced(ticket: Ticket, warning: Int, now: Int, later: Int) {
+  require ticket.promise.since <= now <= later <= now + warning and ticket.minutes_left >= 0
+  claim if not ticket.promise.is_broken(now) and ticket.promise.is_broken(later) {
+    is_about_to_break(ticket, warning, now)
+  }
+}

@@ -1,0 +1,52 @@
+import ./priorities { Preset }
+import ./requests { Request }
+import ./samples { request }
+
+fn opened(request: Request) -> Ticket {
+  var ticket = Ticket(request)
+  ticket.deliver(request.opens_at)
+  ticket
+}
+
+fn order(tickets: [Ticket], priorities: Priorities, now: Int) -> List<Int> {
+  standings = List.filled_by(tickets.size, id => standing(id, tickets[id], priorities, now))
+  rank(standings).map(it => it.id)
+}
+
+test "each preset puts its own favorite first" {
+  tickets = [
+    opened(request(:san_francisco, :payout, 5 * hour)),
+    opened(request(:tokyo, :payout, 10 * hour)),
+    opened(request(:berlin, :payout, 8 * hour + 30)),
+    opened(request(:sao_paulo, :invoice, 10 * hour + 30)),
+  ]
+
+  expect order(tickets, Preset.oldest.priorities, 11 * hour) == [0, 2, 1, 3]
+  expect order(tickets, Preset.awake.priorities, 11 * hour) == [1, 2, 3, 0]
+  expect order(tickets, Preset.promises.priorities, 11 * hour) == [2, 0, 1, 3]
+  expect order(tickets, Preset.quickest.priorities, 11 * hour) == [3, 0, 2, 1]
+}
+
+test "a ticket about to break outranks a quick, pinned one, whatever the priorities" (
+  priorities: Priorities,
+) {
+  var quick = opened(request(:tokyo, :invoice, 6 * hour))
+  quick.set_pinned(true)
+  urgent = opened(request(:berlin, :moving_in, 8 * hour, plan: :priority))
+  expect order([quick, urgent], priorities, 11 * hour + 30) == [1, 0]
+}
+
+test "the warning allows for the writing, and lasts up to the deadline" {
+  ticket = opened(request(:berlin, :invoice, 8 * hour, plan: :priority))
+  expect band_of(ticket, 60, 10 * hour + 49) == :in_time
+  expect band_of(ticket, 60, 10 * hour + 50) == :about_to_break
+  expect band_of(ticket, 60, 12 * hour) == :about_to_break
+  expect band_of(ticket, 60, 12 * hour + 1) == :broken
+}
+
+test "a promise that runs out overnight is about to break before the hub closes" {
+  ticket = opened(request(:sydney, :invoice, 21 * hour, plan: :priority))
+  expect ticket.promise.deadline() == day + 2 * hour
+  expect band_of(ticket, 60, 21 * hour + 49) == :in_time
+  expect band_of(ticket, 60, 21 * hour + 50) == :about_to_break
+}
