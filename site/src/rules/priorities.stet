@@ -46,7 +46,7 @@ pub fn Priorities.with_weight(self, factor: Factor, weight: Weight) -> Prioritie
 }
 
 pub table Preset | label: Str       | priorities: Priorities {
-  awake          | "Awake first"    | Priorities { today: 10, promise: 3, finish: 2 }
+  awake          | "Awake first"    | Priorities { today: 10, promise: 3, finish: 4, warning: 120 }
   promises       | "Promises first" | Priorities { promise: 10, warning: 180 }
   oldest         | "Oldest first"   | Priorities { waiting: 10 }
   quickest       | "Quickest first" | Priorities { finish: 10 }

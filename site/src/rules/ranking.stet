@@ -45,11 +45,12 @@ pub fn strength(factor: Factor, ticket: Ticket, now: Int) -> Int {
   }
 }
 
-// Of two customers who are equally likely to reply, the one whose day ends first can't wait.
+// Of two customers who are equally likely to reply, the one whose day ends first can't wait. So one
+// who has a whole day ahead of them counts for half.
 fn strength_of_outlook(outlook: Outlook, now: Int) -> Int {
   :likely(chance, ends_at) = outlook else return 0
-  horizon = 16 * hour
-  chance * max(horizon - (ends_at - now), 0) / horizon
+  long_day = 16 * hour
+  chance - chance * min(ends_at - now, long_day) / (2 * long_day)
 }
 
 fn work_left(ticket: Ticket, now: Int) -> Int {

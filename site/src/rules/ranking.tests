@@ -22,7 +22,7 @@ test "each preset puts its own favorite first" {
   ]
 
   expect order(tickets, Preset.oldest.priorities, 11 * hour) == [0, 2, 1, 3]
-  expect order(tickets, Preset.awake.priorities, 11 * hour) == [1, 2, 3, 0]
+  expect order(tickets, Preset.awake.priorities, 11 * hour) == [1, 3, 2, 0]
   expect order(tickets, Preset.promises.priorities, 11 * hour) == [2, 0, 1, 3]
   expect order(tickets, Preset.quickest.priorities, 11 * hour) == [3, 0, 2, 1]
 }

@@ -13,9 +13,9 @@ pub table Plan | label: Str | allowed: Int {
 }
 
 pub table Demand | label: Str | tickets: Int {
-  quiet          | "Quiet"    | 170
-  busy           | "Busy"     | 215
-  swamped        | "Swamped"  | 245
+  quiet          | "Quiet"    | 190
+  busy           | "Busy"     | 235
+  swamped        | "Swamped"  | 260
 }
 
 // `pace` is how many waking minutes the customer usually takes to write back. Any one reply takes
