@@ -5,6 +5,20 @@ import ./requests { Request }
 import ./team { Agent, next_shift_change }
 import ./ticket { Ticket }
 
+// What the team lead can tell the hub to do.
+pub type Order =
+  | set_priorities(Priorities)
+  | pin(id: Int, is_pinned: Bool)
+  | hand_over(id: Int, to: Agent)
+
+// Why a ticket can't be handed to an agent.
+pub type Refusal =
+  | no_answer_owed
+  | already_theirs
+  | off_shift
+  | fluent_agent_is_in
+  | needed_elsewhere
+
 pub type Hub {
   pub readonly now: Int,
   pub readonly priorities: Priorities,
@@ -66,13 +80,55 @@ pub fn Hub.is_open_to(self, id: Int, agent: Agent) -> Bool {
 pub fn Hub.next_for(self, agent: Agent) -> Int? {
   claim (result is none) == every id in 0..@tickets.size { not @is_open_to(id, agent) }
   claim if result is some(chosen) { 0 <= chosen < @tickets.size and @is_open_to(chosen, agent) }
-
-  // Nobody starts on a ticket that can wait while one that they may answer is about to break.
-  claim if result is some(chosen) and not @is_urgent(chosen) {
-    every id in 0..@tickets.size { not (@is_open_to(id, agent) and @is_urgent(id)) }
-  }
+  claim if result is some(chosen) and @has_urgent_work_for(agent) { @is_urgent(chosen) }
 
   @queue().first_where(it => @is_open_to(it.id, agent))?.id
+}
+
+pub fn Hub.refusal_to_hand_over(self, id: Int, agent: Agent) -> Refusal? {
+  claim if result is none { agent.may_answer(@tickets[id].language(), @now) }
+
+  // Not even the lead can put a ticket that can wait ahead of one that's about to break.
+  claim if result is none and @has_urgent_work_for(agent) {
+    @is_open_to(id, agent) and @is_urgent(id)
+  }
+
+  claim if result is none and @desk_of(agent) is some(other) { not @is_urgent(other) }
+
+  ticket = @tickets[id]
+  if not ticket.promise.is_waiting { return :no_answer_owed }
+  if ticket.is_with(agent) { return :already_theirs }
+  if not agent.is_on_shift(@now) { return :off_shift }
+  if not agent.may_answer(ticket.language(), @now) { return :fluent_agent_is_in }
+  if @desk_of(agent) is some(other) and @is_urgent(other) { return :needed_elsewhere }
+
+  // A ticket that somebody is already writing needs no rescue, however close its deadline.
+  needs_rescue = ticket.stage is :queued and @is_urgent(id)
+  is_needed = @next_for(agent) is some(other) and @is_urgent(other)
+  if is_needed and not needs_rescue { :needed_elsewhere } else { none }
+}
+
+// An order that's refused, or that names no ticket, changes nothing.
+pub fn Hub.obey(edit self, order: Order) {
+  // Nothing that the lead does, a handover included, resets or moves any ticket's clock.
+  claim @now == old @now and @has_clocks_of(old self)
+
+  match order {
+    :set_priorities(priorities) => @priorities = priorities
+    :pin(id, is_pinned) => if 0 <= id < @tickets.size { @tickets[id].set_pinned(is_pinned) }
+    :hand_over(id, agent) => if 0 <= id < @tickets.size { @hand_over(id, agent) }
+  }
+}
+
+// The agent starts at once, and whatever they were writing goes back to the queue.
+fn Hub.hand_over(edit self, id: Int, agent: Agent) {
+  claim @now == old @now and @has_clocks_of(old self)
+
+  if @refusal_to_hand_over(id, agent) is not none { return }
+  if @desk_of(agent) is some(other) { @tickets[other].put_down(@now) }
+  if @tickets[id].stage is :writing(_) { @tickets[id].put_down(@now) }
+  @start(id, agent)
+  @dispatch()
 }
 
 // Moves on to `end`, stopping at each moment when something happens.
@@ -122,9 +178,22 @@ fn Hub.dispatch(edit self) {
 
   for agent in Agent.all {
     if agent.is_on_shift(@now) and @desk_of(agent) is none and @next_for(agent) is some(id) {
-      @tickets[id].pick_up(agent, @now)
+      @start(id, agent)
     }
   }
+}
+
+// Every answer is begun here, whether the queue or the lead chose it. So nobody ever starts on a
+// ticket that can wait while one that they may answer is about to break.
+fn Hub.start(edit self, id: Int, agent: Agent) {
+  proved require 0 <= id < @tickets.size and @is_open_to(id, agent)
+  proved require @is_urgent(id) or not @has_urgent_work_for(agent)
+
+  @tickets[id].pick_up(agent, @now)
+}
+
+spec fn Hub.has_urgent_work_for(self, agent: Agent) -> Bool {
+  any id in 0..@tickets.size { @is_open_to(id, agent) and @is_urgent(id) }
 }
 
 spec fn Hub.has_clocks_of(self, other: Hub) -> Bool {

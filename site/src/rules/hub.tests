@@ -39,6 +39,68 @@ test "an answer that's finished as the shift ends is sent" {
   expect hub.tickets[0].stage == :with_customer(15 * hour)
 }
 
+test "the lead hands a ticket to a busy agent, whose own draft goes to the one who's freed" {
+  var hub = Hub([request(:mumbai, :emails, 4 * hour), request(:mumbai, :payout, 5 * hour)], oldest)
+  hub.run_until(6 * hour + 10)
+  expect hub.desk_of(:haruka) == 0 and hub.desk_of(:samira) == 1
+
+  hub.obey(:hand_over(0, :samira))
+  expect hub.desk_of(:haruka) == 1 and hub.desk_of(:samira) == 0
+  expect hub.tickets.map(ticket => ticket.promise.used(hub.now)) == [130, 70]
+}
+
+test "a handover is refused for each reason, and then changes nothing" {
+  var hub = Hub(
+    [
+      request(:tokyo, :emails, 2 * hour + 30, plan: :priority),
+      request(:cairo, :emails, 5 * hour),
+      request(:mumbai, :emails, 5 * hour),
+      request(:mumbai, :emails, 9 * hour),
+    ],
+    oldest,
+  )
+
+  hub.run_until(6 * hour + 5)
+  expect hub.refusal_to_hand_over(3, :samira) == :no_answer_owed
+  expect hub.refusal_to_hand_over(1, :samira) == :already_theirs
+  expect hub.refusal_to_hand_over(2, :mateo) == :off_shift
+  expect hub.refusal_to_hand_over(0, :samira) == :fluent_agent_is_in
+  expect hub.refusal_to_hand_over(2, :haruka) == :needed_elsewhere
+  expect hub.refusal_to_hand_over(2, :samira) is none
+
+  before = copy hub
+  for order in [Order.hand_over(2, :haruka), :hand_over(9, :haruka), :pin(-1, true)] {
+    hub.obey(order)
+  }
+
+  expect hub == before
+}
+
+test "a pinned ticket goes first, until its answer is sent" {
+  var hub = Hub([request(:tokyo, :emails, 4 * hour), request(:tokyo, :emails, 5 * hour)], oldest)
+  hub.run_until(5 * hour)
+  hub.obey(:pin(1, true))
+  hub.run_until(6 * hour)
+  expect hub.desk_of(:haruka) == 1
+
+  hub.run_until(7 * hour)
+  expect not hub.tickets[1].is_pinned
+}
+
+test "desks stay sound however the lead hands tickets round" (steps: List<(u8, u8, Agent)>) {
+  var hub = Hub(draw_week(3, :swamped)[..40], oldest)
+  hub.run_until(7 * hour)
+  for (gap, choice, agent) in steps {
+    hub.run_until(hub.now + gap % 40)
+    owed = List.filled_by(40, id => id).filter(id => hub.tickets[id].promise.is_waiting)
+    if not owed.is_empty() { hub.obey(:hand_over(owed[Int(choice) % owed.size], agent)) }
+    expect_sound_desks(hub)
+  }
+
+  hub.finish()
+  expect hub.tickets.all(ticket => ticket.answers_left() == 0)
+}
+
 // This watches from outside, a minute at a time, with a stopwatch for each ticket.
 test "every minute of a week keeps the rules" {
   set_time_limit(2m)
