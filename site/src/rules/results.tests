@@ -1,0 +1,41 @@
+import ./hours { hour }
+import ./priorities { Preset }
+import ./samples { request }
+
+test "an open ticket's broken promise counts, but its time doesn't until it's resolved" {
+  var hub = Hub(
+    [
+      request(:tokyo, :invoice, hour, plan: :priority),
+      request(:berlin, :invoice, 9 * hour),
+      request(:sydney, :invoice, 5 * day),
+    ],
+    Preset.awake.priorities,
+  )
+
+  hub.run_until(5 * hour + 1)
+  expect results(hub) == Results { opened: 1, broken: 1, resolved: 0, minutes: 0, over_a_day: 0 }
+  expect results(hub).average_days() is none
+
+  // Tokyo hears back at 6:10 and Berlin at 9:10, and each says thanks an hour later.
+  hub.run_until(day)
+  expect results(hub)
+    == Results { opened: 2, broken: 1, resolved: 2, minutes: 370 + 70, over_a_day: 0 }
+  expect results(hub).average_days() == 220.0 / 1440.0
+  expect results_in(hub, :berlin).minutes == 70 and results_in(hub, :berlin).broken == 0
+}
+
+test "answering the customer who's about to go to bed saves them a night" {
+  // Haruka is busy until 11:45 with the first, and then has to choose between the other two.
+  var early_bird = request(:tokyo, :invoice, 11 * hour + 40)
+  var night_owl = request(:tokyo, :invoice, 11 * hour + 36)
+  night_owl.customer.waking.to = 24 * hour
+  early_bird.customer.pace = 30
+  requests = [request(:tokyo, :invoice, 11 * hour + 35), night_owl, early_bird]
+
+  var awake = Hub(requests, Preset.awake.priorities)
+  var oldest = Hub(requests, Preset.oldest.priorities)
+  awake.finish()
+  oldest.finish()
+  expect savings(awake, oldest)
+    == [Saving { id: 2, minutes: 9 * hour + 10 }, Saving { id: 1, minutes: -10 }]
+}

@@ -1,0 +1,61 @@
+// A week as the team lead has run it. The hub at any moment follows from the seed and the lead's
+// moves, which is what lets the page rewind, look ahead, and try the same week another way.
+import ./hours { day, hour }
+import ./hub { Hub, Order }
+import ./priorities { Preset, Priorities }
+import ./requests { Demand, draw_week }
+
+// The lead comes in on Monday morning, when there's already a queue.
+pub const takeover = 11 * hour
+
+pub type Seed = Int where 1 <= it <= 9999, "Choose a number from 1 to 9999."
+
+// Even a swamped week is over long before this.
+pub type WeekTime = Int where takeover <= it <= 30 * day
+
+pub data Move { at: WeekTime, order: Order }
+
+pub data Week { seed: Seed, demand: Demand, moves: List<Move> = [] }
+
+// The same customers, with these priorities from the takeover to the end.
+pub fn Week.run_on(self, priorities: Priorities) -> Week {
+  Week { ..self, moves: [Move { at: takeover, order: :set_priorities(priorities) }] }
+}
+
+pub fn Week.hub_at(self, moment: Int) -> Hub {
+  var hub = Hub(draw_week(@seed, @demand), Preset.awake.priorities)
+  @advance(edit hub, moment)
+  hub
+}
+
+// How the week ends if the lead makes no more moves.
+pub fn Week.ending(self) -> Hub {
+  var hub = @hub_at(@moves.last()?.at else takeover)
+  hub.finish()
+  hub
+}
+
+// Moves a hub of this week on to `end`, making the lead's moves on the way.
+pub fn Week.advance(self, edit hub: Hub, end: Int) {
+  start = hub.now
+  for move in @moves {
+    if start < move.at <= end {
+      hub.run_until(move.at)
+      hub.obey(move.order)
+    }
+  }
+
+  hub.run_until(end)
+}
+
+// A move that's made after rewinding takes the place of all later ones.
+pub fn Week.record(edit self, move: Move) {
+  @moves.retain(other => other.at <= move.at)
+
+  // Dragging a slider counts as one move.
+  if move.order is :set_priorities(_) and @moves.last() is some(last) and last.at == move.at {
+    if last.order is :set_priorities(_) { @moves.pop() }
+  }
+
+  @moves.push(move)
+}

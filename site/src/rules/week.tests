@@ -1,0 +1,43 @@
+import ./team { Agent }
+
+fn switch_to(preset: Preset, at: WeekTime) -> Move {
+  Move { at, order: :set_priorities(preset.priorities) }
+}
+
+test "a new move replaces the later ones, and a change of priorities at the same moment" {
+  var week = Week { seed: 1, demand: :quiet }
+  week.record(switch_to(:oldest, day))
+  week.record(switch_to(:quickest, 2 * day))
+  week.record(switch_to(:awake, 3 * day))
+  week.record(switch_to(:promises, 2 * day))
+  expect week.moves == [switch_to(:oldest, day), switch_to(:promises, 2 * day)]
+  expect week.hub_at(2 * day - 1).priorities == Preset.oldest.priorities
+  expect week.hub_at(2 * day).priorities == Preset.promises.priorities
+}
+
+test "replaying the lead's moves gives the hub that they saw" (
+  steps: List<(u8, u8, Agent, Priorities)>,
+) {
+  set_time_limit(2m)
+  var week = Week { seed: 2, demand: :quiet }
+  var hub = week.hub_at(takeover)
+  for (gap, choice, agent, priorities) in steps[..min(steps.size, 12)] {
+    week.advance(edit hub, hub.now + gap % 4 * 20)
+    id = hub.queue().last()?.id else 0
+    order: Order = match choice % 3 {
+      0 => :set_priorities(priorities)
+      1 => :pin(id, true)
+      else => :hand_over(id, agent)
+    }
+
+    week.record(Move { at: hub.now, order })
+    hub.obey(order)
+  }
+
+  expect week.hub_at(hub.now) == hub
+}
+
+test "a swamped week ends in good time, even with no priorities at all" {
+  week = Week { seed: each(1, 2, 3), demand: :swamped }
+  expect week.run_on(Priorities { warning: 30 }).ending().now < 12 * day
+}
