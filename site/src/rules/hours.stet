@@ -4,6 +4,9 @@
 pub const hour = 60
 pub const day = 24 * hour
 
+// The minutes from one moment up to another.
+pub data Span { from: Int, to: Int }
+
 // Days are numbered from Monday, which is 0.
 pub table Days       | first: Int | count: Int {
   every_day          | 0          | 7
@@ -65,6 +68,19 @@ pub fn Hours.after(self, start: Int, minutes: Int) -> Int {
 pub fn Hours.next_end(self, moment: Int) -> Int {
   inside = @after(moment, 0)
   inside + @to - (inside + @offset).floor_mod(day)
+}
+
+// The parts of a span of time that are in these hours.
+pub fn Hours.within(self, span: Span) -> List<Span> {
+  var parts = List<Span>()
+  var from = @after(span.from, 0)
+  while from < span.to {
+    to = @next_end(from)
+    parts.push(Span { from, to: min(to, span.to) })
+    from = @after(to, 0)
+  }
+
+  parts
 }
 
 // A running total of the minutes in these hours, of which only differences mean anything.

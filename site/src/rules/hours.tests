@@ -10,6 +10,12 @@ test "Tokyo works from midnight to eight, Lisbon time" {
   expect tokyo.next_end(8 * hour) == day + 8 * hour
 }
 
+test "a span is cut down to the hours within it" {
+  expect tokyo.within(Span { from: 7 * hour, to: day + 30 })
+    == [Span { from: 7 * hour, to: 8 * hour }, Span { from: day, to: day + 30 }]
+  expect tokyo.within(Span { from: 8 * hour, to: day }).is_empty()
+}
+
 test "Cairo rests on Friday and works on Sunday" {
   expect not cairo.includes(4 * day + 10 * hour)
   expect cairo.includes(6 * day + 10 * hour)

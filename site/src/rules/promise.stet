@@ -1,10 +1,7 @@
 // A ticket's promise: that the hub will keep its customer waiting for no more than so many of their
 // working minutes, over the whole conversation. A promise knows nothing about agents, so nothing
 // that happens inside the hub can move its clock.
-import ./hours { Hours }
-
-// A stretch of time in which the hub owed an answer.
-pub data Wait { from: Int, to: Int }
+import ./hours { Hours, Span }
 
 pub type Promise {
   pub readonly hours: Hours,
@@ -12,7 +9,7 @@ pub type Promise {
   pub readonly is_waiting: Bool,
   // When `is_waiting` last changed.
   pub readonly since: Int,
-  ended_waits: List<Wait>,
+  ended_waits: List<Span>,
   // What the clock read at `since`.
   banked: Int,
 }
@@ -87,12 +84,12 @@ pub fn Promise.stop_waiting(edit self, now: Int) {
   claim @used(now) == (old self).used(now)
 
   @banked = @used(now)
-  @ended_waits.push(Wait { from: @since, to: now })
+  @ended_waits.push(Span { from: @since, to: now })
   @is_waiting = false
   @since = now
 }
 
 // Every wait so far, with the one that's still going on cut off at `now`.
-pub fn Promise.waits(self, now: Int) -> List<Wait> {
-  if @is_waiting { @ended_waits + [Wait { from: @since, to: now }] } else { @ended_waits }
+pub fn Promise.waits(self, now: Int) -> List<Span> {
+  if @is_waiting { @ended_waits + [Span { from: @since, to: now }] } else { @ended_waits }
 }

@@ -1,0 +1,53 @@
+// The week that's on the screen, and the only ways to change it.
+import ./rules/hours { day }
+import ./rules/team { hub_hours }
+import ./rules/week { Week, takeover }
+
+// This week was picked to open with, since it starts with a full queue.
+const first_week = Week { seed: 53, demand: :busy }
+
+// Each `tick` of real time moves the hub on by `minutes`.
+pub table Speed | label: Str | tick: Duration | minutes: Int {
+  slow          | "10 min/s" | 100ms          | 1
+  steady        | "1 h/s"    | 50ms           | 3
+  fast          | "4 h/s"    | 50ms           | 12
+}
+
+// Time goes this much faster while the hub is closed, as there's little to watch.
+const night_speedup = 4
+
+pub var week = first_week
+pub var hub = first_week.hub_at(takeover)
+pub var speed = Speed.steady
+pub var is_playing = false
+
+pub live now = @hub.now
+pub live ending = @week.ending()
+pub live is_over = @now >= @ending.now
+
+// The time bar ends on a whole day, so that it seldom changes its scale.
+pub live last_midnight = max(@ending.now.ceil_div(day), 7) * day
+
+task play {
+  run while @is_playing
+
+  loop {
+    await sleep(@speed.tick)
+    go_to(@now + @speed.minutes * if hub_hours.includes(@now) { 1 } else { night_speedup })
+  }
+}
+
+pub fn go_to(moment: Int) {
+  target = moment.clamp(takeover, @ending.now)
+  if target < @now { @hub = @week.hub_at(target) } else { @week.advance(edit @hub, target) }
+  if @is_over { @is_playing = false }
+}
+
+pub fn play_or_pause() {
+  if @is_over { go_to(takeover) }
+  @is_playing = not @is_playing
+}
+
+pub fn pause() { @is_playing = false }
+
+pub fn set_speed(chosen: Speed) { @speed = chosen }

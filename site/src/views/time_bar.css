@@ -1,0 +1,28 @@
+.time-bar { display: flex; flex-wrap: wrap; align-items: center; gap: 0.6rem 1.25rem }
+.buttons { display: flex; gap: 0.4rem }
+.buttons select { width: auto }
+.play { min-width: 6.2rem }
+
+.clock { display: grid; margin: 0; min-width: 7.6rem; line-height: 1.1 }
+.clock strong { font-size: 1.45rem; font-variant-numeric: tabular-nums }
+.clock small { color: var(--muted-foreground) }
+
+.scrubber { position: relative; flex: 1 1 20rem; height: 2.25rem }
+
+/* Each day is dark for the hours that the hub is closed. */
+.days { display: flex; height: 100%; margin: 0 3px; padding: 0; list-style: none; border-radius: 6px; overflow: hidden }
+.days li {
+  flex: 1;
+  margin: 0;
+  padding-left: 3%;
+  display: grid;
+  place-items: center;
+  font-size: 0.8rem;
+  background: linear-gradient(90deg, var(--asleep) 25%, var(--awake) 25% 95.8%, var(--asleep) 95.8%);
+}
+
+input { position: absolute; inset: 0; width: 100%; height: 100%; margin: 0; appearance: none; background: none; cursor: ew-resize }
+input::-webkit-slider-runnable-track { height: 100%; background: none }
+input::-moz-range-track { background: none }
+input::-webkit-slider-thumb { appearance: none; width: 6px; height: 2.75rem; margin-top: -0.25rem; border: 0; border-radius: 3px; background: var(--primary); box-shadow: 0 0 0 2px var(--background) }
+input::-moz-range-thumb { width: 6px; height: 2.75rem; border: 0; border-radius: 3px; background: var(--primary) }

@@ -1,0 +1,52 @@
+// The Lisbon clock, and the controls that move it.
+import icons { Icon }
+import ../rules/hours { day, hour }
+import ../session { Speed }
+import ../words
+
+pub view TimeBar() {
+  <section class="time-bar" aria-label="Time">
+    <p class="clock">
+      <strong>{words.day_and_time(session.now)}</strong><small>"in Lisbon"</small>
+    </p>
+    <div class="buttons">
+      <button class="primary play" on.click={session.play_or_pause()}>
+        if session.is_playing {
+          <Icon name={icons.pause}/>"Pause"
+        } else if session.is_over {
+          <Icon name={icons.rotate_ccw}/>"Replay"
+        } else {
+          <Icon name={icons.play}/>"Play"
+        }
+      </button>
+      <button disabled={session.is_over} on.click={session.go_to(session.now + hour)}>
+        "+1 hour"
+      </button>
+      <select aria-label="Speed" value={session.speed} on.change={session.set_speed(value)}>
+        for speed in Speed.all { <option value={speed.name}>{speed.label}</option> }
+      </select>
+    </div>
+    <Scrubber/>
+    <button class="ghost" disabled={session.is_over} on.click={session.go_to(session.ending.now)}>
+      <Icon name={icons.skip_forward}/>"Skip to the end"
+    </button>
+  </section>
+}
+
+view Scrubber() {
+  <div class="scrubber">
+    <ol class="days" aria-hidden="true">
+      for date in 0..session.last_midnight / day { <li>{words.weekday(date * day)}</li> }
+    </ol>
+    <input
+      type="range"
+      aria-label="Time of the week"
+      aria-valuetext={words.day_and_time(session.now)}
+      min="0"
+      max={session.last_midnight}
+      step="15"
+      value={session.now}
+      on.input={session.go_to(value)}
+    />
+  </div>
+}
