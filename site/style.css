@@ -26,3 +26,15 @@ body { background: var(--paper) }
   .page { padding-inline: 0.75rem }
   .masthead h1 { font-size: 1.25rem }
 }
+
+.panel { padding: 0.9rem 1rem; border: 1px solid var(--border); border-radius: 12px; background: var(--card) }
+.panel > header { display: flex; flex-wrap: wrap; align-items: baseline; justify-content: space-between; gap: 0.2rem 1rem; margin-bottom: 0.6rem }
+.panel h2 { margin: 0; font-size: 1.15rem }
+
+.legend { display: flex; flex-wrap: wrap; gap: 0.2rem 0.9rem; margin: 0; padding: 0; list-style: none; font-size: 0.78rem; color: var(--muted-foreground) }
+.legend li { display: flex; align-items: center; gap: 0.3rem; margin: 0 }
+.legend li::before { content: ""; width: 0.8rem; height: 0.8rem; border-radius: 3px; background: var(--swatch) }
+.legend .asleep { --swatch: var(--asleep) }
+.legend .awake { --swatch: var(--awake) }
+.legend .working { --swatch: var(--working) }
+.legend .deadline::before { width: 3px; background: var(--destructive) }

@@ -1,4 +1,5 @@
 // A support console for a hub in Lisbon, whose customers are awake at other times than it is.
+import ./views/queue { Queue }
 import ./views/time_bar { TimeBar }
 
 view Page() {
@@ -11,5 +12,6 @@ view Page() {
       </hgroup>
     </header>
     <TimeBar/>
+    <Queue/>
   </div>
 }

@@ -4,7 +4,7 @@ import ./rules/team { hub_hours }
 import ./rules/week { Week, takeover }
 
 // This week was picked to open with, since it starts with a full queue.
-const first_week = Week { seed: 53, demand: :busy }
+const first_week = Week { seed: 47, demand: :busy }
 
 // Each `tick` of real time moves the hub on by `minutes`.
 pub table Speed | label: Str | tick: Duration | minutes: Int {

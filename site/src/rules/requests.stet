@@ -3,6 +3,7 @@
 import random
 import ./cities { City }
 import ./hours { Hours, day, hour }
+import ./names { name_in }
 import ./topics { Topic }
 
 // `allowed` is the promise, in the customer's working minutes.
@@ -36,13 +37,18 @@ pub data Request {
 pub fn draw_week(seed: Int, demand: Demand) -> List<Request> {
   var rng = random.new(seed)
   var requests = List<Request>()
-  for _ in 0..demand.tickets { requests.push(draw_request(edit rng)) }
+  for _ in 0..demand.tickets {
+    city = pick(edit rng, City.all)
+    neighbors = requests.count(request => request.customer.city == city)
+    requests.push(draw_request(edit rng, city, name_in(city, seed + neighbors)))
+  }
+
   requests.sort_by(request => request.opens_at)
   requests
 }
 
-fn draw_request(edit rng: random.Rng) -> Request {
-  customer = draw_customer(edit rng)
+fn draw_request(edit rng: random.Rng, city: City, name: Str) -> Request {
+  customer = draw_customer(edit rng, city, name)
   topic = pick(edit rng, Topic.all)
   plan = pick(edit rng, [Plan.priority, :standard, :standard, :standard, :basic])
 
@@ -58,12 +64,7 @@ fn draw_request(edit rng: random.Rng) -> Request {
   Request { customer, topic, plan, opens_at, reply_times }
 }
 
-fn draw_customer(edit rng: random.Rng) -> Customer {
-  city = pick(edit rng, City.all)
-  (given_names, family_names) = names_in(city)
-  name =
-    "{pick(edit rng, given_names.words().list())} {pick(edit rng, family_names.words().list())}"
-
+fn draw_customer(edit rng: random.Rng, city: City, name: Str) -> Customer {
   starts = 8 * hour + 30 * rng.below(4)
   bedtime = 21 * hour + 30 * rng.below(5)
   Customer {
@@ -81,15 +82,3 @@ fn draw_customer(edit rng: random.Rng) -> Customer {
 }
 
 fn pick<T: Copy>(edit rng: random.Rng, items: [T]) -> T { items[rng.below(items.size)] }
-
-table names_in(city: City) -> (Str, Str) {
-  :san_francisco => ("Maya Ethan Zoe Marcus Nora Theo", "Chen Brooks Okafor Reed Nguyen Walsh")
-  :mexico_city   => ("Ximena Diego Paola Emilio Renata Iker", "Ortiz Vega Robles Luna Ibarra Solís")
-  :sao_paulo     => ("Bia Caio Luana Davi Yara Otávio", "Souza Lima Prado Rocha Teles Moraes")
-  :berlin        => ("Lena Felix Ayla Moritz Greta Emre", "Vogel Krause Yilmaz Brandt Winter Lang")
-  :cairo         => ("Nour Omar Salma Karim Laila Youssef", "Hassan Farouk Mansour Saleh Naguib Adel")
-  :mumbai        => ("Priya Arjun Meera Kabir Anaya Rohan", "Shah Patil Desai Iyer Khan Mehta")
-  :jakarta       => ("Putri Budi Sari Agus Dewi Rizky", "Wijaya Santoso Halim Pratama Lubis Utama")
-  :tokyo         => ("Yui Kenji Aoi Sora Mei Takumi", "Sato Mori Ito Kondo Abe Hayashi")
-  :sydney        => ("Isla Lachlan Ruby Ned Matilda Angus", "Kelly Tran Doyle Hart Russo Webb")
-}

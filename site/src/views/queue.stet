@@ -1,0 +1,98 @@
+// The tickets that are waiting for an agent, in the order that they'll be answered.
+import icons { Icon }
+import ../notes
+import ../rules/hours { Span, day }
+import ../rules/ranking { Band, Standing, needs_translation, outlook_of }
+import ../rules/ticket { Ticket }
+import ../session
+import ../words
+import ./strips { DayStrip, Marker, PromiseMeter }
+
+pub view Queue() {
+  live queue = session.hub.queue()
+
+  <section class="panel queue" aria-label="Queue">
+    <header>
+      <h2>"{@queue.size} waiting"</h2>
+      <Legend/>
+    </header>
+    if @queue.is_empty() {
+      <p class="empty">"Nobody is waiting for an agent."</p>
+    } else {
+      <div class="headings" aria-hidden="true">
+        <span class="first">"Next to be answered"</span>
+        <span>"Their next 24 hours"</span>
+        <span>"Another exchange today"</span>
+        <span>"Promise clock"</span>
+      </div>
+    }
+    <ol tabindex="-1">
+      for place, standing in @queue key standing.id {
+        <Row
+          place={place + 1}
+          standing={standing}
+          ticket={session.hub.tickets[standing.id]}
+          now={session.now}
+        />
+      }
+    </ol>
+  </section>
+}
+
+view Legend() {
+  <ul class="legend">
+    <li class="asleep">"Asleep"</li>
+    <li class="awake">"Awake"</li>
+    <li class="working">"At work"</li>
+    <li class="deadline">"Promise breaks"</li>
+  </ul>
+}
+
+view Row(place: Int, standing: Standing, ticket: Ticket, now: Int) {
+  live customer = ticket.request.customer
+  live outlook = outlook_of(ticket, now)
+  live note = notes.on_outlook(@outlook, now)
+
+  <li class="ticket" data-band={standing.band}>
+    <span class="place">{place}</span>
+    <div class="about">
+      <div class="title">
+        <span class="subject">{ticket.request.topic.subject}</span>
+        if standing.band != :in_time {
+          <span class="badge {tone(standing.band)}">{standing.band.label}</span>
+        }
+      </div>
+      <small>
+        <span class="who">
+          "{@customer.name}, {words.time_in(@customer.city, now)} in {@customer.city.label}"
+        </span>
+        if needs_translation(ticket, now) {
+          <span class="translated"><Icon name={icons.languages}/>"to translate"</span>
+        }
+      </small>
+    </div>
+    <DayStrip
+      customer={@customer}
+      span={Span { from: now, to: now + day }}
+      aria-label="The next 24 hours in {@customer.city.label}"
+    >
+      if standing.deadline is some(due) and now <= due < now + day {
+        <Marker kind="deadline" at={due} origin={now}/>
+      }
+    </DayStrip>
+    <div class="outlook" class.likely={@outlook is :likely(..)}>
+      <span>{@note.headline}</span>
+      <small>{@note.detail}</small>
+    </div>
+    <div class="clock-cell">
+      <PromiseMeter promise={ticket.promise} now={now}/>
+      <small>{notes.on_clock(ticket.promise, now)}</small>
+    </div>
+  </li>
+}
+
+table tone(band: Band) -> Literal {
+  :about_to_break => "warning"
+  :broken         => "danger"
+  else            => "primary"
+}

@@ -1,0 +1,40 @@
+import test_tabs { css, open_tab }
+
+with test_tabs
+
+// The figures here were worked out by hand from each customer's hours and messages.
+test "each row shows its customer's time, the outlook and the promise clock" {
+  tab = open_tab("/")
+  rows = tab.texts(css(".ticket"))
+  expect tab.texts(css(".queue h2")) == ["12 waiting"] and rows.size == 12
+  expect rows[0]
+    == "1 Weekend prices are wrong About to break Greta Winter, 12:00 in Berlin "
+      + "100% chance bedtime in 11h 2h 15m of 4h running, due Mon 12:45"
+  expect rows[6]
+    == "7 Payout hasn't arrived Putri Siregar, 18:00 in Jakarta to translate "
+      + "77% chance bedtime in 3h 1h 59m of 8h stopped, due Tue 07:31"
+  expect rows[9]
+    == "10 Guests get no confirmation Angus Murray, 22:00 in Sydney "
+      + "Not today too late for a reply 3h 33m of 8h stopped, due Tue 02:27"
+  expect rows[10]
+    == "11 Tourist tax is missing Nora Reed, 03:00 in San Francisco "
+      + "Asleep wakes in 4h 0m of 4h stopped, due Mon 20:30"
+}
+
+test "a strip shows the customer's next 24 hours, and where the promise breaks" {
+  tab = open_tab("/")
+
+  // At 03:00, Nora gets up in 4 hours, works from 08:30 for 8, and has a promise of 4.
+  awake = css(".ticket:nth-child(11) .awake")
+  working = css(".ticket:nth-child(11) .working")
+  expect tab.attribute(awake, "x") == "240" and tab.attribute(awake, "width") == "840"
+  expect tab.attribute(working, "x") == "330" and tab.attribute(working, "width") == "480"
+  expect tab.attribute(css(".ticket:nth-child(11) .deadline"), "x1") == "570"
+}
+
+test "the queue says so when it's empty" {
+  tab = open_tab("/")
+  expect not tab.is_visible("Nobody is waiting for an agent.")
+  tab.click("Skip to the end")
+  expect tab.is_visible("Nobody is waiting for an agent.")
+}
