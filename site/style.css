@@ -22,6 +22,13 @@ body { background: var(--paper) }
 .masthead h1 { margin: 0; font-size: 1.6rem; line-height: 1.15 }
 .masthead p { margin: 0; color: var(--muted-foreground) }
 
+.workspace { display: grid; grid-template-columns: minmax(0, 1fr) 21rem; align-items: start; gap: 1rem }
+.workspace > * { display: grid; grid-template-columns: minmax(0, 1fr); gap: 1rem }
+
+@media (max-width: 62rem) {
+  .workspace { grid-template-columns: minmax(0, 1fr) }
+}
+
 @media (max-width: 40rem) {
   .page { padding-inline: 0.75rem }
   .masthead h1 { font-size: 1.25rem }
@@ -38,3 +45,9 @@ body { background: var(--paper) }
 .legend .awake { --swatch: var(--awake) }
 .legend .working { --swatch: var(--working) }
 .legend .deadline::before { width: 3px; background: var(--destructive) }
+
+/* A factor has the same color on its slider and in a ticket's score. */
+.factor-today { --factor: var(--success-mark) }
+.factor-promise { --factor: var(--primary) }
+.factor-waiting { --factor: light-dark(#8a4fc4, #b38ae6) }
+.factor-finish { --factor: light-dark(#0e8a9c, #4cc3d4) }

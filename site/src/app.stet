@@ -1,5 +1,7 @@
 // A support console for a hub in Lisbon, whose customers are awake at other times than it is.
+import ./views/priorities_panel { PrioritiesPanel }
 import ./views/queue { Queue }
+import ./views/scoreboard { Scoreboard }
 import ./views/time_bar { TimeBar }
 
 view Page() {
@@ -12,6 +14,9 @@ view Page() {
       </hgroup>
     </header>
     <TimeBar/>
-    <Queue/>
+    <div class="workspace">
+      <main><Queue/></main>
+      <aside aria-label="Results and priorities"><Scoreboard/><PrioritiesPanel/></aside>
+    </div>
   </div>
 }

@@ -1,7 +1,9 @@
 // The week that's on the screen, and the only ways to change it.
 import ./rules/hours { day }
+import ./rules/hub { Order }
+import ./rules/priorities { Preset, Priorities }
 import ./rules/team { hub_hours }
-import ./rules/week { Week, takeover }
+import ./rules/week { Move, Week, takeover }
 
 // This week was picked to open with, since it starts with a full queue.
 const first_week = Week { seed: 47, demand: :busy }
@@ -24,6 +26,15 @@ pub var is_playing = false
 pub live now = @hub.now
 pub live ending = @week.ending()
 pub live is_over = @now >= @ending.now
+
+// Moves that were made further on, before a rewind.
+pub live later_moves = @week.moves.count(move => move.at > @now)
+
+// The same week under each preset. These don't follow the lead's moves, so they're seldom redone.
+live untouched_week = Week { ..@week, moves: [] }
+
+pub live preset_endings =
+  Preset.all.map(preset => @untouched_week.run_on(preset.priorities).ending())
 
 // The time bar ends on a whole day, so that it seldom changes its scale.
 pub live last_midnight = max(@ending.now.ceil_div(day), 7) * day
@@ -51,3 +62,19 @@ pub fn play_or_pause() {
 pub fn pause() { @is_playing = false }
 
 pub fn set_speed(chosen: Speed) { @speed = chosen }
+
+pub fn give(order: Order) {
+  @week.record(Move { at: @now, order })
+  @hub.obey(order)
+}
+
+pub fn set_priorities(priorities: Priorities) { give(:set_priorities(priorities)) }
+
+// Goes back to the takeover, keeping today's priorities and none of the other moves.
+pub fn start_over() { open(@week.run_on(@hub.priorities), takeover) }
+
+fn open(chosen: Week, moment: Int) {
+  @is_playing = false
+  @hub = chosen.hub_at(moment)
+  @week = chosen
+}

@@ -20,7 +20,7 @@ pub data Priorities {
   promise: Weight = 0,
   waiting: Weight = 0,
   finish: Weight = 0,
-  warning: Warning = 60,
+  warning: Warning = 120,
 }
 
 pub fn Priorities.weight(self, factor: Factor) -> Weight {
@@ -45,8 +45,10 @@ pub fn Priorities.with_weight(self, factor: Factor, weight: Weight) -> Prioritie
   }
 }
 
+// The presets share one warning, so that they can be compared fairly. Promises first is all about a
+// longer one.
 pub table Preset | label: Str       | priorities: Priorities {
-  awake          | "Awake first"    | Priorities { today: 10, promise: 3, finish: 4, warning: 120 }
+  awake          | "Awake first"    | Priorities { today: 10, promise: 3, finish: 4 }
   promises       | "Promises first" | Priorities { promise: 10, warning: 180 }
   oldest         | "Oldest first"   | Priorities { waiting: 10 }
   quickest       | "Quickest first" | Priorities { finish: 10 }

@@ -1,0 +1,13 @@
+.presets { display: grid; grid-template-columns: 1fr 1fr; gap: 0.4rem }
+.presets [aria-pressed="true"] { background: var(--primary); color: var(--primary-foreground) }
+
+h3 { display: flex; align-items: center; gap: 0.3rem; margin: 0.9rem 0 0; font: 600 0.72rem var(--font-sans); letter-spacing: 0.06em; text-transform: uppercase; color: var(--muted-foreground) }
+
+.slider { display: grid; grid-template-columns: 1fr auto; gap: 0; margin-top: 0.45rem }
+.slider input, .slider small { grid-column: span 2 }
+.slider input { width: 100%; height: 1.25rem; min-height: 0; margin: 0; --primary: var(--factor); accent-color: var(--factor) }
+.slider small { margin-top: -0.15rem; font-size: 0.76rem }
+.warning-slider { --factor: var(--warning-mark) }
+
+footer { display: grid; gap: 0.4rem; margin-top: 0.8rem; padding-top: 0.7rem; border-top: 1px solid var(--border); color: var(--muted-foreground) }
+.alert { margin: 0.7rem 0 0; font-size: 0.85rem }

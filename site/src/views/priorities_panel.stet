@@ -1,0 +1,84 @@
+// The team lead's controls over the order of the queue.
+import icons { Icon }
+import ../rules/priorities { Factor, Preset, Priorities, max_weight }
+import ../rules/week { takeover }
+import ../session
+import ../words
+
+pub view PrioritiesPanel() {
+  live priorities = session.hub.priorities
+
+  <section class="panel priorities" aria-label="Priorities">
+    <header><h2>"Your priorities"</h2></header>
+    <div class="presets" role="group" aria-label="Presets">
+      for preset in Preset.all {
+        <button
+          aria-pressed={@priorities == preset.priorities}
+          on.click={session.set_priorities(preset.priorities)}
+        >
+          {preset.label}
+        </button>
+      }
+    </div>
+    <h3><Icon name={icons.lock}/>"Always first"</h3>
+    <WarningSlider priorities={@priorities}/>
+    <h3>"Then, by weight"</h3>
+    for factor in Factor.all { <WeightSlider factor={factor} priorities={@priorities}/> }
+    if session.now > takeover { <StartOver/> }
+    if session.later_moves > 0 {
+      <p class="alert warning">
+        "You’ve gone back before {session.later_moves.with_noun("move", "moves")} of yours. "
+        "Play on to repeat the past, or make a new move to replace it."
+      </p>
+    }
+  </section>
+}
+
+view WarningSlider(priorities: Priorities) {
+  <label class="slider warning-slider">
+    <span>"About to break its promise"</span>
+    <b>{words.duration(priorities.warning)}</b>
+    <input
+      type="range"
+      aria-label="About to break its promise"
+      aria-valuetext={words.duration(priorities.warning)}
+      min="30"
+      max="240"
+      step="15"
+      value={priorities.warning}
+      on.input={session.set_priorities(Priorities { ..priorities, warning: value })}
+    />
+    <small>"Has this little of our opening time to spare"</small>
+  </label>
+}
+
+view WeightSlider(factor: Factor, priorities: Priorities) {
+  <label class="slider factor-{factor.name}">
+    <span>{factor.label}</span>
+    <b>{priorities.weight(factor)}</b>
+    <input
+      type="range"
+      aria-label={factor.label}
+      min="0"
+      max={max_weight}
+      value={priorities.weight(factor)}
+      on.input={session.set_priorities(priorities.with_weight(factor, value))}
+    />
+    <small>{factor.hint}</small>
+  </label>
+}
+
+view StartOver() {
+  <footer>
+    <small>
+      if session.is_over {
+        "The week is over, so a change can’t affect it."
+      } else {
+        "A change counts from now on."
+      }
+    </small>
+    <button on.click={session.start_over()}>
+      <Icon name={icons.rotate_ccw}/>"Redo the week with these"
+    </button>
+  </footer>
+}
