@@ -1,4 +1,5 @@
 // A support console for a hub in Lisbon, whose customers are awake at other times than it is.
+import ./views/desks { Desks }
 import ./views/priorities_panel { PrioritiesPanel }
 import ./views/queue { Queue }
 import ./views/scoreboard { Scoreboard }
@@ -15,7 +16,7 @@ view Page() {
     </header>
     <TimeBar/>
     <div class="workspace">
-      <main><Queue/></main>
+      <main><Desks/><Queue/></main>
       <aside aria-label="Results and priorities"><Scoreboard/><PrioritiesPanel/></aside>
     </div>
   </div>

@@ -1,0 +1,61 @@
+// The agents who work today, and what each is doing.
+import avatar { Avatar }
+import icons { Icon }
+import ../rules/hours { day }
+import ../rules/team { Agent }
+import ../rules/ticket { Ticket }
+import ../session
+import ../words
+
+pub view Desks() {
+  live midnight = session.now / day * day
+  live working_today =
+    Agent.all.filter(agent => agent.shift().after(@midnight, 0) < @midnight + day)
+
+  <section class="panel desks" aria-label="Team">
+    <header><h2>"Today’s team"</h2></header>
+    <ul>
+      for agent in @working_today key agent { <Desk agent={agent} now={session.now}/> }
+    </ul>
+  </section>
+}
+
+view Desk(agent: Agent, now: Int) {
+  <li class="desk" class.away={not agent.is_on_shift(now)}>
+    <Avatar name={agent.label} aria-hidden="true"/>
+    <div>
+      <p class="agent">
+        <b>{agent.label}</b>
+        <small>"{agent.language.label}, {agent.from.zero_pad(2)}–{agent.to}"</small>
+      </p>
+      if session.hub.desk_of(agent) is some(id) {
+        <Work ticket={session.hub.tickets[id]} now={now}/>
+      } else {
+        <p class="doing">{idle_words(agent, now)}</p>
+      }
+    </div>
+  </li>
+}
+
+view Work(ticket: Ticket, now: Int) {
+  :writing(draft) = ticket.stage else return
+  customer = ticket.request.customer
+
+  <p class="doing" class.translating={draft.is_translated}>
+    if draft.is_translated {
+      <Icon name={icons.languages}/>"Translating for "
+    } else {
+      "Writing to "
+    }
+    "{customer.city.label}, {words.duration(draft.done_at - now)} left"
+  </p>
+  <div class="progress">
+    <div style.width="{100 * (now - draft.started) / (draft.done_at - draft.started)}%"></div>
+  </div>
+}
+
+fn idle_words(agent: Agent, now: Int) -> Text {
+  if agent.is_on_shift(now) { return "Free" }
+  starts_at = agent.shift().after(now, 0)
+  if starts_at / day == now / day { "In at {words.time_of_day(starts_at)}" } else { "Gone home" }
+}

@@ -1,0 +1,27 @@
+import test_tabs { css, open_tab }
+
+with test_tabs
+
+test "each desk says what its agent is doing, and who's translating" {
+  tab = open_tab("/")
+  expect tab.texts(css(".agent b")) == ["Haruka", "Samira", "Jonas", "Duarte", "Inês", "Mateo"]
+  expect tab.texts(css(".doing")) == [
+    "Translating for Jakarta, 38m left",
+    "Writing to Cairo, 2m left",
+    "Writing to Berlin, 4m left",
+    "Translating for Jakarta, 28m left",
+    "In at 14:00",
+    "In at 15:00",
+  ]
+
+  // Once Samira has left, Cairo has to be translated too.
+  tab.type("Time of the week", "930")
+  expect tab.texts(css(".doing"))[1..4] == ["Gone home", "Translating for Cairo, 18m left", "Free"]
+}
+
+test "the weekend has its own team" {
+  tab = open_tab("/")
+  tab.type("Time of the week", "{5 * day}")
+  expect tab.texts(css(".agent")) == ["Tomás Portuguese, 06–15", "Lucía Spanish, 14–23"]
+  expect tab.texts(css(".doing")) == ["In at 06:00", "In at 14:00"]
+}
