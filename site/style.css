@@ -25,7 +25,13 @@ body { background: var(--paper) }
 .workspace { display: grid; grid-template-columns: minmax(0, 1fr) 21rem; align-items: start; gap: 1rem }
 .workspace > * { display: grid; grid-template-columns: minmax(0, 1fr); gap: 1rem }
 
-@media (max-width: 62rem) {
+.overview { display: grid; grid-template-columns: minmax(0, 1fr) 18.5rem; gap: 1rem }
+
+@media (max-width: 56rem) {
+  .overview { grid-template-columns: minmax(0, 1fr) }
+}
+
+@media (max-width: 72rem) {
   .workspace { grid-template-columns: minmax(0, 1fr) }
 }
 

@@ -4,6 +4,7 @@ import ./views/priorities_panel { PrioritiesPanel }
 import ./views/queue { Queue }
 import ./views/scoreboard { Scoreboard }
 import ./views/time_bar { TimeBar }
+import ./views/world_map { WorldMap }
 
 view Page() {
   <div class="page">
@@ -16,7 +17,10 @@ view Page() {
     </header>
     <TimeBar/>
     <div class="workspace">
-      <main><Desks/><Queue/></main>
+      <main>
+        <div class="overview"><WorldMap/><Desks/></div>
+        <Queue/>
+      </main>
       <aside aria-label="Results and priorities"><Scoreboard/><PrioritiesPanel/></aside>
     </div>
   </div>

@@ -4,8 +4,10 @@
 h3 { display: flex; align-items: center; gap: 0.3rem; margin: 0.9rem 0 0; font: 600 0.72rem var(--font-sans); letter-spacing: 0.06em; text-transform: uppercase; color: var(--muted-foreground) }
 
 .slider { display: grid; grid-template-columns: 1fr auto; gap: 0; margin-top: 0.45rem }
-.slider input, .slider small { grid-column: span 2 }
-.slider input { width: 100%; height: 1.25rem; min-height: 0; margin: 0; --primary: var(--factor); accent-color: var(--factor) }
+.slider span { grid-area: 1 / 1 }
+.slider b { grid-area: 1 / 2 }
+.slider input, .slider small { grid-column: 1 / 3 }
+.slider input { width: 100%; height: 1.25rem; min-height: 0; margin: 0; --ring: var(--factor); accent-color: var(--factor) }
 .slider small { margin-top: -0.15rem; font-size: 0.76rem }
 .warning-slider { --factor: var(--warning-mark) }
 

@@ -1,4 +1,4 @@
-.queue { container-type: inline-size; padding-bottom: 0.25rem }
+.queue { padding-bottom: 0.25rem }
 ol { margin: 0 -1rem; padding: 0; list-style: none; outline: none }
 small { color: var(--muted-foreground) }
 
@@ -23,8 +23,8 @@ small { color: var(--muted-foreground) }
 .outlook { display: grid; color: var(--muted-foreground) }
 .outlook.likely span { color: var(--success); font-weight: 600 }
 
-/* In a narrow panel, each ticket takes three lines. */
-@container (max-width: 46rem) {
+/* On a narrow screen, each ticket takes three lines. */
+@media (max-width: 50rem) {
   .headings { display: none }
   .ticket { grid-template-columns: 1.4rem 1fr 1fr 2rem; gap: 0.4rem 0.6rem; padding-block: 0.7rem }
   .about { grid-column: 2 / 4 }
