@@ -10,6 +10,10 @@
   --asleep: light-dark(#c3cbe4, #232c50);
   --awake: light-dark(#fdeec6, #574a28);
   --working: light-dark(#f5c351, #b98c26);
+
+  /* A wait on the hub is solid while the clock counts it. */
+  --counted: light-dark(#1b2a55, #ffffff);
+  --waited: light-dark(#7f8db8, #8f9bc4);
 }
 
 body { background: var(--paper) }
@@ -57,3 +61,7 @@ body { background: var(--paper) }
 .factor-promise { --factor: var(--primary) }
 .factor-waiting { --factor: light-dark(#8a4fc4, #b38ae6) }
 .factor-finish { --factor: light-dark(#0e8a9c, #4cc3d4) }
+
+/* A button that can be clicked anywhere in the row that it's in. */
+.covers-row { position: static }
+.covers-row::after { content: ""; position: absolute; inset: 0 }

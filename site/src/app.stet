@@ -1,8 +1,10 @@
 // A support console for a hub in Lisbon, whose customers are awake at other times than it is.
+import ./session
 import ./views/desks { Desks }
 import ./views/priorities_panel { PrioritiesPanel }
 import ./views/queue { Queue }
 import ./views/scoreboard { Scoreboard }
+import ./views/ticket_sheet { TicketSheet }
 import ./views/time_bar { TimeBar }
 import ./views/world_map { WorldMap }
 
@@ -23,5 +25,6 @@ view Page() {
       </main>
       <aside aria-label="Results and priorities"><Scoreboard/><PrioritiesPanel/></aside>
     </div>
+    if session.open_ticket is some(id) { <TicketSheet id={id}/> }
   </div>
 }

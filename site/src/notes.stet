@@ -2,6 +2,7 @@
 import ./rules/outlook { Outlook }
 import ./rules/promise { Promise }
 import ./rules/team { hub_hours }
+import ./rules/ticket { Ticket }
 import ./words
 
 pub data Note { headline: Text, detail: Text }
@@ -28,4 +29,15 @@ pub fn on_clock(promise: Promise, now: Int) -> Text {
   if promise.is_broken(now) { return "{state}, broken" }
   due = promise.deadline() else return state
   "{state}, due {words.day_and_time(due)}"
+}
+
+pub fn on_stage(ticket: Ticket) -> Text {
+  match ticket.stage {
+    :unsent => "Not opened yet"
+    :queued => "Waiting for an agent"
+    :writing(draft) =>
+      "{draft.agent.label} is {if draft.is_translated { "translating" } else { "writing" }}"
+    :with_customer(_) => "Waiting for their reply"
+    :resolved(at) => "Resolved in {words.duration(at - ticket.request.opens_at)}"
+  }
 }

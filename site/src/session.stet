@@ -22,6 +22,7 @@ pub var week = first_week
 pub var hub = first_week.hub_at(takeover)
 pub var speed = Speed.steady
 pub var is_playing = false
+pub var open_ticket: Int? = none
 
 pub live now = @hub.now
 pub live ending = @week.ending()
@@ -59,9 +60,15 @@ pub fn play_or_pause() {
   @is_playing = not @is_playing
 }
 
-pub fn pause() { @is_playing = false }
-
 pub fn set_speed(chosen: Speed) { @speed = chosen }
+
+// Time stands still while a ticket is being read.
+pub fn show_ticket(id: Int) {
+  @is_playing = false
+  @open_ticket = id
+}
+
+pub fn close_ticket() { @open_ticket = none }
 
 pub fn give(order: Order) {
   @week.record(Move { at: @now, order })

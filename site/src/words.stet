@@ -1,6 +1,6 @@
 // How times are put into words.
 import ./rules/cities { City }
-import ./rules/hours { day, hour }
+import ./rules/hours { Hours, day, hour }
 
 const weekdays: List<Text> = ["Mon", "Tue", "Wed", "Thu", "Fri", "Sat", "Sun"]
 
@@ -14,6 +14,8 @@ pub fn time_of_day(moment: Int) -> Text {
 pub fn day_and_time(moment: Int) -> Text { "{weekday(moment)} {time_of_day(moment)}" }
 
 pub fn time_in(city: City, moment: Int) -> Text { time_of_day(moment + city.offset) }
+
+pub fn hours(hours: Hours) -> Text { "{time_of_day(hours.from)}–{time_of_day(hours.to)}" }
 
 // Hours are never rolled up into days, since a day of working time isn't 24 hours.
 pub fn duration(minutes: Int) -> Text {

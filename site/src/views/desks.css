@@ -10,6 +10,7 @@ p { margin: 0 }
 .agent { display: flex; justify-content: space-between; align-items: baseline; font-size: 0.88rem }
 .agent small { font-size: 0.75rem; color: var(--muted-foreground) }
 .doing { display: flex; align-items: center; gap: 0.2rem; font-size: 0.78rem; white-space: nowrap }
+button.doing:hover { text-decoration: underline }
 .translating { color: var(--primary-text) }
 
 .progress { height: 2px; margin-top: 2px; background: var(--accent) }

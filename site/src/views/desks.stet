@@ -29,7 +29,7 @@ view Desk(agent: Agent, now: Int) {
         <small>"{agent.language.label}, {agent.from.zero_pad(2)}–{agent.to}"</small>
       </p>
       if session.hub.desk_of(agent) is some(id) {
-        <Work ticket={session.hub.tickets[id]} now={now}/>
+        <Work id={id} ticket={session.hub.tickets[id]} now={now}/>
       } else {
         <p class="doing">{idle_words(agent, now)}</p>
       }
@@ -37,18 +37,22 @@ view Desk(agent: Agent, now: Int) {
   </li>
 }
 
-view Work(ticket: Ticket, now: Int) {
+view Work(id: Int, ticket: Ticket, now: Int) {
   :writing(draft) = ticket.stage else return
   customer = ticket.request.customer
 
-  <p class="doing" class.translating={draft.is_translated}>
+  <button
+    class="plain doing covers-row"
+    class.translating={draft.is_translated}
+    on.click={session.show_ticket(id)}
+  >
     if draft.is_translated {
       <Icon name={icons.languages}/>"Translating for "
     } else {
       "Writing to "
     }
     "{customer.city.label}, {words.duration(draft.done_at - now)} left"
-  </p>
+  </button>
   <div class="progress">
     <div style.width="{100 * (now - draft.started) / (draft.done_at - draft.started)}%"></div>
   </div>

@@ -13,11 +13,12 @@ small { color: var(--muted-foreground) }
 .headings .first { grid-column: span 2 }
 
 .ticket { position: relative; margin: 0; padding: 0.45rem 1rem; border-top: 1px solid var(--border); font-size: 0.9rem; line-height: 1.3 }
+.ticket:hover { background: var(--muted) }
 .ticket[data-band="about_to_break"] { background: var(--warning-soft); box-shadow: inset 3px 0 var(--warning-mark) }
 .place { text-align: right; color: var(--muted-foreground); font-variant-numeric: tabular-nums }
 
 .title, .about small { display: flex; flex-wrap: wrap; align-items: center; gap: 0 0.5rem }
-.subject { font-weight: 600 }
+.subject { width: auto; font-weight: 600 }
 .translated { display: inline-flex; align-items: center; gap: 0.2rem; color: var(--primary-text) }
 
 .outlook { display: grid; color: var(--muted-foreground) }

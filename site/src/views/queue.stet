@@ -23,7 +23,7 @@ pub view Queue() {
         <span class="first">"Next to be answered"</span>
         <span>"Their next 24 hours"</span>
         <span>"Another exchange today"</span>
-        <span>"Promise clock"</span>
+        <span>"Promise (Lisbon time)"</span>
       </div>
     }
     <ol tabindex="-1">
@@ -57,7 +57,13 @@ view Row(place: Int, standing: Standing, ticket: Ticket, now: Int) {
     <span class="place">{place}</span>
     <div class="about">
       <div class="title">
-        <span class="subject">{ticket.request.topic.subject}</span>
+        <button
+          class="plain subject covers-row"
+          aria-label="{ticket.request.topic.subject}, from {@customer.name}"
+          on.click={session.show_ticket(standing.id)}
+        >
+          {ticket.request.topic.subject}
+        </button>
         if standing.band != :in_time {
           <span class="badge {tone(standing.band)}">{standing.band.label}</span>
         }

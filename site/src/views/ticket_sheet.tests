@@ -1,0 +1,46 @@
+import test_tabs { css, open_tab, wait }
+
+with test_tabs
+
+const isla = "Tourist tax is missing, from Isla Kelly"
+
+test "a ticket's sheet has its facts and its conversation so far" {
+  tab = open_tab("/")
+  tab.click(isla)
+  expect tab.texts(css(".customer"))
+    == ["Isla Kelly writes in English from Sydney, where it’s Mon 22:00."]
+  expect tab.texts(css(".facts dd")) == [
+    "Waiting for an agent",
+    "3h 29m of 16h stopped, due Wed 02:31",
+    "Up 07:30–22:00 At work 09:00–17:00",
+    "Replies in about 2h, if awake",
+  ]
+
+  expect tab.texts(css(".conversation li"))[2..] == [
+    "Per guest, but children don't pay. Isla Kelly, Mon 18:59 their time",
+    "I've added it. Up to what age is it waived? Samira, Mon 19:24 their time",
+    "Under thirteen. Isla Kelly, Mon 20:32 their time",
+  ]
+}
+
+test "the timeline marks as counted just the part of the wait that was in working hours" {
+  tab = open_tab("/")
+  tab.click(isla)
+
+  // She wrote at 13:31 and left work at 17:00. The drawing starts at her midnight.
+  counted = css(".history rect.counted")
+  expect tab.attribute(counted, "x") == "811" and tab.attribute(counted, "width") == "209"
+  expect tab.count(css(".history rect.waited")) == 3
+  expect tab.texts(css(".history .day-names li")) == ["Mon"]
+}
+
+test "opening a ticket stops time, and Escape closes it" {
+  tab = open_tab("/")
+  tab.click("Play")
+  tab.click("Writing to Berlin, 4m left")
+  wait(5s)
+  expect tab.texts(css(".stage")) == ["Jonas is writing"]
+
+  tab.press("escape")
+  expect tab.count(css("dialog")) == 0 and tab.texts(css(".clock strong")) == ["Mon 11:00"]
+}
