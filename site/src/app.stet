@@ -1,4 +1,6 @@
 // A support console for a hub in Lisbon, whose customers are awake at other times than it is.
+import widgets/toasts
+import widgets/tooltips
 import ./session
 import ./views/desks { Desks }
 import ./views/priorities_panel { PrioritiesPanel }
@@ -26,5 +28,7 @@ view Page() {
       <aside aria-label="Results and priorities"><Scoreboard/><PrioritiesPanel/></aside>
     </div>
     if session.open_ticket is some(id) { <TicketSheet id={id}/> }
+    <toasts.ToastList/>
+    <tooltips.Tooltips/>
   </div>
 }

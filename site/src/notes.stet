@@ -1,6 +1,8 @@
 // What the page says about a ticket.
+import ./rules/hub { Refusal }
 import ./rules/outlook { Outlook }
 import ./rules/promise { Promise }
+import ./rules/ranking { Band }
 import ./rules/team { hub_hours }
 import ./rules/ticket { Ticket }
 import ./words
@@ -40,4 +42,19 @@ pub fn on_stage(ticket: Ticket) -> Text {
     :with_customer(_) => "Waiting for their reply"
     :resolved(at) => "Resolved in {words.duration(at - ticket.request.opens_at)}"
   }
+}
+
+pub table on_band(band: Band) -> Str {
+  :about_to_break => "It’s about to break its promise, so it goes by its deadline, ahead of any score or pin."
+  :pinned         => "You pinned it, so it’s ahead of everything but promises that are about to break."
+  :broken         => "Its promise is already broken, so it’s ahead of the tickets that have time."
+  :in_time        => "Its promise has time to spare, so it goes by its score."
+}
+
+pub table on_refusal(refusal: Refusal) -> Str {
+  :no_answer_owed     => "No answer is owed"
+  :already_theirs     => "Already has it"
+  :off_shift          => "Not on shift"
+  :fluent_agent_is_in => "Someone fluent is on shift"
+  :needed_elsewhere   => "Has a promise to save first"
 }

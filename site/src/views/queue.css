@@ -24,12 +24,16 @@ small { color: var(--muted-foreground) }
 .outlook { display: grid; color: var(--muted-foreground) }
 .outlook.likely span { color: var(--success); font-weight: 600 }
 
+.pin { position: relative; color: var(--muted-foreground) }
+.pin[aria-pressed="true"] { background: var(--primary); color: var(--primary-foreground) }
+
 /* On a narrow screen, each ticket takes three lines. */
 @media (max-width: 50rem) {
   .headings { display: none }
   .ticket { grid-template-columns: 1.4rem 1fr 1fr 2rem; gap: 0.4rem 0.6rem; padding-block: 0.7rem }
   .about { grid-column: 2 / 4 }
   .ticket > :global(.strip) { grid-area: 2 / 2 / 3 / 5 }
+  .pin { grid-area: 1 / 4 }
   .outlook { grid-area: 3 / 2 }
   .clock-cell { grid-area: 3 / 3 / 4 / 5 }
 }

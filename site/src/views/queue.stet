@@ -7,6 +7,7 @@ import ../rules/ticket { Ticket }
 import ../session
 import ../words
 import ./strips { DayStrip, Marker, PromiseMeter }
+import ./ticket_actions { PinButton }
 
 pub view Queue() {
   live queue = session.hub.queue()
@@ -94,6 +95,13 @@ view Row(place: Int, standing: Standing, ticket: Ticket, now: Int) {
       <PromiseMeter promise={ticket.promise} now={now}/>
       <small>{notes.on_clock(ticket.promise, now)}</small>
     </div>
+    <PinButton
+      id={standing.id}
+      ticket={ticket}
+      class="ghost icon pin"
+      aria-label="Pin {@customer.name}"
+      data-tip="Answer sooner"
+    />
   </li>
 }
 

@@ -7,6 +7,7 @@ import ../session
 import ../words
 import ./conversation { Conversation }
 import ./strips { PromiseMeter }
+import ./ticket_actions { HandOver, Reasons }
 import ./timeline { DayNames, Timeline, TimelineLegend, days_around, life_of }
 
 pub view TicketSheet(id: Int) {
@@ -33,6 +34,8 @@ pub view TicketSheet(id: Int) {
     </header>
     <Facts ticket={@ticket} now={session.now}/>
     <History ticket={@ticket} now={session.now}/>
+    if @ticket.promise.is_waiting { <HandOver id={id} ticket={@ticket}/> }
+    <Reasons id={id} ticket={@ticket}/>
     <section>
       <h3>"Conversation"</h3>
       <Conversation ticket={@ticket}/>
