@@ -20,14 +20,14 @@ body { background: var(--paper) }
 
 .page { display: grid; grid-template-columns: minmax(0, 1fr); gap: 1rem; max-width: 92rem; margin: auto; padding: 1rem 1.5rem 3rem }
 
-.masthead { display: flex; align-items: center; gap: 0.75rem }
+.masthead { display: flex; flex-wrap: wrap; align-items: center; gap: 0.5rem 0.75rem }
 .masthead img { width: 2.5rem }
-.masthead hgroup { flex: 1 }
+.masthead hgroup { flex: 1 1 17rem }
 .masthead h1 { margin: 0; font-size: 1.6rem; line-height: 1.15 }
 .masthead p { margin: 0; color: var(--muted-foreground) }
 
 .workspace { display: grid; grid-template-columns: minmax(0, 1fr) 21rem; align-items: start; gap: 1rem }
-.workspace > * { display: grid; grid-template-columns: minmax(0, 1fr); gap: 1rem }
+.screen, .workspace > aside { display: grid; margin: 0; padding: 0; grid-template-columns: minmax(0, 1fr); gap: 1rem }
 
 .overview { display: grid; grid-template-columns: minmax(0, 1fr) 18.5rem; gap: 1rem }
 
@@ -46,6 +46,7 @@ body { background: var(--paper) }
 
 .panel { padding: 0.9rem 1rem; border: 1px solid var(--border); border-radius: 12px; background: var(--card) }
 .panel > header { display: flex; flex-wrap: wrap; align-items: baseline; justify-content: space-between; gap: 0.2rem 1rem; margin-bottom: 0.6rem }
+.panel > header p { margin: 0; font-size: 0.85rem }
 .panel h2 { margin: 0; font-size: 1.15rem }
 
 .legend { display: flex; flex-wrap: wrap; gap: 0.2rem 0.9rem; margin: 0; padding: 0; list-style: none; font-size: 0.78rem; color: var(--muted-foreground) }

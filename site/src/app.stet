@@ -1,4 +1,5 @@
 // A support console for a hub in Lisbon, whose customers are awake at other times than it is.
+import widgets/tabs
 import widgets/toasts
 import widgets/tooltips
 import ./session
@@ -8,7 +9,15 @@ import ./views/queue { Queue }
 import ./views/scoreboard { Scoreboard }
 import ./views/ticket_sheet { TicketSheet }
 import ./views/time_bar { TimeBar }
+import ./views/trade_off { TradeOff }
 import ./views/world_map { WorldMap }
+
+table Screen | label: Str {
+  console    | "Console"
+  compare    | "Compare"
+}
+
+var screen = Screen.console
 
 view Page() {
   <div class="page">
@@ -18,17 +27,33 @@ view Page() {
         <h1>"Answering While They’re Awake"</h1>
         <p>"You lead a support desk in Lisbon. One badly timed reply can add a whole day."</p>
       </hgroup>
+      <tabs.Tabs
+        id="screens"
+        aria-label="Screens"
+        items={Screen.all}
+        selected={@screen}
+        on.select={@screen = value}
+      >
+        view label(tab) { {tab.label} }
+      </tabs.Tabs>
     </header>
     <TimeBar/>
     <div class="workspace">
-      <main>
-        <div class="overview"><WorldMap/><Desks/></div>
-        <Queue/>
-      </main>
+      <main><tabs.Panel id="screens" class="screen"><ScreenBody/></tabs.Panel></main>
       <aside aria-label="Results and priorities"><Scoreboard/><PrioritiesPanel/></aside>
     </div>
     if session.open_ticket is some(id) { <TicketSheet id={id}/> }
     <toasts.ToastList/>
     <tooltips.Tooltips/>
   </div>
+}
+
+view ScreenBody() {
+  match @screen {
+    :console => {
+      <div class="overview"><WorldMap/><Desks/></div>
+      <Queue/>
+    }
+    :compare => <TradeOff/>
+  }
 }

@@ -1,6 +1,6 @@
 // The week that's on the screen, and the only ways to change it.
 import ./rules/hours { day }
-import ./rules/hub { Order }
+import ./rules/hub { Hub, Order }
 import ./rules/priorities { Preset, Priorities }
 import ./rules/team { hub_hours }
 import ./rules/week { Move, Week, takeover }
@@ -34,11 +34,12 @@ pub live later_moves = @week.moves.count(move => move.at > @now)
 // The same week under each preset. These don't follow the lead's moves, so they're seldom redone.
 live untouched_week = Week { ..@week, moves: [] }
 
-pub live preset_endings =
-  Preset.all.map(preset => @untouched_week.run_on(preset.priorities).ending())
+live preset_endings = Preset.all.map(preset => @untouched_week.run_on(preset.priorities).ending())
 
 // The time bar ends on a whole day, so that it seldom changes its scale.
 pub live last_midnight = max(@ending.now.ceil_div(day), 7) * day
+
+pub fn ending_with(preset: Preset) -> Hub { @preset_endings[Int(preset)] }
 
 task play {
   run while @is_playing

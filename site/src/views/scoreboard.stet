@@ -1,5 +1,4 @@
 // Broken promises beside real days to resolution, for the whole week and so far.
-import ../rules/priorities { Preset }
 import ../rules/results { results }
 import ../session
 import ../words
@@ -7,7 +6,7 @@ import ../words
 pub view Scoreboard() {
   live whole = results(session.ending)
   live so_far = results(session.hub)
-  live oldest_first = results(session.preset_endings[Int(Preset.oldest)])
+  live oldest_first = results(session.ending_with(:oldest))
 
   <section class="panel scoreboard" aria-label="Results">
     <header>
