@@ -4,6 +4,7 @@ import widgets/toasts
 import widgets/tooltips
 import ./session
 import ./views/desks { Desks }
+import ./views/head_to_head { HeadToHead }
 import ./views/priorities_panel { PrioritiesPanel }
 import ./views/queue { Queue }
 import ./views/scoreboard { Scoreboard }
@@ -54,6 +55,6 @@ view ScreenBody() {
       <div class="overview"><WorldMap/><Desks/></div>
       <Queue/>
     }
-    :compare => <TradeOff/>
+    :compare => { <TradeOff/><HeadToHead/> }
   }
 }
