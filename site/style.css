@@ -44,10 +44,11 @@ body { background: var(--paper) }
   .masthead h1 { font-size: 1.25rem }
 }
 
-.panel { --background: var(--card); padding: 0.9rem 1rem; border: 1px solid var(--border); border-radius: 12px; background: var(--card) }
+.panel { padding: 0.9rem 1rem; border: 1px solid var(--border); border-radius: 12px; background: var(--card) }
 .panel > header { display: flex; flex-wrap: wrap; align-items: baseline; justify-content: space-between; gap: 0.2rem 1rem; margin-bottom: 0.6rem }
 .panel > header p { margin: 0; font-size: 0.85rem }
 .panel h2 { margin: 0; font-size: 1.15rem }
+.panel tr { --row-background: var(--card) }
 
 .legend { display: flex; flex-wrap: wrap; gap: 0.2rem 0.9rem; margin: 0; padding: 0; list-style: none; font-size: 0.78rem; color: var(--muted-foreground) }
 .legend li { display: flex; align-items: center; gap: 0.3rem; margin: 0 }

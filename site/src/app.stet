@@ -3,6 +3,7 @@ import widgets/tabs
 import widgets/toasts
 import widgets/tooltips
 import ./session
+import ./views/all_tickets { AllTickets }
 import ./views/desks { Desks }
 import ./views/head_to_head { HeadToHead }
 import ./views/priorities_panel { PrioritiesPanel }
@@ -16,6 +17,7 @@ import ./views/world_map { WorldMap }
 table Screen | label: Str {
   console    | "Console"
   compare    | "Compare"
+  tickets    | "All tickets"
 }
 
 var screen = Screen.console
@@ -56,5 +58,6 @@ view ScreenBody() {
       <Queue/>
     }
     :compare => { <TradeOff/><HeadToHead/> }
+    :tickets => <AllTickets/>
   }
 }

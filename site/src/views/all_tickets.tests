@@ -1,0 +1,30 @@
+import test_tabs { css, open_tab }
+
+with test_tabs
+
+test "the list has the tickets opened so far, and a search finds one by its customer" {
+  tab = open_tab("/")
+  tab.click("All tickets")
+  expect tab.is_visible("31 tickets so far")
+
+  tab.type(css("input[type=search]"), "Isla Kelly")
+  tab.press("enter")
+  expect tab.texts(css(".all-tickets tbody tr"))
+    == ["Tourist tax is missing Isla Kelly Sydney Mon 02:31 Waiting Kept 3h 29m of 16h –"]
+
+  tab.click("Tourist tax is missing, from Isla Kelly")
+  expect tab.texts(css(".stage")) == ["Waiting for an agent"]
+}
+
+test "at the end, the broken promises in the list are as many as the scoreboard says" {
+  tab = open_tab("/")
+  tab.click("Skip to the end")
+  tab.click("All tickets")
+  tab.type(css("input[type=search]"), "Broken")
+  tab.press("enter")
+  expect tab.count(css(".all-tickets tbody tr")) == 16
+
+  tab.type(css("input[type=search]"), "Ximena Campos")
+  tab.press("enter")
+  expect tab.texts(css(".all-tickets tbody td:last-child")) == ["1.00"]
+}
