@@ -1,4 +1,5 @@
 // A support console for a hub in Lisbon, whose customers are awake at other times than it is.
+import icons { Icon }
 import widgets/tabs
 import widgets/toasts
 import widgets/tooltips
@@ -6,6 +7,7 @@ import ./session
 import ./views/all_tickets { AllTickets }
 import ./views/desks { Desks }
 import ./views/head_to_head { HeadToHead }
+import ./views/new_week { NewWeek }
 import ./views/priorities_panel { PrioritiesPanel }
 import ./views/queue { Queue }
 import ./views/scoreboard { Scoreboard }
@@ -21,6 +23,7 @@ table Screen | label: Str {
 }
 
 var screen = Screen.console
+var is_choosing_week = false
 
 view Page() {
   <div class="page">
@@ -39,6 +42,9 @@ view Page() {
       >
         view label(tab) { {tab.label} }
       </tabs.Tabs>
+      <button class="ghost" on.click={@is_choosing_week = true}>
+        <Icon name={icons.calendar_plus}/>"New week"
+      </button>
     </header>
     <TimeBar/>
     <div class="workspace">
@@ -46,6 +52,7 @@ view Page() {
       <aside aria-label="Results and priorities"><Scoreboard/><PrioritiesPanel/></aside>
     </div>
     if session.open_ticket is some(id) { <TicketSheet id={id}/> }
+    if @is_choosing_week { <NewWeek on.close={@is_choosing_week = false}/> }
     <toasts.ToastList/>
     <tooltips.Tooltips/>
   </div>

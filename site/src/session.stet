@@ -1,9 +1,12 @@
 // The week that's on the screen, and the only ways to change it.
+import json { Json }
+import storage
 import ./rules/hours { day }
 import ./rules/hub { Hub, Order }
 import ./rules/priorities { Preset, Priorities }
+import ./rules/requests { Demand }
 import ./rules/team { hub_hours }
-import ./rules/week { Move, Week, takeover }
+import ./rules/week { Move, Seed, Week, WeekTime, takeover }
 
 // This week was picked to open with, since it starts with a full queue.
 const first_week = Week { seed: 47, demand: :busy }
@@ -18,8 +21,16 @@ pub table Speed | label: Str | tick: Duration | minutes: Int {
 // Time goes this much faster while the hub is closed, as there's little to watch.
 const night_speedup = 4
 
-pub var week = first_week
-pub var hub = first_week.hub_at(takeover)
+// Only the lead's place is saved, since the hub can be worked out again from that. It's read when
+// the page opens, so each tab goes its own way, and a reload picks up from the one that was used
+// last.
+data Bookmark { week: Week, now: WeekTime }
+Bookmark is Json
+
+live bookmark = storage.slot("bookmark", Bookmark { week: first_week, now: takeover })
+
+pub var week = @bookmark.value.week
+pub var hub = @week.hub_at(@bookmark.value.now)
 pub var speed = Speed.steady
 pub var is_playing = false
 pub var open_ticket: Int? = none
@@ -50,6 +61,12 @@ task play {
   }
 }
 
+task save {
+  restart on @week, @now
+
+  @bookmark.set(Bookmark { week: @week, now: @now })
+}
+
 pub fn go_to(moment: Int) {
   target = moment.clamp(takeover, @ending.now)
   if target < @now { @hub = @week.hub_at(target) } else { @week.advance(edit @hub, target) }
@@ -78,11 +95,11 @@ pub fn give(order: Order) {
 
 pub fn set_priorities(priorities: Priorities) { give(:set_priorities(priorities)) }
 
-// Goes back to the takeover, keeping today's priorities and none of the other moves.
-pub fn start_over() { open(@week.run_on(@hub.priorities), takeover) }
-
-fn open(chosen: Week, moment: Int) {
+// Starts a week from the takeover, keeping today's priorities and none of the other moves.
+pub fn start_week(seed: Seed, demand: Demand) {
+  @week = Week { seed, demand }.run_on(@hub.priorities)
+  @hub = @week.hub_at(takeover)
   @is_playing = false
-  @hub = chosen.hub_at(moment)
-  @week = chosen
 }
+
+pub fn start_over() { start_week(@week.seed, @week.demand) }

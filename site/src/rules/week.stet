@@ -8,7 +8,9 @@ import ./requests { Demand, draw_week }
 // The lead comes in on Monday morning, when there's already a queue.
 pub const takeover = 11 * hour
 
-pub type Seed = Int where 1 <= it <= 9999, "Choose a number from 1 to 9999."
+pub const max_seed = 9999
+
+pub type Seed = Int where 1 <= it <= max_seed
 
 // Even a swamped week is over long before this.
 pub type WeekTime = Int where takeover <= it <= 30 * day

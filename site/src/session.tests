@@ -1,0 +1,37 @@
+import test_tabs { css, open_tab }
+
+with test_tabs
+
+test "a reload comes back to the same moment, with the lead's moves made" {
+  tab = open_tab("/")
+  tab.click("Pin June Ellis")
+  tab.click("Payout hasn't arrived, from Putri Siregar")
+  tab.click("Hand to Haruka")
+  tab.click("Close")
+  tab.click("+1 hour")
+  tab.type("Longest wait", "7")
+  before = tab.texts(css(".clock, .workspace"))
+
+  tab.reload()
+  expect tab.texts(css(".clock, .workspace")) == before
+}
+
+test "a bookmark that can't be used gives the first week" {
+  tab = open_tab("/")
+  tab.store(
+    :local,
+    "bookmark",
+    each("\{", `{"week":{"seed":5,"demand":"busy","moves":[]},"now":99999999}`),
+  )
+  tab.reload()
+  expect tab.texts(css(".clock")) == ["Mon 11:00 in Lisbon, week 47"]
+}
+
+test "two tabs each keep their own week" {
+  first = open_tab("/")
+  second = open_tab("/")
+  first.click("Oldest first")
+  second.click("+1 hour")
+  expect first.texts(css(".clock strong, .figure")) == ["Mon 11:00", "24", "0.88"]
+  expect second.texts(css(".clock strong, .figure")) == ["Mon 12:00", "16", "0.59"]
+}
