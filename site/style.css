@@ -23,6 +23,7 @@ body { background: var(--paper) }
 .masthead { display: flex; flex-wrap: wrap; align-items: center; gap: 0.5rem 0.75rem }
 .masthead img { width: 2.5rem }
 .masthead hgroup { flex: 1 1 17rem }
+.masthead .tools { display: flex; margin-left: auto }
 .masthead h1 { margin: 0; font-size: 1.6rem; line-height: 1.15 }
 .masthead p { margin: 0; color: var(--muted-foreground) }
 

@@ -35,3 +35,27 @@ test "the week stops at its end, and can be played again" {
   tab.click("Replay")
   expect tab.texts(css(".clock strong")) == ["Mon 11:00"] and tab.is_visible("Pause")
 }
+
+test "keys move time and choose a preset, but not while someone is typing" {
+  tab = open_tab("/")
+  for key in ["n", "n", "b", "3"] { tab.press(key) }
+  expect tab.texts(css(".clock strong, .presets [aria-pressed=true]"))
+    == ["Mon 12:00", "Oldest first"]
+
+  tab.click("All tickets")
+  tab.press_in(css("input[type=search]"), "n")
+  expect tab.texts(css(".clock strong")) == ["Mon 12:00"]
+}
+
+test "the guide opens and closes" {
+  tab = open_tab("/")
+  tab.click("How it works")
+  expect tab.has_text(css("dialog"), "The hub is open 06:00–23:00")
+  tab.click("Got it")
+  expect tab.count(css("dialog")) == 0
+}
+
+test "no run of clicks breaks the page" {
+  set_time_limit(2m)
+  open_tab("/").run_random_steps(80)
+}

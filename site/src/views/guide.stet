@@ -1,0 +1,42 @@
+// How the page works, in a dialog.
+import widgets/dialog
+import widgets/shortcuts
+import ../commands { commands }
+import ../rules/team { hub_hours }
+import ../words
+
+pub view Guide(on.close) {
+  <dialog.Dialog class="guide" aria-label="How it works" on.close={on.close()}>
+    <h2 tabindex="-1" autofocus>"How it works"</h2>
+    <p>
+      "Most questions take a few exchanges. Answer Tokyo before bedtime and you hear back within "
+      "hours. Answer a little later, and you hear back tomorrow. Your agents take tickets from the "
+      "top of the queue, and you decide what puts one there. See if you can beat every preset on "
+      "both broken promises and days."
+    </p>
+    <dl class="rules">
+      <dt>"The promise"</dt>
+      <dd>
+        "Each ticket may wait on us for 4, 8 or 16 of its customer’s working hours in all. The clock "
+        "stops outside those hours, and while the customer owes a reply. A handover never resets it."
+      </dd>
+      <dt>"The queue"</dt>
+      <dd>
+        "Tickets that are about to break their promise come first, whatever you do. Then come your "
+        "pins, then promises that are already broken, and then the rest by your weights."
+      </dd>
+      <dt>"The team"</dt>
+      <dd>
+        "The hub is open {words.hours(hub_hours)}, and everyone speaks English. When nobody fluent is "
+        "on shift, an answer is translated, and takes twice as long."
+      </dd>
+      <dt>"The days"</dt>
+      <dd>
+        "They’re real ones, with nights and weekends, from the first message to the final thanks."
+      </dd>
+    </dl>
+    <h3>"Keys"</h3>
+    <shortcuts.Sheet commands={commands} class="keys"/>
+    <footer><button class="primary" on.click={on.close()}>"Got it"</button></footer>
+  </dialog.Dialog>
+}
