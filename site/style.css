@@ -4,7 +4,7 @@
 
 :root {
   --font-heading: "Iowan Old Style", "Palatino Linotype", Georgia, "Liberation Serif", serif;
-  --paper: light-dark(#f8f5ee, #12141c);
+  --paper: light-dark(#f8f5ee, #100f0e);
 
   /* Every drawing uses the same three colors for the parts of somebody's day. */
   --asleep: light-dark(#c3cbe4, #232c50);
@@ -16,35 +16,29 @@
   --waited: light-dark(#7f8db8, #8f9bc4);
 }
 
-body { background: var(--paper) }
+/* Each factor has the same color on its slider and in a ticket's score. */
+.factor-today { --factor: var(--success-mark) }
+.factor-promise { --factor: var(--primary-text) }
+.factor-waiting { --factor: light-dark(#8a4fc4, #b38ae6) }
+.factor-finish { --factor: light-dark(#0e8a9c, #4cc3d4) }
 
+html, body { background: var(--paper) }
+
+/* The frame of the page. */
 .page { display: grid; grid-template-columns: minmax(0, 1fr); gap: 1rem; max-width: 92rem; margin: auto; padding: 1rem 1.5rem 3rem }
 
 .masthead { display: flex; flex-wrap: wrap; align-items: center; gap: 0.5rem 0.75rem }
 .masthead img { width: 2.5rem }
 .masthead hgroup { flex: 1 1 17rem }
-.masthead .tools { display: flex; margin-left: auto }
 .masthead h1 { margin: 0; font-size: 1.6rem; line-height: 1.15 }
 .masthead p { margin: 0; color: var(--muted-foreground) }
+.masthead .tools { display: flex; margin-left: auto }
 
 .workspace { display: grid; grid-template-columns: minmax(0, 1fr) 21rem; align-items: start; gap: 1rem }
-.screen, .workspace > aside { display: grid; margin: 0; padding: 0; grid-template-columns: minmax(0, 1fr); gap: 1rem }
-
+.screen, .workspace > aside { display: grid; grid-template-columns: minmax(0, 1fr); gap: 1rem; margin: 0; padding: 0 }
 .overview { display: grid; grid-template-columns: minmax(0, 1fr) 18.5rem; gap: 1rem }
 
-@media (max-width: 56rem) {
-  .overview { grid-template-columns: minmax(0, 1fr) }
-}
-
-@media (max-width: 72rem) {
-  .workspace { grid-template-columns: minmax(0, 1fr) }
-}
-
-@media (max-width: 40rem) {
-  .page { padding-inline: 0.75rem }
-  .masthead h1 { font-size: 1.25rem }
-}
-
+/* Parts that several views share. */
 .panel { padding: 0.9rem 1rem; border: 1px solid var(--border); border-radius: 12px; background: var(--card) }
 .panel > header { display: flex; flex-wrap: wrap; align-items: baseline; justify-content: space-between; gap: 0.2rem 1rem; margin-bottom: 0.6rem }
 .panel > header p { margin: 0; font-size: 0.85rem }
@@ -59,12 +53,26 @@ body { background: var(--paper) }
 .legend .working { --swatch: var(--working) }
 .legend .deadline::before { width: 3px; background: var(--destructive) }
 
-/* A factor has the same color on its slider and in a ticket's score. */
-.factor-today { --factor: var(--success-mark) }
-.factor-promise { --factor: var(--primary) }
-.factor-waiting { --factor: light-dark(#8a4fc4, #b38ae6) }
-.factor-finish { --factor: light-dark(#0e8a9c, #4cc3d4) }
-
 /* A button that can be clicked anywhere in the row that it's in. */
 .covers-row { position: static }
 .covers-row::after { content: ""; position: absolute; inset: 0 }
+
+@media (min-width: 72.01rem) and (min-height: 56rem) {
+  .workspace > aside { position: sticky; top: 3.75rem }
+}
+
+@media (max-width: 72rem) {
+  .workspace { grid-template-columns: minmax(0, 1fr) }
+  .workspace > aside { grid-template-columns: repeat(auto-fit, minmax(min(19rem, 100%), 1fr)) }
+  .workspace[data-screen="console"] > aside { order: -1 }
+}
+
+@media (max-width: 56rem) {
+  .overview { grid-template-columns: minmax(0, 1fr) }
+}
+
+@media (max-width: 40rem) {
+  .page { gap: 0.75rem; padding-inline: 0.75rem }
+  .masthead h1 { font-size: 1.25rem }
+  .masthead p { font-size: 0.85rem }
+}

@@ -36,7 +36,7 @@ view Page() {
   >
     <Masthead/>
     <TimeBar/>
-    <div class="workspace">
+    <div class="workspace" data-screen={@screen}>
       <main><tabs.Panel id="screens" class="screen"><ScreenBody/></tabs.Panel></main>
       <aside aria-label="Results and priorities"><Scoreboard/><PrioritiesPanel/></aside>
     </div>

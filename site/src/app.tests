@@ -59,3 +59,17 @@ test "no run of clicks breaks the page" {
   set_time_limit(2m)
   open_tab("/").run_random_steps(80)
 }
+
+test "every screen fits a phone, where the sliders fold away" {
+  set_time_limit(2m)
+  tab = open_tab("/")
+  tab.resize(360, 740)
+  expect not tab.is_visible(css(".sliders"))
+  tab.click("Fine-tune")
+  expect tab.is_visible(css(".sliders"))
+
+  for screen in Screen.all {
+    tab.click(screen.label)
+    expect not tab.overflows_horizontally(css("html"))
+  }
+}

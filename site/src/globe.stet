@@ -82,7 +82,7 @@ fn edge_of_night(x: F64, now: Int) -> F64 {
 // The outline of the night. It overhangs the map, so that its soft edge only shows at dusk and
 // dawn.
 pub fn night(now: Int) -> Text {
-  var path = "M{width + 20.0} -20H-20"
+  var path = "M{width + 20.0} -80H-20"
   for step in 0..=91 {
     x = F64(step) * 4.0 - 20.0
     path.add("L{x} {edge_of_night(x, now).to_fixed(1)}")

@@ -13,3 +13,11 @@ h3 { display: flex; align-items: center; gap: 0.3rem; margin: 0.9rem 0 0; font: 
 
 footer { display: grid; gap: 0.4rem; margin-top: 0.8rem; padding-top: 0.7rem; border-top: 1px solid var(--border); color: var(--muted-foreground) }
 .alert { margin: 0.7rem 0 0; font-size: 0.85rem }
+
+/* On a narrow screen the panel can sit above the queue, so its sliders are folded away. */
+.fine-tune { display: none; width: 100%; margin-top: 0.4rem }
+
+@media (max-width: 72rem) {
+  .fine-tune { display: flex }
+  .folded { display: none }
+}

@@ -6,6 +6,7 @@ import ../session
 import ../words
 
 pub view PrioritiesPanel() {
+  var is_tuning = false
   live priorities = session.hub.priorities
 
   <section class="panel priorities" aria-label="Priorities">
@@ -20,10 +21,19 @@ pub view PrioritiesPanel() {
         </button>
       }
     </div>
-    <h3><Icon name={icons.lock}/>"Always first"</h3>
-    <WarningSlider priorities={@priorities}/>
-    <h3>"Then, by weight"</h3>
-    for factor in Factor.all { <WeightSlider factor={factor} priorities={@priorities}/> }
+    <button
+      class="ghost fine-tune"
+      aria-expanded={@is_tuning}
+      on.click={@is_tuning = not @is_tuning}
+    >
+      <Icon name={icons.sliders_horizontal}/>"Fine-tune"
+    </button>
+    <div class="sliders" class.folded={not @is_tuning}>
+      <h3><Icon name={icons.lock}/>"Always first"</h3>
+      <WarningSlider priorities={@priorities}/>
+      <h3>"Then, by weight"</h3>
+      for factor in Factor.all { <WeightSlider factor={factor} priorities={@priorities}/> }
+    </div>
     if session.now > takeover { <StartOver/> }
     if session.later_moves > 0 {
       <p class="alert warning">
@@ -48,7 +58,7 @@ view WarningSlider(priorities: Priorities) {
       value={priorities.warning}
       on.input={session.set_priorities(Priorities { ..priorities, warning: value })}
     />
-    <small>"Has this little of our opening time to spare"</small>
+    <small>"Has only this long to spare, in the hub’s open hours"</small>
   </label>
 }
 

@@ -4,7 +4,7 @@ small { color: var(--muted-foreground) }
 
 .headings, .ticket {
   display: grid;
-  grid-template-columns: 1.4rem minmax(0, 1fr) minmax(7rem, 20%) 9.5rem 9.75rem 2rem;
+  grid-template-columns: 1.4rem minmax(0, 1fr) minmax(7rem, 18%) 8.5rem 9.25rem 2rem;
   align-items: center;
   gap: 0.25rem 0.9rem;
 }
@@ -19,6 +19,7 @@ small { color: var(--muted-foreground) }
 
 .title, .about small { display: flex; flex-wrap: wrap; align-items: center; gap: 0 0.5rem }
 .subject { width: auto; font-weight: 600 }
+.badge { box-shadow: inset 0 0 0 1px currentColor }
 .translated { display: inline-flex; align-items: center; gap: 0.2rem; color: var(--primary-text) }
 
 .outlook { display: grid; color: var(--muted-foreground) }
@@ -35,5 +36,6 @@ small { color: var(--muted-foreground) }
   .ticket > :global(.strip) { grid-area: 2 / 2 / 3 / 5 }
   .pin { grid-area: 1 / 4 }
   .outlook { grid-area: 3 / 2 }
+  .outlook::before { content: "Reply today"; font-size: 0.72rem }
   .clock-cell { grid-area: 3 / 3 / 4 / 5 }
 }

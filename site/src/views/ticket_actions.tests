@@ -35,7 +35,7 @@ test "handing a ticket over, and then over again, leaves its clock as it was" {
   expect tab.is_disabled("Hand to Duarte")
   tab.click("Hand to Haruka")
   expect tab.texts(css(".stage")) == ["Haruka is translating"]
-  expect tab.texts(css(".promise-fact")) == ["1h 59m of 8h stopped, due Tue 07:31"]
+  expect tab.texts(css(".promise-fact")) == ["1h 59m of 8h stopped, due Tue 07:31 in Lisbon"]
   expect tab.texts(css(".handover"))
     == ["Duarte handed over an unfinished answer. The clock wasn’t reset."]
 }

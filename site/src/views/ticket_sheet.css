@@ -1,6 +1,6 @@
 .ticket-sheet { width: min(34rem, 100vw); max-width: none }
 
-header { display: flex; align-items: start; justify-content: space-between; gap: 1rem }
+header { display: flex; flex-wrap: nowrap; align-items: start; justify-content: space-between; gap: 1rem }
 h2 { margin: 0 }
 .customer { margin: 0.2rem 0 0; color: var(--muted-foreground) }
 

@@ -2,6 +2,7 @@
 import icons { Icon }
 import widgets/dialog
 import ../notes
+import ../rules/team { hub_hours }
 import ../rules/ticket { Ticket }
 import ../session
 import ../words
@@ -52,10 +53,19 @@ view Facts(ticket: Ticket, now: Int) {
       <dd class="stage">{notes.on_stage(ticket)}</dd>
     </div>
     <div>
-      <dt>"{ticket.request.plan.label} promise (Lisbon time)"</dt>
+      <dt>"{ticket.request.plan.label} promise"</dt>
       <dd class="promise-fact">
         <PromiseMeter promise={ticket.promise} now={now}/>
-        <small>{notes.on_clock(ticket.promise, now)}</small>
+        <small>
+          {notes.on_clock(ticket.promise, now)}
+          if ticket.promise.deadline() is some(due) and now <= due {
+            if hub_hours.includes(due) {
+              " in Lisbon"
+            } else {
+              " in Lisbon, while the hub is closed"
+            }
+          }
+        </small>
       </dd>
     </div>
     <div>

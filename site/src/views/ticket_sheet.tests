@@ -11,7 +11,7 @@ test "a ticket's sheet has its facts and its conversation so far" {
     == ["Isla Kelly writes in English from Sydney, where it’s Mon 22:00."]
   expect tab.texts(css(".facts dd")) == [
     "Waiting for an agent",
-    "3h 29m of 16h stopped, due Wed 02:31",
+    "3h 29m of 16h stopped, due Wed 02:31 in Lisbon, while the hub is closed",
     "Up 07:30–22:00 At work 09:00–17:00",
     "Replies in about 2h, if awake",
   ]

@@ -26,3 +26,16 @@ input::-webkit-slider-runnable-track { height: 100%; background: none }
 input::-moz-range-track { background: none }
 input::-webkit-slider-thumb { appearance: none; width: 6px; height: 2.75rem; margin-top: -0.25rem; border: 0; border-radius: 3px; background: var(--primary); box-shadow: 0 0 0 2px var(--background) }
 input::-moz-range-thumb { width: 6px; height: 2.75rem; border: 0; border-radius: 3px; background: var(--primary) }
+
+@media (min-width: 72.01rem) {
+  .time-bar { position: sticky; top: 0; z-index: 5; margin-block: -0.5rem; padding-block: 0.5rem; background: var(--paper) }
+}
+
+@media (max-width: 40rem) {
+  .time-bar { column-gap: 0.4rem }
+  .clock { flex: 1 1 50% }
+  .skip { order: 1 }
+  .buttons { order: 2; flex: 1 1 100% }
+  .buttons > * { flex: 1 }
+  .scrubber { order: 3 }
+}

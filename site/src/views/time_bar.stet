@@ -28,7 +28,11 @@ pub view TimeBar() {
       </select>
     </div>
     <Scrubber/>
-    <button class="ghost" disabled={session.is_over} on.click={session.go_to(session.ending.now)}>
+    <button
+      class="ghost skip"
+      disabled={session.is_over}
+      on.click={session.go_to(session.ending.now)}
+    >
       <Icon name={icons.skip_forward}/>"Skip to the end"
     </button>
   </section>

@@ -16,4 +16,8 @@ figure { display: grid; margin: 0; font-size: 0.75rem; color: var(--muted-foregr
 .point.yours { width: 2.1rem; height: 2.1rem; background: none; border: 3px solid var(--warning-mark); color: var(--warning) }
 .point.yours span { position: absolute; bottom: calc(100% + 3px) }
 
+@media (max-width: 40rem) {
+  .runs :global(th), .runs :global(td) { padding-inline: 0.15rem; font-size: 0.82rem }
+}
+
 .run-name.yours { font-weight: 700; color: var(--warning) }

@@ -1,5 +1,5 @@
 .map { position: relative; display: grid; align-items: center; border-radius: 12px; background: #2f69b3; color: white; overflow: hidden }
-.map > p { position: absolute; left: 42%; bottom: 0.4rem; margin: 0; font-size: 0.72rem; color: #e6eeff }
+.map > p { position: absolute; left: 35%; bottom: 0.4rem; margin: 0; font-size: 0.72rem; color: #e6eeff }
 .frame { position: relative; width: 100% }
 svg { position: absolute; inset: 0; width: 100%; height: 100%; overflow: visible }
 
@@ -19,6 +19,9 @@ svg { position: absolute; inset: 0; width: 100%; height: 100%; overflow: visible
 /* Berlin's name goes beside its dot, to keep clear of Cairo and the routes. */
 .place[data-city="berlin"] b { position: absolute; left: 100%; bottom: 50% }
 .place[data-city="berlin"] small { position: absolute; left: 100%; top: 50% }
+
+/* San Francisco's goes above, to keep clear of Mexico City. */
+.place[data-city="san_francisco"] b { position: absolute; left: -1.2rem; bottom: 100% }
 
 @media (max-width: 36rem) {
   .place { font-size: 0.6rem; translate: -50% -0.5rem }
