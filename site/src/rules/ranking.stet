@@ -100,7 +100,7 @@ fn Standing.urgency(self) -> Int {
 // The harm would be a promise that breaks without warning. One that's still whole, and would be
 // broken by waiting out the warning, always counts as about to break.
 pub proof fn no_promise_breaks_unannounced(ticket: Ticket, warning: Int, now: Int, later: Int) {
-  require ticket.promise.since <= now <= later <= now + warning and ticket.minutes_left >= 0
+  require ticket.promise.since <= now <= later <= now + warning
   claim if not ticket.promise.is_broken(now) and ticket.promise.is_broken(later) {
     is_about_to_break(ticket, warning, now)
   }

@@ -36,6 +36,25 @@ test "a ticket about to break outranks a quick, pinned one, whatever the priorit
   expect order([quick, urgent], priorities, 11 * hour + 30) == [1, 0]
 }
 
+test "the bands keep their order, and the sooner deadline goes first" {
+  var pinned = opened(request(:san_francisco, :payout, 10 * hour))
+  pinned.set_pinned(true)
+  tickets = [
+    opened(request(:berlin, :invoice, 11 * hour)),
+    opened(request(:tokyo, :payout, hour, plan: :priority)),
+    pinned,
+    opened(request(:berlin, :invoice, 8 * hour + 30, plan: :priority)),
+    opened(request(:berlin, :moving_in, 8 * hour, plan: :priority)),
+  ]
+
+  expect order(tickets, Preset.quickest.priorities, 11 * hour) == [4, 3, 2, 1, 0]
+}
+
+test "with no weights at all, the longest wait goes first" {
+  tickets = [opened(request(:berlin, :tax, 10 * hour)), opened(request(:berlin, :tax, 9 * hour))]
+  expect order(tickets, Priorities {}, 11 * hour) == [1, 0]
+}
+
 test "the warning allows for the writing, and lasts up to the deadline" {
   ticket = opened(request(:berlin, :invoice, 8 * hour, plan: :priority))
   expect band_of(ticket, 60, 10 * hour + 49) == :in_time

@@ -1,6 +1,7 @@
 import ./hours { hour }
 import ./priorities { Preset }
 import ./samples { request }
+import ./week { Week }
 
 test "an open ticket's broken promise counts, but its time doesn't until it's resolved" {
   var hub = Hub(
@@ -38,4 +39,11 @@ test "answering the customer who's about to go to bed saves them a night" {
   oldest.finish()
   expect savings(awake, oldest)
     == [Saving { id: 2, minutes: 9 * hour + 10 }, Saving { id: 1, minutes: -10 }]
+}
+
+test "Awake first beats Oldest first on both counts, in one week after another" {
+  week = Week { seed: each(1, 2, 3, 4, 5), demand: :busy }
+  awake = results(week.run_on(Preset.awake.priorities).ending())
+  oldest = results(week.run_on(Preset.oldest.priorities).ending())
+  expect awake.minutes < oldest.minutes and awake.broken <= oldest.broken
 }

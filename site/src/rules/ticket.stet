@@ -31,7 +31,7 @@ pub type Ticket {
   pub readonly promise: Promise,
   pub readonly answers_sent: Int,
   // What a fluent agent would need to finish the answer that's owed.
-  pub readonly minutes_left: Int,
+  pub readonly minutes_left: Size,
   pub readonly is_pinned: Bool,
   pub readonly events: List<Event>,
 }
