@@ -11,14 +11,15 @@ pub view Guide(on.close) {
     <p>
       "Most questions take a few exchanges. Answer Tokyo before bedtime and you hear back within "
       "hours. Answer a little later, and you hear back tomorrow. Your agents take tickets from the "
-      "top of the queue, and you decide what puts one there. See if you can beat every preset on "
+      "top of the queue, and you decide what puts one there. See if you can beat Awake first on "
       "both broken promises and days."
     </p>
     <dl class="rules">
       <dt>"The promise"</dt>
       <dd>
         "Each ticket may wait on us for 4, 8 or 16 of its customer’s working hours in all. The clock "
-        "stops outside those hours, and while the customer owes a reply. A handover never resets it."
+        "stops outside those hours, and while the customer owes a reply. A handover never resets it. "
+        "A few promises can’t be saved, since they start and run out while the hub is closed."
       </dd>
       <dt>"The queue"</dt>
       <dd>
