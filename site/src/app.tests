@@ -19,6 +19,14 @@ test "the clock runs at the chosen speed, and stops when paused" {
   expect tab.texts(css(".clock strong")) == ["Mon 14:10"]
 }
 
+test "the night passes four times as fast" {
+  tab = open_tab("/")
+  tab.type("Time of the week", "1440")
+  tab.click("Play")
+  wait(1s)
+  expect tab.texts(css(".clock strong")) == ["Tue 04:00"]
+}
+
 test "time can be dragged either way, but not to before the lead came in" {
   tab = open_tab("/")
   tab.type("Time of the week", "3000")

@@ -19,6 +19,16 @@ test "each desk says what its agent is doing, and who's translating" {
   expect tab.texts(css(".doing"))[1..4] == ["Gone home", "Translating for Cairo, 18m left", "Free"]
 }
 
+test "a desk's bar fills as its answer is written" {
+  tab = open_tab("/")
+  bar = css(".desk:nth-child(4) .progress div")
+  expect tab.attribute(bar, "style") == "width: 0%;"
+
+  // Duarte is then 15 minutes into 28.
+  tab.type("Time of the week", "675")
+  expect tab.attribute(bar, "style") == "width: 53%;"
+}
+
 test "the weekend has its own team" {
   tab = open_tab("/")
   tab.type("Time of the week", "{5 * day}")

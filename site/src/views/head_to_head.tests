@@ -40,3 +40,13 @@ test "each city has its own share of both weeks" {
     "Sydney 21 3 / 4 0.72 / 1.17",
   ]
 }
+
+test "the cities' bars are drawn to one scale, which the slowest fills" {
+  tab = open_tab("/")
+  tab.click("Compare")
+
+  // Tokyo takes 0.91 days in the lead's week, which is 64% of its 1.41 in the other.
+  tokyo = ".cities tbody tr:nth-child(8) .bars"
+  expect tab.attribute(css("{tokyo} div:last-child"), "style") == "width: 100%;"
+  expect (tab.attribute(css("{tokyo} div:first-child"), "style") else "").starts_with("width: 64.")
+}

@@ -32,6 +32,11 @@ test "a strip shows the customer's next 24 hours, and where the promise breaks" 
   expect tab.attribute(css(".ticket:nth-child(11) .deadline"), "x1") == "570"
 }
 
+test "a promise's meter is as full as its clock" {
+  // Greta has used 135 of 240 minutes.
+  expect open_tab("/").attribute(css(".ticket:first-child .meter div"), "style") == "width: 56%;"
+}
+
 test "the queue says so when it's empty" {
   tab = open_tab("/")
   expect not tab.is_visible("Nobody is waiting for an agent.")

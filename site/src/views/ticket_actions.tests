@@ -28,6 +28,7 @@ test "a pin moves a ticket up, but never past one that's about to break" {
 test "handing a ticket over, and then over again, leaves its clock as it was" {
   tab = open_tab("/")
   tab.click(putri)
+  expect tab.texts(css(".agents small"))[3] == "By translation, sets a draft aside"
   tab.click("Hand to Duarte")
   expect tab.texts(css(".stage")) == ["Duarte is translating"]
   expect tab.is_visible("Duarte has it now. Its clock still reads 1h 59m.")
