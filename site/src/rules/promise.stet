@@ -71,7 +71,6 @@ pub fn Promise.start_waiting(edit self, now: Int) {
   prove @banked == @used(now)
   @is_waiting = true
   @since = now
-  proof count_same(range_list(0, now), m => (old self).counts(m), m => @counts(m))
 }
 
 // The hub has answered.
