@@ -16,8 +16,9 @@ pub table Band   | label: Str {
 // A waiting ticket's place. `score` is the sum of its factors, each times the lead's weight.
 pub data Standing { id: Int, band: Band, deadline: Int?, score: Int, waiting_since: Int }
 
+// While the hub is closed, this goes by who'll be in when it opens.
 pub fn needs_translation(ticket: Ticket, now: Int) -> Bool {
-  not has_fluent_agent(ticket.language(), now)
+  not has_fluent_agent(ticket.language(), hub_hours.after(now, 0))
 }
 
 pub fn time_to_write(ticket: Ticket, now: Int) -> Int {

@@ -69,3 +69,9 @@ test "a promise that runs out overnight is about to break before the hub closes"
   expect band_of(ticket, 60, 21 * hour + 49) == :in_time
   expect band_of(ticket, 60, 21 * hour + 50) == :about_to_break
 }
+
+test "overnight, a ticket only needs translation if nobody on the morning shift is fluent" {
+  expect not needs_translation(opened(request(:sydney, :tax, hour)), 2 * hour)
+  expect not needs_translation(opened(request(:tokyo, :tax, hour)), 2 * hour)
+  expect needs_translation(opened(request(:jakarta, :tax, hour)), 2 * hour)
+}
