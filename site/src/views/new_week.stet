@@ -22,7 +22,7 @@ pub view NewWeek(on.close) {
         "Week number"
         <input inputmode="numeric" aria-label="Week number" value={edit @seed}/>
         <small class.danger={@seed is none}>
-          "From 1 to {max_seed}. A number always brings the same customers."
+          "From 1 to {max_seed}. The same choices bring the same customers."
         </small>
       </label>
       <label>
