@@ -18,6 +18,10 @@ test "San Francisco's day ends when the hub closes" {
   expect outlook(sam, 10, day + hour) == :too_late
 }
 
+test "before the hub opens, Tokyo still has its afternoon ahead" {
+  expect outlook(request(:tokyo, :tax, 0).customer, 10, 4 * hour) == :likely(100, 13 * hour)
+}
+
 test "the chance is the share of possible replies that come before the day ends" (
   start: u16,
   city: City,
