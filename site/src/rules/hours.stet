@@ -4,6 +4,10 @@
 pub const hour = 60
 pub const day = 24 * hour
 
+// How long something takes. Nothing is instant, so a message is never due at the moment that it's
+// set going.
+pub type Minutes = Int where it >= 1
+
 // The minutes from one moment up to another.
 pub data Span { from: Int, to: Int }
 

@@ -25,10 +25,15 @@ pub type Hub {
   pub readonly tickets: List<Ticket>,
 }
   claim every ticket in @tickets { ticket.promise.since <= @now }
+  // Every message that was due by now has been delivered.
+  claim every ticket in @tickets { ticket.is_quiet_before(@now + 1) }
 
 pub fn Hub.new(requests: [Request], priorities: Priorities) -> Hub {
-  var hub = Hub { now: 0, priorities, tickets: requests.map(request => Ticket(request)) }
-  hub.settle()
+  var tickets = requests.map(request => Ticket(request))
+  for edit ticket in tickets { settle(edit ticket, 0) }
+
+  var hub = Hub { now: 0, priorities, tickets }
+  hub.dispatch()
   hub
 }
 
@@ -133,10 +138,9 @@ fn Hub.hand_over(edit self, id: Int, agent: Agent) {
 
 // Moves on to `end`, stopping at each moment when something happens.
 pub fn Hub.run_until(edit self, end: Int) {
-  while @now < end {
-    @now = min(@next_change(), end)
-    @settle()
-  }
+  claim @now == max(old @now, end)
+
+  while @now < end { @step_to(min(@next_change(), end)) }
 }
 
 // Moves on until the last ticket is resolved.
@@ -145,31 +149,39 @@ pub fn Hub.finish(edit self) {
 }
 
 fn Hub.next_change(self) -> Int {
-  claim result > @now
+  claim result > @now and every ticket in @tickets { ticket.is_quiet_before(result) }
 
   var soonest = next_shift_change(@now)
   for ticket in @tickets {
     if ticket.next_change() is some(moment) { soonest = min(soonest, moment) }
   }
 
-  max(soonest, @now + 1)
+  soonest
 }
 
-// Does all that's due at this moment. An answer that's finished as the shift ends is still sent.
-fn Hub.settle(edit self) {
+// Jumps to a moment before which nothing happens, and does all that's due then.
+fn Hub.step_to(edit self, moment: Int) {
+  proved require moment > @now and every ticket in @tickets { ticket.is_quiet_before(moment) }
+
   // No message, change of shift or new assignment makes any clock jump.
-  claim @now == old @now and @tickets.size == old @tickets.size
+  claim @now == moment and @tickets.size == old @tickets.size
   claim every id, ticket in @tickets {
-    ticket.promise.used(@now) == (old @tickets)[id].promise.used(@now)
+    ticket.promise.used(moment) == (old @tickets)[id].promise.used(moment)
   }
 
-  now = @now
-  for edit ticket in @tickets {
-    if ticket.next_change() is some(moment) and moment <= now { ticket.deliver(now) }
-    if ticket.stage is :writing(draft) and not draft.agent.is_on_shift(now) { ticket.put_down(now) }
-  }
-
+  @now = moment
+  for edit ticket in @tickets { settle(edit ticket, moment) }
   @dispatch()
+}
+
+// Does what's due for one ticket. An answer that's finished as the shift ends is still sent.
+fn settle(edit ticket: Ticket, now: Int) {
+  proved require ticket.promise.since <= now and ticket.is_quiet_before(now)
+  claim ticket.promise.since <= now and ticket.is_quiet_before(now + 1)
+  claim ticket.promise.used(now) == (old ticket).promise.used(now)
+
+  if ticket.next_change() == now { ticket.deliver(now) }
+  if ticket.stage is :writing(draft) and not draft.agent.is_on_shift(now) { ticket.put_down(now) }
 }
 
 // Gives each free agent their next ticket.

@@ -23,6 +23,15 @@ test "a ticket that comes overnight waits for the morning shift" {
   expect hub.now == 7 * hour + 10 and hub.tickets[0].promise.used(hub.now) == 4 * hour + 10
 }
 
+test "each message is delivered on its very minute, however far the hub jumps" {
+  var hub = Hub([request(:berlin, :locked_out, 9 * hour + 7), request(:tokyo, :invoice, 0)], oldest)
+  expect hub.tickets[1].stage is :queued
+
+  hub.run_until(day)
+  expect hub.tickets[0].events.map(event => event.at - 9 * hour) == [7, 17, 77, 91, 151]
+  expect hub.tickets.map(ticket => ticket.promise.used(day)) == [10 + 14, 6 * hour + 10]
+}
+
 test "a draft is handed over when its writer's shift ends, and the clock runs on" {
   var hub = Hub([request(:cairo, :emails, 13 * hour + 50)], oldest)
   hub.run_until(14 * hour)

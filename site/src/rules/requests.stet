@@ -2,7 +2,7 @@
 // week starts, so any two ways of running the hub meet exactly the same people.
 import random
 import ./cities { City }
-import ./hours { Hours, day, hour }
+import ./hours { Hours, Minutes, day, hour }
 import ./names { name_in }
 import ./topics { Topic }
 
@@ -30,8 +30,8 @@ pub data Request {
   topic: Topic,
   plan: Plan,
   opens_at: Int,
-  reply_times: List<Int>,
-}
+  reply_times: List<Minutes>,
+} where opens_at >= 0
 
 // The tickets that are opened from Monday to Friday, Lisbon time, in order.
 pub fn draw_week(seed: Int, demand: Demand) -> List<Request> {
@@ -56,7 +56,7 @@ fn draw_request(edit rng: random.Rng, city: City, name: Str) -> Request {
   hours = if rng.chance(0.8) { customer.working } else { customer.waking }
   opens_at = hours.after(0, rng.below(hours.minutes_between(0, 5 * day)))
 
-  var reply_times = List<Int>()
+  var reply_times = List<Minutes>()
   for _ in topic.script() {
     reply_times.push(customer.pace / 2 + rng.below(customer.pace + 1))
   }

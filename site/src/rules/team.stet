@@ -43,6 +43,8 @@ pub fn Agent.may_answer(self, language: Language, now: Int) -> Bool {
 
 // The next moment after `now` at which somebody's shift starts or ends.
 pub fn next_shift_change(now: Int) -> Int {
+  claim result > now
+
   changes = Agent.all.map(agent => {
     if agent.is_on_shift(now) { agent.shift().next_end(now) } else { agent.shift().after(now, 0) }
   })

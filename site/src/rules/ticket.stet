@@ -38,8 +38,16 @@ pub type Ticket {
   // The clock is the customer's own, and runs just while the hub owes an answer.
   claim @promise.hours == @request.customer.working and @promise.allowed == @request.plan.allowed
   claim @promise.is_waiting == (@stage is :queued | :writing(_))
+  claim if @promise.is_waiting { @minutes_left >= 1 }
+  // It has run just from each question in the conversation to its answer.
+  claim every event in @events {
+    event.what is :handed_over(_) | :thanked or event.at <= @promise.since
+  }
+  claim every moment: Int { @unanswered_at(moment) == Int(@promise.waited_at(moment)) }
 
 pub fn Ticket.new(request: Request) -> Ticket {
+  claim result.request == request and result.stage is :unsent
+
   Ticket {
     request,
     stage: :unsent,
@@ -49,6 +57,11 @@ pub fn Ticket.new(request: Request) -> Ticket {
     is_pinned: false,
     events: [],
   }
+}
+
+spec fn Ticket.unanswered_at(self, moment: Int) -> Int {
+  @events.count(event => event.what is :asked(_) and event.at <= moment)
+    - @events.count(event => event.what is :answered(..) and event.at <= moment)
 }
 
 pub fn Ticket.language(self) -> Language { @request.customer.city.language }
@@ -73,10 +86,45 @@ pub fn Ticket.next_change(self) -> Int? {
   }
 }
 
+// Whether the next message, if one is on its way, is due no earlier than this moment.
+pub spec fn Ticket.is_quiet_before(self, moment: Int) -> Bool {
+  match @stage {
+    :unsent => moment <= @request.opens_at
+    :writing(draft) => moment <= draft.done_at
+    :with_customer(replies_at) => moment <= replies_at
+    :queued | :resolved(_) => true
+  }
+}
+
 // Delivers the message that's due, whether it's the customer's or the agent's.
 pub fn Ticket.deliver(edit self, now: Int) {
   require now >= @promise.since
+
+  // No message is ever delivered early or late.
+  proved require @is_quiet_before(now) and not @is_quiet_before(now + 1)
   claim @promise.since <= now and @promise.used(now) == (old @promise).used(now)
+  claim @is_quiet_before(now + 1)
+
+  // The conversation gains that message, dated now. Thanks only come once every answer is sent.
+  claim match old @stage {
+    :writing(draft) =>
+      @events == old @events + [Event { at: now, what: :answered(old @answers_sent, draft) }]
+    else => if old @answers_left() == 0 {
+      @events == old @events + [Event { at: now, what: :thanked }] and @stage == :resolved(now)
+    } else {
+      @events == old @events + [Event { at: now, what: :asked(@answers_sent) }]
+        and @stage is :queued
+    }
+  }
+
+  // The reply to an answer is due once the customer has been awake for as long as they take.
+  claim if old @stage is :writing(_) {
+    @answers_sent == old @answers_sent + 1
+      and @stage is :with_customer(replies_at)
+      and @request.customer.waking.includes(replies_at)
+      and @request.customer.waking.minutes_between(now, replies_at)
+        == @request.reply_times[old @answers_sent]
+  }
 
   match @stage {
     :unsent | :with_customer(_) => @receive(now)
@@ -124,6 +172,7 @@ pub fn Ticket.pick_up(edit self, agent: Agent, now: Int) {
 
 // An agent leaves an answer unfinished, and it goes back to the queue for someone else.
 pub fn Ticket.put_down(edit self, now: Int) {
+  proved require @is_quiet_before(now + 1)
   claim identical(@promise, old @promise) and identical(@request, old @request)
   claim @stage is :queued
 

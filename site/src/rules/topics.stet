@@ -1,7 +1,8 @@
 // What people write in about. The hub supports a booking service for small guesthouses.
+import ./hours { Minutes }
 
 // One question and its answer, which takes a fluent agent `minutes` to look into and write.
-pub data Exchange { question: Text, answer: Text, minutes: Size }
+pub data Exchange { question: Text, answer: Text, minutes: Minutes }
 
 pub table Topic  | subject: Str {
   invoice        | "Copy of last month's invoice"
@@ -20,7 +21,7 @@ pub fn Topic.script(self) -> read List<Exchange> { scripts[Int(self)] }
 
 const scripts: List<List<Exchange>> = Topic.all.map(write_script)
 
-fn ask(question: Str, answer: Str, minutes: Size) -> Exchange {
+fn ask(question: Str, answer: Str, minutes: Minutes) -> Exchange {
   Exchange { question, answer, minutes }
 }
 
