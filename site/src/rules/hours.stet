@@ -58,6 +58,9 @@ pub fn Hours.after(self, start: Int, minutes: Int) -> Int {
   require minutes >= 0
   claim result >= start and @includes(result)
   claim @minutes_between(start, result) == minutes
+  claim if minutes == 0 {
+    every moment in start..result { not @includes(moment) }
+  }
 
   total = @total_before(start) + minutes
   length = @to - @from
@@ -65,11 +68,23 @@ pub fn Hours.after(self, start: Int, minutes: Int) -> Int {
   found = date * day + @from + total.floor_mod(length) - @offset
   prove (found + @offset).floor_div(day) == date
   prove @total_before(found) == total
+  prove found >= start
+  proof totals_count(self, start, found)
+  prove range_list(start, found).count(moment => @includes(moment)) == minutes
+  prove if minutes == 0 {
+    range_list(start, found).all(moment => not @includes(moment))
+  }
+
+  prove every moment in start..found { range_list(start, found)[moment - start] == moment }
   found
 }
 
 // The end of the stretch that this moment is in, or else of the next one.
 pub fn Hours.next_end(self, moment: Int) -> Int {
+  claim result > @after(moment, 0)
+  claim every minute in @after(moment, 0)..result { @includes(minute) }
+  claim if @to - @from < day { not @includes(result) }
+
   inside = @after(moment, 0)
   inside + @to - (inside + @offset).floor_mod(day)
 }

@@ -2,7 +2,7 @@
 import ./priorities { Priorities }
 import ./ranking { Standing, is_about_to_break, rank, standing }
 import ./requests { Request }
-import ./team { Agent, next_shift_change }
+import ./team { Agent, has_same_team, next_shift_change }
 import ./ticket { Ticket }
 
 // What the team lead can tell the hub to do.
@@ -27,8 +27,22 @@ pub type Hub {
   claim every ticket in @tickets { ticket.promise.since <= @now }
   // Every message that was due by now has been delivered.
   claim every ticket in @tickets { ticket.is_quiet_before(@now + 1) }
+  // Nobody has spent a minute on a draft outside their shift, or writes two at once.
+  claim every ticket in @tickets { ticket.is_in_shift_through(@now) }
+  claim every id, ticket in @tickets {
+    every other in 0..id {
+      if ticket.stage is :writing(draft) { not @tickets[other].is_with(draft.agent) }
+    }
+  }
+  // Nobody sits idle while there's a ticket that they may answer. A new hub starts out so.
+  claim every method except [start] {
+    if (old self).is_all_at_work() { @is_all_at_work() }
+  }
 
 pub fn Hub.new(requests: [Request], priorities: Priorities) -> Hub {
+  claim result.now == 0 and result.priorities == priorities and result.is_all_at_work()
+  claim result.tickets.map(ticket => ticket.request) == requests
+
   var tickets = requests.map(request => Ticket(request))
   for edit ticket in tickets { settle(edit ticket, 0) }
 
@@ -149,7 +163,7 @@ pub fn Hub.finish(edit self) {
 }
 
 fn Hub.next_change(self) -> Int {
-  claim result > @now and every ticket in @tickets { ticket.is_quiet_before(result) }
+  claim @is_quiet_before(result)
 
   var soonest = next_shift_change(@now)
   for ticket in @tickets {
@@ -161,7 +175,7 @@ fn Hub.next_change(self) -> Int {
 
 // Jumps to a moment before which nothing happens, and does all that's due then.
 fn Hub.step_to(edit self, moment: Int) {
-  proved require moment > @now and every ticket in @tickets { ticket.is_quiet_before(moment) }
+  proved require @is_quiet_before(moment)
 
   // No message, change of shift or new assignment makes any clock jump.
   claim @now == moment and @tickets.size == old @tickets.size
@@ -177,7 +191,10 @@ fn Hub.step_to(edit self, moment: Int) {
 // Does what's due for one ticket. An answer that's finished as the shift ends is still sent.
 fn settle(edit ticket: Ticket, now: Int) {
   proved require ticket.promise.since <= now and ticket.is_quiet_before(now)
+  proved require ticket.is_in_shift_through(now - 1)
   claim ticket.promise.since <= now and ticket.is_quiet_before(now + 1)
+  claim ticket.is_in_shift_through(now)
+  claim if ticket.stage is :writing(_) { ticket.stage == old ticket.stage }
   claim ticket.promise.used(now) == (old ticket).promise.used(now)
 
   if ticket.next_change() == now { ticket.deliver(now) }
@@ -187,6 +204,7 @@ fn settle(edit ticket: Ticket, now: Int) {
 // Gives each free agent their next ticket.
 fn Hub.dispatch(edit self) {
   claim @now == old @now and @has_clocks_of(old self)
+  claim @is_all_at_work()
 
   for agent in Agent.all {
     if agent.is_on_shift(@now) and @desk_of(agent) is none and @next_for(agent) is some(id) {
@@ -199,9 +217,26 @@ fn Hub.dispatch(edit self) {
 // ticket that can wait while one that they may answer is about to break.
 fn Hub.start(edit self, id: Int, agent: Agent) {
   proved require 0 <= id < @tickets.size and @is_open_to(id, agent)
+  proved require every ticket in @tickets { not ticket.is_with(agent) }
   proved require @is_urgent(id) or not @has_urgent_work_for(agent)
 
   @tickets[id].pick_up(agent, @now)
+}
+
+// Whether this moment is still to come, with no message or change of shift before it.
+spec fn Hub.is_quiet_before(self, moment: Int) -> Bool {
+  moment > @now
+    and has_same_team(@now, moment)
+    and every ticket in @tickets { ticket.is_quiet_before(moment) }
+}
+
+spec fn Hub.is_all_at_work(self) -> Bool {
+  every agent: Agent { not @is_idling(agent) }
+}
+
+spec fn Hub.is_idling(self, agent: Agent) -> Bool {
+  (every ticket in @tickets { not ticket.is_with(agent) })
+    and any id in 0..@tickets.size { @is_open_to(id, agent) }
 }
 
 spec fn Hub.has_urgent_work_for(self, agent: Agent) -> Bool {

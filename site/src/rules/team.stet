@@ -43,13 +43,24 @@ pub fn Agent.may_answer(self, language: Language, now: Int) -> Bool {
 
 // The next moment after `now` at which somebody's shift starts or ends.
 pub fn next_shift_change(now: Int) -> Int {
-  claim result > now
+  claim result > now and has_same_team(now, result)
 
-  changes = Agent.all.map(agent => {
-    if agent.is_on_shift(now) { agent.shift().next_end(now) } else { agent.shift().after(now, 0) }
-  })
-
+  changes = Agent.all.map(agent => agent.next_change(now))
   changes.min() else panic("the team is empty")
+}
+
+fn Agent.next_change(self, now: Int) -> Int {
+  claim result > now
+  claim every moment in now..result { @is_on_shift(moment) == @is_on_shift(now) }
+
+  if @is_on_shift(now) { @shift().next_end(now) } else { @shift().after(now, 0) }
+}
+
+// Whether the same people are on shift in every minute from `start` up to `end`.
+pub spec fn has_same_team(start: Int, end: Int) -> Bool {
+  every agent: Agent {
+    every moment in start..end { agent.is_on_shift(moment) == agent.is_on_shift(start) }
+  }
 }
 
 // While the hub is open, no language is left without somebody who may answer it.

@@ -96,6 +96,13 @@ pub spec fn Ticket.is_quiet_before(self, moment: Int) -> Bool {
   }
 }
 
+// Whether the draft's writer, if there is one, has been on shift from its start through this
+// minute.
+pub spec fn Ticket.is_in_shift_through(self, last: Int) -> Bool {
+  :writing(draft) = @stage else return true
+  draft.started <= last and every moment in draft.started..=last { draft.agent.is_on_shift(moment) }
+}
+
 // Delivers the message that's due, whether it's the customer's or the agent's.
 pub fn Ticket.deliver(edit self, now: Int) {
   require now >= @promise.since
