@@ -219,6 +219,7 @@ fn Hub.start(edit self, id: Int, agent: Agent) {
   proved require 0 <= id < @tickets.size and @is_open_to(id, agent)
   proved require every ticket in @tickets { not ticket.is_with(agent) }
   proved require @is_urgent(id) or not @has_urgent_work_for(agent)
+  claim @tickets[id].stage is :writing(draft) and draft.agent == agent and draft.started == @now
 
   @tickets[id].pick_up(agent, @now)
 }

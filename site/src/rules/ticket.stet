@@ -44,6 +44,11 @@ pub type Ticket {
     event.what is :handed_over(_) | :thanked or event.at <= @promise.since
   }
   claim every moment: Int { @unanswered_at(moment) == Int(@promise.waited_at(moment)) }
+  // A draft is translated just when its writer isn't fluent, and then takes twice as long.
+  claim if @stage is :writing(draft) {
+    draft.is_translated == not draft.agent.speaks(@language())
+      and draft.done_at == draft.started + @time_for(draft.agent)
+  }
 
 pub fn Ticket.new(request: Request) -> Ticket {
   claim result.request == request and result.stage is :unsent
@@ -70,6 +75,12 @@ pub fn Ticket.answers_left(self) -> Int { @request.topic.script().size - @answer
 
 pub fn Ticket.is_with(self, agent: Agent) -> Bool {
   @stage is :writing(draft) and draft.agent == agent
+}
+
+// How long this agent would take over the answer that's owed. It's written out again here, so that
+// a slip in `writing_time` or its factor can't change the claims too.
+pub spec fn Ticket.time_for(self, agent: Agent) -> Int {
+  if agent.speaks(@request.customer.city.language) { @minutes_left } else { 2 * @minutes_left }
 }
 
 pub fn Ticket.writing_time(self, is_translated: Bool) -> Int {
@@ -121,6 +132,7 @@ pub fn Ticket.deliver(edit self, now: Int) {
     } else {
       @events == old @events + [Event { at: now, what: :asked(@answers_sent) }]
         and @stage is :queued
+        and @minutes_left == @request.topic.script()[@answers_sent].minutes
     }
   }
 
@@ -171,6 +183,7 @@ pub fn Ticket.pick_up(edit self, agent: Agent, now: Int) {
   require @stage is :queued
   proved require agent.may_answer(@language(), now)
   claim identical(self, Ticket { ..old self, stage: @stage }) and @is_with(agent)
+  claim @stage is :writing(draft) and draft.started == now
 
   is_translated = not agent.speaks(@language())
   done_at = now + @writing_time(is_translated)
@@ -179,9 +192,20 @@ pub fn Ticket.pick_up(edit self, agent: Agent, now: Int) {
 
 // An agent leaves an answer unfinished, and it goes back to the queue for someone else.
 pub fn Ticket.put_down(edit self, now: Int) {
-  proved require @is_quiet_before(now + 1)
-  claim identical(@promise, old @promise) and identical(@request, old @request)
-  claim @stage is :queued
+  proved require @stage is :writing(current) and current.started <= now < current.done_at
+  claim identical(self, Ticket {
+    ..old self,
+    stage: :queued,
+    minutes_left: @minutes_left,
+    events: @events,
+  })
+
+  // Each whole minute of work is kept, which takes two by translation, and reading in adds four.
+  claim if old @stage is :writing(dropped) {
+    spent = now - dropped.started
+    done = if dropped.is_translated { spent / 2 } else { spent }
+    @minutes_left == old @minutes_left - max(done - 4, 0)
+  }
 
   :writing(draft) = copy @stage else panic("nobody is writing this answer")
   slowdown = if draft.is_translated { translation_factor } else { 1 }

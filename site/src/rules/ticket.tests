@@ -43,6 +43,16 @@ test "translation takes twice as long, and a draft that's handed over keeps its 
   expect ticket.promise.used(7 * hour + 20) == 80
 }
 
+test "half a minute of a translated draft isn't counted as done" {
+  var ticket = opened(request(:jakarta, :emails, 6 * hour))
+  ticket.pick_up(:haruka, 7 * hour)
+  ticket.put_down(7 * hour + 21)
+
+  // Of the 16 minutes' work, ten and a half are done. Reading in takes 4, and all of it is doubled.
+  ticket.pick_up(:samira, 8 * hour)
+  expect ticket.next_change() == 8 * hour + 2 * (6 + 4)
+}
+
 test "a draft that's barely begun is no more work than starting over" {
   var ticket = opened(request(:berlin, :emails, 9 * hour))
   ticket.pick_up(:jonas, 9 * hour)
