@@ -38,6 +38,11 @@ pub type Hub {
   claim every method except [start] {
     if (old self).is_all_at_work() { @is_all_at_work() }
   }
+  // No ticket is lost or swapped, and no minute that's gone is ever added to a clock or taken off
+  // it.
+  claim every method { @has_past_of(old self) }
+  // Only the lead changes the priorities or a pin, except that sending an answer clears its pin.
+  claim every method except [obey] { @has_choices_of(old self) }
 
 pub fn Hub.new(requests: [Request], priorities: Priorities) -> Hub {
   claim result.now == 0 and result.priorities == priorities and result.is_all_at_work()
@@ -114,6 +119,14 @@ pub fn Hub.refusal_to_hand_over(self, id: Int, agent: Agent) -> Refusal? {
 
   claim if result is none and @desk_of(agent) is some(other) { not @is_urgent(other) }
 
+  // Nothing else stands in the lead's way.
+  claim (result is none)
+    == (@tickets[id].promise.is_waiting
+      and not @tickets[id].is_with(agent)
+      and agent.may_answer(@tickets[id].language(), @now)
+      and (every other, held in @tickets { not (held.is_with(agent) and @is_urgent(other)) })
+      and (not @has_urgent_work_for(agent) or (@is_open_to(id, agent) and @is_urgent(id))))
+
   ticket = @tickets[id]
   if not ticket.promise.is_waiting { return :no_answer_owed }
   if ticket.is_with(agent) { return :already_theirs }
@@ -131,6 +144,25 @@ pub fn Hub.refusal_to_hand_over(self, id: Int, agent: Agent) -> Refusal? {
 pub fn Hub.obey(edit self, order: Order) {
   // Nothing that the lead does, a handover included, resets or moves any ticket's clock.
   claim @now == old @now and @has_clocks_of(old self)
+
+  // It does what it says, and no more.
+  claim match order {
+    :set_priorities(priorities) => @priorities == priorities and identical(@tickets, old @tickets)
+    :pin(pinned, is_pinned) => @priorities == old @priorities and every id, ticket in @tickets {
+      before = (old @tickets)[id]
+      if id == pinned {
+        ticket.is_pinned == is_pinned and ticket.stage == before.stage
+      } else {
+        identical(ticket, before)
+      }
+    }
+    :hand_over(id, agent) => if 0 <= id < @tickets.size
+        and (old self).refusal_to_hand_over(id, agent) is none {
+      @tickets[id].is_with(agent) and @has_choices_of(old self)
+    } else {
+      identical(self, old self)
+    }
+  }
 
   match order {
     :set_priorities(priorities) => @priorities = priorities
@@ -194,6 +226,7 @@ fn settle(edit ticket: Ticket, now: Int) {
   proved require ticket.is_in_shift_through(now - 1)
   claim ticket.promise.since <= now and ticket.is_quiet_before(now + 1)
   claim ticket.is_in_shift_through(now)
+  claim ticket.has_past_of(old ticket, now) and ticket.has_pin_of(old ticket)
   claim if ticket.stage is :writing(_) { ticket.stage == old ticket.stage }
   claim ticket.promise.used(now) == (old ticket).promise.used(now)
 
@@ -205,6 +238,9 @@ fn settle(edit ticket: Ticket, now: Int) {
 fn Hub.dispatch(edit self) {
   claim @now == old @now and @has_clocks_of(old self)
   claim @is_all_at_work()
+  claim every id, before in old @tickets {
+    before.stage is :queued or identical(@tickets[id], before)
+  }
 
   for agent in Agent.all {
     if agent.is_on_shift(@now) and @desk_of(agent) is none and @next_for(agent) is some(id) {
@@ -247,4 +283,16 @@ spec fn Hub.has_urgent_work_for(self, agent: Agent) -> Bool {
 spec fn Hub.has_clocks_of(self, other: Hub) -> Bool {
   @tickets.size == other.tickets.size
     and every id, ticket in @tickets { identical(ticket.promise, other.tickets[id].promise) }
+}
+
+spec fn Hub.has_past_of(self, earlier: Hub) -> Bool {
+  @now >= earlier.now
+    and @tickets.size == earlier.tickets.size
+    and every id, ticket in @tickets { ticket.has_past_of(earlier.tickets[id], earlier.now) }
+}
+
+spec fn Hub.has_choices_of(self, earlier: Hub) -> Bool {
+  @priorities == earlier.priorities
+    and @tickets.size == earlier.tickets.size
+    and every id, ticket in @tickets { ticket.has_pin_of(earlier.tickets[id]) }
 }

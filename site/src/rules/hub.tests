@@ -96,6 +96,20 @@ test "a pinned ticket goes first, until its answer is sent" {
   expect not hub.tickets[1].is_pinned
 }
 
+test "a pin outlasts a handover, whether the lead or the end of a shift makes it" {
+  var hub = Hub([request(:mumbai, :emails, 13 * hour + 50)], oldest)
+  hub.run_until(13 * hour + 51)
+  hub.obey(:pin(0, true))
+  hub.obey(:hand_over(0, :samira))
+  expect hub.desk_of(:samira) == 0 and hub.tickets[0].is_pinned
+
+  hub.run_until(14 * hour)
+  expect hub.desk_of(:jonas) == 0 and hub.tickets[0].is_pinned
+
+  hub.run_until(15 * hour)
+  expect hub.tickets[0].answers_sent == 1 and not hub.tickets[0].is_pinned
+}
+
 test "desks stay sound however the lead hands tickets round" (steps: List<(u8, u8, Agent)>) {
   var hub = Hub(draw_week(3, :swamped)[..40], oldest)
   hub.run_until(7 * hour)

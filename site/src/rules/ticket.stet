@@ -49,6 +49,7 @@ pub type Ticket {
     draft.is_translated == not draft.agent.speaks(@language())
       and draft.done_at == draft.started + @time_for(draft.agent)
   }
+  claim every method except [set_pinned] { @has_pin_of(old self) }
 
 pub fn Ticket.new(request: Request) -> Ticket {
   claim result.request == request and result.stage is :unsent
@@ -216,5 +217,17 @@ pub fn Ticket.put_down(edit self, now: Int) {
   @events.push(Event { at: now, what: :handed_over(draft) })
 }
 
-// A pin lasts until the next answer is sent.
 pub fn Ticket.set_pinned(edit self, is_pinned: Bool) { @is_pinned = is_pinned }
+
+// A pin lasts until the next answer is sent, and no longer.
+pub spec fn Ticket.has_pin_of(self, earlier: Ticket) -> Bool {
+  @answers_sent >= earlier.answers_sent
+    and @is_pinned == (earlier.is_pinned and @answers_sent == earlier.answers_sent)
+}
+
+// Whether this is the same request, which waited in just the same minutes before `end`.
+pub spec fn Ticket.has_past_of(self, earlier: Ticket, end: Int) -> Bool {
+  identical(@request, earlier.request) and every moment in 0..end {
+    @promise.waited_at(moment) == earlier.promise.waited_at(moment)
+  }
+}
