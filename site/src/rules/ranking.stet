@@ -2,7 +2,7 @@
 import ./hours { day, hour }
 import ./outlook { Outlook, outlook }
 import ./priorities { Factor, Priorities }
-import ./team { has_fluent_agent, hub_hours }
+import ./team { Agent, has_fluent_agent, hub_hours }
 import ./ticket { Ticket }
 
 // The queue goes through the bands in this order, and the lead's weights only matter within one.
@@ -22,6 +22,13 @@ pub fn needs_translation(ticket: Ticket, now: Int) -> Bool {
 }
 
 pub fn time_to_write(ticket: Ticket, now: Int) -> Int {
+  // It's just what the answer would take whoever may start on it, now or when the hub opens.
+  claim every agent: Agent {
+    if agent.may_answer(ticket.language(), hub_hours.after(now, 0)) {
+      result == ticket.time_for(agent)
+    }
+  }
+
   ticket.writing_time(needs_translation(ticket, now))
 }
 
@@ -32,6 +39,13 @@ pub fn outlook_of(ticket: Ticket, now: Int) -> Outlook {
 // Only the time that the hub is open is any use, so a promise that runs out overnight is about to
 // break in the evening.
 pub fn is_about_to_break(ticket: Ticket, warning: Int, now: Int) -> Bool {
+  claim result
+    == (ticket.promise.deadline() is some(last)
+      and now <= last
+      and range_list(now, last).count(moment => hub_hours.includes(moment))
+          - time_to_write(ticket, now)
+        <= warning)
+
   due = ticket.promise.deadline() else return false
   now <= due and hub_hours.minutes_between(now, due) <= time_to_write(ticket, now) + warning
 }
@@ -105,4 +119,12 @@ pub proof fn no_promise_breaks_unannounced(ticket: Ticket, warning: Int, now: In
   claim if not ticket.promise.is_broken(now) and ticket.promise.is_broken(later) {
     is_about_to_break(ticket, warning, now)
   }
+}
+
+// Nor may the warning come too late to be of use. A ticket that isn't about to break can wait out
+// all of it, and its answer still keeps the promise, even by translation.
+pub proof fn the_rest_can_wait(ticket: Ticket, agent: Agent, warning: Int, now: Int, sent_at: Int) {
+  require agent.may_answer(ticket.language(), now) and not is_about_to_break(ticket, warning, now)
+  require ticket.promise.since <= now <= sent_at <= now + warning + ticket.time_for(agent)
+  claim ticket.promise.is_broken(sent_at) == ticket.promise.is_broken(now)
 }

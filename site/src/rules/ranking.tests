@@ -63,6 +63,14 @@ test "the warning allows for the writing, and lasts up to the deadline" {
   expect band_of(ticket, 60, 12 * hour + 1) == :broken
 }
 
+test "the warning comes earlier for an answer that has to be translated" {
+  // It's due at 9:59, and takes 16 minutes to write, or 32 by translation.
+  ticket = opened(request(:jakarta, :emails, 5 * hour + 59, plan: :priority))
+  expect ticket.promise.deadline() == 9 * hour + 59
+  expect band_of(ticket, 60, 8 * hour + 26) == :in_time
+  expect band_of(ticket, 60, 8 * hour + 27) == :about_to_break
+}
+
 test "a promise that runs out overnight is about to break before the hub closes" {
   ticket = opened(request(:sydney, :invoice, 21 * hour, plan: :priority))
   expect ticket.promise.deadline() == day + 2 * hour
