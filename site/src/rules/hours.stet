@@ -118,3 +118,24 @@ proof fn totals_count(hours: Hours, start: Int, end: Int) {
 
   if start < end { totals_count(hours, start, end - 1) }
 }
+
+// Every minute counts from `start` to the end of the stretch that `now` is in.
+pub proof fn unbroken_stretch(hours: Hours, now: Int, start: Int, end: Int) {
+  require hours.includes(now) and now <= start <= end
+  claim hours.minutes_between(start, end) >= min(end, hours.next_end(now)) - start
+
+  last = min(end, hours.next_end(now))
+  prove hours.after(now, 0) == now
+  if start < last {
+    date = (now + hours.offset).floor_div(day)
+    prove hours.next_end(now) + hours.offset == date * day + hours.to
+    prove (start + hours.offset).floor_div(day) == date
+    prove (last - 1 + hours.offset).floor_div(day) == date
+    prove hours.total_before(last - 1) - hours.total_before(start) == last - 1 - start
+    prove hours.includes(last - 1)
+    totals_count(hours, last - 1, last)
+    prove hours.total_before(last) == hours.total_before(last - 1) + 1
+    totals_count(hours, last, end)
+    prove hours.total_before(end) >= hours.total_before(last)
+  }
+}

@@ -22,28 +22,41 @@ test "before the hub opens, Tokyo still has its afternoon ahead" {
   expect outlook(request(:tokyo, :tax, 0).customer, 10, 4 * hour) == :likely(100, 13 * hour)
 }
 
+test "a reply that could just miss bedtime isn't called certain" {
+  // This customer takes from one hour to three, and goes to bed at 13:00.
+  var sam = request(:tokyo, :tax, 0).customer
+  sam.pace = 2 * hour
+  expect outlook(sam, 10, 9 * hour + 49) == :likely(100, 13 * hour)
+  expect outlook(sam, 10, 9 * hour + 50) == :likely(99, 13 * hour)
+}
+
 test "the chance is the share of possible replies that come before the day ends" (
   start: u16,
   city: City,
   writing: u8,
+  half_pace: u8,
 ) {
-  sam = request(city, :tax, 0).customer
-  now = hub_hours.after(start, 0)
+  var sam = request(city, :tax, 0).customer
+  half = 1 + Int(half_pace)
+  sam.pace = 2 * half
+  now = Int(start)
   if not sam.waking.includes(now) { return }
 
-  // The day is over at the first minute that either side has gone.
-  var end = now
-  while sam.waking.includes(end) and hub_hours.includes(end) { end += 1 }
+  // The day is over at the first minute that either side has gone, once the hub has opened.
+  var opens_at = now, end = now
+  while not hub_hours.includes(opens_at) { opens_at += 1 }
+  while sam.waking.includes(end) and (end < opens_at or hub_hours.includes(end)) { end += 1 }
 
-  var in_time = 0
-  for minutes in 30..=90 {
-    in_time += Int(sam.waking.after(now + writing, minutes) < end)
+  var in_time = 0, late = 0
+  for minutes in half..=3 * half {
+    if sam.waking.after(opens_at + writing, minutes) < end { in_time += 1 } else { late += 1 }
   }
 
+  percent = (100 * in_time).ceil_div(in_time + late)
   expected: Outlook = if in_time == 0 {
     :too_late
   } else {
-    :likely((100 * in_time).ceil_div(61), end)
+    :likely(if late > 0 { min(percent, 99) } else { percent }, end)
   }
 
   expect outlook(sam, writing, now) == expected

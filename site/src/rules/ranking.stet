@@ -1,6 +1,6 @@
 // The order in which waiting tickets are answered.
-import ./hours { day, hour }
-import ./outlook { Outlook, outlook }
+import ./hours { day, hour, unbroken_stretch }
+import ./outlook { Outlook, end_of_day, outlook }
 import ./priorities { Factor, Priorities }
 import ./team { Agent, has_fluent_agent, hub_hours }
 import ./ticket { Ticket }
@@ -33,6 +33,9 @@ pub fn time_to_write(ticket: Ticket, now: Int) -> Int {
 }
 
 pub fn outlook_of(ticket: Ticket, now: Int) -> Outlook {
+  // It allows for the time that the answer really takes, by translation if need be.
+  claim result == outlook(ticket.request.customer, time_to_write(ticket, now), now)
+
   outlook(ticket.request.customer, time_to_write(ticket, now), now)
 }
 
@@ -127,4 +130,32 @@ pub proof fn the_rest_can_wait(ticket: Ticket, agent: Agent, warning: Int, now: 
   require agent.may_answer(ticket.language(), now) and not is_about_to_break(ticket, warning, now)
   require ticket.promise.since <= now <= sent_at <= now + warning + ticket.time_for(agent)
   claim ticket.promise.is_broken(sent_at) == ticket.promise.is_broken(now)
+}
+
+// The outlook is true to what happens. If an agent starts now, and the customer replies within
+// their usual range, then a certain reply does come today, and one that was written off doesn't.
+pub proof fn the_outlook_comes_true(
+  ticket: Ticket,
+  agent: Agent,
+  now: Int,
+  sent_at: Int,
+  replies_at: Int,
+) {
+  spec customer = ticket.request.customer
+
+  require agent.may_answer(ticket.language(), now) and sent_at == now + ticket.time_for(agent)
+  require sent_at <= replies_at and customer.waking.includes(replies_at)
+
+  spec taken = customer.waking.minutes_between(sent_at, replies_at)
+
+  require customer.pace / 2 <= taken <= customer.pace / 2 + customer.pace
+
+  claim if outlook_of(ticket, now) is :likely(100, ends_at) { replies_at < ends_at }
+  claim if outlook_of(ticket, now) is :too_late { replies_at >= end_of_day(customer, now) }
+
+  if outlook_of(ticket, now) is :likely(100, ends_at) {
+    prove hub_hours.after(now, 0) == now and customer.waking.after(now, 0) == now
+    prove sent_at + taken < ends_at
+    unbroken_stretch(customer.waking, now, sent_at, replies_at)
+  }
 }

@@ -78,6 +78,14 @@ test "a promise that runs out overnight is about to break before the hub closes"
   expect band_of(ticket, 60, 21 * hour + 50) == :about_to_break
 }
 
+test "the time to translate counts against the chance of another exchange today" {
+  // Jakarta's bedtime is at 15:00, and a reply takes 30 to 90 minutes. Translating takes 32.
+  ticket = opened(request(:jakarta, :emails, 13 * hour))
+  expect outlook_of(ticket, 13 * hour + 28) == :likely(50, 15 * hour)
+  expect outlook_of(ticket, 13 * hour + 57) == :likely(2, 15 * hour)
+  expect outlook_of(ticket, 13 * hour + 58) == :too_late
+}
+
 test "overnight, a ticket only needs translation if nobody on the morning shift is fluent" {
   expect not needs_translation(opened(request(:sydney, :tax, hour)), 2 * hour)
   expect not needs_translation(opened(request(:tokyo, :tax, hour)), 2 * hour)

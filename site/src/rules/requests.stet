@@ -21,7 +21,7 @@ pub table Demand | label: Str | tickets: Int {
 
 // `pace` is how many waking minutes the customer usually takes to write back. Any one reply takes
 // from half of that to one and a half times it.
-pub data Customer { name: Text, city: City, working: Hours, waking: Hours, pace: Int }
+pub data Customer { name: Text, city: City, working: Hours, waking: Hours, pace: Minutes }
 
 // `reply_times` has the waking minutes that each reply will really take, which the console doesn't
 // look at when it ranks.
