@@ -1,6 +1,6 @@
 // The support hub at one moment, and how it moves on. A ticket's id is its place in `tickets`.
 import ./priorities { Priorities }
-import ./ranking { Standing, is_about_to_break, rank, standing }
+import ./ranking { Standing, is_about_to_break, outranks, rank, standing }
 import ./requests { Request }
 import ./team { Agent, has_same_team, next_shift_change }
 import ./ticket { Ticket }
@@ -77,12 +77,19 @@ pub fn Hub.queue(self) -> List<Standing> {
     }
   }
 
+  claim result.size == @tickets.count(ticket => ticket.stage is :queued)
+  claim every it in result { it.describes(@tickets[it.id], @priorities, @now) }
+  claim every later in 0..result.size {
+    every earlier in 0..later { not @outranks(result[later].id, result[earlier].id) }
+  }
+
   var waiting = List<Standing>()
   for id, ticket in @tickets {
     invariant every it in waiting {
       0 <= it.id < id
         and @tickets[it.id].stage is :queued
         and (it.band == :about_to_break) == @is_urgent(it.id)
+        and it.describes(@tickets[it.id], @priorities, @now)
     }
 
     invariant every seen in 0..id {
@@ -105,6 +112,7 @@ pub fn Hub.next_for(self, agent: Agent) -> Int? {
   claim (result is none) == every id in 0..@tickets.size { not @is_open_to(id, agent) }
   claim if result is some(chosen) { 0 <= chosen < @tickets.size and @is_open_to(chosen, agent) }
   claim if result is some(chosen) and @has_urgent_work_for(agent) { @is_urgent(chosen) }
+  claim if result is some(chosen) { @is_first_for(chosen, agent) }
 
   @queue().first_where(it => @is_open_to(it.id, agent))?.id
 }
@@ -178,7 +186,7 @@ fn Hub.hand_over(edit self, id: Int, agent: Agent) {
   if @refusal_to_hand_over(id, agent) is not none { return }
   if @desk_of(agent) is some(other) { @tickets[other].put_down(@now) }
   if @tickets[id].stage is :writing(_) { @tickets[id].put_down(@now) }
-  @start(id, agent)
+  @start(id, agent, is_by_order: proof_only(true))
   @dispatch()
 }
 
@@ -242,19 +250,26 @@ fn Hub.dispatch(edit self) {
     before.stage is :queued or identical(@tickets[id], before)
   }
 
-  for agent in Agent.all {
+  for turn, agent in Agent.all {
+    invariant every served in 0..turn { not @is_idling(Agent.all[served]) }
+    invariant @has_clocks_of(old self) and every id, before in old @tickets {
+      before.stage is :queued or identical(@tickets[id], before)
+    }
+
     if agent.is_on_shift(@now) and @desk_of(agent) is none and @next_for(agent) is some(id) {
-      @start(id, agent)
+      @start(id, agent, is_by_order: proof_only(false))
     }
   }
 }
 
 // Every answer is begun here, whether the queue or the lead chose it. So nobody ever starts on a
-// ticket that can wait while one that they may answer is about to break.
-fn Hub.start(edit self, id: Int, agent: Agent) {
+// ticket that can wait while one that they may answer is about to break. And unless the lead
+// says otherwise, they take the first in the queue that they may answer.
+fn Hub.start(edit self, id: Int, agent: Agent, is_by_order: ProofOnly<Bool>) {
   proved require 0 <= id < @tickets.size and @is_open_to(id, agent)
   proved require every ticket in @tickets { not ticket.is_with(agent) }
   proved require @is_urgent(id) or not @has_urgent_work_for(agent)
+  proved require is_by_order or @is_first_for(id, agent)
   claim @tickets[id].stage is :writing(draft) and draft.agent == agent and draft.started == @now
 
   @tickets[id].pick_up(agent, @now)
@@ -274,6 +289,14 @@ spec fn Hub.is_all_at_work(self) -> Bool {
 spec fn Hub.is_idling(self, agent: Agent) -> Bool {
   (every ticket in @tickets { not ticket.is_with(agent) })
     and any id in 0..@tickets.size { @is_open_to(id, agent) }
+}
+
+spec fn Hub.outranks(self, id: Int, other: Int) -> Bool {
+  outranks(@tickets[id], @tickets[other], @priorities, @now)
+}
+
+spec fn Hub.is_first_for(self, id: Int, agent: Agent) -> Bool {
+  every other in 0..@tickets.size { not (@is_open_to(other, agent) and @outranks(other, id)) }
 }
 
 spec fn Hub.has_urgent_work_for(self, agent: Agent) -> Bool {

@@ -55,6 +55,15 @@ pub fn is_about_to_break(ticket: Ticket, warning: Int, now: Int) -> Bool {
 
 // How strongly a factor speaks for a ticket, from 0 to 100.
 pub fn strength(factor: Factor, ticket: Ticket, now: Int) -> Int {
+  // Any chance of another exchange today counts for something, and nothing else counts as one.
+  claim if factor == :today {
+    if outlook_of(ticket, now) is :likely(chance, _) {
+      chance <= 2 * result <= 2 * chance
+    } else {
+      result == 0
+    }
+  }
+
   match factor {
     :today => strength_of_outlook(outlook_of(ticket, now), now)
     :promise => min(100 * ticket.promise.used(now) / ticket.promise.allowed, 100)
@@ -79,6 +88,7 @@ fn work_left(ticket: Ticket, now: Int) -> Int {
 pub fn standing(id: Int, ticket: Ticket, priorities: Priorities, now: Int) -> Standing {
   claim result.id == id and result.deadline == ticket.promise.deadline()
   claim (result.band == :about_to_break) == is_about_to_break(ticket, priorities.warning, now)
+  claim result.describes(ticket, priorities, now)
 
   Standing {
     id,
@@ -98,14 +108,8 @@ fn band_of(ticket: Ticket, warning: Int, now: Int) -> Band {
 pub fn rank(standings: [Standing]) -> List<Standing> {
   claim is_permutation(result, standings)
 
-  // Whatever the scores, only a promise that breaks as soon comes before one that's about to break.
   claim every later in 0..result.size {
-    every earlier in 0..later {
-      if result[later].band == :about_to_break {
-        result[earlier].band == :about_to_break
-          and result[earlier].urgency() <= result[later].urgency()
-      }
-    }
+    every earlier in 0..later { not result[later].is_ahead_of(result[earlier]) }
   }
 
   standings.sorted_by(it => (Int(it.band), it.urgency(), -it.score, it.waiting_since))
@@ -113,6 +117,48 @@ pub fn rank(standings: [Standing]) -> List<Standing> {
 
 fn Standing.urgency(self) -> Int {
   if @band == :about_to_break and @deadline is some(due) { due } else { 0 }
+}
+
+// The order of the queue, as README.md gives it. This says it of two tickets, and uses neither the
+// bands nor the key that `rank` sorts by.
+pub spec fn outranks(one: Ticket, other: Ticket, priorities: Priorities, now: Int) -> Bool {
+  is_urgent = is_about_to_break(one, priorities.warning, now)
+  if is_urgent != is_about_to_break(other, priorities.warning, now) { return is_urgent }
+
+  if is_urgent {
+    (due, other_due) = (one.promise.deadline() else 0, other.promise.deadline() else 0)
+    if due != other_due { return due < other_due }
+  } else {
+    if one.is_pinned != other.is_pinned { return one.is_pinned }
+    is_broken = one.promise.is_broken(now)
+    if not one.is_pinned and is_broken != other.promise.is_broken(now) { return is_broken }
+  }
+
+  (score, other_score) = (score_of(one, priorities, now), score_of(other, priorities, now))
+  score > other_score or (score == other_score and one.promise.since < other.promise.since)
+}
+
+spec fn score_of(ticket: Ticket, priorities: Priorities, now: Int) -> Int {
+  priorities.today * strength(:today, ticket, now)
+    + priorities.promise * strength(:promise, ticket, now)
+    + priorities.waiting * strength(:waiting, ticket, now)
+    + priorities.finish * strength(:finish, ticket, now)
+}
+
+pub spec fn Standing.describes(self, ticket: Ticket, priorities: Priorities, now: Int) -> Bool {
+  (@band == :about_to_break) == is_about_to_break(ticket, priorities.warning, now)
+    and (@band == :about_to_break or (@band == :pinned) == ticket.is_pinned)
+    and (@band is :about_to_break | :pinned or (@band == :broken) == ticket.promise.is_broken(now))
+    and @deadline == ticket.promise.deadline()
+    and @score == score_of(ticket, priorities, now)
+    and @waiting_since == ticket.promise.since
+}
+
+spec fn Standing.is_ahead_of(self, other: Standing) -> Bool {
+  if @band != other.band { return Int(@band) < Int(other.band) }
+  (due, other_due) = (@deadline else 0, other.deadline else 0)
+  if @band == :about_to_break and due != other_due { return due < other_due }
+  @score > other.score or (@score == other.score and @waiting_since < other.waiting_since)
 }
 
 // The harm would be a promise that breaks without warning. One that's still whole, and would be
