@@ -80,7 +80,18 @@ pub fn Hub.queue(self) -> List<Standing> {
   claim result.size == @tickets.count(ticket => ticket.stage is :queued)
   claim every it in result { it.describes(@tickets[it.id], @priorities, @now) }
   claim every later in 0..result.size {
-    every earlier in 0..later { not @outranks(result[later].id, result[earlier].id) }
+    every earlier in 0..=later { not @outranks(result[later].id, result[earlier].id) }
+  }
+
+  // A promise that's about to break never waits behind one that would outlast it.
+  claim every later in 0..result.size {
+    every earlier in 0..later {
+      if @is_urgent(result[later].id) {
+        @tickets[result[earlier].id].promise.deadline() is some(first)
+          and @tickets[result[later].id].promise.deadline() is some(second)
+          and first <= second
+      }
+    }
   }
 
   var waiting = List<Standing>()
@@ -292,6 +303,8 @@ spec fn Hub.is_idling(self, agent: Agent) -> Bool {
 }
 
 spec fn Hub.outranks(self, id: Int, other: Int) -> Bool {
+  opaque
+
   outranks(@tickets[id], @tickets[other], @priorities, @now)
 }
 

@@ -1,7 +1,7 @@
 // The order in which waiting tickets are answered.
 import ./hours { day, hour, unbroken_stretch }
 import ./outlook { Outlook, end_of_day, outlook }
-import ./priorities { Factor, Priorities }
+import ./priorities { Factor, Preset, Priorities }
 import ./team { Agent, has_fluent_agent, hub_hours }
 import ./ticket { Ticket }
 
@@ -55,6 +55,8 @@ pub fn is_about_to_break(ticket: Ticket, warning: Int, now: Int) -> Bool {
 
 // How strongly a factor speaks for a ticket, from 0 to 100.
 pub fn strength(factor: Factor, ticket: Ticket, now: Int) -> Int {
+  claim if ticket.promise.since <= now { 0 <= result <= 100 }
+
   // Any chance of another exchange today counts for something, and nothing else counts as one.
   claim if factor == :today {
     if outlook_of(ticket, now) is :likely(chance, _) {
@@ -139,8 +141,11 @@ pub spec fn outranks(one: Ticket, other: Ticket, priorities: Priorities, now: In
 }
 
 spec fn score_of(ticket: Ticket, priorities: Priorities, now: Int) -> Int {
-  priorities.today * strength(:today, ticket, now)
-    + priorities.promise * strength(:promise, ticket, now)
+  priorities.today * strength(:today, ticket, now) + other_points(ticket, priorities, now)
+}
+
+spec fn other_points(ticket: Ticket, priorities: Priorities, now: Int) -> Int {
+  priorities.promise * strength(:promise, ticket, now)
     + priorities.waiting * strength(:waiting, ticket, now)
     + priorities.finish * strength(:finish, ticket, now)
 }
@@ -204,4 +209,45 @@ pub proof fn the_outlook_comes_true(
     prove sent_at + taken < ends_at
     unbroken_stretch(customer.waking, now, sent_at, replies_at)
   }
+}
+
+// The brief's main idea. While the lead gives it any weight, an answer that may get another
+// exchange today goes ahead of one that can't, unless their other weights add up in favor of that
+// one.
+pub proof fn another_exchange_goes_first(
+  one: Ticket,
+  other: Ticket,
+  priorities: Priorities,
+  now: Int,
+) {
+  require priorities.today > 0 and go_by_score(one, other, priorities, now)
+  require outlook_of(one, now) is :likely(..) and outlook_of(other, now) is not :likely(..)
+  require other_points(one, priorities, now) >= other_points(other, priorities, now)
+  claim outranks(one, other, priorities, now)
+}
+
+// Of two customers who are as likely to reply, the one whose day ends first never counts for less.
+pub proof fn an_earlier_bedtime_counts_for_more(chance: Int, now: Int, sooner: Int, later: Int) {
+  require chance > 0 and now <= sooner <= later
+  claim strength_of_outlook(:likely(chance, sooner), now)
+    >= strength_of_outlook(:likely(chance, later), now)
+}
+
+// With Awake first, a customer who's sure to reply, and has up to nine hours of their day left,
+// goes ahead of anyone who can't reply today, however old or quick that one's ticket is.
+pub proof fn awake_first_lives_up_to_its_name(one: Ticket, other: Ticket, now: Int) {
+  require go_by_score(one, other, Preset.awake.priorities, now)
+  require outlook_of(one, now) is :likely(100, ends_at) and ends_at <= now + 9 * hour
+  require outlook_of(other, now) is not :likely(..)
+  claim outranks(one, other, Preset.awake.priorities, now)
+}
+
+// Whether two tickets are in the same band, and it's one in which the weights decide.
+spec fn go_by_score(one: Ticket, other: Ticket, priorities: Priorities, now: Int) -> Bool {
+  one.promise.since <= now
+    and other.promise.since <= now
+    and not is_about_to_break(one, priorities.warning, now)
+    and not is_about_to_break(other, priorities.warning, now)
+    and one.is_pinned == other.is_pinned
+    and (one.is_pinned or one.promise.is_broken(now) == other.promise.is_broken(now))
 }

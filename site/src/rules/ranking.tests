@@ -1,4 +1,4 @@
-import ./priorities { Preset }
+import ./cities { City }
 import ./requests { Request }
 import ./samples { request }
 
@@ -48,6 +48,22 @@ test "the bands keep their order, and the sooner deadline goes first" {
   ]
 
   expect order(tickets, Preset.quickest.priorities, 11 * hour) == [4, 3, 2, 1, 0]
+}
+
+test "of two that are about to break, the sooner goes first, whatever the priorities" (
+  priorities: Priorities,
+) {
+  var later = opened(request(:berlin, :invoice, 8 * hour + 1, plan: :priority))
+  later.set_pinned(true)
+  sooner = opened(request(:berlin, :moving_in, 8 * hour, plan: :priority))
+  expect order([later, sooner], priorities, 11 * hour + 30) == [1, 0]
+}
+
+test "Awake first answers the soonest bedtime, and leaves those who can't reply today" {
+  // At 10:45, it's 02:45 in San Francisco, 21:45 in Sydney, 11:45 in Berlin and 19:45 in Tokyo.
+  cities = [City.san_francisco, :sydney, :berlin, :tokyo]
+  tickets = cities.map(city => opened(request(city, :tax, 10 * hour + 45)))
+  expect order(tickets, Preset.awake.priorities, 10 * hour + 45) == [3, 2, 0, 1]
 }
 
 test "with no weights at all, the longest wait goes first" {
