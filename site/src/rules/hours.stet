@@ -139,3 +139,16 @@ pub proof fn unbroken_stretch(hours: Hours, now: Int, start: Int, end: Int) {
     prove hours.total_before(end) >= hours.total_before(last)
   }
 }
+
+// A count from `start` passes what it was at `due` just when that minute is over.
+pub proof fn runs_out_at(hours: Hours, start: Int, due: Int, end: Int) {
+  require start <= due and start <= end and hours.includes(due)
+  claim (hours.minutes_between(start, end) > hours.minutes_between(start, due)) == (end > due)
+
+  if end > due {
+    totals_count(hours, due, due + 1)
+    totals_count(hours, due + 1, end)
+  } else {
+    totals_count(hours, end, due)
+  }
+}

@@ -110,7 +110,12 @@ pub fn Hub.queue(self) -> List<Standing> {
     if ticket.stage is :queued { waiting.push(standing(id, ticket, @priorities, @now)) }
   }
 
-  rank(waiting)
+  ranked = rank(waiting)
+  prove every it in ranked {
+    0 <= it.id < @tickets.size and it.describes(@tickets[it.id], @priorities, @now)
+  }
+
+  ranked
 }
 
 // Whether a ticket is waiting, and is one that this agent may answer.

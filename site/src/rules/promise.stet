@@ -1,7 +1,7 @@
 // A ticket's promise: that the hub will keep its customer waiting for no more than so many of their
 // working minutes, over the whole conversation. A promise knows nothing about agents, so nothing
 // that happens inside the hub can move its clock.
-import ./hours { Hours, Span }
+import ./hours { Hours, Span, runs_out_at }
 
 pub type Promise {
   pub readonly hours: Hours,
@@ -49,14 +49,25 @@ pub fn Promise.is_broken(self, now: Int) -> Bool {
 // the promise was broken in an earlier wait.
 pub fn Promise.deadline(self) -> Int? {
   claim (result is none) == (not @is_waiting or @is_broken(@since))
-  claim if result is some(due) {
+  claim if result is some(last) {
     every now: Int {
-      if now >= @since { @is_broken(now) == (now > due) }
+      if now >= @since { @is_broken(now) == (now > last) }
     }
   }
 
   if not @is_waiting or @banked > @allowed { return none }
-  @hours.after(@since, @allowed - @banked)
+  due = @hours.after(@since, @allowed - @banked)
+
+  // The minute that starts at `due` is the first that the promise doesn't allow.
+  prove every now: Int {
+    if now >= @since {
+      (@hours.minutes_between(@since, now) > @allowed - @banked) == (now > due)
+    }
+  } by {
+    runs_out_at(@hours, @since, due, now)
+  }
+
+  due
 }
 
 // The customer has written.

@@ -169,6 +169,10 @@ fn Ticket.receive(edit self, now: Int) {
 
 fn Ticket.send(edit self, take draft: Draft, now: Int) {
   require @promise.is_waiting and now >= @promise.since
+  claim @stage is :with_customer(due)
+    and @request.customer.waking.includes(due)
+    and @request.customer.waking.minutes_between(now, due)
+      == @request.reply_times[old @answers_sent]
 
   // Only waking minutes bring a reply closer, which is how a late answer comes to cost a night.
   replies_at = @request.customer.waking.after(now, @request.reply_times[@answers_sent])
