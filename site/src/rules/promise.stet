@@ -28,7 +28,9 @@ pub spec fn Promise.waited_at(self, moment: Int) -> Bool {
   (@is_waiting and moment >= @since) or @ended_waits.any(wait => wait.from <= moment < wait.to)
 }
 
-spec fn Promise.counts(self, moment: Int) -> Bool { @waited_at(moment) and @hours.includes(moment) }
+pub spec fn Promise.counts(self, moment: Int) -> Bool {
+  @waited_at(moment) and @hours.includes(moment)
+}
 
 // What the clock reads: exactly the customer's working minutes that were spent waiting on the hub.
 pub fn Promise.used(self, now: Int) -> Int {
@@ -41,6 +43,7 @@ pub fn Promise.used(self, now: Int) -> Int {
 // Using the very last minute still keeps the promise.
 pub fn Promise.is_broken(self, now: Int) -> Bool {
   require now >= @since
+  claim result == (range_list(0, now).count(moment => @counts(moment)) > @allowed)
 
   @used(now) > @allowed
 }

@@ -7,13 +7,50 @@ import ./ticket { Ticket }
 // `minutes` and `over_a_day` are only about the tickets that have been resolved.
 pub data Results { opened: Int, broken: Int, resolved: Int, minutes: Int, over_a_day: Int }
 
-pub fn results(hub: Hub) -> Results { tally(hub, City.all) }
+pub fn results(hub: Hub) -> Results {
+  claim result.sums_up(hub.tickets, hub.now)
 
-pub fn results_in(hub: Hub, city: City) -> Results { tally(hub, [city]) }
+  tally(hub, City.all)
+}
+
+pub fn results_in(hub: Hub, city: City) -> Results {
+  claim result.sums_up(hub.tickets.filter(ticket => ticket.request.customer.city == city), hub.now)
+
+  tally(hub, [city])
+}
+
+// Each broken promise counts once, whether its ticket is waiting, answered or resolved.
+spec fn Results.sums_up(self, tickets: [Ticket], now: Int) -> Bool {
+  @opened == tickets.count(ticket => ticket.stage is not :unsent)
+    and @broken == tickets.count(ticket => has_waited_too_long(ticket, now))
+    and @resolved == tickets.count(ticket => ticket.stage is :resolved(_))
+    and @minutes == tickets.sum(ticket => minutes_taken(ticket))
+    and @over_a_day == tickets.count(ticket => minutes_taken(ticket) > 24 * 60)
+}
+
+spec fn has_waited_too_long(ticket: Ticket, now: Int) -> Bool {
+  range_list(0, now).count(moment => ticket.promise.counts(moment)) > ticket.request.plan.allowed
+}
+
+spec fn minutes_taken(ticket: Ticket) -> Int {
+  if ticket.stage is :resolved(at) { at - ticket.request.opens_at } else { 0 }
+}
 
 fn tally(hub: Hub, cities: [City]) -> Results {
+  claim result.sums_up(
+    hub.tickets.filter(ticket => cities.has(ticket.request.customer.city)),
+    hub.now,
+  )
+
   var total = Results { opened: 0, broken: 0, resolved: 0, minutes: 0, over_a_day: 0 }
-  for ticket in hub.tickets {
+  for id, ticket in hub.tickets {
+    invariant total.sums_up(
+      hub.tickets[..id].filter(seen => cities.has(seen.request.customer.city)),
+      hub.now,
+    )
+
+    prove if ticket.stage is :unsent { not has_waited_too_long(ticket, hub.now) }
+
     if ticket.stage is :unsent or not cities.has(ticket.request.customer.city) { continue }
     total.opened += 1
     if ticket.promise.is_broken(hub.now) { total.broken += 1 }

@@ -25,6 +25,17 @@ test "an open ticket's broken promise counts, but its time doesn't until it's re
   expect results_in(hub, :berlin).minutes == 70 and results_in(hub, :berlin).broken == 0
 }
 
+test "a promise that's kept to its last minute isn't counted, and one minute more is" {
+  // Haruka comes in at 6:00 and answers by 6:10, which is four hours after 2:10.
+  late_by = each(0, 1)
+  var hub = Hub(
+    [request(:tokyo, :invoice, 2 * hour + 10 - late_by, plan: :priority)],
+    Preset.awake.priorities,
+  )
+  hub.finish()
+  expect results(hub).broken == late_by
+}
+
 test "answering the customer who's about to go to bed saves them a night" {
   // Haruka is busy until 11:45 with the first, and then has to choose between the other two.
   var early_bird = request(:tokyo, :invoice, 11 * hour + 40)

@@ -39,6 +39,9 @@ pub type Ticket {
   claim @promise.hours == @request.customer.working and @promise.allowed == @request.plan.allowed
   claim @promise.is_waiting == (@stage is :queued | :writing(_))
   claim if @promise.is_waiting { @minutes_left >= 1 }
+  claim if @stage is :unsent {
+    identical(@promise, Promise(@promise.hours, @promise.allowed))
+  }
   // It has run just from each question in the conversation to its answer.
   claim every event in @events {
     event.what is :handed_over(_) | :thanked or event.at <= @promise.since

@@ -1,4 +1,6 @@
 import test_tabs { css, open_tab }
+import ../rules/priorities { Preset }
+import ../rules/week { Week }
 
 with test_tabs
 
@@ -25,4 +27,24 @@ test "the figures so far agree with the list of tickets" {
   days = tab.texts(css(".all-tickets tbody td:last-child")).filter_map(text => text.to_float())
   expect days.size == 9 and tab.has_text(css(".scoreboard"), " 9 are resolved so far.")
   expect tab.texts(css(".so-far")) == ["1 so far", "{(days.sum() / 9.0).to_fixed(2)} so far"]
+}
+
+// This takes its figures from the rules, so it needn't be redone when the simulation changes.
+test "each place on the scoreboard shows the results of the right hub" {
+  tab = open_tab("/")
+  tab.click("Promises first")
+  tab.type("Time of the week", "4005")
+
+  week = Week { seed: 47, demand: :busy }.run_on(Preset.promises.priorities)
+  places = [
+    (css(".figure"), week.ending()),
+    (css(".so-far"), week.hub_at(4005)),
+    (css(".baseline"), week.run_on(Preset.oldest.priorities).ending()),
+  ]
+
+  for (place, hub) in places {
+    total = results(hub)
+    expect tab.texts(place).map(text => Text(text.cut(' ').0))
+      == ["{total.broken}", words.days(total.average_days())]
+  }
 }
