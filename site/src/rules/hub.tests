@@ -1,6 +1,8 @@
 import ./hours { day, hour }
+import ./model { Model, State }
 import ./priorities { Preset }
 import ./requests { draw_week }
+import ./results { results }
 import ./samples { request }
 
 const oldest = Preset.oldest.priorities
@@ -154,5 +156,87 @@ fn expect_sound_desks(hub: Hub) {
     drafts = hub.tickets.count(ticket => ticket.is_with(agent))
     expect drafts <= Int(agent.is_on_shift(hub.now))
     if drafts == 0 { expect hub.next_for(agent) is none }
+  }
+}
+
+type Act = wait | set_priorities(Priorities) | pin(Bool) | hand_over(Agent)
+type Acts = List<(u8, u8, Act)> where it.size <= 30
+
+// Two dozen tickets come within four hours, on any day and at any time, so that there's a queue.
+test "the hub agrees with a plain model, whatever the lead does" (
+  seed: u16,
+  start: u8,
+  priorities: Priorities,
+  acts: Acts,
+) {
+  set_time_limit(2m)
+  rush = Int(start) * 97 % (7 * 24) * hour
+  requests = draw_week(seed, :quiet)[..24]
+    .map(it => Request { ..it, opens_at: rush + it.opens_at % (4 * hour) })
+  var hub = Hub(requests, priorities), model = Model(requests, priorities)
+  run_both(edit hub, edit model, rush + hour)
+  for (gap, choice, act) in acts {
+    run_both(edit hub, edit model, hub.now + gap % 90)
+    owed = List.filled_by(24, id => id).filter(id => model.cases[id].is_owed())
+    id = if owed.is_empty() { 0 } else { owed[Int(choice) % owed.size] }
+    order: Order = match act {
+      :wait => continue
+      :set_priorities(chosen) => :set_priorities(chosen)
+      :pin(is_pinned) => :pin(id, is_pinned)
+      :hand_over(agent) => :hand_over(id, agent)
+    }
+
+    hub.obey(order)
+    model.obey(order)
+    expect_agreement(hub, model)
+  }
+
+  hub.finish()
+  run_both(edit hub, edit model, hub.now)
+}
+
+test "the hub agrees with a plain model through a whole swamped week" {
+  set_time_limit(2m)
+  requests = draw_week(5, :swamped)
+  priorities = each(Preset.awake.priorities, Priorities {
+    today: 2,
+    promise: 3,
+    waiting: 9,
+    finish: 1,
+    warning: 30,
+  })
+
+  var hub = Hub(requests, priorities), model = Model(requests, priorities)
+  while not hub.is_finished() { run_both(edit hub, edit model, hub.now + 5 * hour) }
+}
+
+fn run_both(edit hub: Hub, edit model: Model, end: Int) {
+  hub.run_until(end)
+  while model.now < end { model.tick() }
+  expect_agreement(hub, model)
+}
+
+fn expect_agreement(hub: Hub, model: Model) {
+  expect hub.queue().map(it => it.id) == model.queue()
+  expect results(hub).broken == model.cases.count(case => case.is_broken())
+  for id, ticket in hub.tickets {
+    case = model.cases[id]
+    expect (state_of(ticket), ticket.answers_sent, ticket.is_pinned)
+      == (case.state, case.answers, case.is_pinned)
+    expect ticket.promise.used(hub.now) == case.clock
+
+    // These are the stretches that a ticket's sheet draws as being on the clock.
+    drawn = ticket.promise.waits(hub.now).flat_map(wait => ticket.promise.hours.within(wait))
+    expect drawn.sum(span => span.to - span.from) == case.clock
+  }
+}
+
+fn state_of(ticket: Ticket) -> State {
+  match ticket.stage {
+    :unsent => :unsent
+    :queued => :queued
+    :writing(draft) => :with_agent(draft.agent)
+    :with_customer(_) => :with_customer
+    :resolved(at) => :resolved(at)
   }
 }
