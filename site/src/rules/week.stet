@@ -25,6 +25,8 @@ pub fn Week.run_on(self, priorities: Priorities) -> Week {
 }
 
 pub fn Week.hub_at(self, moment: Int) -> Hub {
+  claim result.now == max(moment, 0)
+
   var hub = Hub(draw_week(@seed, @demand), Preset.awake.priorities)
   @advance(edit hub, moment)
   hub
@@ -32,6 +34,9 @@ pub fn Week.hub_at(self, moment: Int) -> Hub {
 
 // How the week ends if the lead makes no more moves.
 pub fn Week.ending(self) -> Hub {
+  // The forecast leaves no ticket out.
+  claim every ticket in result.tickets { ticket.stage is :resolved(_) }
+
   var hub = @hub_at(@moves.last()?.at else takeover)
   hub.finish()
   hub
@@ -39,6 +44,8 @@ pub fn Week.ending(self) -> Hub {
 
 // Moves a hub of this week on to `end`, making the lead's moves on the way.
 pub fn Week.advance(self, edit hub: Hub, end: Int) {
+  claim hub.now == max(old hub.now, end)
+
   start = hub.now
   for move in @moves {
     if start < move.at <= end {
@@ -52,6 +59,20 @@ pub fn Week.advance(self, edit hub: Hub, end: Int) {
 
 // A move that's made after rewinding takes the place of all later ones.
 pub fn Week.record(edit self, move: Move) {
+  claim @moves.last() == move and @seed == old @seed and @demand == old @demand
+  claim every other in @moves {
+    other.at <= move.at and (other == move or (old @moves).has(other))
+  }
+
+  // No other move is lost, except priorities that are changed again at once.
+  claim every other in old @moves {
+    other.at > move.at
+      or @moves.has(other)
+      or (other.at == move.at
+        and other.order is :set_priorities(_)
+        and move.order is :set_priorities(_))
+  }
+
   @moves.retain(other => other.at <= move.at)
 
   // Dragging a slider counts as one move.

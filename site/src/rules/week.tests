@@ -37,6 +37,22 @@ test "replaying the lead's moves gives the hub that they saw" (
   expect week.hub_at(hub.now) == hub
 }
 
+test "rewinding and playing on repeats the past, until a new move replaces it" {
+  var week = Week { seed: 2, demand: :busy }
+  week.record(switch_to(:oldest, day))
+  week.record(Move { at: day, order: :pin(60, true) })
+  week.record(switch_to(:quickest, 2 * day))
+  var hub = week.hub_at(takeover)
+  for end in [day - 1, day, 2 * day - 1, 3 * day] { week.advance(edit hub, end) }
+  expect hub == week.hub_at(3 * day)
+
+  hub.finish()
+  expect hub == week.ending()
+
+  week.record(switch_to(:promises, takeover))
+  expect week.ending() == week.run_on(Preset.promises.priorities).ending()
+}
+
 test "a swamped week ends in good time, even with no priorities at all" {
   week = Week { seed: each(1, 2, 3), demand: :swamped }
   expect week.run_on(Priorities { warning: 30 }).ending().now < 12 * day
