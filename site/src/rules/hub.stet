@@ -115,6 +115,10 @@ pub fn Hub.queue(self) -> List<Standing> {
     0 <= it.id < @tickets.size and it.describes(@tickets[it.id], @priorities, @now)
   }
 
+  prove every one in ranked {
+    every other in ranked { @outranks(one.id, other.id) == one.is_ahead_of(other) }
+  }
+
   ranked
 }
 

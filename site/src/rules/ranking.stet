@@ -159,7 +159,7 @@ pub spec fn Standing.describes(self, ticket: Ticket, priorities: Priorities, now
     and @waiting_since == ticket.promise.since
 }
 
-spec fn Standing.is_ahead_of(self, other: Standing) -> Bool {
+pub spec fn Standing.is_ahead_of(self, other: Standing) -> Bool {
   if @band != other.band { return Int(@band) < Int(other.band) }
   (due, other_due) = (@deadline else 0, other.deadline else 0)
   if @band == :about_to_break and due != other_due { return due < other_due }
