@@ -38,6 +38,11 @@ pub fn Agent.may_answer(self, language: Language, now: Int) -> Bool {
     every other: Agent { not (other.speaks(language) and other.is_on_shift(now)) }
   }
 
+  // Anyone who's in may answer, unless they'd be translating in place of a fluent colleague.
+  claim if @is_on_shift(now) and not result {
+    not @speaks(language) and any other: Agent { other.speaks(language) and other.is_on_shift(now) }
+  }
+
   @is_on_shift(now) and (@speaks(language) or not has_fluent_agent(language, now))
 }
 
