@@ -68,7 +68,8 @@ pub fn Hours.after(self, start: Int, minutes: Int) -> Int {
   found = date * day + @from + total.floor_mod(length) - @offset
   prove (found + @offset).floor_div(day) == date
   prove @total_before(found) == total
-  prove found >= start
+
+  // If no minutes were counted on the way, then none of those passed was in these hours.
   proof totals_count(self, start, found)
   prove range_list(start, found).count(moment => @includes(moment)) == minutes
   prove if minutes == 0 {
@@ -127,16 +128,8 @@ pub proof fn unbroken_stretch(hours: Hours, now: Int, start: Int, end: Int) {
   last = min(end, hours.next_end(now))
   prove hours.after(now, 0) == now
   if start < last {
-    date = (now + hours.offset).floor_div(day)
-    prove hours.next_end(now) + hours.offset == date * day + hours.to
-    prove (start + hours.offset).floor_div(day) == date
-    prove (last - 1 + hours.offset).floor_div(day) == date
-    prove hours.total_before(last - 1) - hours.total_before(start) == last - 1 - start
-    prove hours.includes(last - 1)
     totals_count(hours, last - 1, last)
-    prove hours.total_before(last) == hours.total_before(last - 1) + 1
     totals_count(hours, last, end)
-    prove hours.total_before(end) >= hours.total_before(last)
   }
 }
 
@@ -144,11 +137,4 @@ pub proof fn unbroken_stretch(hours: Hours, now: Int, start: Int, end: Int) {
 pub proof fn runs_out_at(hours: Hours, start: Int, due: Int, end: Int) {
   require start <= due and start <= end and hours.includes(due)
   claim (hours.minutes_between(start, end) > hours.minutes_between(start, due)) == (end > due)
-
-  if end > due {
-    totals_count(hours, due, due + 1)
-    totals_count(hours, due + 1, end)
-  } else {
-    totals_count(hours, end, due)
-  }
 }

@@ -204,9 +204,7 @@ pub proof fn the_outlook_comes_true(
   claim if outlook_of(ticket, now) is :likely(100, ends_at) { replies_at < ends_at }
   claim if outlook_of(ticket, now) is :too_late { replies_at >= end_of_day(customer, now) }
 
-  if outlook_of(ticket, now) is :likely(100, ends_at) {
-    prove hub_hours.after(now, 0) == now and customer.waking.after(now, 0) == now
-    prove sent_at + taken < ends_at
+  if outlook_of(ticket, now) is :likely(100, _) {
     unbroken_stretch(customer.waking, now, sent_at, replies_at)
   }
 }
