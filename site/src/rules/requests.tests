@@ -17,3 +17,16 @@ test "people write while awake, from Monday to Friday, and reply at about their 
     expect request.reply_times.all(minutes => pace <= 2 * minutes <= 3 * pace)
   }
 }
+
+test "a promise is 4, 8 or 16 working hours" {
+  expect Plan.all.map(plan => plan.allowed) == [240, 480, 960]
+}
+
+test "customers keep their own city's time and week, and are awake while they work" (seed: u16) {
+  for request in draw_week(seed, :quiet) {
+    Customer { city, working, waking, .. } = request.customer
+    expect working.offset == city.offset and working.days == city.workdays
+    expect waking.offset == city.offset and waking.days == :every_day
+    expect waking.from < working.from and working.to == working.from + 8 * hour < waking.to
+  }
+}

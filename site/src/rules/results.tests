@@ -25,6 +25,17 @@ test "an open ticket's broken promise counts, but its time doesn't until it's re
   expect results_in(hub, :berlin).minutes == 70 and results_in(hub, :berlin).broken == 0
 }
 
+test "the average leaves out open tickets, and exactly a day isn't over a day" {
+  // The answer is sent at 9:10, and the customer then sleeps for nine hours before replying.
+  var slow = request(:berlin, :invoice, 9 * hour)
+  late_by = each(0, 1)
+  slow.reply_times = [15 * hour - 10 + late_by]
+  var hub = Hub([slow, request(:berlin, :invoice, day + 9 * hour)], Preset.awake.priorities)
+  hub.run_until(day + 9 * hour + 5)
+  expect results(hub).opened == 2 and results(hub).over_a_day == late_by
+  expect results(hub).average_days() == F64(1440 + late_by) / 1440.0
+}
+
 test "a promise that's kept to its last minute isn't counted, and one minute more is" {
   // Haruka comes in at 6:00 and answers by 6:10, which is four hours after 2:10.
   late_by = each(0, 1)

@@ -1,4 +1,6 @@
 import test_tabs { css, open_tab }
+import ../rules/priorities { Preset }
+import ../rules/week { Week, takeover }
 
 with test_tabs
 
@@ -19,6 +21,17 @@ test "each row shows its customer's time, the outlook and the promise clock" {
   expect rows[10]
     == "11 Tourist tax is missing Nora Reed, 03:00 in San Francisco "
       + "Asleep wakes in 4h 0m of 4h stopped, due Mon 20:30"
+}
+
+// This takes its order from the rules, so it needn't be redone when the simulation changes.
+test "the rows are in the order that the rules give" {
+  preset = each(Preset.all)
+  tab = open_tab("/")
+  tab.click(preset.label)
+
+  hub = Week { seed: 47, demand: :busy }.run_on(preset.priorities).hub_at(takeover)
+  names = hub.queue().map(it => hub.tickets[it.id].request.customer.name)
+  expect names.size > 1 and tab.texts(css(".who")).map(text => Text(text.cut(',').0)) == names
 }
 
 test "a strip shows the customer's next 24 hours, and where the promise breaks" {
