@@ -24,30 +24,71 @@ week of that in the browser, with no server. It's written in Stet, whose pages a
 
 ## The rules that it keeps
 
-**Proved,** for every call that returns:
+**Proved,** of the clock:
 
 - A ticket's clock reads exactly the number of its customer's working minutes in which the hub owed an
-  answer. It can only run while the ticket is queued or being answered.
-- Nothing that the lead does changes a clock, and no handover, message or change of shift makes one
-  jump.
+  answer. That's from each question in its conversation to the answer.
+- Every message is delivered on the very minute that it's due: the first when the ticket opens, an
+  answer when it's written, and a reply once the customer has been awake for as long as they take.
+- No priority, pin or handover changes a clock, no message or change of shift makes one jump, and as
+  time passes, no minute that's gone is added to one or taken off it.
 - A deadline is the last moment at which an answer keeps the promise.
-- The queue has every waiting ticket and no other. Those that are about to break their promise come
-  before all the rest, whatever the weights and pins.
-- No agent starts on a ticket that can wait while one that they may answer is about to break, even if
-  the lead hands it to them.
-- A waiting ticket whose promise would break within the warning time counts as about to break.
-- Nobody starts an answer outside their shift, or starts translating while someone fluent is on shift.
-  Whenever the hub is open, someone may answer each language.
+
+**Of the queue:**
+
+- It has every waiting ticket once, and no other, in the order that's given below. Those that are
+  about to break come before all the rest, soonest deadline first, whatever the weights and pins.
+- A ticket is about to break just when the definition below says so, allowing for translation. A promise
+  that isn't broken or about to break is still kept if it waits out the warning, and the answer then
+  takes as long as it would now.
+- The chance of another exchange today is the share of the customer's possible reply times that come
+  soon enough, to within a percent, and allowing for translation. If an agent starts now and the
+  customer keeps to their pace, a reply at 100% does come today, and one that's too late doesn't.
+- While Another exchange today has any weight, an answer that may get one goes ahead of one in its band
+  that can't, unless the other weights add up in favor of that one. With Awake first they never do
+  against a certain reply from someone with up to nine hours of their day left. Neither holds among
+  tickets that are about to break. At the same chance, an earlier bedtime never counts for less.
+- A pin lasts until the next answer is sent or the lead takes it off, through any handover.
+
+**Of the team:**
+
+- A free agent takes the first ticket in the queue that they may answer, and never sits idle while
+  there's one. No agent starts on a ticket that can wait while one that they may answer is about to
+  break, even if the lead hands it to them.
+- Nobody writes outside their shift, writes two answers at once, or starts translating while someone
+  fluent is on shift. Whenever the hub is open, someone may answer each language.
+- Translation takes twice as long, and a handover keeps each whole minute of a draft's progress, less
+  the time to read in.
+- A handover is refused only if no answer is owed, the agent has it already or may not answer it, or
+  they're needed for a ticket that's about to break. Otherwise they get it at once.
+
+**Of the results:**
+
+- The count of broken promises is the number of tickets whose clocks have passed their promise, open or
+  resolved, in all and in each city. The counts of tickets and their total time to resolve are exact
+  too, and the forecast is of a week with every ticket resolved.
+
+**Where the proofs stop.** They cover the functions in site/src/rules/, for calls that return. They
+share these definitions with the code, so a slip in one would change both, and they're only tested:
+
+- Which minutes are in a customer's hours or an agent's shift, given the time zone and the week.
+- Who speaks what, and how long each plan's promise is.
+- How strongly Promise running down, Longest wait and Closest to done speak for a ticket, and just how
+  much an earlier bedtime adds.
+
+**Checked as it runs,** wherever it isn't proved: that no number overflows, that no ticket opens before
+the week does, that writing and replying take at least a minute, and that a saved place has values in
+range. A saved place that fails gives the first week.
 
 **Only tested:**
 
-- Which minutes are a customer's working ones, given their time zone and week. The clock's proof and
-  its code share that definition.
-- The exact moment at which a ticket becomes about to break, and the order of the rest of the queue.
-- The chance of another exchange today, which is compared with trying every possible reply time.
-- That free agents pick up work, that nobody writes two answers at once, and that every week ends.
-- That a replayed week is the one that you saw, the results and the comparisons, and all that the page
-  draws. Awake first beats Oldest first in the weeks that were tested, which isn't a guarantee.
+- That the hub as a whole agrees with a plain model that goes a minute at a time, under generated
+  orders. That also checks the stretches that a ticket's sheet draws as counted.
+- That the customers who are drawn keep their city's time and their own pace, and that every week ends.
+- That a replayed week is the one that you saw, the division that gives the average days, the
+  comparisons, and all that the page draws. Many page tests read figures from week 47, but no rule above
+  rests on those alone.
+- Awake first beats Oldest first in the weeks that were tested, which isn't a guarantee.
 
 ## What the brief left open
 
@@ -57,10 +98,12 @@ week of that in the browser, with no server. It's written in Stet, whose pages a
   answer, is within the warning. The lead sets that from 30 minutes to 4 hours. So a promise that runs
   out overnight is urgent the evening before.
 - **The order** is about to break (soonest deadline first), pinned, already broken, and then the rest.
-  Within the last three, the lead's weights decide.
+  Within the last three bands, and between equal deadlines, the lead's weights decide, and then the
+  longest wait.
 - **Another exchange today** is a reply that comes before the customer's bedtime and before the hub
   closes at 23:00. The ranking knows a customer's usual pace and a topic's length, but not how long a
-  reply will really take. Customers reply whenever they're awake, weekends included.
+  reply will really take. Customers reply whenever they're awake, weekends included. One who's asleep
+  has no chance until they wake. A chance is rounded up, but only reads 100% when it's certain.
 - **Translation** takes twice as long. While a fluent agent is on shift, a ticket waits for them, even
   if it's about to break and others are free.
 - **A handover** happens when a shift ends or the lead asks. The draft keeps its progress, and the next
@@ -74,7 +117,8 @@ week of that in the browser, with no server. It's written in Stet, whose pages a
 ## The code
 
 site/src/rules/ has the rules, with no vars or views. Read hours, promise, ticket, ranking and hub in
-that order. site/src/session.stet has the page's state, and site/src/views/ draws it.
+that order. model.tests there is the plain model, which must never share code with them.
+site/src/session.stet has the page's state, and site/src/views/ draws it.
 
 The page uses Stet's look, data_table, dialog, tabs, toasts, tooltips, shortcuts, avatar and icons. It
 leaves these parts:
