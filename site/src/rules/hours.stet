@@ -128,6 +128,12 @@ pub proof fn unbroken_stretch(hours: Hours, now: Int, start: Int, end: Int) {
   last = min(end, hours.next_end(now))
   prove hours.after(now, 0) == now
   if start < last {
+    // The stretch lies within one of the customer's days, where the total rises with every minute.
+    date = (now + hours.offset).floor_div(day)
+    prove hours.next_end(now) + hours.offset == date * day + hours.to
+    prove (start + hours.offset).floor_div(day) == date == (last - 1 + hours.offset).floor_div(day)
+    prove hours.total_before(last - 1) - hours.total_before(start) == last - 1 - start
+    prove hours.includes(last - 1)
     totals_count(hours, last - 1, last)
     totals_count(hours, last, end)
   }
