@@ -46,8 +46,8 @@ week of that in the browser, with no server. It's written in Stet, whose pages a
   customer keeps to their pace, a reply at 100% does come today, and one that's too late doesn't.
 - While Another exchange today has any weight, an answer that may get one goes ahead of one in its band
   that can't, unless the other weights add up in favor of that one. With Awake first they never do
-  against a certain reply from someone with up to nine hours of their day left. Neither holds among
-  tickets that are about to break. At the same chance, an earlier bedtime never counts for less.
+  against a certain reply from someone with up to nine hours of their day left. Among tickets that are
+  about to break, deadlines come first. At the same chance, an earlier bedtime never counts for less.
 - A pin lasts until the next answer is sent or the lead takes it off, through any handover.
 
 **Of the team:**
@@ -57,8 +57,8 @@ week of that in the browser, with no server. It's written in Stet, whose pages a
   break, even if the lead hands it to them.
 - Nobody writes outside their shift, writes two answers at once, or starts translating while someone
   fluent is on shift. Whenever the hub is open, someone may answer each language.
-- Translation takes twice as long, and a handover keeps each whole minute of a draft's progress, less
-  the time to read in.
+- Translation takes twice as long. As time passes, a draft is only set down when its writer's shift
+  ends. A handover keeps each whole minute of its progress, less the time to read in.
 - A handover is refused only if no answer is owed, the agent has it already or may not answer it, or
   they're needed for a ticket that's about to break. Otherwise they get it at once.
 
@@ -72,7 +72,7 @@ week of that in the browser, with no server. It's written in Stet, whose pages a
 share these definitions with the code, so a slip in one would change both, and they're only tested:
 
 - Which minutes are in a customer's hours or an agent's shift, given the time zone and the week.
-- Who speaks what, and how long each plan's promise is.
+- Who speaks what, how long each plan's promise is, and one-line helpers such as `Hub.is_open_to`.
 - How strongly Promise running down, Longest wait and Closest to done speak for a ticket, and just how
   much an earlier bedtime adds.
 

@@ -258,6 +258,13 @@ fn settle(edit ticket: Ticket, now: Int) {
   claim if ticket.stage is :writing(_) { ticket.stage == old ticket.stage }
   claim ticket.promise.used(now) == (old ticket).promise.used(now)
 
+  // Nobody who's still on shift is taken off an answer that they haven't finished.
+  claim if old ticket.stage is :writing(held)
+      and now < held.done_at
+      and held.agent.is_on_shift(now) {
+    identical(ticket, old ticket)
+  }
+
   if ticket.next_change() == now { ticket.deliver(now) }
   if ticket.stage is :writing(draft) and not draft.agent.is_on_shift(now) { ticket.put_down(now) }
 }
