@@ -34,6 +34,28 @@ test "each message is delivered on its very minute, however far the hub jumps" {
   expect hub.tickets.map(ticket => ticket.promise.used(day)) == [10 + 14, 6 * hour + 10]
 }
 
+test "the one fluent agent is kept for a promise that only they can save" {
+  // Jakarta's is due at 6:20, and Tokyo's at 6:25. Either agent can translate the first by then.
+  var requests = [
+    request(:jakarta, :invoice, 2 * hour + 20, plan: :priority),
+    request(:tokyo, :invoice, 2 * hour + 25, plan: :priority),
+  ].list()
+  if each(false, true) {
+    requests.push(request(:mumbai, :invoice, 5 * hour, plan: :basic))
+  }
+
+  var hub = Hub(requests, oldest)
+  hub.run_until(7 * hour)
+  expect results(hub).broken == 0
+}
+
+test "an answer doesn't go to someone who's about to leave, while one who's staying is free" {
+  // It's asked a minute before Haruka and Samira go home, and takes Jonas ten.
+  var hub = Hub([request(:mumbai, :invoice, 13 * hour + 59)], oldest)
+  hub.run_until(14 * hour + 9)
+  expect hub.tickets[0].answers_sent == 1
+}
+
 test "a draft is handed over when its writer's shift ends, and the clock runs on" {
   var hub = Hub([request(:cairo, :emails, 13 * hour + 50)], oldest)
   hub.run_until(14 * hour)
