@@ -1,9 +1,11 @@
+import ./cities { City, Language }
 import ./hours { day, hour }
 import ./model { Model, State }
 import ./priorities { Preset }
-import ./requests { draw_week }
+import ./requests { Plan, draw_week }
 import ./results { results }
 import ./samples { request }
+import ./topics { Topic }
 
 const oldest = Preset.oldest.priorities
 
@@ -162,6 +164,7 @@ test "every minute of a week keeps the rules" {
     }
 
     hub.run_until(hub.now + 1)
+    expect_best_share(hub)
     if hub.now % 7 == 0 { expect_sound_desks(hub) }
   }
 
@@ -179,6 +182,72 @@ fn expect_sound_desks(hub: Hub) {
     expect drafts <= Int(agent.is_on_shift(hub.now))
     if drafts == 0 { expect hub.next_for(agent) is none }
   }
+}
+
+type Arrivals = List<(City, Topic, Plan, Bool)> where it.size <= 10
+
+// The tickets come in two bursts, ten minutes before an hour and on it, so that several agents are
+// free at once, and some are about to leave.
+test "free agents share out the queue as well as they could" (
+  arrivals: Arrivals,
+  priorities: Priorities,
+) {
+  set_time_limit(2m)
+  for date in [1, 5] {
+    for start in (date * day + 6 * hour)..=(date * day + 22 * hour) by hour {
+      requests = arrivals.map(
+        ((city, topic, plan, is_early)) => request(
+          city,
+          topic,
+          start - 10 * Int(is_early),
+          plan: plan,
+        )
+      )
+      var hub = Hub(requests, priorities)
+      for moment in (start - 10)..(start + 40) by 2 {
+        hub.run_until(moment)
+        expect_best_share(hub)
+      }
+    }
+  }
+}
+
+// This looks at the answers that were begun this minute, and tries every other way to hand them
+// out.
+fn expect_best_share(hub: Hub) {
+  begun = List
+    .filled_by(hub.tickets.size, id => id)
+    .filter(id => hub.tickets[id].stage is :writing(draft) and draft.started == hub.now)
+  if begun.is_empty() { return }
+  idle = Agent.all.filter(agent => hub.desk_of(agent) is none)
+  free = idle + Agent.all.filter(agent => begun.any(id => hub.tickets[id].is_with(agent)))
+
+  // A ticket is only left waiting if it can't be answered along with those that are ahead of it.
+  ids = (begun + hub.queue().map(it => it.id)).sorted()
+  var ahead = List<Language>()
+  for it in rank(ids.map(id => standing(id, hub.tickets[id], hub.priorities, hub.now))) {
+    with_this = ahead + [hub.tickets[it.id].language()]
+    expect begun.has(it.id) == can_cover(with_this, free, hub.now)
+    if begun.has(it.id) { ahead = with_this }
+  }
+
+  // Nobody who'll have to hand an answer over gets it while someone who could finish it is idle.
+  for id in begun {
+    ticket = hub.tickets[id]
+    :writing(draft) = ticket.stage else panic("it was begun")
+    able = idle.filter(agent => agent.may_answer(ticket.language(), hub.now))
+    if able.any(agent => agent.is_on_shift(draft.done_at - 1)) {
+      expect draft.agent.is_on_shift(draft.done_at - 1)
+    }
+  }
+}
+
+fn can_cover(languages: [Language], agents: [Agent], now: Int) -> Bool {
+  first = languages.first() else return true
+  agents.any(
+    agent => agent.may_answer(first, now)
+      and can_cover(languages[1..], agents.filter(other => other != agent), now)
+  )
 }
 
 type Act = wait | set_priorities(Priorities) | pin(Bool) | hand_over(Agent)
