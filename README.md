@@ -84,6 +84,8 @@ range. A saved place that fails gives the first week.
 
 - That the hub as a whole agrees with a plain model that goes a minute at a time, under generated
   orders. That also checks the stretches that a ticket's sheet draws as counted.
+- That agents who are free at once share out the queue as well as they could: a ticket is only left
+  waiting if they can't cover it along with those ahead of it.
 - That the customers who are drawn keep their city's time and their own pace, and that every week ends.
 - That a replayed week is the one that you saw, the division that gives the average days, the
   comparisons, and all that the page draws. Many page tests read figures from week 47, but no rule above
@@ -100,6 +102,9 @@ range. A saved place that fails gives the first week.
 - **The order** is about to break (soonest deadline first), pinned, already broken, and then the rest.
   Within the last three bands, and between equal deadlines, the lead's weights decide, and then the
   longest wait.
+- **When several agents are free,** the first ticket that any of them may answer goes to whoever's own
+  language comes up latest in the queue, and then to one who can finish it before going home. Ties go
+  by the order of the team.
 - **Another exchange today** is a reply that comes before the customer's bedtime and before the hub
   closes at 23:00. The ranking knows a customer's usual pace and a topic's length, but not how long a
   reply will really take. Customers reply whenever they're awake, weekends included. One who's asleep

@@ -32,6 +32,6 @@ test "two tabs each keep their own week" {
   second = open_tab("/")
   first.click("Oldest first")
   second.click("+1 hour")
-  expect first.texts(css(".clock strong, .figure")) == ["Mon 11:00", "24", "0.88"]
-  expect second.texts(css(".clock strong, .figure")) == ["Mon 12:00", "16", "0.59"]
+  expect first.texts(css(".clock strong, .figure")) == ["Mon 11:00", "22", "0.86"]
+  expect second.texts(css(".clock strong, .figure")) == ["Mon 12:00", "16", "0.57"]
 }

@@ -269,7 +269,7 @@ fn settle(edit ticket: Ticket, now: Int) {
   if ticket.stage is :writing(draft) and not draft.agent.is_on_shift(now) { ticket.put_down(now) }
 }
 
-// Gives each free agent their next ticket.
+// Gives out tickets from the top of the queue, until no free agent may answer any that's left.
 fn Hub.dispatch(edit self) {
   claim @now == old @now and @has_clocks_of(old self)
   claim @is_all_at_work()
@@ -277,16 +277,42 @@ fn Hub.dispatch(edit self) {
     before.stage is :queued or identical(@tickets[id], before)
   }
 
-  for turn, agent in Agent.all {
-    invariant every served in 0..turn { not @is_idling(Agent.all[served]) }
+  while @next_to_start() is some(agent) {
     invariant @has_clocks_of(old self) and every id, before in old @tickets {
       before.stage is :queued or identical(@tickets[id], before)
     }
 
-    if agent.is_on_shift(@now) and @desk_of(agent) is none and @next_for(agent) is some(id) {
-      @start(id, agent, is_by_order: proof_only(false))
-    }
+    id = @next_for(agent) else panic("the next to start has a ticket to start on")
+    @start(id, agent, is_by_order: proof_only(false))
   }
+}
+
+// Who takes the first ticket that any free agent may answer. It's whoever can best be spared from
+// their own language, and then someone who can finish it before they go home.
+fn Hub.next_to_start(self) -> Agent? {
+  claim if result is some(agent) { @is_idling(agent) } else { @is_all_at_work() }
+
+  free = Agent.all.filter(agent => agent.is_on_shift(@now) and @desk_of(agent) is none)
+  if free.is_empty() { return none }
+  queue = @queue()
+  first = try queue.first_where(it => free.any(agent => @is_open_to(it.id, agent)))
+  ticket = @tickets[first.id]
+  able = free.filter(agent => @is_open_to(first.id, agent))
+  prove every agent in able { @is_idling(agent) }
+  able.max_by(agent => (@place_needing(agent, free, queue), ticket.fits_shift(agent, @now)))
+}
+
+// How far down the queue a free agent is first needed for their own language, once their free
+// colleagues who speak it have taken a ticket each. It's past the end if they aren't needed.
+fn Hub.place_needing(self, agent: Agent, free: [Agent], queue: [Standing]) -> Int {
+  var speakers = free.count(other => other.language == agent.language)
+  for place, it in queue {
+    if @tickets[it.id].language() != agent.language { continue }
+    if speakers == 1 { return place }
+    speakers -= 1
+  }
+
+  queue.size
 }
 
 // Every answer is begun here, whether the queue or the lead chose it. So nobody ever starts on a

@@ -90,12 +90,25 @@ fn Model.do_what_is_due(edit self) {
 }
 
 fn Model.give_out_work(edit self) {
-  for agent in Agent.all {
-    if @cases.any(case => case.state == :with_agent(agent)) { continue }
-    if not @cases.any(case => case.is_open_to(agent, @now)) { continue }
-    id = @queue().first_where(id => @cases[id].is_open_to(agent, @now)) else panic("no work")
-    @cases[id].state = :with_agent(agent)
+  var free = Agent.all.filter(agent => not @cases.any(case => case.state == :with_agent(agent)))
+  if not free.any(agent => @cases.any(case => case.is_open_to(agent, @now))) { return }
+  for id in @queue() {
+    able = free.filter(agent => @cases[id].is_open_to(agent, @now))
+    taker = able.max_by(agent => (@spare_for(agent, free), @cases[id].is_done_by(agent, @now)))
+      else continue
+    free = free.filter(agent => agent != taker)
+    @cases[id].state = :with_agent(taker)
   }
+}
+
+// How many tickets from the top of the queue can go by before this agent's language needs them.
+fn Model.spare_for(self, agent: Agent, free: [Agent]) -> Int {
+  others =
+    free.count(other => other != agent and other.language == agent.language and is_in(other, @now))
+  languages = @queue().map(id => @cases[id].request.customer.city.language)
+  List
+    .filled_by(languages.size, place => languages[..=place].count(it => it == agent.language))
+    .count(asked => asked <= others)
 }
 
 fn Model.may_hand_over(self, id: Int, agent: Agent) -> Bool {
@@ -186,6 +199,10 @@ fn Case.slowdown(self, agent: Agent) -> Int {
 
 fn Case.time_to_write(self, now: Int) -> Int {
   if @has_fluent_agent(next_opening(now)) { @work } else { 2 * @work }
+}
+
+fn Case.is_done_by(self, agent: Agent, now: Int) -> Bool {
+  is_in(agent, now + @work * @slowdown(agent) - 1)
 }
 
 fn Case.is_open_to(self, agent: Agent, now: Int) -> Bool {

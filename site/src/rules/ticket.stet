@@ -91,6 +91,11 @@ pub fn Ticket.writing_time(self, is_translated: Bool) -> Int {
   if is_translated { @minutes_left * translation_factor } else { @minutes_left }
 }
 
+// Whether an agent who starts on the answer now would finish it before they go home.
+pub fn Ticket.fits_shift(self, agent: Agent, now: Int) -> Bool {
+  now + @writing_time(not agent.speaks(@language())) <= agent.shift().next_end(now)
+}
+
 // When the ticket will next move by itself.
 pub fn Ticket.next_change(self) -> Int? {
   match @stage {

@@ -26,5 +26,5 @@ test "at the end, the broken promises in the list are as many as the scoreboard 
 
   tab.type(css("input[type=search]"), "Ximena Campos")
   tab.press("enter")
-  expect tab.texts(css(".all-tickets tbody td:last-child")) == ["1.00"]
+  expect tab.texts(css(".all-tickets tbody td:last-child")) == ["0.28"]
 }
