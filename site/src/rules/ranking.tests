@@ -102,6 +102,28 @@ test "the time to translate counts against the chance of another exchange today"
   expect outlook_of(ticket, 13 * hour + 58) == :too_late
 }
 
+test "a reply isn't called certain when the only fluent agent is about to go home" {
+  // Inês leaves at 22:00, and Mateo then takes 32 minutes to translate it. That leaves 28 before
+  // the hub closes, and this customer takes from 10 to 30.
+  var asked = request(:sao_paulo, :emails, 21 * hour + 58)
+  asked.customer.pace = 20
+  expect outlook_of(opened(asked), 21 * hour + 58) == :likely(86, 23 * hour)
+}
+
+test "nor is it certain when the draft may go back to the queue" {
+  // Inês would have to leave it to Mateo, who may be busy.
+  var quick = request(:san_francisco, :emails, 21 * hour)
+  quick.customer.pace = 20
+  expect outlook_of(opened(quick), 21 * hour + 44) == :likely(100, 23 * hour)
+  expect outlook_of(opened(quick), 21 * hour + 45) == :likely(99, 23 * hour)
+}
+
+test "the warning allows for the translation of an answer that its fluent writer can't finish" {
+  // It's due at 14:59. Samira leaves at 14:00, so from 13:58 it takes 34 minutes and not 16.
+  ticket = opened(request(:cairo, :emails, 10 * hour + 59, plan: :priority))
+  expect band_of(ticket, 30, 13 * hour + 58) == :about_to_break
+}
+
 test "overnight, a ticket only needs translation if nobody on the morning shift is fluent" {
   expect not needs_translation(opened(request(:sydney, :tax, hour)), 2 * hour)
   expect not needs_translation(opened(request(:tokyo, :tax, hour)), 2 * hour)
