@@ -2,9 +2,11 @@ import ./cities { City, Language }
 import ./hours { day, hour }
 import ./model { Model, State }
 import ./priorities { Preset }
+import ./ranking { time_to_write }
 import ./requests { Plan, draw_week }
 import ./results { results }
-import ./samples { request }
+import ./samples { opened, request }
+import ./team { hub_hours }
 import ./topics { Topic }
 
 const oldest = Preset.oldest.priorities
@@ -181,6 +183,22 @@ fn expect_sound_desks(hub: Hub) {
     drafts = hub.tickets.count(ticket => ticket.is_with(agent))
     expect drafts <= Int(agent.is_on_shift(hub.now))
     if drafts == 0 { expect hub.next_for(agent) is none }
+  }
+}
+
+// The ticket comes in the last hour of each shift, on a weekday and at the weekend.
+test "an answer that has the hub to itself takes just as long as the lead is told" (
+  city: City,
+  topic: Topic,
+  early_by: u8,
+) {
+  for agent in Agent.all {
+    now = agent.shift().next_end(day) - 1 - early_by % 60
+    ticket = opened(request(city, topic, now))
+    var hub = Hub([ticket.request], oldest)
+    hub.run_until(now)
+    while hub.tickets[0].answers_sent == 0 { hub.run_until(hub.now + 1) }
+    expect hub_hours.minutes_between(now, hub.now) == time_to_write(ticket, now)
   }
 }
 

@@ -194,7 +194,13 @@ pub proof fn the_outlook_comes_true(
 ) {
   spec customer = ticket.request.customer
 
-  require agent.may_answer(ticket.language(), now) and sent_at == now + ticket.time_for(agent)
+  // A draft that's set down at the end of a shift may wait in the queue for any length of time.
+  require agent.may_answer(ticket.language(), now) and if ticket.fits_shift(agent, now) {
+    sent_at == now + ticket.time_for(agent)
+  } else {
+    sent_at >= now + time_to_write(ticket, now)
+  }
+
   require sent_at <= replies_at and customer.waking.includes(replies_at)
 
   spec taken = customer.waking.minutes_between(sent_at, replies_at)

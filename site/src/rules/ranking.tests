@@ -1,12 +1,5 @@
 import ./cities { City }
-import ./requests { Request }
-import ./samples { request }
-
-fn opened(request: Request) -> Ticket {
-  var ticket = Ticket(request)
-  ticket.deliver(request.opens_at)
-  ticket
-}
+import ./samples { opened, request }
 
 fn order(tickets: [Ticket], priorities: Priorities, now: Int) -> List<Int> {
   standings = List.filled_by(tickets.size, id => standing(id, tickets[id], priorities, now))

@@ -93,6 +93,10 @@ pub fn Ticket.writing_time(self, is_translated: Bool) -> Int {
 
 // Whether an agent who starts on the answer now would finish it before they go home.
 pub fn Ticket.fits_shift(self, agent: Agent, now: Int) -> Bool {
+  claim if agent.is_on_shift(now) {
+    result == every moment in now..now + @time_for(agent) { agent.is_on_shift(moment) }
+  }
+
   now + @writing_time(not agent.speaks(@language())) <= agent.shift().next_end(now)
 }
 

@@ -1,11 +1,5 @@
 import ./hours { day, hour }
-import ./samples { request }
-
-fn opened(request: Request) -> Ticket {
-  var ticket = Ticket(request)
-  ticket.deliver(request.opens_at)
-  ticket
-}
+import ./samples { opened, request }
 
 fn answer(edit ticket: Ticket, agent: Agent, now: Int) {
   if not agent.may_answer(ticket.language(), now) { panic("{agent.label} may not answer") }
