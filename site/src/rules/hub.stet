@@ -292,14 +292,22 @@ fn Hub.dispatch(edit self) {
 fn Hub.next_to_start(self) -> Agent? {
   claim if result is some(agent) { @is_idling(agent) } else { @is_all_at_work() }
 
-  free = Agent.all.filter(agent => agent.is_on_shift(@now) and @desk_of(agent) is none)
-  if free.is_empty() { return none }
+  free = Agent.all.filter(
+    agent => agent.is_on_shift(@now) and @desk_of(agent) is none and @has_work_for(agent)
+  )
+
+  // Ranking the queue is most of a week's work, and there's seldom a choice to make.
+  if free.size <= 1 { return free.first() }
   queue = @queue()
   first = try queue.first_where(it => free.any(agent => @is_open_to(it.id, agent)))
   ticket = @tickets[first.id]
   able = free.filter(agent => @is_open_to(first.id, agent))
   prove every agent in able { @is_idling(agent) }
   able.max_by(agent => (@place_needing(agent, free, queue), ticket.fits_shift(agent, @now)))
+}
+
+fn Hub.has_work_for(self, agent: Agent) -> Bool {
+  @tickets.any(ticket => ticket.stage is :queued and agent.may_answer(ticket.language(), @now))
 }
 
 // How far down the queue a free agent is first needed for their own language, once their free
