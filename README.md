@@ -38,12 +38,15 @@ week of that in the browser, with no server. It's written in Stet, whose pages a
 
 - It has every waiting ticket once, and no other, in the order that's given below. Those that are
   about to break come before all the rest, soonest deadline first, whatever the weights and pins.
-- A ticket is about to break just when the definition below says so, allowing for translation. A promise
-  that isn't broken or about to break is still kept if it waits out the warning, and the answer then
-  takes as long as it would now.
-- The chance of another exchange today is the share of the customer's possible reply times that come
-  soon enough, to within a percent, and allowing for translation. If an agent starts now and the
-  customer keeps to their pace, a reply at 100% does come today, and one that's too late doesn't.
+- The time to write an answer is just what it takes anyone who may start on it and can finish it in
+  their shift, allowing for translation. The time when nobody can is only tested.
+- A ticket is about to break just when the definition below says so. A promise that isn't broken or
+  about to break is still kept if it waits out the warning, and the answer then takes as long as it
+  would now.
+- For a customer who's awake, the chance of another exchange today is the share of their possible reply
+  times that come soon enough, to within a percent. It's never 100% if someone who may start the answer
+  would have to hand it over. If an agent starts now, the lead leaves them to it and the customer keeps
+  to their pace, a reply at 100% does come today, and one that's too late doesn't.
 - While Another exchange today has any weight, an answer that may get one goes ahead of one in its band
   that can't, unless the other weights add up in favor of that one. With Awake first they never do
   against a certain reply from someone with up to nine hours of their day left. Among tickets that are
@@ -86,6 +89,7 @@ range. A saved place that fails gives the first week.
   orders. That also checks the stretches that a ticket's sheet draws as counted.
 - That agents who are free at once share out the queue as well as they could: a ticket is only left
   waiting if they can't cover it along with those ahead of it.
+- That an answer begun too late in a shift takes as long as was estimated, when nothing else is waiting.
 - That the customers who are drawn keep their city's time and their own pace, and that every week ends.
 - That a replayed week is the one that you saw, the division that gives the average days, the
   comparisons, and all that the page draws. Many page tests read figures from week 47, but no rule above
@@ -99,6 +103,8 @@ range. A saved place that fails gives the first week.
 - **About to break** means that the hub's open time before the deadline, less the time to write the
   answer, is within the warning. The lead sets that from 30 minutes to 4 hours. So a promise that runs
   out overnight is urgent the evening before.
+- **The time to write** an answer assumes that it's begun now. If everyone who may start on it goes home
+  first, it assumes that a colleague carries on at once, by translation if need be.
 - **The order** is about to break (soonest deadline first), pinned, already broken, and then the rest.
   Within the last three bands, and between equal deadlines, the lead's weights decide, and then the
   longest wait.

@@ -33,5 +33,5 @@ test "two tabs each keep their own week" {
   first.click("Oldest first")
   second.click("+1 hour")
   expect first.texts(css(".clock strong, .figure")) == ["Mon 11:00", "22", "0.86"]
-  expect second.texts(css(".clock strong, .figure")) == ["Mon 12:00", "16", "0.57"]
+  expect second.texts(css(".clock strong, .figure")) == ["Mon 12:00", "17", "0.57"]
 }

@@ -1,6 +1,8 @@
 // The support hub at one moment, and how it moves on. A ticket's id is its place in `tickets`.
 import ./priorities { Priorities }
-import ./ranking { Standing, is_about_to_break, outranks, rank, standing }
+import ./ranking {
+  Standing, is_about_to_break, less_to_write_is_no_more_urgent, outranks, rank, standing,
+}
 import ./requests { Request }
 import ./team { Agent, has_same_team, next_shift_change }
 import ./ticket { Ticket }
@@ -204,7 +206,16 @@ fn Hub.hand_over(edit self, id: Int, agent: Agent) {
   claim @now == old @now and @has_clocks_of(old self)
 
   if @refusal_to_hand_over(id, agent) is not none { return }
-  if @desk_of(agent) is some(other) { @tickets[other].put_down(@now) }
+  if @desk_of(agent) is some(other) {
+    @tickets[other].put_down(@now)
+    proof less_to_write_is_no_more_urgent(
+      (old @tickets)[other],
+      @tickets[other],
+      @priorities.warning,
+      @now,
+    )
+  }
+
   if @tickets[id].stage is :writing(_) { @tickets[id].put_down(@now) }
   @start(id, agent, is_by_order: proof_only(true))
   @dispatch()

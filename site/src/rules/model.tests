@@ -154,7 +154,13 @@ fn Case.promise_of_a_reply(self, now: Int) -> Int {
 
   sent_at = start + @time_to_write(now)
   for minutes in pace / 2..=pace * 3 / 2 { in_time += Int(sent_at + minutes < end) }
-  chance = if in_time > pace { 100 } else { min((100 * in_time).ceil_div(pace + 1), 99) }
+  is_sure = Agent.all.all(agent => not @suits(agent, start) or @is_done_by(agent, start))
+  chance = if in_time > pace and is_sure {
+    100
+  } else {
+    min((100 * in_time).ceil_div(pace + 1), 99)
+  }
+
   chance - chance * min(end - now, 960) / 1920
 }
 
@@ -198,7 +204,16 @@ fn Case.slowdown(self, agent: Agent) -> Int {
 }
 
 fn Case.time_to_write(self, now: Int) -> Int {
-  if @has_fluent_agent(next_opening(now)) { @work } else { 2 * @work }
+  start = next_opening(now)
+  able = Agent.all.filter(agent => @suits(agent, start))
+  pace = @slowdown(able[0])
+  for spent in 1..@work * pace {
+    if able.any(agent => is_in(agent, start + spent)) { continue }
+    rest = min(@work, @work - spent / pace + 4)
+    return spent + if @has_fluent_agent(next_opening(start + spent)) { rest } else { 2 * rest }
+  }
+
+  @work * pace
 }
 
 fn Case.is_done_by(self, agent: Agent, now: Int) -> Bool {

@@ -2,7 +2,7 @@
 import ./hours { day, hour, unbroken_stretch }
 import ./outlook { Outlook, end_of_day, outlook }
 import ./priorities { Factor, Preset, Priorities }
-import ./team { Agent, has_fluent_agent, hub_hours }
+import ./team { Agent, has_fluent_agent, hub_hours, last_to_leave, slowdown }
 import ./ticket { Ticket }
 
 // The queue goes through the bands in this order, and the lead's weights only matter within one.
@@ -21,22 +21,58 @@ pub fn needs_translation(ticket: Ticket, now: Int) -> Bool {
   not has_fluent_agent(ticket.language(), hub_hours.after(now, 0))
 }
 
+// The hub's open minutes that the answer takes, if it's begun now or when the hub opens.
 pub fn time_to_write(ticket: Ticket, now: Int) -> Int {
-  // It's just what the answer would take whoever may start on it, now or when the hub opens.
+  spec opening = hub_hours.after(now, 0)
+
+  claim result >= 0
+
+  // It's just what the answer would take whoever may start on it and can finish it.
   claim every agent: Agent {
-    if agent.may_answer(ticket.language(), hub_hours.after(now, 0)) {
+    if agent.may_answer(ticket.language(), opening) and ticket.fits_shift(agent, opening) {
       result == ticket.time_for(agent)
     }
   }
 
-  ticket.writing_time(needs_translation(ticket, now))
+  start = hub_hours.after(now, 0)
+  is_translated = needs_translation(ticket, now)
+  leaves_at = last_to_leave(ticket.language(), start)
+  spent = leaves_at - start
+  if ticket.writing_time(is_translated) <= spent { return ticket.writing_time(is_translated) }
+
+  // Everyone who may start on it goes home first, so somebody else reads in and does the rest.
+  spent + ticket.left_after(spent, is_translated) * slowdown(needs_translation(ticket, leaves_at))
 }
 
 pub fn outlook_of(ticket: Ticket, now: Int) -> Outlook {
-  // It allows for the time that the answer really takes, by translation if need be.
-  claim result == outlook(ticket.request.customer, time_to_write(ticket, now), now)
+  spec opening = hub_hours.after(now, 0)
+  spec expected = outlook(ticket.request.customer, time_to_write(ticket, now), now)
+  spec is_unsure = any agent: Agent {
+    agent.may_answer(ticket.language(), opening) and not ticket.fits_shift(agent, opening)
+  }
 
-  outlook(ticket.request.customer, time_to_write(ticket, now), now)
+  // It allows for the time that the answer really takes, by translation if need be.
+  claim if expected is :likely(100, end) and is_unsure {
+    result == :likely(99, end)
+  } else {
+    result == expected
+  }
+
+  found = outlook(ticket.request.customer, time_to_write(ticket, now), now)
+
+  // A draft that's set down may wait in the queue, so its reply is never certain.
+  if found is :likely(100, ends_at) and may_be_handed_over(ticket, now) {
+    return :likely(99, ends_at)
+  }
+
+  found
+}
+
+fn may_be_handed_over(ticket: Ticket, now: Int) -> Bool {
+  start = hub_hours.after(now, 0)
+  Agent.all.any(
+    agent => agent.may_answer(ticket.language(), start) and not ticket.fits_shift(agent, start)
+  )
 }
 
 // Only the time that the hub is open is any use, so a promise that runs out overnight is about to
@@ -177,10 +213,24 @@ pub proof fn no_promise_breaks_unannounced(ticket: Ticket, warning: Int, now: In
 
 // Nor may the warning come too late to be of use. A ticket that isn't about to break can wait out
 // all of it, and its answer still keeps the promise, even by translation.
-pub proof fn the_rest_can_wait(ticket: Ticket, agent: Agent, warning: Int, now: Int, sent_at: Int) {
-  require agent.may_answer(ticket.language(), now) and not is_about_to_break(ticket, warning, now)
-  require ticket.promise.since <= now <= sent_at <= now + warning + ticket.time_for(agent)
+pub proof fn the_rest_can_wait(ticket: Ticket, warning: Int, now: Int, sent_at: Int) {
+  require not is_about_to_break(ticket, warning, now)
+  require ticket.promise.since <= now <= sent_at <= now + warning + time_to_write(ticket, now)
   claim ticket.promise.is_broken(sent_at) == ticket.promise.is_broken(now)
+}
+
+// Setting a draft down never makes a ticket urgent, since it leaves no more to write.
+pub proof fn less_to_write_is_no_more_urgent(
+  before: Ticket,
+  after: Ticket,
+  warning: Int,
+  now: Int,
+) {
+  require identical(after.request, before.request) and identical(after.promise, before.promise)
+  require after.minutes_left <= before.minutes_left
+  claim if is_about_to_break(after, warning, now) { is_about_to_break(before, warning, now) }
+
+  prove time_to_write(after, now) <= time_to_write(before, now)
 }
 
 // The outlook is true to what happens. If an agent starts now, and the customer replies within
@@ -195,11 +245,12 @@ pub proof fn the_outlook_comes_true(
   spec customer = ticket.request.customer
 
   // A draft that's set down at the end of a shift may wait in the queue for any length of time.
-  require agent.may_answer(ticket.language(), now) and if ticket.fits_shift(agent, now) {
-    sent_at == now + ticket.time_for(agent)
-  } else {
-    sent_at >= now + time_to_write(ticket, now)
-  }
+  require agent.may_answer(ticket.language(), now)
+    and if ticket.fits_shift(agent, now) {
+      sent_at == now + ticket.time_for(agent)
+    } else {
+      sent_at >= now + time_to_write(ticket, now)
+    }
 
   require sent_at <= replies_at and customer.waking.includes(replies_at)
 

@@ -1,11 +1,13 @@
 // The agents in Lisbon, and who may answer in which language.
 import ./cities { Language }
-import ./hours { Days, Hours, hour }
+import ./hours { Days, Hours, day, hour }
 
 pub const hub_hours = Hours { from: 6 * hour, to: 23 * hour }
 
-// An answer that goes through translation takes this many times as long.
-pub const translation_factor = 2
+// An answer that goes through translation takes twice as long.
+pub fn slowdown(is_translated: Bool) -> Int {
+  if is_translated { 2 } else { 1 }
+}
 
 // Everyone speaks English as well as the language that's listed.
 pub table Agent | label: Str | language: Language | from: Int | to: Int | days: Days {
@@ -44,6 +46,34 @@ pub fn Agent.may_answer(self, language: Language, now: Int) -> Bool {
   }
 
   @is_on_shift(now) and (@speaks(language) or not has_fluent_agent(language, now))
+}
+
+// When an agent who's in goes home.
+pub fn Agent.leaves_at(self, now: Int) -> Int {
+  claim if @is_on_shift(now) {
+    result > now
+      and not @is_on_shift(result)
+      and every moment in now..result { @is_on_shift(moment) }
+  }
+
+  now.floor_div(day) * day + @to * hour
+}
+
+// When the last of those who may answer a language goes home.
+pub fn last_to_leave(language: Language, now: Int) -> Int {
+  claim result >= now
+  claim every agent: Agent {
+    if agent.may_answer(language, now) { agent.leaves_at(now) <= result }
+  }
+
+  var last = now
+  for agent in Agent.all {
+    if agent.leaves_at(now) > last and agent.may_answer(language, now) {
+      last = agent.leaves_at(now)
+    }
+  }
+
+  last
 }
 
 // The next moment after `now` at which somebody's shift starts or ends.

@@ -2,7 +2,7 @@
 import ./cities { Language }
 import ./promise { Promise }
 import ./requests { Request }
-import ./team { Agent, translation_factor }
+import ./team { Agent, slowdown }
 
 // Whoever picks up a colleague's draft spends this many minutes reading into it.
 const catch_up = 4
@@ -88,16 +88,22 @@ pub spec fn Ticket.time_for(self, agent: Agent) -> Int {
 }
 
 pub fn Ticket.writing_time(self, is_translated: Bool) -> Int {
-  if is_translated { @minutes_left * translation_factor } else { @minutes_left }
+  @minutes_left * slowdown(is_translated)
 }
 
-// Whether an agent who starts on the answer now would finish it before they go home.
+// What a fluent agent would need to finish a draft that's set down after `spent` minutes. They
+// could always start afresh, so a draft never adds to their work.
+pub fn Ticket.left_after(self, spent: Int, is_translated: Bool) -> Int {
+  min(@minutes_left, @minutes_left - spent / slowdown(is_translated) + catch_up)
+}
+
+// Whether an agent who's in, and starts on the answer now, would finish it before they go home.
 pub fn Ticket.fits_shift(self, agent: Agent, now: Int) -> Bool {
   claim if agent.is_on_shift(now) {
     result == every moment in now..now + @time_for(agent) { agent.is_on_shift(moment) }
   }
 
-  now + @writing_time(not agent.speaks(@language())) <= agent.shift().next_end(now)
+  now + @writing_time(not agent.speaks(@language())) <= agent.leaves_at(now)
 }
 
 // When the ticket will next move by itself.
@@ -225,10 +231,7 @@ pub fn Ticket.put_down(edit self, now: Int) {
   }
 
   :writing(draft) = copy @stage else panic("nobody is writing this answer")
-  slowdown = if draft.is_translated { translation_factor } else { 1 }
-
-  // The next agent could always start afresh, so a draft never adds to their work.
-  @minutes_left = min(@minutes_left, (draft.done_at - now).ceil_div(slowdown) + catch_up)
+  @minutes_left = @left_after(now - draft.started, draft.is_translated)
   @stage = :queued
   @events.push(Event { at: now, what: :handed_over(draft) })
 }
