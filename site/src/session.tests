@@ -35,3 +35,12 @@ test "two tabs each keep their own week" {
   expect first.texts(css(".clock strong, .figure")) == ["Mon 11:00", "22", "0.86"]
   expect second.texts(css(".clock strong, .figure")) == ["Mon 12:00", "17", "0.57"]
 }
+
+test "a reload keeps the lead's moves, though another tab was used since" {
+  first = open_tab("/")
+  second = open_tab("/")
+  first.click("Pin June Ellis")
+  second.click("+1 hour")
+  first.reload()
+  expect first.texts(css(".clock strong, .badge.primary")) == ["Mon 11:00", "Pinned by you"]
+}
