@@ -44,3 +44,25 @@ test "a reload keeps the lead's moves, though another tab was used since" {
   first.reload()
   expect first.texts(css(".clock strong, .badge.primary")) == ["Mon 11:00", "Pinned by you"]
 }
+
+type Use = move_on | go_back | choose(Preset) | pin_the_last | reload
+type Uses = List<(Bool, Use)> where it.size <= 5
+
+test "whatever is done in two tabs, a reload changes neither" (uses: Uses) {
+  set_time_limit(2m)
+  tabs = [open_tab("/"), open_tab("/")]
+  for (is_second, use) in uses + [(false, Use.reload), (true, Use.reload)] {
+    tab = tabs[Int(is_second)]
+    match use {
+      :move_on => tab.press("n")
+      :go_back => tab.press("b")
+      :choose(preset) => tab.click(preset.label)
+      :pin_the_last => tab.click(css(".ticket:last-child .pin"))
+      :reload => {
+        before = tab.texts(css(".clock, .workspace"))
+        tab.reload()
+        expect tab.texts(css(".clock, .workspace")) == before
+      }
+    }
+  }
+}
