@@ -19,8 +19,8 @@ week of that in the browser, with no server. It's written in Stet, whose pages a
   and pin it or hand it to an agent.
 - **Compare** plays the same customers under each preset, and shows the tickets and cities where
   timing mattered most. **All tickets** lists those opened so far.
-- **New week** brings other customers. The browser remembers your place. Tabs don't follow each
-  other, and a reload picks up from the one that was used last.
+- **New week** brings other customers. The browser remembers your place. Each tab keeps its own
+  through a reload, and a new tab starts from the one that was used last.
 
 ## The rules that it keeps
 

@@ -21,16 +21,19 @@ pub table Speed | label: Str | tick: Duration | minutes: Int {
 // Time goes this much faster while the hub is closed, as there's little to watch.
 const night_speedup = 4
 
-// Only the lead's place is saved, since the hub can be worked out again from that. It's read when
-// the page opens, so each tab goes its own way, and a reload picks up from the one that was used
-// last.
+// Only the lead's place is saved, since the hub can be worked out again from that.
 data Bookmark { week: Week, now: WeekTime }
 Bookmark is Json
 
-live bookmark = storage.slot("bookmark", Bookmark { week: first_week, now: takeover })
+const first_place = Bookmark { week: first_week, now: takeover }
 
-pub var week = @bookmark.value.week
-pub var hub = @week.hub_at(@bookmark.value.now)
+// Each tab keeps its own place for a reload, and a new tab starts from the one that was used last.
+live own_place = storage.slot("place", first_place, area: :tab)
+live latest_place = storage.slot("bookmark", first_place)
+live bookmark = @own_place.found else @latest_place.value
+
+pub var week = @bookmark.week
+pub var hub = @week.hub_at(@bookmark.now)
 pub var speed = Speed.steady
 pub var is_playing = false
 pub var open_ticket: Int? = none
@@ -64,7 +67,9 @@ task play {
 task save {
   restart on @week, @now
 
-  @bookmark.set(Bookmark { week: @week, now: @now })
+  place = Bookmark { week: @week, now: @now }
+  @own_place.set(place)
+  @latest_place.set(place)
 }
 
 pub fn go_to(moment: Int) {

@@ -1,4 +1,4 @@
-import test_tabs { css, open_tab }
+import test_tabs { BrowserTab, css, open_tab }
 
 with test_tabs
 
@@ -23,8 +23,17 @@ test "a bookmark that can't be used gives the first week" {
     "bookmark",
     each("\{", `{"week":{"seed":5,"demand":"busy","moves":[]},"now":99999999}`),
   )
-  tab.reload()
-  expect tab.texts(css(".clock")) == ["Mon 11:00 in Lisbon, week 47"]
+  expect open_tab("/").texts(css(".clock")) == ["Mon 11:00 in Lisbon, week 47"]
+}
+
+test "a new tab starts from the one that was used last" {
+  first = open_tab("/")
+  second = open_tab("/")
+  second.click("+1 hour")
+  first.click("Oldest first")
+  first.close()
+  expect open_tab("/").texts(css(".clock strong, .presets [aria-pressed=true]"))
+    == ["Mon 11:00", "Oldest first"]
 }
 
 test "two tabs each keep their own week" {
@@ -45,24 +54,32 @@ test "a reload keeps the lead's moves, though another tab was used since" {
   expect first.texts(css(".clock strong, .badge.primary")) == ["Mon 11:00", "Pinned by you"]
 }
 
-type Use = move_on | go_back | choose(Preset) | pin_the_last | reload
-type Uses = List<(Bool, Use)> where it.size <= 5
+type Use = move_on | go_back | choose | pin
 
-test "whatever is done in two tabs, a reload changes neither" (uses: Uses) {
+test "whatever is done in two tabs, a reload changes neither" {
   set_time_limit(2m)
-  tabs = [open_tab("/"), open_tab("/")]
-  for (is_second, use) in uses + [(false, Use.reload), (true, Use.reload)] {
-    tab = tabs[Int(is_second)]
-    match use {
-      :move_on => tab.press("n")
-      :go_back => tab.press("b")
-      :choose(preset) => tab.click(preset.label)
-      :pin_the_last => tab.click(css(".ticket:last-child .pin"))
-      :reload => {
-        before = tab.texts(css(".clock, .workspace"))
-        tab.reload()
-        expect tab.texts(css(".clock, .workspace")) == before
-      }
-    }
+  (first, second) = (open_tab("/"), open_tab("/"))
+  first.press("n")
+  use(first, each(Use.all))
+  for other in Use.all {
+    use(second, other)
+    expect_to_survive_reload(first)
   }
+
+  expect_to_survive_reload(second)
+}
+
+fn use(tab: BrowserTab, how: Use) {
+  match how {
+    :move_on => tab.press("n")
+    :go_back => tab.press("b")
+    :choose => tab.click("Oldest first")
+    :pin => tab.click(css(".ticket:last-child .pin"))
+  }
+}
+
+fn expect_to_survive_reload(tab: BrowserTab) {
+  before = tab.texts(css(".clock, .workspace"))
+  tab.reload()
+  expect tab.texts(css(".clock, .workspace")) == before
 }
