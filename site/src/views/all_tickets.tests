@@ -28,3 +28,12 @@ test "at the end, the broken promises in the list are as many as the scoreboard 
   tab.press("enter")
   expect tab.texts(css(".all-tickets tbody td:last-child")) == ["0.33"]
 }
+
+test "a promise that's about to break isn't listed as kept" {
+  tab = open_tab("/")
+  expect tab.texts(css("[data-band=about_to_break] .who")) == ["Greta Winter, 12:00 in Berlin"]
+  tab.click("All tickets")
+  tab.type(css("input[type=search]"), "Greta Winter")
+  tab.press("enter")
+  expect tab.texts(css(".all-tickets tbody td:nth-child(5)")) == ["Still open"]
+}
