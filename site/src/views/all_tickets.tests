@@ -1,4 +1,5 @@
 import test_tabs { css, open_tab }
+import ../rules/week { Week }
 
 with test_tabs
 
@@ -36,4 +37,20 @@ test "a promise that's about to break isn't listed as kept" {
   tab.type(css("input[type=search]"), "Greta Winter")
   tab.press("enter")
   expect tab.texts(css(".all-tickets tbody td:nth-child(5)")) == ["Still open"]
+}
+
+test "the list never takes back a verdict, and gives one once the last answer is sent" {
+  week = Week { seed: each(1, 2), demand: :swamped }
+  verdicts = rows_of(week.ending()).map(row => row.promise)
+  var hub = week.hub_at(0)
+  while not hub.is_finished() {
+    hub.run_until(hub.now + 200)
+    for row in rows_of(hub) {
+      if row.promise is "Kept" | "Broken" {
+        expect row.promise == verdicts[row.id]
+      } else {
+        expect hub.tickets[row.id].answers_left() > 0
+      }
+    }
+  }
 }
