@@ -4,7 +4,7 @@ import extra/data_table { DataTable }
 import ../rules/hours { day }
 import ../rules/hub { Hub }
 import ../rules/results { time_to_resolve }
-import ../rules/ticket { Stage }
+import ../rules/ticket { Stage, Ticket }
 import ../session
 import ../words
 import ./strips { PromiseMeter }
@@ -43,13 +43,19 @@ fn rows_of(hub: Hub) -> List<Row> {
       city: ticket.request.customer.city.label,
       opens_at: ticket.request.opens_at,
       status: status_of(ticket.stage) else continue,
-      promise: if ticket.promise.is_broken(hub.now) { "Broken" } else { "Kept" },
+      promise: verdict_on(ticket, hub.now),
       used: ticket.promise.used(hub.now),
       days: time_to_resolve(ticket).map(minutes => F64(minutes) / F64(day)),
     })
   }
 
   rows
+}
+
+// A promise covers the whole conversation, so it isn't kept until the last answer is sent.
+fn verdict_on(ticket: Ticket, now: Int) -> Str {
+  if ticket.promise.is_broken(now) { return "Broken" }
+  if ticket.answers_left() == 0 { "Kept" } else { "Still open" }
 }
 
 table status_of(stage: Stage) -> Str? {

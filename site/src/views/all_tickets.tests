@@ -11,7 +11,7 @@ test "the list has the tickets opened so far, and a search finds one by its cust
   tab.type(css("input[type=search]"), "Isla Kelly")
   tab.press("enter")
   expect tab.texts(css(".all-tickets tbody tr"))
-    == ["Tourist tax is missing Isla Kelly Sydney Mon 02:31 Waiting Kept 3h 29m of 16h –"]
+    == ["Tourist tax is missing Isla Kelly Sydney Mon 02:31 Waiting Still open 3h 29m of 16h –"]
 
   tab.click("Tourist tax is missing, from Isla Kelly")
   expect tab.texts(css(".stage")) == ["Waiting for an agent"]
