@@ -29,7 +29,8 @@ week of that in the browser, with no server. It's written in Stet, whose pages a
 - A ticket's clock reads exactly the number of its customer's working minutes in which the hub owed an
   answer. That's from each question in its conversation to the answer.
 - Every message is delivered on the very minute that it's due: the first when the ticket opens, an
-  answer when it's written, and a reply once the customer has been awake for as long as they take.
+  answer when it's written, and a reply once the customer has been awake for as long as they take. No
+  ticket is resolved until it has had every answer.
 - No priority, pin or handover changes a clock, no message or change of shift makes one jump, and as
   time passes, no minute that's gone is added to one or taken off it.
 - A deadline is the last moment at which an answer keeps the promise.
@@ -51,7 +52,8 @@ week of that in the browser, with no server. It's written in Stet, whose pages a
   that can't, unless the other weights add up in favor of that one. With Awake first they never do
   against a certain reply from someone with up to nine hours of their day left. Among tickets that are
   about to break, deadlines come first. At the same chance, an earlier bedtime never counts for less.
-- A pin lasts until the next answer is sent or the lead takes it off, through any handover.
+- Only the lead pins a ticket. A pin lasts until the next answer is sent or the lead takes it off,
+  through any handover.
 
 **Of the team:**
 
@@ -61,7 +63,8 @@ week of that in the browser, with no server. It's written in Stet, whose pages a
 - Nobody writes outside their shift, writes two answers at once, or starts translating while someone
   fluent is on shift. Whenever the hub is open, someone may answer each language.
 - Translation takes twice as long. As time passes, a draft is only set down when its writer's shift
-  ends. A handover keeps each whole minute of its progress, less the time to read in.
+  ends. A handover keeps each whole minute of its progress, less the time to read in, and
+  disturbs no draft but the ticket's own and its new agent's.
 - A handover is refused only if no answer is owed, the agent has it already or may not answer it, or
   they're needed for a ticket that's about to break. Otherwise they get it at once.
 

@@ -49,6 +49,7 @@ pub type Hub {
 pub fn Hub.new(requests: [Request], priorities: Priorities) -> Hub {
   claim result.now == 0 and result.priorities == priorities and result.is_all_at_work()
   claim result.tickets.map(ticket => ticket.request) == requests
+  claim every ticket in result.tickets { not ticket.is_pinned }
 
   var tickets = requests.map(request => Ticket(request))
   for edit ticket in tickets { settle(edit ticket, 0) }
@@ -188,7 +189,9 @@ pub fn Hub.obey(edit self, order: Order) {
     }
     :hand_over(id, agent) => if 0 <= id < @tickets.size
         and (old self).refusal_to_hand_over(id, agent) is none {
-      @tickets[id].is_with(agent) and @has_choices_of(old self)
+      @tickets[id].is_with(agent)
+        and @has_choices_of(old self)
+        and @spares_others(old self, id, agent)
     } else {
       identical(self, old self)
     }
@@ -203,7 +206,7 @@ pub fn Hub.obey(edit self, order: Order) {
 
 // The agent starts at once, and whatever they were writing goes back to the queue.
 fn Hub.hand_over(edit self, id: Int, agent: Agent) {
-  claim @now == old @now and @has_clocks_of(old self)
+  claim @now == old @now and @has_clocks_of(old self) and @spares_others(old self, id, agent)
 
   if @refusal_to_hand_over(id, agent) is not none { return }
   if @desk_of(agent) is some(other) {
@@ -223,7 +226,7 @@ fn Hub.hand_over(edit self, id: Int, agent: Agent) {
 
 // Moves on to `end`, stopping at each moment when something happens.
 pub fn Hub.run_until(edit self, end: Int) {
-  claim @now == max(old @now, end)
+  claim @now == max(old @now, end) and @has_drafts_of(old self)
 
   while @now < end { @step_to(min(@next_change(), end)) }
 }
@@ -249,7 +252,7 @@ fn Hub.step_to(edit self, moment: Int) {
   proved require @is_quiet_before(moment)
 
   // No message, change of shift or new assignment makes any clock jump.
-  claim @now == moment and @tickets.size == old @tickets.size
+  claim @now == moment and @has_drafts_of(old self)
   claim every id, ticket in @tickets {
     ticket.promise.used(moment) == (old @tickets)[id].promise.used(moment)
   }
@@ -392,4 +395,25 @@ spec fn Hub.has_choices_of(self, earlier: Hub) -> Bool {
   @priorities == earlier.priorities
     and @tickets.size == earlier.tickets.size
     and every id, ticket in @tickets { ticket.has_pin_of(earlier.tickets[id]) }
+}
+
+// Whether everyone who was writing is still on that draft, unless it's done or they've gone home.
+spec fn Hub.has_drafts_of(self, earlier: Hub) -> Bool {
+  @tickets.size == earlier.tickets.size and every id, before in earlier.tickets {
+    if before.stage is :writing(draft)
+        and @now < draft.done_at
+        and before.is_in_shift_through(@now) {
+      identical(@tickets[id], before)
+    }
+  }
+}
+
+// Whether a handover left alone every draft but the ticket's own and its new agent's.
+spec fn Hub.spares_others(self, earlier: Hub, handed: Int, agent: Agent) -> Bool {
+  every id, before in earlier.tickets {
+    id == handed
+      or before.stage is :queued
+      or before.is_with(agent)
+      or identical(@tickets[id], before)
+  }
 }

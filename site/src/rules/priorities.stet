@@ -33,6 +33,7 @@ pub fn Priorities.weight(self, factor: Factor) -> Weight {
 }
 
 pub fn Priorities.with_weight(self, factor: Factor, weight: Weight) -> Priorities {
+  claim result.warning == @warning
   claim every other: Factor {
     result.weight(other) == if other == factor { weight } else { @weight(other) }
   }

@@ -47,6 +47,9 @@ pub type Ticket {
     event.what is :handed_over(_) | :thanked or event.at <= @promise.since
   }
   claim every moment: Int { @unanswered_at(moment) == Int(@promise.waited_at(moment)) }
+  // No ticket is resolved until its customer has had every answer.
+  claim @answers_sent == @events.count(event => event.what is :answered(..))
+  claim if @stage is :resolved(_) { @answers_sent == @request.topic.script().size }
   // A draft is translated just when its writer isn't fluent, and then takes twice as long.
   claim if @stage is :writing(draft) {
     draft.is_translated == not draft.agent.speaks(@language())
@@ -56,6 +59,7 @@ pub type Ticket {
 
 pub fn Ticket.new(request: Request) -> Ticket {
   claim result.request == request and result.stage is :unsent
+  claim result.events.is_empty() and not result.is_pinned
 
   Ticket {
     request,

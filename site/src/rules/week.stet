@@ -73,6 +73,9 @@ pub fn Week.record(edit self, move: Move) {
         and move.order is :set_priorities(_))
   }
 
+  // The moves that stay are replayed once each, in the order that they were made.
+  claim (old @moves).filter(other => other.at <= move.at).starts_with(@moves[..@moves.size - 1])
+
   @moves.retain(other => other.at <= move.at)
 
   // Dragging a slider counts as one move.

@@ -15,6 +15,13 @@ test "a new move replaces the later ones, and a change of priorities at the same
   expect week.hub_at(2 * day).priorities == Preset.promises.priorities
 }
 
+test "however many moves are made, they're kept in order" {
+  var week = Week { seed: 1, demand: :quiet }
+  moves = List.filled_by(100, id => Move { at: day + id / 3, order: :pin(id, true) })
+  for move in moves { week.record(move) }
+  expect week.moves == moves
+}
+
 test "replaying the lead's moves gives the hub that they saw" (
   steps: List<(u8, u8, Agent, Priorities)>,
 ) {

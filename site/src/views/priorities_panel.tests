@@ -17,7 +17,10 @@ test "a preset reorders the queue at once, below the ticket that's about to brea
 
 test "each slider changes its own setting, and leaves the presets behind" {
   tab = open_tab("/")
+  tab.type("About to break its promise", "60")
   for i, factor in Factor.all { tab.type(factor.label, "{i + 5}") }
+  expect tab.texts(css(".slider b")) == ["1h", "5", "6", "7", "8"]
+
   tab.type("About to break its promise", "45")
   expect tab.texts(css(".slider b")) == ["45m", "5", "6", "7", "8"]
   expect tab.count(css(".presets [aria-pressed=true]")) == 0
