@@ -9,6 +9,24 @@ week of that in the browser, with no server. It's written in Stet, whose pages a
     stet prove          # proves the claims
     stet release        # writes the site to site/dist
 
+## Questions for the owner
+
+The brief doesn't settle these. The figures are averages of 1,000 busy weeks under Awake first, which
+as built breaks 16.1 promises a week and takes 0.588 days to resolve a ticket.
+
+- **May the lead hand over an answer when that breaks its promise?** They may, with no warning. Reading
+  in can push a draft past its deadline, and so can handing it to someone who's about to leave. The
+  alternative is to refuse that, or to warn.
+- **Should the warning allow for the answers still to come?** It only allows for the one that's owed,
+  though the promise covers them all. Allowing for the rest breaks 15.1 promises, in 0.589 days.
+- **Should a promise that's lost still go first?** One that can no longer be met counts as about to
+  break, and can delay one that could be saved. Leaving those out breaks 15.8. One that's already broken
+  goes ahead of a likely exchange today, whatever the weights. Without that band, it's 15.7.
+- **Should a customer who's about to wake count as likely to reply today?** They don't. Counting those
+  who wake before the answer is sent is a little worse, at 16.2 promises and 0.593 days.
+- **Should a likely exchange today always go first in its band?** The lead's other weights can outvote
+  it. Making it a band of its own would leave Oldest first and the other presets little to change.
+
 ## Using it
 
 - **Set your priorities** with a preset or the sliders. The queue reorders at once, and the week's
@@ -48,6 +66,7 @@ week of that in the browser, with no server. It's written in Stet, whose pages a
   times that come soon enough, to within a percent. It's never 100% if someone who may start the answer
   would have to hand it over. If an agent starts now, the lead leaves them to it and the customer keeps
   to their pace, a reply at 100% does come today, and one that's too late doesn't.
+  Where the draft is handed over, "too late" rests on the estimate that's only tested.
 - While Another exchange today has any weight, an answer that may get one goes ahead of one in its band
   that can't, unless the other weights add up in favor of that one. With Awake first they never do
   against a certain reply from someone with up to nine hours of their day left. Among tickets that are
@@ -95,14 +114,15 @@ range. A saved place that fails gives the first week.
 - That an answer begun too late in a shift takes as long as was estimated, when nothing else is waiting.
 - That the customers who are drawn keep their city's time and their own pace, and that every week ends.
 - That a replayed week is the one that you saw, the division that gives the average days, the
-  comparisons, and all that the page draws. Many page tests read figures from week 47, but no rule above
-  rests on those alone.
-- Awake first beats Oldest first in the weeks that were tested, which isn't a guarantee.
+  comparisons, each tab's saved place, and all that the page draws. Many page tests read figures from
+  week 47, but no rule above rests on those alone.
+- Awake first beats Oldest first in the weeks that the tests play, which isn't a guarantee. In 18 of
+  busy weeks 1 to 1,000 it breaks more promises, though it's quicker in all of them.
 
 ## What the brief left open
 
 - **A promise** is 4, 8 or 16 working hours for the whole conversation, not for each answer. Using its
-  last minute keeps it. A few can't be kept, as they start and run out while the hub is closed.
+  last minute keeps it. About seven in a busy week run out in hours when the hub is closed.
 - **About to break** means that the hub's open time before the deadline, less the time to write the
   answer, is within the warning. The lead sets that from 30 minutes to 4 hours. So a promise that runs
   out overnight is urgent the evening before.
