@@ -9,24 +9,6 @@ week of that in the browser, with no server. It's written in Stet, whose pages a
     stet prove          # proves the claims
     stet release        # writes the site to site/dist
 
-## Questions for the owner
-
-The brief doesn't settle these. The figures are averages of 1,000 busy weeks under Awake first, which
-as built breaks 16.1 promises a week and takes 0.588 days to resolve a ticket.
-
-- **May the lead hand over an answer when that breaks its promise?** They may, with no warning. Reading
-  in can push a draft past its deadline, and so can handing it to someone who's about to leave. The
-  alternative is to refuse that, or to warn.
-- **Should the warning allow for the answers still to come?** It only allows for the one that's owed,
-  though the promise covers them all. Allowing for the rest breaks 15.1 promises, in 0.589 days.
-- **Should a promise that's lost still go first?** One that can no longer be met counts as about to
-  break, and can delay one that could be saved. Leaving those out breaks 15.8. One that's already broken
-  goes ahead of a likely exchange today, whatever the weights. Without that band, it's 15.7.
-- **Should a customer who's about to wake count as likely to reply today?** They don't. Counting those
-  who wake before the answer is sent is a little worse, at 16.2 promises and 0.593 days.
-- **Should a likely exchange today always go first in its band?** The lead's other weights can outvote
-  it. Making it a band of its own would leave Oldest first and the other presets little to change.
-
 ## Using it
 
 - **Set your priorities** with a preset or the sliders. The queue reorders at once, and the week's
@@ -119,25 +101,30 @@ range. A saved place that fails gives the first week.
 - Awake first beats Oldest first in the weeks that the tests play, which isn't a guarantee. In 18 of
   busy weeks 1 to 1,000 it breaks more promises, though it's quicker in all of them.
 
-## What the brief left open
+## How the details are settled
 
 - **A promise** is 4, 8 or 16 working hours for the whole conversation, not for each answer. Using its
   last minute keeps it. About seven in a busy week run out in hours when the hub is closed.
-- **About to break** means that the hub's open time before the deadline, less the time to write the
-  answer, is within the warning. The lead sets that from 30 minutes to 4 hours. So a promise that runs
-  out overnight is urgent the evening before.
+- **About to break** means that a promise isn't broken, and that the hub's open time before its deadline,
+  less the time to write the answer that's owed and all of the topic's later answers, is within the
+  warning. The lead sets that from 30 minutes to 4 hours. So a promise that runs out overnight is urgent
+  the evening before. Later answers count at a fluent agent's pace, whatever the language.
 - **The time to write** an answer assumes that it's begun now. If everyone who may start on it goes home
   first, it assumes that a colleague carries on at once, by translation if need be.
 - **The order** is about to break (soonest deadline first), pinned, already broken, and then the rest.
   Within the last three bands, and between equal deadlines, the lead's weights decide, and then the
-  longest wait.
+  longest wait. The lead's other weights may outvote a likely exchange today, since setting them is the
+  lead's job.
+- **A promise that can no longer be met** still goes first, and a broken one keeps its band. A customer
+  whom we've failed shouldn't also go to the back.
 - **When several agents are free,** the first ticket that any of them may answer goes to whoever's own
   language comes up latest in the queue, and then to one who can finish it before going home. Ties go
   by the order of the team.
 - **Another exchange today** is a reply that comes before the customer's bedtime and before the hub
   closes at 23:00. The ranking knows a customer's usual pace and a topic's length, but not how long a
   reply will really take. Customers reply whenever they're awake, weekends included. One who's asleep
-  has no chance until they wake. A chance is rounded up, but only reads 100% when it's certain.
+  has no chance until they wake, however soon that is. A chance is rounded up, but only reads 100% when
+  it's certain.
 - **Translation** takes twice as long. While a fluent agent is on shift, a ticket waits for them, even
   if it's about to break and others are free.
 - **A handover** happens when a shift ends or the lead asks. The draft keeps its progress, and the next
