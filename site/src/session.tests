@@ -5,7 +5,7 @@ with test_tabs
 test "a reload comes back to the same moment, with the lead's moves made" {
   tab = open_tab("/")
   tab.click("Pin June Ellis")
-  tab.click("Payout hasn't arrived, from Putri Siregar")
+  tab.click("Importing old bookings, from Priya Joshi")
   tab.click("Hand to Haruka")
   tab.click("Close")
   tab.click("+1 hour")
@@ -41,8 +41,8 @@ test "two tabs each keep their own week" {
   second = open_tab("/")
   first.click("Oldest first")
   second.click("+1 hour")
-  expect first.texts(css(".clock strong, .figure")) == ["Mon 11:00", "22", "0.86"]
-  expect second.texts(css(".clock strong, .figure")) == ["Mon 12:00", "17", "0.57"]
+  expect first.texts(css(".clock strong, .figure")) == ["Mon 11:00", "22", "0.87"]
+  expect second.texts(css(".clock strong, .figure")) == ["Mon 12:00", "15", "0.59"]
 }
 
 test "a reload keeps the lead's moves, though another tab was used since" {

@@ -133,6 +133,10 @@ fn Model.place_of(self, case: Case) -> (Int, Int, Int, Int) {
 fn Model.is_urgent(self, case: Case) -> Bool {
   if not case.is_owed() or case.is_broken() { return false }
   var to_spare = -case.time_to_write(@now)
+  for number, exchange in case.request.topic.script() {
+    if number > case.answers { to_spare -= exchange.minutes }
+  }
+
   for moment in @now..case.deadline(@now) { to_spare += Int(is_open(moment)) }
   to_spare <= @priorities.warning
 }

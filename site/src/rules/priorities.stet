@@ -14,7 +14,8 @@ pub table Factor | label: Str               | hint: Str {
   finish         | "Closest to done"        | "Has the least work left in it"
 }
 
-// A ticket is about to break its promise once it has no more than `warning` minutes to spare.
+// A ticket is about to break its promise once it has no more than `warning` minutes to spare,
+// beyond the time to write all of its answers.
 pub data Priorities {
   today: Weight = 0,
   promise: Weight = 0,

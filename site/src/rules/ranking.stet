@@ -76,17 +76,18 @@ fn may_be_handed_over(ticket: Ticket, now: Int) -> Bool {
 }
 
 // Only the time that the hub is open is any use, so a promise that runs out overnight is about to
-// break in the evening.
+// break in the evening. A promise covers the whole conversation, so later answers need time too.
 pub fn is_about_to_break(ticket: Ticket, warning: Int, now: Int) -> Bool {
   claim result
     == (ticket.promise.deadline() is some(last)
       and now <= last
       and range_list(now, last).count(moment => hub_hours.includes(moment))
           - time_to_write(ticket, now)
+          - ticket.later_work()
         <= warning)
 
   due = ticket.promise.deadline() else return false
-  now <= due and hub_hours.minutes_between(now, due) <= time_to_write(ticket, now) + warning
+  now <= due and hub_hours.minutes_between(now, due) <= work_left(ticket, now) + warning
 }
 
 // How strongly a factor speaks for a ticket, from 0 to 100.
@@ -118,10 +119,7 @@ fn strength_of_outlook(outlook: Outlook, now: Int) -> Int {
   chance - chance * min(ends_at - now, long_day) / (2 * long_day)
 }
 
-fn work_left(ticket: Ticket, now: Int) -> Int {
-  later = ticket.request.topic.script()[ticket.answers_sent + 1..]
-  time_to_write(ticket, now) + later.sum(exchange => exchange.minutes)
-}
+fn work_left(ticket: Ticket, now: Int) -> Int { time_to_write(ticket, now) + ticket.later_work() }
 
 pub fn standing(id: Int, ticket: Ticket, priorities: Priorities, now: Int) -> Standing {
   claim result.id == id and result.deadline == ticket.promise.deadline()

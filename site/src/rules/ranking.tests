@@ -1,5 +1,6 @@
 import ./cities { City }
 import ./samples { opened, request }
+import ./week { Week }
 
 fn order(tickets: [Ticket], priorities: Priorities, now: Int) -> List<Int> {
   standings = List.filled_by(tickets.size, id => standing(id, tickets[id], priorities, now))
@@ -73,11 +74,38 @@ test "the warning allows for the writing, and lasts up to the deadline" {
 }
 
 test "the warning comes earlier for an answer that has to be translated" {
-  // It's due at 9:59, and takes 16 minutes to write, or 32 by translation.
+  // It's due at 9:59, and takes 16 minutes to write, or 32 by translation. The 22 and 14 minutes of
+  // its later answers aren't doubled.
   ticket = opened(request(:jakarta, :emails, 5 * hour + 59, plan: :priority))
   expect ticket.promise.deadline() == 9 * hour + 59
-  expect band_of(ticket, 60, 8 * hour + 26) == :in_time
-  expect band_of(ticket, 60, 8 * hour + 27) == :about_to_break
+  expect band_of(ticket, 60, 7 * hour + 50) == :in_time
+  expect band_of(ticket, 60, 7 * hour + 51) == :about_to_break
+}
+
+test "the warning allows for the answers still to come" {
+  week = Week { seed: 47, demand: :busy }
+  minute = each(0, 1)
+  hub = week.hub_at(day + 20 * hour + minute)
+  nora = hub.tickets.first_where(it => it.request.customer.name == "Nora Nguyen")
+    else panic("she writes in this week")
+  expect nora.stage is :queued and nora.promise.deadline() == day + 22 * hour + 57
+  expect time_to_write(nora, hub.now) == 24 and nora.later_work() == 12 + 20
+
+  // At 20:00, 177 - 24 - 32 leaves 121 minutes to spare.
+  expect is_about_to_break(nora, 120, hub.now) == (minute == 1)
+}
+
+test "for a last answer, the warning allows for just that one" {
+  // The first answer is sent before the customer starts work at 8:00. The second takes 14 minutes.
+  var asked = request(:mumbai, :locked_out, 2 * day + 6 * hour, plan: :priority)
+  asked.customer.working.offset = hour
+  var ticket = opened(asked)
+  ticket.pick_up(:haruka, 2 * day + 6 * hour)
+  ticket.deliver(2 * day + 6 * hour + 10)
+  ticket.deliver(2 * day + 7 * hour + 10)
+  expect ticket.answers_left() == 1 and ticket.promise.deadline() == 2 * day + 12 * hour
+  expect band_of(ticket, 120, 2 * day + 9 * hour + 45) == :in_time
+  expect band_of(ticket, 120, 2 * day + 9 * hour + 46) == :about_to_break
 }
 
 test "a promise that runs out overnight is about to break before the hub closes" {
@@ -112,9 +140,10 @@ test "nor is it certain when the draft may go back to the queue" {
 }
 
 test "the warning allows for the translation of an answer that its fluent writer can't finish" {
-  // It's due at 14:59. Samira leaves at 14:00, so from 13:58 it takes 34 minutes and not 16.
-  ticket = opened(request(:cairo, :emails, 10 * hour + 59, plan: :priority))
-  expect band_of(ticket, 30, 13 * hour + 58) == :about_to_break
+  // It's due at 14:59. Samira leaves at 14:00, so from 13:58 it takes 22 minutes and not 10.
+  ticket = opened(request(:cairo, :invoice, 10 * hour + 59, plan: :priority))
+  expect band_of(ticket, 38, 13 * hour + 58) == :in_time
+  expect band_of(ticket, 39, 13 * hour + 58) == :about_to_break
 }
 
 test "overnight, a ticket only needs translation if nobody on the morning shift is fluent" {

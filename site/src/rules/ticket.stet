@@ -81,6 +81,11 @@ pub fn Ticket.language(self) -> Language { @request.customer.city.language }
 
 pub fn Ticket.answers_left(self) -> Int { @request.topic.script().size - @answers_sent }
 
+// What a fluent agent would need for all the answers after the one that's owed.
+pub fn Ticket.later_work(self) -> Int {
+  @request.topic.script()[@answers_sent + 1..].sum(exchange => exchange.minutes)
+}
+
 pub fn Ticket.is_with(self, agent: Agent) -> Bool {
   @stage is :writing(draft) and draft.agent == agent
 }

@@ -68,10 +68,10 @@ test "a swamped week ends in good time, even with no priorities at all" {
 test "moving on from a moment doesn't make that moment's moves again" {
   var week = Week { seed: 47, demand: :busy }
   for agent in [Agent.duarte, Agent.haruka] {
-    week.record(Move { at: takeover, order: :hand_over(21, agent) })
+    week.record(Move { at: takeover, order: :hand_over(27, agent) })
   }
 
   var hub = week.hub_at(takeover)
   week.advance(edit hub, takeover + 1)
-  expect hub.tickets[21].events.count(event => event.what is :handed_over(_)) == 1
+  expect hub.tickets[27].events.count(event => event.what is :handed_over(_)) == 1
 }

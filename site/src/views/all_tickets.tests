@@ -23,11 +23,11 @@ test "at the end, the broken promises in the list are as many as the scoreboard 
   tab.click("All tickets")
   tab.type(css("input[type=search]"), "Broken")
   tab.press("enter")
-  expect tab.count(css(".all-tickets tbody tr")) == 17
+  expect tab.count(css(".all-tickets tbody tr")) == 15
 
   tab.type(css("input[type=search]"), "Ximena Campos")
   tab.press("enter")
-  expect tab.texts(css(".all-tickets tbody td:last-child")) == ["0.33"]
+  expect tab.texts(css(".all-tickets tbody td:last-child")) == ["0.30"]
 }
 
 test "a promise that's about to break isn't listed as kept" {

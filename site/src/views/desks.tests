@@ -6,17 +6,21 @@ test "each desk says what its agent is doing, and who's translating" {
   tab = open_tab("/")
   expect tab.texts(css(".agent b")) == ["Haruka", "Samira", "Jonas", "Duarte", "Inês", "Mateo"]
   expect tab.texts(css(".doing")) == [
-    "Translating for Jakarta, 38m left",
-    "Writing to Cairo, 2m left",
-    "Writing to Berlin, 4m left",
+    "Writing to Tokyo, 14m left",
+    "Writing to Mumbai, 16m left",
+    "Translating for Jakarta, 34m left",
     "Translating for Jakarta, 28m left",
     "In at 14:00",
     "In at 15:00",
   ]
 
   // Once Samira has left, Cairo has to be translated too.
+  tab.type("Time of the week", "900")
+  expect tab.texts(css(".doing"))[1..4]
+    == ["Gone home", "Writing to Berlin, 12m left", "Translating for Cairo, 7m left"]
+
   tab.type("Time of the week", "930")
-  expect tab.texts(css(".doing"))[1..4] == ["Gone home", "Translating for Cairo, 18m left", "Free"]
+  expect tab.texts(css(".doing"))[3] == "Free"
 }
 
 test "a desk's bar fills as its answer is written" {

@@ -36,7 +36,7 @@ test "a change counts from when it's made, until the week is redone" {
 
   tab.click("Redo the week with these")
   expect tab.texts(css(".clock strong")) == ["Mon 11:00"]
-  expect tab.texts(css(".figure")) == ["22", "0.86"]
+  expect tab.texts(css(".figure")) == ["22", "0.87"]
 }
 
 test "after a rewind, later moves are played again unless a new one replaces them" {

@@ -6,13 +6,13 @@ with test_tabs
 
 test "the forecast is just how the week turns out" {
   tab = open_tab("/")
-  expect tab.texts(css(".figure")) == ["17", "0.57"]
-  expect tab.texts(css(".baseline")) == ["22 with Oldest first", "0.86 with Oldest first"]
+  expect tab.texts(css(".figure")) == ["15", "0.59"]
+  expect tab.texts(css(".baseline")) == ["22 with Oldest first", "0.87 with Oldest first"]
 
   tab.type("Time of the week", "3600")
   tab.click("Quickest first")
   forecast = tab.texts(css(".figure"))
-  expect forecast != ["17", "0.57"]
+  expect forecast != ["15", "0.59"]
 
   tab.click("Skip to the end")
   expect tab.is_visible("How your week went") and tab.texts(css(".figure")) == forecast

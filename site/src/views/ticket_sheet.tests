@@ -16,30 +16,36 @@ test "a ticket's sheet has its facts and its conversation so far" {
     "Replies in about 2h, if awake",
   ]
 
+  expect tab.count(css(".conversation li")) == 3
+
+  tab.click("Close")
+  tab.type("Time of the week", "1305")
+  tab.click(isla)
   expect tab.texts(css(".conversation li"))[2..] == [
     "Per guest, but children don't pay. Isla Kelly, Mon 18:59 their time",
-    "I've added it. Up to what age is it waived? Samira, Mon 19:24 their time",
-    "Under thirteen. Isla Kelly, Mon 20:32 their time",
+    "I've added it. Up to what age is it waived? Duarte, Mon 23:36 their time",
+    "Under thirteen. Isla Kelly, Tue 08:38 their time",
   ]
 }
 
 test "the timeline marks as counted just the part of the wait that was in working hours" {
   tab = open_tab("/")
+  tab.type("Time of the week", "1305")
   tab.click(isla)
 
   // She wrote at 13:31 and left work at 17:00. The drawing starts at her midnight.
   counted = css(".history rect.counted")
   expect tab.attribute(counted, "x") == "811" and tab.attribute(counted, "width") == "209"
   expect tab.count(css(".history rect.waited")) == 3
-  expect tab.texts(css(".history .day-names li")) == ["Mon"]
+  expect tab.texts(css(".history .day-names li")) == ["Mon", "Tue"]
 }
 
 test "opening a ticket stops time, and Escape closes it" {
   tab = open_tab("/")
   tab.click("Play")
-  tab.click("Writing to Berlin, 4m left")
+  tab.click("Writing to Tokyo, 14m left")
   wait(5s)
-  expect tab.texts(css(".stage")) == ["Jonas is writing"]
+  expect tab.texts(css(".stage")) == ["Haruka is writing"]
 
   tab.press("escape")
   expect tab.count(css("dialog")) == 0 and tab.texts(css(".clock strong")) == ["Mon 11:00"]

@@ -30,11 +30,11 @@ test "the table has each preset's week, and the lead's follows their priorities"
   tab = open_tab("/")
   tab.click("Compare")
   rows = tab.texts(css(".runs tbody tr"))
-  expect rows[0] == "Your week 17 0.57 41"
+  expect rows[0] == "Your week 15 0.59 41"
   expect rows[1..] == Preset.all.map(preset => "{preset.label} {recount(preset)}")
 
   tab.click("Promises first")
-  expect tab.texts(css(".runs tbody tr"))[..2] == ["Your week 13 0.64 53", "Awake first 17 0.57 41"]
+  expect tab.texts(css(".runs tbody tr"))[..2] == ["Your week 12 0.68 52", "Awake first 15 0.59 41"]
 }
 
 test "the chart puts the lead's point at its figures" {
@@ -42,5 +42,5 @@ test "the chart puts the lead's point at its figures" {
   tab.click("Compare")
   expect tab.texts(css(".rule-x")) == ["0.50", "0.60", "0.70", "0.80", "0.90"]
   expect tab.texts(css(".rule-y")) == ["10", "15", "20", "25"]
-  expect tab.attribute(css(".point.yours"), "style") == "left: 17.5%; bottom: 46.6667%;"
+  expect tab.attribute(css(".point.yours"), "style") == "left: 22.5%; bottom: 33.3333%;"
 }
