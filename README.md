@@ -41,9 +41,10 @@ week of that in the browser, with no server. It's written in Stet, whose pages a
   about to break come before all the rest, soonest deadline first, whatever the weights and pins.
 - The time to write an answer is just what it takes anyone who may start on it and can finish it in
   their shift, allowing for translation. The time when nobody can is only tested.
-- A ticket is about to break just when the definition below says so. A promise that isn't broken or
-  about to break is still kept if it waits out the warning, and the answer then takes as long as it
-  would now.
+- A ticket is about to break just when the definition below says so. Later answers only bring that
+  forward, so one that's at risk from the answer that's owed alone still outranks any that can wait.
+  A promise that isn't broken or about to break can wait out the warning, and its deadline still leaves
+  time for that answer, as long as it would take now, and for the later ones straight after it.
 - For a customer who's awake, the chance of another exchange today is the share of their possible reply
   times that come soon enough, to within a percent. It's never 100% if someone who may start the answer
   would have to hand it over. If an agent starts now, the lead leaves them to it and the customer keeps

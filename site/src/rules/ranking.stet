@@ -87,7 +87,9 @@ pub fn is_about_to_break(ticket: Ticket, warning: Int, now: Int) -> Bool {
         <= warning)
 
   due = ticket.promise.deadline() else return false
-  now <= due and hub_hours.minutes_between(now, due) <= work_left(ticket, now) + warning
+  now <= due
+    and hub_hours.minutes_between(now, due)
+      <= time_to_write(ticket, now) + ticket.later_work() + warning
 }
 
 // How strongly a factor speaks for a ticket, from 0 to 100.
@@ -107,7 +109,7 @@ pub fn strength(factor: Factor, ticket: Ticket, now: Int) -> Int {
     :today => strength_of_outlook(outlook_of(ticket, now), now)
     :promise => min(100 * ticket.promise.used(now) / ticket.promise.allowed, 100)
     :waiting => min(100 * (now - ticket.promise.since) / day, 100)
-    :finish => max(100 - work_left(ticket, now), 0)
+    :finish => max(100 - time_to_write(ticket, now) - ticket.later_work(), 0)
   }
 }
 
@@ -118,8 +120,6 @@ fn strength_of_outlook(outlook: Outlook, now: Int) -> Int {
   long_day = 16 * hour
   chance - chance * min(ends_at - now, long_day) / (2 * long_day)
 }
-
-fn work_left(ticket: Ticket, now: Int) -> Int { time_to_write(ticket, now) + ticket.later_work() }
 
 pub fn standing(id: Int, ticket: Ticket, priorities: Priorities, now: Int) -> Standing {
   claim result.id == id and result.deadline == ticket.promise.deadline()
@@ -204,17 +204,34 @@ pub spec fn Standing.is_ahead_of(self, other: Standing) -> Bool {
 // broken by waiting out the warning, always counts as about to break.
 pub proof fn no_promise_breaks_unannounced(ticket: Ticket, warning: Int, now: Int, later: Int) {
   require ticket.promise.since <= now <= later <= now + warning
-  claim if not ticket.promise.is_broken(now) and ticket.promise.is_broken(later) {
-    is_about_to_break(ticket, warning, now)
+  claim if is_about_to_break(ticket, warning, now) returns false {
+    ticket.promise.is_broken(now) or not ticket.promise.is_broken(later)
   }
 }
 
 // Nor may the warning come too late to be of use. A ticket that isn't about to break can wait out
-// all of it, and its answer still keeps the promise, even by translation.
+// all of it, and there's still time for every answer, even if the one that's owed is translated.
 pub proof fn the_rest_can_wait(ticket: Ticket, warning: Int, now: Int, sent_at: Int) {
   require not is_about_to_break(ticket, warning, now)
-  require ticket.promise.since <= now <= sent_at <= now + warning + time_to_write(ticket, now)
+  require ticket.promise.since <= now <= sent_at
+  require sent_at <= now + warning + time_to_write(ticket, now) + ticket.later_work()
   claim ticket.promise.is_broken(sent_at) == ticket.promise.is_broken(now)
+}
+
+// Later answers only ever bring the warning forward. A ticket that's at risk from the answer that's
+// owed is about to break, and outranks any that isn't, however soon that one would finish.
+pub proof fn the_answer_owed_is_warning_enough(
+  ticket: Ticket,
+  other: Ticket,
+  priorities: Priorities,
+  now: Int,
+) {
+  require ticket.promise.deadline() is some(due)
+    and now <= due
+    and hub_hours.minutes_between(now, due) - time_to_write(ticket, now) <= priorities.warning
+  claim is_about_to_break(ticket, priorities.warning, now)
+  claim is_about_to_break(other, priorities.warning, now)
+    or outranks(ticket, other, priorities, now)
 }
 
 // Setting a draft down never makes a ticket urgent, since it leaves no more to write.
@@ -225,7 +242,7 @@ pub proof fn less_to_write_is_no_more_urgent(
   now: Int,
 ) {
   require identical(after.request, before.request) and identical(after.promise, before.promise)
-  require after.minutes_left <= before.minutes_left
+  require after.answers_sent == before.answers_sent and after.minutes_left <= before.minutes_left
   claim if is_about_to_break(after, warning, now) { is_about_to_break(before, warning, now) }
 
   prove time_to_write(after, now) <= time_to_write(before, now)

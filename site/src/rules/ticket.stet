@@ -83,6 +83,12 @@ pub fn Ticket.answers_left(self) -> Int { @request.topic.script().size - @answer
 
 // What a fluent agent would need for all the answers after the one that's owed.
 pub fn Ticket.later_work(self) -> Int {
+  spec script = @request.topic.script()
+
+  // With the answers that are sent and the one that's owed, it makes up the whole conversation.
+  claim result >= 0
+  claim script[..=@answers_sent].sum(it => it.minutes) + result == script.sum(it => it.minutes)
+
   @request.topic.script()[@answers_sent + 1..].sum(exchange => exchange.minutes)
 }
 
