@@ -81,3 +81,20 @@ test "every screen fits a phone, where the sliders fold away" {
     expect not tab.overflows_horizontally(css("html"))
   }
 }
+
+test "wherever the warning is explained, it counts the later answers" {
+  tab = open_tab("/")
+  expect tab.has_text(css(".warning-slider small"), "all later answers")
+
+  for (row, verdict) in [
+    (1, "It’s about to break its promise"),
+    (2, "Its promise has time to spare"),
+  ] {
+    tab.click(css(".ticket:nth-child({row}) .subject"))
+    expect tab.has_text(css(".reasons p"), "{verdict}, counting this answer and all later answers")
+    tab.click("Close")
+  }
+
+  tab.click("How it works")
+  expect tab.has_text(css(".guide"), "all later answers, is within the warning")
+}

@@ -45,10 +45,10 @@ pub fn on_stage(ticket: Ticket) -> Text {
 }
 
 pub table on_band(band: Band) -> Str {
-  :about_to_break => "It’s about to break its promise, so it goes by its deadline, ahead of any score or pin."
+  :about_to_break => "It’s about to break its promise, counting this answer and all later answers, so it goes by its deadline, ahead of any score or pin."
   :pinned         => "You pinned it, so it’s ahead of everything but promises that are about to break."
   :broken         => "Its promise is already broken, so it’s ahead of the tickets that have time."
-  :in_time        => "Its promise has time to spare, so it goes by its score."
+  :in_time        => "Its promise has time to spare, counting this answer and all later answers, so it goes by its score."
 }
 
 pub table on_refusal(refusal: Refusal) -> Str {

@@ -26,6 +26,12 @@ pub view Guide(on.close) {
         "Tickets that are about to break their promise come first, whatever you do. Then come your "
         "pins, then promises that are already broken, and then the rest by your weights."
       </dd>
+      <dt>"The warning"</dt>
+      <dd>
+        "A ticket is about to break when the hub’s open time before its deadline, less the time to "
+        "write the answer that’s owed and all later answers, is within the warning that you set. "
+        "Later answers count at a fluent agent’s pace, whatever the language."
+      </dd>
       <dt>"The team"</dt>
       <dd>
         "The hub is open {words.hours(hub_hours)}, and everyone speaks English. When nobody fluent is "

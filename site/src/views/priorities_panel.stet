@@ -58,7 +58,10 @@ view WarningSlider(priorities: Priorities) {
       value={priorities.warning}
       on.input={session.set_priorities(Priorities { ..priorities, warning: value })}
     />
-    <small>"Has only this long to spare, in the hub’s open hours"</small>
+    <small>
+      "Has only this long to spare in the hub’s open hours, after writing the answer that’s owed "
+      "and, at a fluent pace, all later answers"
+    </small>
   </label>
 }
 
