@@ -1,5 +1,5 @@
 import ./cities { City, Language }
-import ./hours { day, hour }
+import ./hours { Hours, day, hour }
 import ./model { Model, State }
 import ./priorities { Preset }
 import ./ranking { time_to_write }
@@ -111,6 +111,36 @@ test "a handover is refused for each reason, and then changes nothing" {
   }
 
   expect hub == before
+}
+
+// On Tuesday at 20:06, Mateo starts on an 18-minute last answer that's due at 20:26. Inês is
+// writing one that can wait.
+fn mateo_at(minute: Int) -> Hub {
+  var maya = request(:san_francisco, :moving_in, day + 3 * hour + 38, plan: :priority)
+  maya.customer.working = Hours { from: 0, to: day }
+  maya.customer.waking = Hours { from: 0, to: day }
+  maya.reply_times[3] = 9 * hour + 48
+
+  var hub = Hub([maya, request(:sao_paulo, :emails, day + 20 * hour)], Preset.awake.priorities)
+  hub.run_until(day + 20 * hour + minute)
+  expect hub.desk_of(:mateo) == 0 and hub.desk_of(:ines) == 1
+  expect hub.tickets[0].promise.deadline() == day + 20 * hour + 26
+  hub
+}
+
+fn last_answer_of(ticket: Ticket) -> (Agent, Int)? {
+  event = try ticket.events.last_where(it => it.what is :answered(..))
+  :answered(_, draft) = event.what else return none
+  (draft.agent, event.at)
+}
+
+test "handing over a draft doesn't break a promise that its writer would have kept" {
+  (minute, writer, sent_at) = each((8, Agent.ines, 26), (9, Agent.mateo, 24), (15, Agent.mateo, 24))
+  var hub = mateo_at(minute)
+  hub.obey(:hand_over(0, :ines))
+  hub.finish()
+  expect not hub.tickets[0].promise.is_broken(hub.now)
+  expect last_answer_of(hub.tickets[0]) == (writer, day + 20 * hour + sent_at)
 }
 
 test "a pinned ticket goes first, until its answer is sent" {
