@@ -176,6 +176,13 @@ pub fn Hub.obey(edit self, order: Order) {
   // Nothing that the lead does, a handover included, resets or moves any ticket's clock.
   claim @now == old @now and @has_clocks_of(old self)
 
+  // No order disturbs a draft that's about to break, unless it's then sure to be sent in time.
+  claim every id, before in old @tickets {
+    if before.stage is :writing(_) and (old self).is_urgent(id) {
+      @tickets[id].stage == before.stage or @tickets[id].is_on_course()
+    }
+  }
+
   // It does what it says, and no more.
   claim match order {
     :set_priorities(priorities) => @priorities == priorities and identical(@tickets, old @tickets)
@@ -226,7 +233,7 @@ fn Hub.hand_over(edit self, id: Int, agent: Agent) {
 
 // Moves on to `end`, stopping at each moment when something happens.
 pub fn Hub.run_until(edit self, end: Int) {
-  claim @now == max(old @now, end) and @has_drafts_of(old self)
+  claim @now == max(old @now, end) and @has_drafts_of(old self) and @has_sent_drafts_of(old self)
 
   while @now < end { @step_to(min(@next_change(), end)) }
 }
@@ -252,7 +259,7 @@ fn Hub.step_to(edit self, moment: Int) {
   proved require @is_quiet_before(moment)
 
   // No message, change of shift or new assignment makes any clock jump.
-  claim @now == moment and @has_drafts_of(old self)
+  claim @now == moment and @has_drafts_of(old self) and @has_sent_drafts_of(old self)
   claim every id, ticket in @tickets {
     ticket.promise.used(moment) == (old @tickets)[id].promise.used(moment)
   }
@@ -271,6 +278,9 @@ fn settle(edit ticket: Ticket, now: Int) {
   claim ticket.has_past_of(old ticket, now) and ticket.has_pin_of(old ticket)
   claim if ticket.stage is :writing(_) { ticket.stage == old ticket.stage }
   claim ticket.promise.used(now) == (old ticket).promise.used(now)
+  claim if old ticket.stage is :writing(done) and done.done_at == now {
+    ticket.answers_sent > old ticket.answers_sent
+  }
 
   // Nobody who's still on shift is taken off an answer that they haven't finished.
   claim if old ticket.stage is :writing(held)
@@ -404,6 +414,17 @@ spec fn Hub.has_drafts_of(self, earlier: Hub) -> Bool {
         and @now < draft.done_at
         and before.is_in_shift_through(@now) {
       identical(@tickets[id], before)
+    }
+  }
+}
+
+// Whether every draft that's due by now has been sent, unless its writer went home first.
+spec fn Hub.has_sent_drafts_of(self, earlier: Hub) -> Bool {
+  @tickets.size == earlier.tickets.size and every id, before in earlier.tickets {
+    if before.stage is :writing(draft)
+        and draft.done_at <= @now
+        and before.is_in_shift_through(draft.done_at - 1) {
+      @tickets[id].answers_sent > before.answers_sent
     }
   }
 }

@@ -349,6 +349,44 @@ test "the hub agrees with a plain model through a whole swamped week" {
   while not hub.is_finished() { run_both(edit hub, edit model, hub.now + 5 * hour) }
 }
 
+// Two dozen tickets with short promises come at once, so that many are answered at the last moment.
+test "a draft that's about to break is sent by its deadline, whoever it's handed to and when" (
+  seed: u16,
+  start: u8,
+  priorities: Priorities,
+) {
+  set_time_limit(2m)
+  rush = Int(start) * 97 % (7 * 24) * hour
+  requests = draw_week(seed, :quiet)[..24]
+    .map(it => Request { ..it, plan: :priority, opens_at: rush + it.opens_at % hour })
+  var hub = Hub(requests, priorities)
+  hub.run_until(rush)
+  while not hub.is_finished() {
+    hub.run_until(hub.now + 7)
+    for id, ticket in hub.tickets {
+      if ticket.stage is not :writing(_) or not hub.is_urgent(id) { continue }
+      for agent in Agent.all { expect_safe_handover(hub, id, agent) }
+    }
+  }
+}
+
+fn expect_safe_handover(hub: Hub, id: Int, agent: Agent) {
+  var after = hub
+  after.obey(:hand_over(id, agent))
+  if hub.refusal_to_hand_over(id, agent) is not none {
+    expect after == hub
+    return
+  }
+
+  expect after.tickets.map(ticket => ticket.promise) == hub.tickets.map(ticket => ticket.promise)
+  after.run_until(hub.tickets[id].promise.deadline() else panic("it's about to break"))
+  expect after.tickets[id].events.any(
+    event => event.what is :answered(number, draft)
+      and number == hub.tickets[id].answers_sent
+      and draft.agent == agent
+  )
+}
+
 fn run_both(edit hub: Hub, edit model: Model, end: Int) {
   hub.run_until(end)
   while model.now < end { model.tick() }

@@ -148,6 +148,14 @@ pub spec fn Ticket.is_in_shift_through(self, last: Int) -> Bool {
   draft.started <= last and every moment in draft.started..=last { draft.agent.is_on_shift(moment) }
 }
 
+// Whether someone is writing the answer, and will finish it by its deadline and before going home.
+pub spec fn Ticket.is_on_course(self) -> Bool {
+  @stage is :writing(draft)
+    and @promise.deadline() is some(due)
+    and draft.done_at <= due
+    and @is_in_shift_through(draft.done_at - 1)
+}
+
 // Delivers the message that's due, whether it's the customer's or the agent's.
 pub fn Ticket.deliver(edit self, now: Int) {
   require now >= @promise.since
