@@ -131,6 +131,13 @@ range. A saved place that fails gives the first week.
 - **A handover** happens when a shift ends or the lead asks. The draft keeps its progress, and the next
   agent spends up to four minutes reading in, or eight by translation. The lead can't take an agent off
   a ticket that's about to break by handing them another.
+- **A draft that's about to break** may only be handed to an agent who would finish it by its deadline
+  and within their shift, counting reading in and translation. The very last minute of either is in
+  time. That holds even if its present writer will be late too. Any other agent's button says "Would
+  miss the deadline", or else "Goes home before it’s done", unless it has another reason to give.
+  The rule looks only at the answer that's being written, so a handover may still use up time that later
+  answers need. It doesn't apply to a waiting ticket, to a draft that's broken or isn't about to break,
+  or to the end of a shift.
 - **Days to resolution** run from the first message to the final thanks, by the calendar. The forecast
   is exact, since it's the same simulation played on.
 - **The week** is in January, with no clock changes or holidays. Tickets arrive from Monday to Friday,

@@ -52,9 +52,11 @@ pub table on_band(band: Band) -> Str {
 }
 
 pub table on_refusal(refusal: Refusal) -> Str {
-  :no_answer_owed     => "No answer is owed"
-  :already_theirs     => "Already has it"
-  :off_shift          => "Not on shift"
-  :fluent_agent_is_in => "Someone fluent is on shift"
-  :needed_elsewhere   => "Has a promise to save first"
+  :no_answer_owed      => "No answer is owed"
+  :already_theirs      => "Already has it"
+  :off_shift           => "Not on shift"
+  :fluent_agent_is_in  => "Someone fluent is on shift"
+  :needed_elsewhere    => "Has a promise to save first"
+  :would_miss_deadline => "Would miss the deadline"
+  :goes_home_first     => "Goes home before it’s done"
 }

@@ -20,6 +20,8 @@ pub type Refusal =
   | off_shift
   | fluent_agent_is_in
   | needed_elsewhere
+  | would_miss_deadline
+  | goes_home_first
 
 pub type Hub {
   pub readonly now: Int,
@@ -150,13 +152,26 @@ pub fn Hub.refusal_to_hand_over(self, id: Int, agent: Agent) -> Refusal? {
 
   claim if result is none and @desk_of(agent) is some(other) { not @is_urgent(other) }
 
-  // Nothing else stands in the lead's way.
-  claim (result is none)
+  // Nothing else stands in the lead's way, and these reasons come before any about finishing late.
+  claim (result is none | some(:would_miss_deadline | :goes_home_first))
     == (@tickets[id].promise.is_waiting
       and not @tickets[id].is_with(agent)
       and agent.may_answer(@tickets[id].language(), @now)
       and (every other, held in @tickets { not (held.is_with(agent) and @is_urgent(other)) })
       and (not @has_urgent_work_for(agent) or (@is_open_to(id, agent) and @is_urgent(id))))
+
+  // Only a draft that's about to break has to be finished in time, and its last minute will do.
+  claim if result is none | some(:would_miss_deadline | :goes_home_first) {
+    if @tickets[id].stage is :writing(held) and @is_urgent(id) {
+      done = @tickets[id].done_if_taken_over(held, agent, @now)
+      stays = every moment in @now..done { agent.is_on_shift(moment) }
+      @tickets[id].promise.deadline() is some(last)
+        and (result == :would_miss_deadline) == (done > last)
+        and (result is none) == (done <= last and stays)
+    } else {
+      result is none
+    }
+  }
 
   ticket = @tickets[id]
   if not ticket.promise.is_waiting { return :no_answer_owed }
@@ -168,7 +183,15 @@ pub fn Hub.refusal_to_hand_over(self, id: Int, agent: Agent) -> Refusal? {
   // A ticket that somebody is already writing needs no rescue, however close its deadline.
   needs_rescue = ticket.stage is :queued and @is_urgent(id)
   is_needed = @next_for(agent) is some(other) and @is_urgent(other)
-  if is_needed and not needs_rescue { :needed_elsewhere } else { none }
+  if is_needed and not needs_rescue { return :needed_elsewhere }
+
+  if ticket.stage is :writing(draft) and @is_urgent(id) and ticket.promise.deadline() is some(due) {
+    done_at = ticket.done_if_taken_over(draft, agent, @now)
+    if done_at > due { return :would_miss_deadline }
+    if done_at > agent.leaves_at(@now) { return :goes_home_first }
+  }
+
+  none
 }
 
 // An order that's refused, or that names no ticket, changes nothing.
@@ -177,11 +200,7 @@ pub fn Hub.obey(edit self, order: Order) {
   claim @now == old @now and @has_clocks_of(old self)
 
   // No order disturbs a draft that's about to break, unless it's then sure to be sent in time.
-  claim every id, before in old @tickets {
-    if before.stage is :writing(_) and (old self).is_urgent(id) {
-      @tickets[id].stage == before.stage or @tickets[id].is_on_course()
-    }
-  }
+  claim @protects_urgent_drafts_of(old self)
 
   // It does what it says, and no more.
   claim match order {
@@ -214,6 +233,20 @@ pub fn Hub.obey(edit self, order: Order) {
 // The agent starts at once, and whatever they were writing goes back to the queue.
 fn Hub.hand_over(edit self, id: Int, agent: Agent) {
   claim @now == old @now and @has_clocks_of(old self) and @spares_others(old self, id, agent)
+  claim if (old self).refusal_to_hand_over(id, agent) is none {
+    @tickets[id].is_with(agent)
+  } else {
+    identical(self, old self)
+  }
+
+  claim @protects_urgent_drafts_of(old self)
+
+  // The new writer finishes just when the refusal reckoned that they would.
+  claim if (old self).refusal_to_hand_over(id, agent) is none
+      and (old @tickets)[id].stage is :writing(held) {
+    @tickets[id].stage is :writing(draft)
+      and draft.done_at == (old @tickets)[id].done_if_taken_over(held, agent, @now)
+  }
 
   if @refusal_to_hand_over(id, agent) is not none { return }
   if @desk_of(agent) is some(other) {
@@ -228,6 +261,10 @@ fn Hub.hand_over(edit self, id: Int, agent: Agent) {
 
   if @tickets[id].stage is :writing(_) { @tickets[id].put_down(@now) }
   @start(id, agent, is_by_order: proof_only(true))
+  prove if (old @tickets)[id].stage is :writing(_) and (old self).is_urgent(id) {
+    @tickets[id].is_on_course()
+  }
+
   @dispatch()
 }
 
@@ -425,6 +462,14 @@ spec fn Hub.has_sent_drafts_of(self, earlier: Hub) -> Bool {
         and draft.done_at <= @now
         and before.is_in_shift_through(draft.done_at - 1) {
       @tickets[id].answers_sent > before.answers_sent
+    }
+  }
+}
+
+spec fn Hub.protects_urgent_drafts_of(self, earlier: Hub) -> Bool {
+  every id, before in earlier.tickets {
+    if before.stage is :writing(_) and earlier.is_urgent(id) {
+      @tickets[id].stage == before.stage or @tickets[id].is_on_course()
     }
   }
 }

@@ -119,6 +119,10 @@ fn Model.may_hand_over(self, id: Int, agent: Agent) -> Bool {
     return false
   }
 
+  if case.state is :with_agent(_) and @is_urgent(case) and not case.is_safe_with(agent, @now) {
+    return false
+  }
+
   (case.state is :queued and @is_urgent(case))
     or not urgent.any(other => other.is_open_to(agent, @now))
 }
@@ -222,6 +226,13 @@ fn Case.time_to_write(self, now: Int) -> Int {
 
 fn Case.is_done_by(self, agent: Agent, now: Int) -> Bool {
   is_in(agent, now + @work * @slowdown(agent) - 1)
+}
+
+// Whether an agent who took over the draft would finish it by the deadline, and within their shift.
+fn Case.is_safe_with(self, agent: Agent, now: Int) -> Bool {
+  var handed = self
+  handed.set_aside()
+  now + handed.work * @slowdown(agent) <= @deadline(now) and handed.is_done_by(agent, now)
 }
 
 fn Case.is_open_to(self, agent: Agent, now: Int) -> Bool {

@@ -112,6 +112,12 @@ pub fn Ticket.left_after(self, spent: Int, is_translated: Bool) -> Int {
   min(@minutes_left, @minutes_left - spent / slowdown(is_translated) + catch_up)
 }
 
+// When an agent who takes over the draft now would finish it, if they stayed until it was done.
+pub fn Ticket.done_if_taken_over(self, draft: Draft, agent: Agent, now: Int) -> Int {
+  left = @left_after(now - draft.started, draft.is_translated)
+  now + left * slowdown(not agent.speaks(@language()))
+}
+
 // Whether an agent who's in, and starts on the answer now, would finish it before they go home.
 pub fn Ticket.fits_shift(self, agent: Agent, now: Int) -> Bool {
   claim if agent.is_on_shift(now) {
