@@ -26,6 +26,27 @@ test "a bookmark that can't be used gives the first week" {
   expect open_tab("/").texts(css(".clock")) == ["Mon 11:00 in Lisbon, week 47"]
 }
 
+test "a saved place with a handover that's now refused opens as if it hadn't been made" {
+  // On Thursday at 07:22, Samira would miss the deadline of the draft that Haruka has.
+  tab = open_tab("/")
+  tab.store(:local, "bookmark", `{"week":{"seed":47,"demand":"busy","moves":[]},"now":4770}`)
+  untouched = open_tab("/").texts(css(".clock, .workspace"))
+
+  moves = `[{"at":4762,"order":{"hand_over":[156,"samira"]}}]`
+  tab.store(
+    :local,
+    "bookmark",
+    `{"week":{"seed":47,"demand":"busy","moves":` + moves + `},"now":4770}`,
+  )
+  reopened = open_tab("/")
+  expect reopened.texts(css(".clock strong")) == ["Thu 07:30"]
+  expect reopened.texts(css(".clock, .workspace")) == untouched
+
+  // It's the place with the move that was opened, and not the one before it.
+  reopened.click("+1 hour")
+  expect (reopened.stored(:local, "bookmark") else "").contains(moves)
+}
+
 test "a new tab starts from the one that was used last" {
   first = open_tab("/")
   second = open_tab("/")

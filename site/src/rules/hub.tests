@@ -8,6 +8,7 @@ import ./results { results }
 import ./samples { opened, request }
 import ./team { hub_hours }
 import ./topics { Topic }
+import ./week { Week }
 
 const oldest = Preset.oldest.priorities
 
@@ -137,10 +138,72 @@ fn last_answer_of(ticket: Ticket) -> (Agent, Int)? {
 test "handing over a draft doesn't break a promise that its writer would have kept" {
   (minute, writer, sent_at) = each((8, Agent.ines, 26), (9, Agent.mateo, 24), (15, Agent.mateo, 24))
   var hub = mateo_at(minute)
+  if writer == :mateo {
+    expect hub.refusal_to_hand_over(0, :ines) == :would_miss_deadline
+  }
+
   hub.obey(:hand_over(0, :ines))
   hub.finish()
   expect not hub.tickets[0].promise.is_broken(hub.now)
   expect last_answer_of(hub.tickets[0]) == (writer, day + 20 * hour + sent_at)
+}
+
+test "a draft that's taken over can be translated by its deadline's very minute" {
+  agent = each(Agent.haruka, Agent.samira)
+  var hub = Week { seed: 52, demand: :busy }.hub_at(2 * day + 8 * hour + 46)
+  id = hub.desk_of(:jonas) else panic("he's translating for Intan Lubis")
+  due = 2 * day + 9 * hour + 14
+  expect hub.tickets[id].promise.deadline() == due
+
+  hub.obey(:hand_over(id, agent))
+  hub.run_until(due)
+  expect last_answer_of(hub.tickets[id]) == (agent, due)
+  expect not hub.tickets[id].promise.is_broken(due)
+}
+
+test "only a draft that's about to break has to be finished within its new writer's shift" {
+  // Haruka starts at 13:49 on ten minutes' work that's due at 17:49. Samira leaves at 14:00.
+  var asked = request(:mumbai, :invoice, 13 * hour + 49, plan: :priority)
+  asked.customer.working = Hours { from: 0, to: day }
+  var hub = Hub([asked], Priorities { warning: 240 })
+  hub.run_until(13 * hour + 50)
+  expect hub.desk_of(:haruka) == 0 and hub.refusal_to_hand_over(0, :samira) is none
+  expect_safe_handover(hub, 0, :samira)
+
+  hub.run_until(13 * hour + 51)
+  expect hub.refusal_to_hand_over(0, :samira) == :goes_home_first
+
+  hub.obey(:set_priorities(oldest))
+  expect hub.refusal_to_hand_over(0, :samira) is none
+}
+
+test "lateness is the last reason to refuse, and is no reason once the promise is broken" {
+  // Each is due at 6:05, and takes ten minutes. Haruka and Samira come in at 6:00.
+  var asked = request(:sydney, :invoice, 2 * hour + 5, plan: :priority)
+  asked.customer.working = Hours { from: 0, to: day }
+
+  var one = Hub([asked], oldest)
+  one.run_until(6 * hour + 5)
+  expect one.refusal_to_hand_over(0, :samira) == :would_miss_deadline
+  expect one.refusal_to_hand_over(0, :jonas) == :off_shift
+  one.run_until(6 * hour + 6)
+  expect one.refusal_to_hand_over(0, :samira) is none
+
+  var two = Hub([asked, asked], oldest)
+  two.run_until(6 * hour + 5)
+  expect two.refusal_to_hand_over(0, :samira) == :needed_elsewhere
+}
+
+test "a waiting ticket that's about to break may still go to someone who's about to leave" {
+  // It's asked at 13:55, when Samira has just begun on one that can wait.
+  var asked = request(:cairo, :invoice, 13 * hour + 55, plan: :priority)
+  asked.customer.working = Hours { from: 0, to: day }
+  var hub = Hub([request(:cairo, :emails, 13 * hour + 54), asked], Priorities { warning: 240 })
+  hub.run_until(13 * hour + 55)
+  expect hub.is_urgent(1) and hub.tickets[1].stage is :queued
+
+  hub.obey(:hand_over(1, :samira))
+  expect hub.desk_of(:samira) == 1
 }
 
 test "a pinned ticket goes first, until its answer is sent" {

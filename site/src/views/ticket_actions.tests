@@ -1,4 +1,5 @@
-import test_tabs { css, open_tab }
+import test_tabs { BrowserTab, css, open_tab }
+import ../rules/hours { day, hour }
 
 with test_tabs
 
@@ -56,4 +57,44 @@ test "an agent who can't take a ticket says why" {
   expect tab.is_disabled("Hand to Jonas") and tab.is_disabled("Hand to Haruka")
   expect tab.texts(css(".agents button"))[1..3]
     == ["Samira Someone fluent is on shift", "Jonas Has a promise to save first"]
+}
+
+// Opens the sheet of the draft that's on a desk, in a busy week with no moves. The time bar only
+// stops every quarter of an hour, so this starts from a saved place.
+fn open_draft(seed: Int, now: Int, writer: Agent) -> BrowserTab {
+  place = `{"week":{"seed":` + "{seed}" + `,"demand":"busy","moves":[]},"now":` + "{now}}"
+  open_tab("/").store(:local, "bookmark", place)
+  tab = open_tab("/")
+  tab.click(css(".desk:nth-child({Int(writer) + 1}) .doing"))
+  tab
+}
+
+test "a draft can be handed over until the minute when it would miss its deadline" {
+  minute = each(46, 47)
+  tab = open_draft(52, 2 * day + 8 * hour + minute, :jonas)
+  expect tab.has_text(css(".customer"), "Intan Lubis")
+
+  says = if minute == 46 { "By translation, sets a draft aside" } else { "Would miss the deadline" }
+  expect tab.texts(css(".agents button"))
+    == ["Haruka {says}", "Samira {says}", "Jonas Already has it"]
+  for name in ["Haruka", "Samira"] { expect tab.is_disabled("Hand to {name}") == (minute == 47) }
+}
+
+test "a draft that's about to break can't go to someone who'd go home first" {
+  tab = open_draft(47, 3 * day + 13 * hour + 26, :samira)
+  expect tab.has_text(css(".customer"), "Paola Ortiz")
+  expect tab.texts(css(".agents button"))[0] == "Haruka Goes home before it’s done"
+  expect tab.is_disabled("Hand to Haruka")
+
+  name = each("Jonas", "Duarte")
+  tab.click("Hand to {name}")
+  expect tab.texts(css(".stage")) == ["{name} is translating"]
+}
+
+test "nor to someone who'd be late, though its writer will be late too" {
+  tab = open_draft(47, 3 * day + 7 * hour + 22, :haruka)
+  expect tab.has_text(css(".customer"), "Budi Halim")
+  expect tab.texts(css(".agents button"))
+    == ["Haruka Already has it", "Samira Would miss the deadline"]
+  expect tab.is_disabled("Hand to Samira")
 }
