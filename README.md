@@ -67,8 +67,12 @@ week of that in the browser, with no server. It's written in Stet, whose pages a
 - Translation takes twice as long. As time passes, a draft is only set down when its writer's shift
   ends. A handover keeps each whole minute of its progress, less the time to read in, and
   disturbs no draft but the ticket's own and its new agent's.
-- A handover is refused only if no answer is owed, the agent has it already or may not answer it, or
-  they're needed for a ticket that's about to break. Otherwise they get it at once.
+- A handover is refused only if no answer is owed, the agent has it already or may not answer it,
+  they're needed for a ticket that's about to break, or it's a draft that's about to break and they
+  wouldn't finish it in time. Otherwise they get it at once. A refused handover changes nothing.
+- When the lead hands over a draft that's about to break, and then leaves it alone, that answer is sent
+  by its deadline. Giving its new writer another ticket isn't leaving it alone, but that's refused for
+  as long as the draft is about to break.
 
 **Of the results:**
 
@@ -99,7 +103,7 @@ range. A saved place that fails gives the first week.
 - That a replayed week is the one that you saw, the division that gives the average days, the
   comparisons, each tab's saved place, and all that the page draws. Many page tests read figures from
   week 47, but no rule above rests on those alone.
-- Awake first beats Oldest first in the weeks that the tests play, which isn't a guarantee. In 18 of
+- Awake first beats Oldest first in the weeks that the tests play, which isn't a guarantee. In 13 of
   busy weeks 1 to 1,000 it breaks more promises, though it's quicker in all of them.
 
 ## How the details are settled
@@ -134,10 +138,10 @@ range. A saved place that fails gives the first week.
 - **A draft that's about to break** may only be handed to an agent who would finish it by its deadline
   and within their shift, counting reading in and translation. The very last minute of either is in
   time. That holds even if its present writer will be late too. Any other agent's button says "Would
-  miss the deadline", or else "Goes home before it’s done", unless it has another reason to give.
-  The rule looks only at the answer that's being written, so a handover may still use up time that later
-  answers need. It doesn't apply to a waiting ticket, to a draft that's broken or isn't about to break,
-  or to the end of a shift.
+  miss the deadline" if they'd finish after it, and otherwise "Goes home before it’s done". The other
+  reasons for refusing come first. The rule looks only at the answer that's being written, so a handover
+  may still use up time that later answers need. It doesn't apply to a waiting ticket, to a draft that's
+  broken or isn't about to break, or to the end of a shift.
 - **Days to resolution** run from the first message to the final thanks, by the calendar. The forecast
   is exact, since it's the same simulation played on.
 - **The week** is in January, with no clock changes or holidays. Tickets arrive from Monday to Friday,
