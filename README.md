@@ -109,7 +109,7 @@ range. A saved place that fails gives the first week.
 ## How the details are settled
 
 - **A promise** is 4, 8 or 16 working hours for the whole conversation, not for each answer. Using its
-  last minute keeps it. About seven in a busy week run out in hours when the hub is closed.
+  last minute keeps it. About eleven in a busy week run out in hours when the hub is closed.
 - **About to break** means that a promise isn't broken, and that the hub's open time before its deadline,
   less the time to write the answer that's owed and all of the topic's later answers, is within the
   warning. The lead sets that from 30 minutes to 4 hours. So a promise that runs out overnight is urgent
