@@ -19,8 +19,10 @@ week of that in the browser, with no server. It's written in Stet, whose pages a
   and pin it or hand it to an agent.
 - **Compare** plays the same customers under each preset, and shows the tickets and cities where
   timing mattered most. **All tickets** lists those opened so far.
-- **New week** brings other customers. The browser remembers your place. Each tab keeps its own
-  through a reload, and a new tab starts from the one that was used last.
+- **Shifts** lets you plan when each agent starts, and shows what the plan would do to this week, what
+  it costs in night hours and in which hours promises would break. Nothing else changes until you use it.
+- **New week** brings another sample week's customers. The browser remembers your place. Each tab
+  keeps its own through a reload, and a new tab starts from the one that was used last.
 
 ## The rules that it keeps
 
@@ -109,11 +111,30 @@ range. A saved place that fails gives the first week.
 ## How the details are settled
 
 - **A promise** is 4, 8 or 16 working hours for the whole conversation, not for each answer. Using its
-  last minute keeps it. About eleven in a busy week run out in hours when the hub is closed.
+  last minute keeps it. On the standard rota, about eleven in a busy week run out in hours when the hub
+  is closed. A ticket's sheet says how much of its clock was counted in such hours.
+- **A rota** starts each agent on a whole hour that ends their shift by midnight. A shift's length, its
+  days and the agent's language never change. A day's shifts must overlap or meet, so a plan with a gap
+  can't be used, and has no results. The standard rota opens the hub from 06:00 to 23:00 every day.
+- **The hub is open** just when somebody is on shift, so weekdays and the weekend may differ. Where one
+  day's last shift ends at midnight and the next day's first begins then, it doesn't close, and drafts
+  are handed over as at any shift's end. All that follows goes by the rota in use, and so do the presets
+  in Compare and the results' "with Oldest first". Customers and their clocks' hours don't depend on it.
+- **A plan's results** are for this week's customers, under the present priorities and no other moves,
+  and so are the standard rota's beside them. Night hours are the team's hours in a week between 22:00
+  and 07:00. A broken promise counts in the Lisbon hour of the deadline that was missed, on whichever day.
+- **Using a plan** runs the week again from Monday 00:00. You take over at 11:00 with the present
+  priorities and no other moves, and the tab says beforehand how many moves would be lost. The rota stays
+  through a rewind, a redo, a new week and a reload, but a plan that hasn't been used isn't saved. A
+  place that was saved before there were rotas opens on the standard one, and one whose rota is
+  impossible gives the first week.
 - **About to break** means that a promise isn't broken, and that the hub's open time before its deadline,
   less the time to write the answer that's owed and all of the topic's later answers, is within the
   warning. The lead sets that from 30 minutes to 4 hours. So a promise that runs out overnight is urgent
   the evening before. Later answers count at a fluent agent's pace, whatever the language.
+- **The warning has a limit.** It counts all of the hub's open time before the deadline, even what falls
+  in the customer's hours off. So a ticket with a few minutes left on its clock, due tomorrow, can look
+  safe, though the clock has no room for its later answers.
 - **The time to write** an answer assumes that it's begun now. If everyone who may start on it goes home
   first, it assumes that a colleague carries on at once, by translation if need be.
 - **The order** is about to break (soonest deadline first), pinned, already broken, and then the rest.
@@ -126,7 +147,7 @@ range. A saved place that fails gives the first week.
   language comes up latest in the queue, and then to one who can finish it before going home. Ties go
   by the order of the team.
 - **Another exchange today** is a reply that comes before the customer's bedtime and before the hub
-  closes at 23:00. The ranking knows a customer's usual pace and a topic's length, but not how long a
+  next closes. The ranking knows a customer's usual pace and a topic's length, but not how long a
   reply will really take. Customers reply whenever they're awake, weekends included. One who's asleep
   has no chance until they wake, however soon that is. A chance is rounded up, but only reads 100% when
   it's certain.
