@@ -253,7 +253,14 @@ fn Case.is_fluent(self, agent: Agent) -> Bool {
 }
 
 fn is_in(agent: Agent, now: Int) -> Bool {
-  is_within(Hours { from: agent.from * 60, to: agent.to * 60, days: agent.days }, now)
+  is_within(
+    Hours {
+      from: agent.usual_start * 60,
+      to: (agent.usual_start + agent.length) * 60,
+      days: agent.days,
+    },
+    now,
+  )
 }
 
 fn is_open(now: Int) -> Bool { 6 <= now / 60 % 24 < 23 }

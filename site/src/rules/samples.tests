@@ -2,6 +2,8 @@
 import ./cities { City }
 import ./hours { Hours, hour }
 import ./requests { Customer, Plan, Request }
+import ./shifts { Shifts, standard_shifts }
+import ./team { Agent }
 import ./ticket { Ticket }
 import ./topics { Topic }
 
@@ -22,4 +24,16 @@ pub fn opened(request: Request) -> Ticket {
   var ticket = Ticket(request)
   ticket.deliver(request.opens_at)
   ticket
+}
+
+// The standard shifts, but for these agents' starts.
+pub fn shifts_with(starts: [(Agent, Int)]) -> Shifts {
+  var shifts = standard_shifts
+  for (agent, start) in starts { shifts = shifts.with_start(agent, start) }
+  shifts
+}
+
+// Any plan at all, from a generated number for each agent.
+pub fn shifts_from(picks: [u8; 8]) -> Shifts {
+  Shifts { starts: Agent.all.map(agent => Int(picks[Int(agent)]) % (agent.latest_start() + 1)) }
 }

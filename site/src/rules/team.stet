@@ -9,19 +9,25 @@ pub fn slowdown(is_translated: Bool) -> Int {
   if is_translated { 2 } else { 1 }
 }
 
-// Everyone speaks English as well as the language that's listed.
-pub table Agent | label: Str | language: Language | from: Int | to: Int | days: Days {
-  haruka        | "Haruka"   | :japanese          | 6         | 14      | :monday_to_friday
-  samira        | "Samira"   | :arabic            | 6         | 14      | :monday_to_friday
-  jonas         | "Jonas"    | :german            | 8         | 16      | :monday_to_friday
-  duarte        | "Duarte"   | :portuguese        | 11        | 19      | :monday_to_friday
-  ines          | "Inês"     | :portuguese        | 14        | 22      | :monday_to_friday
-  mateo         | "Mateo"    | :spanish           | 15        | 23      | :monday_to_friday
-  tomas         | "Tomás"    | :portuguese        | 6         | 15      | :weekend
-  lucia         | "Lucía"    | :spanish           | 14        | 23      | :weekend
+// Everyone speaks English as well as the language that's listed. A shift lasts `length` hours, and
+// starts at the hour `usual_start` on the standard rota.
+pub table Agent | label: Str | language: Language | usual_start: Int | length: Int | days: Days {
+  haruka        | "Haruka"   | :japanese          | 6                | 8           | :monday_to_friday
+  samira        | "Samira"   | :arabic            | 6                | 8           | :monday_to_friday
+  jonas         | "Jonas"    | :german            | 8                | 8           | :monday_to_friday
+  duarte        | "Duarte"   | :portuguese        | 11               | 8           | :monday_to_friday
+  ines          | "Inês"     | :portuguese        | 14               | 8           | :monday_to_friday
+  mateo         | "Mateo"    | :spanish           | 15               | 8           | :monday_to_friday
+  tomas         | "Tomás"    | :portuguese        | 6                | 9           | :weekend
+  lucia         | "Lucía"    | :spanish           | 14               | 9           | :weekend
 }
 
-pub fn Agent.shift(self) -> Hours { Hours { from: @from * hour, to: @to * hour, days: @days } }
+// A shift has to end by midnight.
+pub fn Agent.latest_start(self) -> Int { 24 - @length }
+
+pub fn Agent.shift(self) -> Hours {
+  Hours { from: @usual_start * hour, to: (@usual_start + @length) * hour, days: @days }
+}
 
 pub fn Agent.is_on_shift(self, now: Int) -> Bool { @shift().includes(now) }
 
@@ -56,7 +62,7 @@ pub fn Agent.leaves_at(self, now: Int) -> Int {
       and every moment in now..result { @is_on_shift(moment) }
   }
 
-  now.floor_div(day) * day + @to * hour
+  now.floor_div(day) * day + @shift().to
 }
 
 // When the last of those who may answer a language goes home.

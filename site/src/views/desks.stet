@@ -26,7 +26,9 @@ view Desk(agent: Agent, now: Int) {
     <div>
       <p class="agent">
         <b>{agent.label}</b>
-        <small>"{agent.language.label}, {agent.from.zero_pad(2)}–{agent.to}"</small>
+        <small>
+          "{agent.language.label}, {agent.usual_start.zero_pad(2)}–{agent.usual_start + agent.length}"
+        </small>
       </p>
       if session.hub.desk_of(agent) is some(id) {
         <Work id={id} ticket={session.hub.tickets[id]} now={now}/>

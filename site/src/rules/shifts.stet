@@ -1,0 +1,78 @@
+// When each agent starts, as the lead has planned it. A plan may leave a gap, and only one that
+// doesn't can be made into a Rota.
+import ./hours { Days, Hours, Span, day, hour }
+import ./team { Agent }
+
+// Each kind of day has its own agents, and so its own open hours.
+pub table DayKind | label: Str | phrase: Str      | days: Days {
+  weekdays        | "Weekdays" | "on weekdays"    | :monday_to_friday
+  weekend         | "Weekend"  | "at the weekend" | :weekend
+}
+
+// `starts` has a whole hour for each agent, in the order of the team.
+pub data Shifts { starts: List<Int> }
+  where starts.size == Agent.all.size
+    and Agent.all.all(agent => 0 <= starts[Int(agent)] <= agent.latest_start())
+
+pub const standard_shifts = Shifts { starts: Agent.all.map(agent => agent.usual_start) }
+
+pub fn Shifts.start_of(self, agent: Agent) -> Int { @starts[Int(agent)] }
+
+pub fn Shifts.with_start(self, agent: Agent, start: Int) -> Shifts {
+  require 0 <= start <= agent.latest_start()
+  claim every other: Agent {
+    result.start_of(other) == if other == agent { start } else { @start_of(other) }
+  }
+
+  var starts = @starts
+  starts[Int(agent)] = start
+  Shifts { starts }
+}
+
+pub fn Shifts.hours_of(self, agent: Agent) -> Hours {
+  start = @start_of(agent)
+  Hours { from: start * hour, to: (start + agent.length) * hour, days: agent.days }
+}
+
+// Whether anyone is in during this hour of the day.
+pub fn Shifts.covers(self, kind: DayKind, hour_of_day: Int) -> Bool {
+  Agent.all.any(
+    agent => agent.days == kind.days
+      and @start_of(agent) <= hour_of_day < @start_of(agent) + agent.length
+  )
+}
+
+// From the start of a day's first shift to the end of its last.
+pub fn Shifts.first_to_last(self, kind: DayKind) -> Hours {
+  var from = day, to = 0
+  for agent in Agent.all {
+    if agent.days != kind.days { continue }
+    from = min(from, @hours_of(agent).from)
+    to = max(to, @hours_of(agent).to)
+  }
+
+  Hours { from, to, days: kind.days }
+}
+
+// The time of day between two shifts when nobody is in. A day hasn't room for two such gaps.
+pub fn Shifts.gap(self, kind: DayKind) -> Span? {
+  whole = @first_to_last(kind)
+  var gap: Span? = none
+  for hour_of_day in whole.from / hour..whole.to / hour {
+    if @covers(kind, hour_of_day) { continue }
+    gap = Span { from: gap?.from else hour_of_day * hour, to: (hour_of_day + 1) * hour }
+  }
+
+  gap
+}
+
+pub const night_starts = 22
+pub const night_ends = 7
+
+// The hours that the whole team works at night, in a week.
+pub fn Shifts.night_hours(self) -> Int {
+  Agent.all.sum(agent => {
+    start = @start_of(agent)
+    agent.days.count * (max(night_ends - start, 0) + max(start + agent.length - night_starts, 0))
+  })
+}
