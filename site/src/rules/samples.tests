@@ -2,7 +2,8 @@
 import ./cities { City }
 import ./hours { Hours, hour }
 import ./requests { Customer, Plan, Request }
-import ./shifts { Shifts, standard_shifts }
+import ./rota { Rota }
+import ./shifts { DayKind, Shifts, standard_shifts }
 import ./team { Agent }
 import ./ticket { Ticket }
 import ./topics { Topic }
@@ -36,4 +37,26 @@ pub fn shifts_with(starts: [(Agent, Int)]) -> Shifts {
 // Any plan at all, from a generated number for each agent.
 pub fn shifts_from(picks: [u8; 8]) -> Shifts {
   Shifts { starts: Agent.all.map(agent => Int(picks[Int(agent)]) % (agent.latest_start() + 1)) }
+}
+
+pub fn rota_with(starts: [(Agent, Int)]) -> Rota {
+  Rota.of(shifts_with(starts)) else panic("these shifts leave a gap")
+}
+
+// Open from Monday 00:00 until Friday's midnight.
+pub fn round_the_clock() -> Rota { rota_with([(:haruka, 0), (:mateo, 16)]) }
+
+// Any rota at all. A plan that has a gap is drawn together until it hasn't.
+pub fn rota_from(picks: [u8; 8]) -> Rota {
+  var shifts = shifts_from(picks)
+  for kind in DayKind.all {
+    gap = shifts.gap(kind) else continue
+    for agent in Agent.all {
+      if agent.days == kind.days and shifts.start_of(agent) * hour == gap.to {
+        shifts = shifts.with_start(agent, gap.from / hour)
+      }
+    }
+  }
+
+  Rota.of(shifts) else panic("the gaps were closed")
 }
