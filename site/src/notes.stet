@@ -3,25 +3,25 @@ import ./rules/hub { Refusal }
 import ./rules/outlook { Outlook }
 import ./rules/promise { Promise }
 import ./rules/ranking { Band }
-import ./rules/team { hub_hours }
+import ./rules/rota { Rota }
 import ./rules/ticket { Ticket }
 import ./words
 
 pub data Note { headline: Text, detail: Text }
 
-pub fn on_outlook(outlook: Outlook, now: Int) -> Note {
+pub fn on_outlook(outlook: Outlook, rota: Rota, now: Int) -> Note {
   match outlook {
     :asleep(wakes_at) => Note {
       headline: "Asleep",
       detail: "wakes in {words.duration(wakes_at - now)}",
     }
     :likely(chance, ends_at) => {
-      ending = if hub_hours.includes(ends_at) { "bedtime" } else { "we close" }
+      ending = if rota.is_open(ends_at) { "bedtime" } else { "we close" }
       Note { headline: "{chance}% chance", detail: "{ending} in {words.duration(ends_at - now)}" }
     }
     :too_late => Note {
       headline: "Not today",
-      detail: if hub_hours.includes(now) { "too late for a reply" } else { "the hub is closed" },
+      detail: if rota.is_open(now) { "too late for a reply" } else { "the hub is closed" },
     }
   }
 }

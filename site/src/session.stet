@@ -5,7 +5,6 @@ import ./rules/hours { day }
 import ./rules/hub { Hub, Order }
 import ./rules/priorities { Preset, Priorities }
 import ./rules/requests { Demand }
-import ./rules/team { hub_hours }
 import ./rules/week { Move, Seed, Week, WeekTime, takeover }
 
 // This week was picked to open with, since it starts with a full queue.
@@ -38,6 +37,7 @@ pub var speed = Speed.steady
 pub var is_playing = false
 pub var open_ticket: Int? = none
 
+pub live rota = @week.rota
 pub live now = @hub.now
 pub live ending = @week.ending()
 pub live is_over = @now >= @ending.now
@@ -60,7 +60,7 @@ task play {
 
   loop {
     await sleep(@speed.tick)
-    go_to(@now + @speed.minutes * if hub_hours.includes(@now) { 1 } else { night_speedup })
+    go_to(@now + @speed.minutes * if @rota.is_open(@now) { 1 } else { night_speedup })
   }
 }
 
@@ -100,9 +100,10 @@ pub fn give(order: Order) {
 
 pub fn set_priorities(priorities: Priorities) { give(:set_priorities(priorities)) }
 
-// Starts a week from the takeover, keeping today's priorities and none of the other moves.
+// Starts a week from the takeover, keeping the rota and today's priorities, and none of the other
+// moves.
 pub fn start_week(seed: Seed, demand: Demand) {
-  @week = Week { seed, demand }.run_on(@hub.priorities)
+  @week = Week { seed, demand, rota: @rota }.run_on(@hub.priorities)
   @hub = @week.hub_at(takeover)
   @is_playing = false
 }

@@ -4,7 +4,8 @@ import ./ranking {
   Standing, is_about_to_break, less_to_write_is_no_more_urgent, outranks, rank, standing,
 }
 import ./requests { Request }
-import ./team { Agent, has_same_team, next_shift_change }
+import ./rota { Rota, standard_rota }
+import ./team { Agent }
 import ./ticket { Ticket }
 
 // What the team lead can tell the hub to do.
@@ -26,13 +27,14 @@ pub type Refusal =
 pub type Hub {
   pub readonly now: Int,
   pub readonly priorities: Priorities,
+  pub readonly rota: Rota,
   pub readonly tickets: List<Ticket>,
 }
   claim every ticket in @tickets { ticket.promise.since <= @now }
   // Every message that was due by now has been delivered.
   claim every ticket in @tickets { ticket.is_quiet_before(@now + 1) }
   // Nobody has spent a minute on a draft outside their shift, or writes two at once.
-  claim every ticket in @tickets { ticket.is_in_shift_through(@now) }
+  claim every ticket in @tickets { ticket.is_in_shift_through(@rota, @now) }
   claim every id, ticket in @tickets {
     every other in 0..id {
       if ticket.stage is :writing(draft) { not @tickets[other].is_with(draft.agent) }
@@ -45,18 +47,21 @@ pub type Hub {
   // No ticket is lost or swapped, and no minute that's gone is ever added to a clock or taken off
   // it.
   claim every method { @has_past_of(old self) }
+  // The rota is the same all week.
+  claim every method { identical(@rota, old @rota) }
   // Only the lead changes the priorities or a pin, except that sending an answer clears its pin.
   claim every method except [obey] { @has_choices_of(old self) }
 
-pub fn Hub.new(requests: [Request], priorities: Priorities) -> Hub {
+pub fn Hub.new(requests: [Request], priorities: Priorities, rota: Rota = standard_rota) -> Hub {
   claim result.now == 0 and result.priorities == priorities and result.is_all_at_work()
+  claim identical(result.rota, rota)
   claim result.tickets.map(ticket => ticket.request) == requests
   claim every ticket in result.tickets { not ticket.is_pinned }
 
   var tickets = requests.map(request => Ticket(request))
-  for edit ticket in tickets { settle(edit ticket, 0) }
+  for edit ticket in tickets { settle(edit ticket, rota, 0) }
 
-  var hub = Hub { now: 0, priorities, tickets }
+  var hub = Hub { now: 0, priorities, rota, tickets }
   hub.dispatch()
   hub
 }
@@ -64,7 +69,7 @@ pub fn Hub.new(requests: [Request], priorities: Priorities) -> Hub {
 pub fn Hub.is_finished(self) -> Bool { @tickets.all(ticket => ticket.stage is :resolved(_)) }
 
 pub fn Hub.is_urgent(self, id: Int) -> Bool {
-  is_about_to_break(@tickets[id], @priorities.warning, @now)
+  is_about_to_break(@tickets[id], @priorities.warning, @rota, @now)
 }
 
 // The ticket that an agent is writing an answer to.
@@ -83,7 +88,7 @@ pub fn Hub.queue(self) -> List<Standing> {
   }
 
   claim result.size == @tickets.count(ticket => ticket.stage is :queued)
-  claim every it in result { it.describes(@tickets[it.id], @priorities, @now) }
+  claim every it in result { it.describes(@tickets[it.id], @priorities, @rota, @now) }
   claim every later in 0..result.size {
     every earlier in 0..=later { not @outranks(result[later].id, result[earlier].id) }
   }
@@ -105,19 +110,19 @@ pub fn Hub.queue(self) -> List<Standing> {
       0 <= it.id < id
         and @tickets[it.id].stage is :queued
         and (it.band == :about_to_break) == @is_urgent(it.id)
-        and it.describes(@tickets[it.id], @priorities, @now)
+        and it.describes(@tickets[it.id], @priorities, @rota, @now)
     }
 
     invariant every seen in 0..id {
       if @tickets[seen].stage is :queued { waiting.any(it => it.id == seen) }
     }
 
-    if ticket.stage is :queued { waiting.push(standing(id, ticket, @priorities, @now)) }
+    if ticket.stage is :queued { waiting.push(standing(id, ticket, @priorities, @rota, @now)) }
   }
 
   ranked = rank(waiting)
   prove every it in ranked {
-    0 <= it.id < @tickets.size and it.describes(@tickets[it.id], @priorities, @now)
+    0 <= it.id < @tickets.size and it.describes(@tickets[it.id], @priorities, @rota, @now)
   }
 
   prove every one in ranked {
@@ -129,7 +134,7 @@ pub fn Hub.queue(self) -> List<Standing> {
 
 // Whether a ticket is waiting, and is one that this agent may answer.
 pub fn Hub.is_open_to(self, id: Int, agent: Agent) -> Bool {
-  @tickets[id].stage is :queued and agent.may_answer(@tickets[id].language(), @now)
+  @tickets[id].stage is :queued and @rota.may_answer(agent, @tickets[id].language(), @now)
 }
 
 // The ticket that an agent would start on if they were free.
@@ -143,7 +148,7 @@ pub fn Hub.next_for(self, agent: Agent) -> Int? {
 }
 
 pub fn Hub.refusal_to_hand_over(self, id: Int, agent: Agent) -> Refusal? {
-  claim if result is none { agent.may_answer(@tickets[id].language(), @now) }
+  claim if result is none { @rota.may_answer(agent, @tickets[id].language(), @now) }
 
   // Not even the lead can put a ticket that can wait ahead of one that's about to break.
   claim if result is none and @has_urgent_work_for(agent) {
@@ -156,7 +161,7 @@ pub fn Hub.refusal_to_hand_over(self, id: Int, agent: Agent) -> Refusal? {
   claim (result is none | some(:would_miss_deadline | :goes_home_first))
     == (@tickets[id].promise.is_waiting
       and not @tickets[id].is_with(agent)
-      and agent.may_answer(@tickets[id].language(), @now)
+      and @rota.may_answer(agent, @tickets[id].language(), @now)
       and (every other, held in @tickets { not (held.is_with(agent) and @is_urgent(other)) })
       and (not @has_urgent_work_for(agent) or (@is_open_to(id, agent) and @is_urgent(id))))
 
@@ -164,7 +169,7 @@ pub fn Hub.refusal_to_hand_over(self, id: Int, agent: Agent) -> Refusal? {
   claim if result is none | some(:would_miss_deadline | :goes_home_first) {
     if @tickets[id].stage is :writing(held) and @is_urgent(id) {
       done = @tickets[id].done_if_taken_over(held, agent, @now)
-      stays = every moment in @now..done { agent.is_on_shift(moment) }
+      stays = every moment in @now..done { @rota.is_on_shift(agent, moment) }
       @tickets[id].promise.deadline() is some(last)
         and (result == :would_miss_deadline) == (done > last)
         and (result is none) == (done <= last and stays)
@@ -176,8 +181,8 @@ pub fn Hub.refusal_to_hand_over(self, id: Int, agent: Agent) -> Refusal? {
   ticket = @tickets[id]
   if not ticket.promise.is_waiting { return :no_answer_owed }
   if ticket.is_with(agent) { return :already_theirs }
-  if not agent.is_on_shift(@now) { return :off_shift }
-  if not agent.may_answer(ticket.language(), @now) { return :fluent_agent_is_in }
+  if not @rota.is_on_shift(agent, @now) { return :off_shift }
+  if not @rota.may_answer(agent, ticket.language(), @now) { return :fluent_agent_is_in }
   if @desk_of(agent) is some(other) and @is_urgent(other) { return :needed_elsewhere }
 
   // A ticket that somebody is already writing needs no rescue, however close its deadline.
@@ -188,7 +193,7 @@ pub fn Hub.refusal_to_hand_over(self, id: Int, agent: Agent) -> Refusal? {
   if ticket.stage is :writing(draft) and @is_urgent(id) and ticket.promise.deadline() is some(due) {
     done_at = ticket.done_if_taken_over(draft, agent, @now)
     if done_at > due { return :would_miss_deadline }
-    if done_at > agent.leaves_at(@now) { return :goes_home_first }
+    if done_at > @rota.leaves_at(agent, @now) { return :goes_home_first }
   }
 
   none
@@ -255,6 +260,7 @@ fn Hub.hand_over(edit self, id: Int, agent: Agent) {
       (old @tickets)[other],
       @tickets[other],
       @priorities.warning,
+      @rota,
       @now,
     )
   }
@@ -262,7 +268,7 @@ fn Hub.hand_over(edit self, id: Int, agent: Agent) {
   if @tickets[id].stage is :writing(_) { @tickets[id].put_down(@now) }
   @start(id, agent, is_by_order: proof_only(true))
   prove if (old @tickets)[id].stage is :writing(_) and (old self).is_urgent(id) {
-    @tickets[id].is_on_course()
+    @tickets[id].is_on_course(@rota)
   }
 
   @dispatch()
@@ -283,7 +289,7 @@ pub fn Hub.finish(edit self) {
 fn Hub.next_change(self) -> Int {
   claim @is_quiet_before(result)
 
-  var soonest = next_shift_change(@now)
+  var soonest = @rota.next_shift_change(@now)
   for ticket in @tickets {
     if ticket.next_change() is some(moment) { soonest = min(soonest, moment) }
   }
@@ -302,16 +308,16 @@ fn Hub.step_to(edit self, moment: Int) {
   }
 
   @now = moment
-  for edit ticket in @tickets { settle(edit ticket, moment) }
+  for edit ticket in @tickets { settle(edit ticket, @rota, moment) }
   @dispatch()
 }
 
 // Does what's due for one ticket. An answer that's finished as the shift ends is still sent.
-fn settle(edit ticket: Ticket, now: Int) {
+fn settle(edit ticket: Ticket, rota: Rota, now: Int) {
   proved require ticket.promise.since <= now and ticket.is_quiet_before(now)
-  proved require ticket.is_in_shift_through(now - 1)
+  proved require ticket.is_in_shift_through(rota, now - 1)
   claim ticket.promise.since <= now and ticket.is_quiet_before(now + 1)
-  claim ticket.is_in_shift_through(now)
+  claim ticket.is_in_shift_through(rota, now)
   claim ticket.has_past_of(old ticket, now) and ticket.has_pin_of(old ticket)
   claim if ticket.stage is :writing(_) { ticket.stage == old ticket.stage }
   claim ticket.promise.used(now) == (old ticket).promise.used(now)
@@ -322,12 +328,14 @@ fn settle(edit ticket: Ticket, now: Int) {
   // Nobody who's still on shift is taken off an answer that they haven't finished.
   claim if old ticket.stage is :writing(held)
       and now < held.done_at
-      and held.agent.is_on_shift(now) {
+      and rota.is_on_shift(held.agent, now) {
     identical(ticket, old ticket)
   }
 
   if ticket.next_change() == now { ticket.deliver(now) }
-  if ticket.stage is :writing(draft) and not draft.agent.is_on_shift(now) { ticket.put_down(now) }
+  if ticket.stage is :writing(draft) and not rota.is_on_shift(draft.agent, now) {
+    ticket.put_down(now)
+  }
 }
 
 // Gives out tickets from the top of the queue, until no free agent may answer any that's left.
@@ -354,7 +362,7 @@ fn Hub.next_to_start(self) -> Agent? {
   claim if result is some(agent) { @is_idling(agent) } else { @is_all_at_work() }
 
   free = Agent.all.filter(
-    agent => agent.is_on_shift(@now) and @desk_of(agent) is none and @has_work_for(agent)
+    agent => @rota.is_on_shift(agent, @now) and @desk_of(agent) is none and @has_work_for(agent)
   )
 
   // Ranking the queue is most of a week's work, and there's seldom a choice to make.
@@ -364,11 +372,13 @@ fn Hub.next_to_start(self) -> Agent? {
   ticket = @tickets[first.id]
   able = free.filter(agent => @is_open_to(first.id, agent))
   prove every agent in able { @is_idling(agent) }
-  able.max_by(agent => (@place_needing(agent, free, queue), ticket.fits_shift(agent, @now)))
+  able.max_by(agent => (@place_needing(agent, free, queue), ticket.fits_shift(agent, @rota, @now)))
 }
 
 fn Hub.has_work_for(self, agent: Agent) -> Bool {
-  @tickets.any(ticket => ticket.stage is :queued and agent.may_answer(ticket.language(), @now))
+  @tickets.any(
+    ticket => ticket.stage is :queued and @rota.may_answer(agent, ticket.language(), @now)
+  )
 }
 
 // How far down the queue a free agent is first needed for their own language, once their free
@@ -394,13 +404,13 @@ fn Hub.start(edit self, id: Int, agent: Agent, is_by_order: ProofOnly<Bool>) {
   proved require is_by_order or @is_first_for(id, agent)
   claim @tickets[id].stage is :writing(draft) and draft.agent == agent and draft.started == @now
 
-  @tickets[id].pick_up(agent, @now)
+  @tickets[id].pick_up(agent, @rota, @now)
 }
 
 // Whether this moment is still to come, with no message or change of shift before it.
 spec fn Hub.is_quiet_before(self, moment: Int) -> Bool {
   moment > @now
-    and has_same_team(@now, moment)
+    and @rota.has_same_team(@now, moment)
     and every ticket in @tickets { ticket.is_quiet_before(moment) }
 }
 
@@ -416,7 +426,7 @@ spec fn Hub.is_idling(self, agent: Agent) -> Bool {
 spec fn Hub.outranks(self, id: Int, other: Int) -> Bool {
   opaque
 
-  outranks(@tickets[id], @tickets[other], @priorities, @now)
+  outranks(@tickets[id], @tickets[other], @priorities, @rota, @now)
 }
 
 spec fn Hub.is_first_for(self, id: Int, agent: Agent) -> Bool {
@@ -449,7 +459,7 @@ spec fn Hub.has_drafts_of(self, earlier: Hub) -> Bool {
   @tickets.size == earlier.tickets.size and every id, before in earlier.tickets {
     if before.stage is :writing(draft)
         and @now < draft.done_at
-        and before.is_in_shift_through(@now) {
+        and before.is_in_shift_through(@rota, @now) {
       identical(@tickets[id], before)
     }
   }
@@ -460,7 +470,7 @@ spec fn Hub.has_sent_drafts_of(self, earlier: Hub) -> Bool {
   @tickets.size == earlier.tickets.size and every id, before in earlier.tickets {
     if before.stage is :writing(draft)
         and draft.done_at <= @now
-        and before.is_in_shift_through(draft.done_at - 1) {
+        and before.is_in_shift_through(@rota, draft.done_at - 1) {
       @tickets[id].answers_sent > before.answers_sent
     }
   }
@@ -469,7 +479,7 @@ spec fn Hub.has_sent_drafts_of(self, earlier: Hub) -> Bool {
 spec fn Hub.protects_urgent_drafts_of(self, earlier: Hub) -> Bool {
   every id, before in earlier.tickets {
     if before.stage is :writing(_) and earlier.is_urgent(id) {
-      @tickets[id].stage == before.stage or @tickets[id].is_on_course()
+      @tickets[id].stage == before.stage or @tickets[id].is_on_course(@rota)
     }
   }
 }

@@ -6,7 +6,6 @@ import ./ranking { time_to_write }
 import ./requests { Plan, draw_week }
 import ./results { results }
 import ./samples { opened, request }
-import ./team { hub_hours }
 import ./topics { Topic }
 import ./week { Week }
 
@@ -274,7 +273,7 @@ test "every minute of a week keeps the rules" {
 fn expect_sound_desks(hub: Hub) {
   for agent in Agent.all {
     drafts = hub.tickets.count(ticket => ticket.is_with(agent))
-    expect drafts <= Int(agent.is_on_shift(hub.now))
+    expect drafts <= Int(hub.rota.is_on_shift(agent, hub.now))
     if drafts == 0 { expect hub.next_for(agent) is none }
   }
 }
@@ -286,12 +285,12 @@ test "an answer that has the hub to itself takes just as long as the lead is tol
   early_by: u8,
 ) {
   for agent in Agent.all {
-    now = agent.shift().next_end(day) - 1 - early_by % 60
+    now = standard_rota.shifts.hours_of(agent).next_end(day) - 1 - early_by % 60
     ticket = opened(request(city, topic, now))
     var hub = Hub([ticket.request], oldest)
     hub.run_until(now)
     while hub.tickets[0].answers_sent == 0 { hub.run_until(hub.now + 1) }
-    expect hub_hours.minutes_between(now, hub.now) == time_to_write(ticket, now)
+    expect hub.rota.open_minutes(now, hub.now) == time_to_write(ticket, hub.rota, now)
   }
 }
 
@@ -336,9 +335,9 @@ fn expect_best_share(hub: Hub) {
   // A ticket is only left waiting if it can't be answered along with those that are ahead of it.
   ids = (begun + hub.queue().map(it => it.id)).sorted()
   var ahead = List<Language>()
-  for it in rank(ids.map(id => standing(id, hub.tickets[id], hub.priorities, hub.now))) {
+  for it in rank(ids.map(id => standing(id, hub.tickets[id], hub.priorities, hub.rota, hub.now))) {
     with_this = ahead + [hub.tickets[it.id].language()]
-    expect begun.has(it.id) == can_cover(with_this, free, hub.now)
+    expect begun.has(it.id) == can_cover(with_this, free, hub)
     if begun.has(it.id) { ahead = with_this }
   }
 
@@ -346,18 +345,18 @@ fn expect_best_share(hub: Hub) {
   for id in begun {
     ticket = hub.tickets[id]
     :writing(draft) = ticket.stage else panic("it was begun")
-    able = idle.filter(agent => agent.may_answer(ticket.language(), hub.now))
-    if able.any(agent => agent.is_on_shift(draft.done_at - 1)) {
-      expect draft.agent.is_on_shift(draft.done_at - 1)
+    able = idle.filter(agent => hub.rota.may_answer(agent, ticket.language(), hub.now))
+    if able.any(agent => hub.rota.is_on_shift(agent, draft.done_at - 1)) {
+      expect hub.rota.is_on_shift(draft.agent, draft.done_at - 1)
     }
   }
 }
 
-fn can_cover(languages: [Language], agents: [Agent], now: Int) -> Bool {
+fn can_cover(languages: [Language], agents: [Agent], hub: Hub) -> Bool {
   first = languages.first() else return true
   agents.any(
-    agent => agent.may_answer(first, now)
-      and can_cover(languages[1..], agents.filter(other => other != agent), now)
+    agent => hub.rota.may_answer(agent, first, hub.now)
+      and can_cover(languages[1..], agents.filter(other => other != agent), hub)
   )
 }
 

@@ -1,33 +1,35 @@
 import ./cities { City }
 import ./hours { day, hour }
+import ./rota { standard_rota }
 import ./samples { request }
 
 test "the chance of hearing from Tokyo runs out as its bedtime nears" {
   sam = request(:tokyo, :tax, 0).customer
-  expect outlook(sam, 10, 9 * hour) == :likely(100, 13 * hour)
-  expect outlook(sam, 10, 11 * hour + 50) == :likely(50, 13 * hour)
-  expect outlook(sam, 10, 12 * hour + 19) == :likely(2, 13 * hour)
-  expect outlook(sam, 10, 12 * hour + 20) == :too_late
-  expect outlook(sam, 10, 13 * hour) == :asleep(22 * hour)
+  expect outlook(sam, 10, standard_rota, 9 * hour) == :likely(100, 13 * hour)
+  expect outlook(sam, 10, standard_rota, 11 * hour + 50) == :likely(50, 13 * hour)
+  expect outlook(sam, 10, standard_rota, 12 * hour + 19) == :likely(2, 13 * hour)
+  expect outlook(sam, 10, standard_rota, 12 * hour + 20) == :too_late
+  expect outlook(sam, 10, standard_rota, 13 * hour) == :asleep(22 * hour)
 }
 
 test "San Francisco's day ends when the hub closes" {
   sam = request(:san_francisco, :tax, 0).customer
-  expect outlook(sam, 10, 16 * hour) == :likely(100, 23 * hour)
-  expect outlook(sam, 10, 22 * hour + 30) == :too_late
-  expect outlook(sam, 10, day + hour) == :too_late
+  expect outlook(sam, 10, standard_rota, 16 * hour) == :likely(100, 23 * hour)
+  expect outlook(sam, 10, standard_rota, 22 * hour + 30) == :too_late
+  expect outlook(sam, 10, standard_rota, day + hour) == :too_late
 }
 
 test "before the hub opens, Tokyo still has its afternoon ahead" {
-  expect outlook(request(:tokyo, :tax, 0).customer, 10, 4 * hour) == :likely(100, 13 * hour)
+  expect outlook(request(:tokyo, :tax, 0).customer, 10, standard_rota, 4 * hour)
+    == :likely(100, 13 * hour)
 }
 
 test "a reply that could just miss bedtime isn't called certain" {
   // This customer takes from one hour to three, and goes to bed at 13:00.
   var sam = request(:tokyo, :tax, 0).customer
   sam.pace = 2 * hour
-  expect outlook(sam, 10, 9 * hour + 49) == :likely(100, 13 * hour)
-  expect outlook(sam, 10, 9 * hour + 50) == :likely(99, 13 * hour)
+  expect outlook(sam, 10, standard_rota, 9 * hour + 49) == :likely(100, 13 * hour)
+  expect outlook(sam, 10, standard_rota, 9 * hour + 50) == :likely(99, 13 * hour)
 }
 
 test "the chance is the share of possible replies that come before the day ends" (
@@ -44,8 +46,8 @@ test "the chance is the share of possible replies that come before the day ends"
 
   // The day is over at the first minute that either side has gone, once the hub has opened.
   var opens_at = now, end = now
-  while not hub_hours.includes(opens_at) { opens_at += 1 }
-  while sam.waking.includes(end) and (end < opens_at or hub_hours.includes(end)) { end += 1 }
+  while not standard_rota.is_open(opens_at) { opens_at += 1 }
+  while sam.waking.includes(end) and (end < opens_at or standard_rota.is_open(end)) { end += 1 }
 
   var in_time = 0, late = 0
   for minutes in half..=3 * half {
@@ -59,5 +61,5 @@ test "the chance is the share of possible replies that come before the day ends"
     :likely(if late > 0 { min(percent, 99) } else { percent }, end)
   }
 
-  expect outlook(sam, writing, now) == expected
+  expect outlook(sam, writing, standard_rota, now) == expected
 }

@@ -1,9 +1,11 @@
 import ./cities { City }
+import ./rota { standard_rota }
 import ./samples { opened, request }
 import ./week { Week }
 
 fn order(tickets: [Ticket], priorities: Priorities, now: Int) -> List<Int> {
-  standings = List.filled_by(tickets.size, id => standing(id, tickets[id], priorities, now))
+  standings =
+    List.filled_by(tickets.size, id => standing(id, tickets[id], priorities, standard_rota, now))
   rank(standings).map(it => it.id)
 }
 
@@ -67,10 +69,10 @@ test "with no weights at all, the longest wait goes first" {
 
 test "the warning allows for the writing, and lasts up to the deadline" {
   ticket = opened(request(:berlin, :invoice, 8 * hour, plan: :priority))
-  expect band_of(ticket, 60, 10 * hour + 49) == :in_time
-  expect band_of(ticket, 60, 10 * hour + 50) == :about_to_break
-  expect band_of(ticket, 60, 12 * hour) == :about_to_break
-  expect band_of(ticket, 60, 12 * hour + 1) == :broken
+  expect band_of(ticket, 60, standard_rota, 10 * hour + 49) == :in_time
+  expect band_of(ticket, 60, standard_rota, 10 * hour + 50) == :about_to_break
+  expect band_of(ticket, 60, standard_rota, 12 * hour) == :about_to_break
+  expect band_of(ticket, 60, standard_rota, 12 * hour + 1) == :broken
 }
 
 test "the warning comes earlier for an answer that has to be translated" {
@@ -78,8 +80,8 @@ test "the warning comes earlier for an answer that has to be translated" {
   // its later answers aren't doubled.
   ticket = opened(request(:jakarta, :emails, 5 * hour + 59, plan: :priority))
   expect ticket.promise.deadline() == 9 * hour + 59
-  expect band_of(ticket, 60, 7 * hour + 50) == :in_time
-  expect band_of(ticket, 60, 7 * hour + 51) == :about_to_break
+  expect band_of(ticket, 60, standard_rota, 7 * hour + 50) == :in_time
+  expect band_of(ticket, 60, standard_rota, 7 * hour + 51) == :about_to_break
 }
 
 test "the warning allows for the answers still to come" {
@@ -89,10 +91,10 @@ test "the warning allows for the answers still to come" {
   nora = hub.tickets.first_where(it => it.request.customer.name == "Nora Nguyen")
     else panic("she writes in this week")
   expect nora.stage is :queued and nora.promise.deadline() == day + 22 * hour + 57
-  expect time_to_write(nora, hub.now) == 24 and nora.later_work() == 12 + 20
+  expect time_to_write(nora, standard_rota, hub.now) == 24 and nora.later_work() == 12 + 20
 
   // At 20:00, 177 - 24 - 32 leaves 121 minutes to spare.
-  expect is_about_to_break(nora, 120, hub.now) == (minute == 1)
+  expect is_about_to_break(nora, 120, standard_rota, hub.now) == (minute == 1)
 }
 
 test "for a last answer, the warning allows for just that one" {
@@ -100,27 +102,27 @@ test "for a last answer, the warning allows for just that one" {
   var asked = request(:mumbai, :locked_out, 2 * day + 6 * hour, plan: :priority)
   asked.customer.working.offset = hour
   var ticket = opened(asked)
-  ticket.pick_up(:haruka, 2 * day + 6 * hour)
+  ticket.pick_up(:haruka, standard_rota, 2 * day + 6 * hour)
   ticket.deliver(2 * day + 6 * hour + 10)
   ticket.deliver(2 * day + 7 * hour + 10)
   expect ticket.answers_left() == 1 and ticket.promise.deadline() == 2 * day + 12 * hour
-  expect band_of(ticket, 120, 2 * day + 9 * hour + 45) == :in_time
-  expect band_of(ticket, 120, 2 * day + 9 * hour + 46) == :about_to_break
+  expect band_of(ticket, 120, standard_rota, 2 * day + 9 * hour + 45) == :in_time
+  expect band_of(ticket, 120, standard_rota, 2 * day + 9 * hour + 46) == :about_to_break
 }
 
 test "a promise that runs out overnight is about to break before the hub closes" {
   ticket = opened(request(:sydney, :invoice, 21 * hour, plan: :priority))
   expect ticket.promise.deadline() == day + 2 * hour
-  expect band_of(ticket, 60, 21 * hour + 49) == :in_time
-  expect band_of(ticket, 60, 21 * hour + 50) == :about_to_break
+  expect band_of(ticket, 60, standard_rota, 21 * hour + 49) == :in_time
+  expect band_of(ticket, 60, standard_rota, 21 * hour + 50) == :about_to_break
 }
 
 test "the time to translate counts against the chance of another exchange today" {
   // Jakarta's bedtime is at 15:00, and a reply takes 30 to 90 minutes. Translating takes 32.
   ticket = opened(request(:jakarta, :emails, 13 * hour))
-  expect outlook_of(ticket, 13 * hour + 28) == :likely(50, 15 * hour)
-  expect outlook_of(ticket, 13 * hour + 57) == :likely(2, 15 * hour)
-  expect outlook_of(ticket, 13 * hour + 58) == :too_late
+  expect outlook_of(ticket, standard_rota, 13 * hour + 28) == :likely(50, 15 * hour)
+  expect outlook_of(ticket, standard_rota, 13 * hour + 57) == :likely(2, 15 * hour)
+  expect outlook_of(ticket, standard_rota, 13 * hour + 58) == :too_late
 }
 
 test "a reply isn't called certain when the only fluent agent is about to go home" {
@@ -128,26 +130,26 @@ test "a reply isn't called certain when the only fluent agent is about to go hom
   // the hub closes, and this customer takes from 10 to 30.
   var asked = request(:sao_paulo, :emails, 21 * hour + 58)
   asked.customer.pace = 20
-  expect outlook_of(opened(asked), 21 * hour + 58) == :likely(86, 23 * hour)
+  expect outlook_of(opened(asked), standard_rota, 21 * hour + 58) == :likely(86, 23 * hour)
 }
 
 test "nor is it certain when the draft may go back to the queue" {
   // Inês would have to leave it to Mateo, who may be busy.
   var quick = request(:san_francisco, :emails, 21 * hour)
   quick.customer.pace = 20
-  expect outlook_of(opened(quick), 21 * hour + 44) == :likely(100, 23 * hour)
-  expect outlook_of(opened(quick), 21 * hour + 45) == :likely(99, 23 * hour)
+  expect outlook_of(opened(quick), standard_rota, 21 * hour + 44) == :likely(100, 23 * hour)
+  expect outlook_of(opened(quick), standard_rota, 21 * hour + 45) == :likely(99, 23 * hour)
 }
 
 test "the warning allows for the translation of an answer that its fluent writer can't finish" {
   // It's due at 14:59. Samira leaves at 14:00, so from 13:58 it takes 22 minutes and not 10.
   ticket = opened(request(:cairo, :invoice, 10 * hour + 59, plan: :priority))
-  expect band_of(ticket, 38, 13 * hour + 58) == :in_time
-  expect band_of(ticket, 39, 13 * hour + 58) == :about_to_break
+  expect band_of(ticket, 38, standard_rota, 13 * hour + 58) == :in_time
+  expect band_of(ticket, 39, standard_rota, 13 * hour + 58) == :about_to_break
 }
 
 test "overnight, a ticket only needs translation if nobody on the morning shift is fluent" {
-  expect not needs_translation(opened(request(:sydney, :tax, hour)), 2 * hour)
-  expect not needs_translation(opened(request(:tokyo, :tax, hour)), 2 * hour)
-  expect needs_translation(opened(request(:jakarta, :tax, hour)), 2 * hour)
+  expect not needs_translation(opened(request(:sydney, :tax, hour)), standard_rota, 2 * hour)
+  expect not needs_translation(opened(request(:tokyo, :tax, hour)), standard_rota, 2 * hour)
+  expect needs_translation(opened(request(:jakarta, :tax, hour)), standard_rota, 2 * hour)
 }

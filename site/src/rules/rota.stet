@@ -1,4 +1,5 @@
-// Shifts that the hub can run on: who's in when, and so when it's open.
+// Shifts that the hub can run on: when it's open, who's in, and who may answer in which language.
+import ./cities { Language }
 import ./hours { Hours, Span, day, hour }
 import ./shifts { DayKind, Shifts, standard_shifts }
 import ./team { Agent }
@@ -57,4 +58,87 @@ pub fn Rota.closes_at(self, now: Int) -> Int {
   }
 
   end
+}
+
+pub fn Rota.is_on_shift(self, agent: Agent, now: Int) -> Bool {
+  @shifts.hours_of(agent).includes(now)
+}
+
+pub fn Rota.has_fluent_agent(self, language: Language, now: Int) -> Bool {
+  Agent.all.any(agent => agent.speaks(language) and @is_on_shift(agent, now))
+}
+
+pub fn Rota.may_answer(self, agent: Agent, language: Language, now: Int) -> Bool {
+  // Nobody works outside their shift, or translates while a fluent colleague is in.
+  claim if result { @is_on_shift(agent, now) }
+  claim if result and not agent.speaks(language) {
+    every other: Agent { not (other.speaks(language) and @is_on_shift(other, now)) }
+  }
+
+  // Anyone who's in may answer, unless they'd be translating in place of a fluent colleague.
+  claim if @is_on_shift(agent, now) and not result {
+    not agent.speaks(language)
+      and any other: Agent { other.speaks(language) and @is_on_shift(other, now) }
+  }
+
+  @is_on_shift(agent, now) and (agent.speaks(language) or not @has_fluent_agent(language, now))
+}
+
+// When an agent who's in goes home.
+pub fn Rota.leaves_at(self, agent: Agent, now: Int) -> Int {
+  claim if @is_on_shift(agent, now) {
+    result > now
+      and not @is_on_shift(agent, result)
+      and every moment in now..result { @is_on_shift(agent, moment) }
+  }
+
+  now.floor_div(day) * day + @shifts.hours_of(agent).to
+}
+
+// When the last of those who may answer a language goes home.
+pub fn Rota.last_to_leave(self, language: Language, now: Int) -> Int {
+  claim result >= now
+  claim every agent: Agent {
+    if @may_answer(agent, language, now) { @leaves_at(agent, now) <= result }
+  }
+
+  var last = now
+  for agent in Agent.all {
+    if @leaves_at(agent, now) > last and @may_answer(agent, language, now) {
+      last = @leaves_at(agent, now)
+    }
+  }
+
+  last
+}
+
+// The next moment after `now` at which somebody's shift starts or ends.
+pub fn Rota.next_shift_change(self, now: Int) -> Int {
+  claim result > now and @has_same_team(now, result)
+
+  changes = Agent.all.map(agent => @next_change(agent, now))
+  changes.min() else panic("the team is empty")
+}
+
+fn Rota.next_change(self, agent: Agent, now: Int) -> Int {
+  claim result > now
+  claim every moment in now..result { @is_on_shift(agent, moment) == @is_on_shift(agent, now) }
+
+  if @is_on_shift(agent, now) {
+    @shifts.hours_of(agent).next_end(now)
+  } else {
+    @shifts.hours_of(agent).after(now, 0)
+  }
+}
+
+// Whether the same people are on shift in every minute from `start` up to `end`.
+pub spec fn Rota.has_same_team(self, start: Int, end: Int) -> Bool {
+  every agent: Agent {
+    every moment in start..end { @is_on_shift(agent, moment) == @is_on_shift(agent, start) }
+  }
+}
+
+// While the hub is open, no language is left without somebody who may answer it.
+pub proof fn every_language_is_covered(rota: Rota, language: Language, now: Int) {
+  claim rota.is_open(now) == any agent: Agent { rota.may_answer(agent, language, now) }
 }

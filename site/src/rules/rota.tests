@@ -41,3 +41,21 @@ test "the open hours agree with seeing who's in, minute by minute" (picks: [u8; 
 fn is_anyone_in(rota: Rota, now: Int) -> Bool {
   Agent.all.any(agent => rota.shifts.hours_of(agent).includes(now))
 }
+
+fn who_may_answer(language: Language, now: Int) -> List<Agent> {
+  Agent.all.filter(agent => standard_rota.may_answer(agent, language, now))
+}
+
+test "Japanese waits for Haruka during her shift, and is translated after it" {
+  expect who_may_answer(:japanese, 14 * hour - 1) == [:haruka]
+  expect who_may_answer(:japanese, 14 * hour) == [:jonas, :duarte, :ines]
+  expect who_may_answer(:japanese, 5 * day + 10 * hour) == [:tomas]
+  expect who_may_answer(:japanese, 23 * hour).is_empty()
+}
+
+test "the next shift change is the next minute with different people in" (start: u16) {
+  on_shift = Agent.all.map(agent => standard_rota.is_on_shift(agent, start))
+  var moment = Int(start)
+  while Agent.all.map(agent => standard_rota.is_on_shift(agent, moment)) == on_shift { moment += 1 }
+  expect standard_rota.next_shift_change(start) == moment
+}

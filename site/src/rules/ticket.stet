@@ -2,6 +2,7 @@
 import ./cities { Language }
 import ./promise { Promise }
 import ./requests { Request }
+import ./rota { Rota }
 import ./team { Agent, slowdown }
 
 // Whoever picks up a colleague's draft spends this many minutes reading into it.
@@ -119,12 +120,12 @@ pub fn Ticket.done_if_taken_over(self, draft: Draft, agent: Agent, now: Int) -> 
 }
 
 // Whether an agent who's in, and starts on the answer now, would finish it before they go home.
-pub fn Ticket.fits_shift(self, agent: Agent, now: Int) -> Bool {
-  claim if agent.is_on_shift(now) {
-    result == every moment in now..now + @time_for(agent) { agent.is_on_shift(moment) }
+pub fn Ticket.fits_shift(self, agent: Agent, rota: Rota, now: Int) -> Bool {
+  claim if rota.is_on_shift(agent, now) {
+    result == every moment in now..now + @time_for(agent) { rota.is_on_shift(agent, moment) }
   }
 
-  now + @writing_time(not agent.speaks(@language())) <= agent.leaves_at(now)
+  now + @writing_time(not agent.speaks(@language())) <= rota.leaves_at(agent, now)
 }
 
 // When the ticket will next move by itself.
@@ -149,17 +150,18 @@ pub spec fn Ticket.is_quiet_before(self, moment: Int) -> Bool {
 
 // Whether the draft's writer, if there is one, has been on shift from its start through this
 // minute.
-pub spec fn Ticket.is_in_shift_through(self, last: Int) -> Bool {
+pub spec fn Ticket.is_in_shift_through(self, rota: Rota, last: Int) -> Bool {
   :writing(draft) = @stage else return true
-  draft.started <= last and every moment in draft.started..=last { draft.agent.is_on_shift(moment) }
+  draft.started <= last
+    and every moment in draft.started..=last { rota.is_on_shift(draft.agent, moment) }
 }
 
 // Whether someone is writing the answer, and will finish it by its deadline and before going home.
-pub spec fn Ticket.is_on_course(self) -> Bool {
+pub spec fn Ticket.is_on_course(self, rota: Rota) -> Bool {
   @stage is :writing(draft)
     and @promise.deadline() is some(due)
     and draft.done_at <= due
-    and @is_in_shift_through(draft.done_at - 1)
+    and @is_in_shift_through(rota, draft.done_at - 1)
 }
 
 // Delivers the message that's due, whether it's the customer's or the agent's.
@@ -231,9 +233,9 @@ fn Ticket.send(edit self, take draft: Draft, now: Int) {
 }
 
 // An agent starts on the answer.
-pub fn Ticket.pick_up(edit self, agent: Agent, now: Int) {
+pub fn Ticket.pick_up(edit self, agent: Agent, rota: Rota, now: Int) {
   require @stage is :queued
-  proved require agent.may_answer(@language(), now)
+  proved require rota.may_answer(agent, @language(), now)
   claim identical(self, Ticket { ..old self, stage: @stage }) and @is_with(agent)
   claim @stage is :writing(draft) and draft.started == now
 

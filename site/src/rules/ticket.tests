@@ -1,9 +1,13 @@
 import ./hours { day, hour }
+import ./rota { standard_rota }
 import ./samples { opened, request }
 
 fn answer(edit ticket: Ticket, agent: Agent, now: Int) {
-  if not agent.may_answer(ticket.language(), now) { panic("{agent.label} may not answer") }
-  ticket.pick_up(agent, now)
+  if not standard_rota.may_answer(agent, ticket.language(), now) {
+    panic("{agent.label} may not answer")
+  }
+
+  ticket.pick_up(agent, standard_rota, now)
   ticket.deliver(ticket.next_change() else panic("nothing is due"))
 }
 
@@ -29,7 +33,7 @@ test "an answer that's a minute too late for Tokyo's evening gets its reply next
 
 test "translation takes twice as long, and a draft that's handed over keeps its progress" {
   var ticket = opened(request(:jakarta, :emails, 6 * hour))
-  ticket.pick_up(:haruka, 7 * hour)
+  ticket.pick_up(:haruka, standard_rota, 7 * hour)
   expect ticket.next_change() == 7 * hour + 32
 
   ticket.put_down(7 * hour + 20)
@@ -39,17 +43,17 @@ test "translation takes twice as long, and a draft that's handed over keeps its 
 
 test "half a minute of a translated draft isn't counted as done" {
   var ticket = opened(request(:jakarta, :emails, 6 * hour))
-  ticket.pick_up(:haruka, 7 * hour)
+  ticket.pick_up(:haruka, standard_rota, 7 * hour)
   ticket.put_down(7 * hour + 21)
 
   // Of the 16 minutes' work, ten and a half are done. Reading in takes 4, and all of it is doubled.
-  ticket.pick_up(:samira, 8 * hour)
+  ticket.pick_up(:samira, standard_rota, 8 * hour)
   expect ticket.next_change() == 8 * hour + 2 * (6 + 4)
 }
 
 test "a draft that's barely begun is no more work than starting over" {
   var ticket = opened(request(:berlin, :emails, 9 * hour))
-  ticket.pick_up(:jonas, 9 * hour)
+  ticket.pick_up(:jonas, standard_rota, 9 * hour)
   ticket.put_down(9 * hour + 1)
   expect ticket.minutes_left == 16
 }

@@ -1,9 +1,11 @@
-// A week as the team lead has run it. The hub at any moment follows from the seed and the lead's
-// moves, which is what lets the page rewind, look ahead, and try the same week another way.
+// A week as the team lead has run it. The hub at any moment follows from the seed, the rota and
+// the lead's moves, which is what lets the page rewind, look ahead, and try the same week another
+// way.
 import ./hours { day, hour }
 import ./hub { Hub, Order }
 import ./priorities { Preset, Priorities }
 import ./requests { Demand, draw_week }
+import ./rota { Rota, standard_rota }
 
 // The lead comes in on Monday morning, when there's already a queue.
 pub const takeover = 11 * hour
@@ -17,7 +19,7 @@ pub type WeekTime = Int where takeover <= it <= 30 * day
 
 pub data Move { at: WeekTime, order: Order }
 
-pub data Week { seed: Seed, demand: Demand, moves: List<Move> = [] }
+pub data Week { seed: Seed, demand: Demand, rota: Rota = standard_rota, moves: List<Move> = [] }
 
 // The same customers, with these priorities from the takeover to the end.
 pub fn Week.run_on(self, priorities: Priorities) -> Week {
@@ -25,9 +27,9 @@ pub fn Week.run_on(self, priorities: Priorities) -> Week {
 }
 
 pub fn Week.hub_at(self, moment: Int) -> Hub {
-  claim result.now == max(moment, 0)
+  claim result.now == max(moment, 0) and identical(result.rota, @rota)
 
-  var hub = Hub(draw_week(@seed, @demand), Preset.awake.priorities)
+  var hub = Hub(draw_week(@seed, @demand), Preset.awake.priorities, rota: @rota)
   @advance(edit hub, moment)
   hub
 }
@@ -44,7 +46,7 @@ pub fn Week.ending(self) -> Hub {
 
 // Moves a hub of this week on to `end`, making the lead's moves on the way.
 pub fn Week.advance(self, edit hub: Hub, end: Int) {
-  claim hub.now == max(old hub.now, end)
+  claim hub.now == max(old hub.now, end) and identical(hub.rota, old hub.rota)
 
   start = hub.now
   for move in @moves {
@@ -60,6 +62,7 @@ pub fn Week.advance(self, edit hub: Hub, end: Int) {
 // A move that's made after rewinding takes the place of all later ones.
 pub fn Week.record(edit self, move: Move) {
   claim @moves.last() == move and @seed == old @seed and @demand == old @demand
+  claim identical(@rota, old @rota)
   claim every other in @moves {
     other.at <= move.at and (other == move or (old @moves).has(other))
   }

@@ -75,3 +75,27 @@ test "moving on from a moment doesn't make that moment's moves again" {
   week.advance(edit hub, takeover + 1)
   expect hub.tickets[27].events.count(event => event.what is :handed_over(_)) == 1
 }
+
+// A checksum of when every message and handover happened, and who wrote each answer.
+fn fingerprint(hub: Hub) -> Int {
+  var sum = 0
+  for ticket in hub.tickets {
+    for event in ticket.events {
+      writer = if event.what is :answered(_, draft) { Int(draft.agent) + 1 } else { 0 }
+      sum = (sum * 31 + event.at * 9 + writer) % 1_000_000_007
+    }
+  }
+
+  sum
+}
+
+fn fingerprints(seed: Seed, demand: Demand) -> List<Int> {
+  Preset.all.map(preset => fingerprint(Week { seed, demand }.run_on(preset.priorities).ending()))
+}
+
+// These were recorded from the program as it was before the shifts could be planned.
+test "on the standard rota, weeks play out as they always have" {
+  expect fingerprints(47, :busy) == [219832451, 392219375, 670815131, 522614830]
+  expect fingerprints(1, :quiet) == [122245110, 527992440, 480586421, 650775220]
+  expect fingerprints(9999, :swamped) == [939169897, 590215940, 605669589, 763699528]
+}

@@ -9,8 +9,9 @@ import ../words
 
 pub view Desks() {
   live midnight = session.now / day * day
-  live working_today =
-    Agent.all.filter(agent => agent.shift().after(@midnight, 0) < @midnight + day)
+  live working_today = Agent.all.filter(
+    agent => session.rota.shifts.hours_of(agent).after(@midnight, 0) < @midnight + day
+  )
 
   <section class="panel desks" aria-label="Team">
     <header><h2>"Today’s team"</h2></header>
@@ -21,13 +22,13 @@ pub view Desks() {
 }
 
 view Desk(agent: Agent, now: Int) {
-  <li class="desk" class.away={not agent.is_on_shift(now)}>
+  <li class="desk" class.away={not session.rota.is_on_shift(agent, now)}>
     <Avatar name={agent.label} aria-hidden="true"/>
     <div>
       <p class="agent">
         <b>{agent.label}</b>
         <small>
-          "{agent.language.label}, {agent.usual_start.zero_pad(2)}–{agent.usual_start + agent.length}"
+          "{agent.language.label}, {words.whole_hours(session.rota.shifts.hours_of(agent))}"
         </small>
       </p>
       if session.hub.desk_of(agent) is some(id) {
@@ -61,7 +62,7 @@ view Work(id: Int, ticket: Ticket, now: Int) {
 }
 
 fn idle_words(agent: Agent, now: Int) -> Text {
-  if agent.is_on_shift(now) { return "Free" }
-  starts_at = agent.shift().after(now, 0)
+  if session.rota.is_on_shift(agent, now) { return "Free" }
+  starts_at = session.rota.shifts.hours_of(agent).after(now, 0)
   if starts_at / day == now / day { "In at {words.time_of_day(starts_at)}" } else { "Gone home" }
 }

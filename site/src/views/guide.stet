@@ -2,7 +2,7 @@
 import widgets/dialog
 import widgets/shortcuts
 import ../commands { commands }
-import ../rules/team { hub_hours }
+import ../session
 import ../words
 
 pub view Guide(on.close) {
@@ -34,8 +34,8 @@ pub view Guide(on.close) {
       </dd>
       <dt>"The team"</dt>
       <dd>
-        "The hub is open {words.hours(hub_hours)}, and everyone speaks English. When nobody fluent is "
-        "on shift, an answer is translated, and takes twice as long."
+        "The hub is open {words.open_hours(session.rota)}, which is whenever somebody is on shift. "
+        "Everyone speaks English. When nobody fluent is on shift, an answer is translated, and takes twice as long."
       </dd>
       <dt>"The days"</dt>
       <dd>

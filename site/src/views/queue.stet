@@ -51,8 +51,8 @@ view Legend() {
 
 view Row(place: Int, standing: Standing, ticket: Ticket, now: Int) {
   live customer = ticket.request.customer
-  live outlook = outlook_of(ticket, now)
-  live note = notes.on_outlook(@outlook, now)
+  live outlook = outlook_of(ticket, session.rota, now)
+  live note = notes.on_outlook(@outlook, session.rota, now)
 
   <li class="ticket" data-band={standing.band}>
     <span class="place">{place}</span>
@@ -73,7 +73,7 @@ view Row(place: Int, standing: Standing, ticket: Ticket, now: Int) {
         <span class="who">
           "{@customer.name}, {words.time_in(@customer.city, now)} in {@customer.city.label}"
         </span>
-        if needs_translation(ticket, now) {
+        if needs_translation(ticket, session.rota, now) {
           <span class="translated"><Icon name={icons.languages}/>"to translate"</span>
         }
       </small>

@@ -32,7 +32,7 @@ pub view Reasons(id: Int, ticket: Ticket) {
 
 view Points(factor: Factor, ticket: Ticket) {
   weight = session.hub.priorities.weight(factor)
-  percent = strength(factor, ticket, session.now)
+  percent = strength(factor, ticket, session.rota, session.now)
 
   <dt>{factor.label}</dt>
   <dd class="bar factor-{factor.name}" aria-hidden="true"><div style.width="{percent}%"></div></dd>
@@ -50,7 +50,7 @@ pub view PinButton(id: Int, ticket: Ticket, children: view(), ...button) {
 }
 
 pub view HandOver(id: Int, ticket: Ticket) {
-  live on_shift = Agent.all.filter(agent => agent.is_on_shift(session.now))
+  live on_shift = Agent.all.filter(agent => session.rota.is_on_shift(agent, session.now))
 
   fn hand_to(agent: Agent) {
     session.give(:hand_over(id, agent))

@@ -2,7 +2,6 @@
 import icons { Icon }
 import widgets/dialog
 import ../notes
-import ../rules/team { hub_hours }
 import ../rules/ticket { Ticket }
 import ../session
 import ../words
@@ -59,7 +58,7 @@ view Facts(ticket: Ticket, now: Int) {
         <small>
           {notes.on_clock(ticket.promise, now)}
           if ticket.promise.deadline() is some(due) and now <= due {
-            if hub_hours.includes(due) {
+            if session.rota.is_open(due) {
               " in Lisbon"
             } else {
               " in Lisbon, while the hub is closed"

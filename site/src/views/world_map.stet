@@ -2,7 +2,7 @@
 import ../globe
 import ../rules/cities { City }
 import ../rules/hub { Hub }
-import ../rules/team { Agent, hub_hours }
+import ../rules/team { Agent }
 import ../session
 import ../words
 
@@ -14,7 +14,7 @@ pub view WorldMap() {
         <path class="land" d={globe.land}/>
         for agent in Agent.all key agent { <Route hub={session.hub} agent={agent}/> }
       </svg>
-      <Place at={globe.lisbon} class="hub" class.closed={not hub_hours.includes(session.now)}>
+      <Place at={globe.lisbon} class="hub" class.closed={not session.rota.is_open(session.now)}>
         <span class="dot"></span>
         <b>"Lisbon"</b>
       </Place>
