@@ -5,7 +5,7 @@ import ./priorities { Preset }
 import ./ranking { time_to_write }
 import ./requests { Plan, draw_week }
 import ./results { results }
-import ./samples { opened, request }
+import ./samples { opened, request, rota_from, rota_with, round_the_clock }
 import ./topics { Topic }
 import ./week { Week }
 
@@ -68,6 +68,22 @@ test "a draft is handed over when its writer's shift ends, and the clock runs on
   // Six minutes were left, and four more go on reading in. Both are doubled by translation.
   hub.run_until(15 * hour)
   expect hub.tickets[0].answers_sent == 1 and hub.tickets[0].promise.used(hub.now) == 30
+}
+
+test "a draft is handed over at midnight if the hub stays open, and the clock runs on" {
+  var hub = Week { seed: 47, demand: :busy, rota: round_the_clock() }.hub_at(day - 1)
+  id = hub.desk_of(:mateo) else panic("he's writing to Angus Nash")
+  expect hub.tickets[id].request.customer.name == "Angus Nash"
+  expect hub.tickets[id].stage is :writing(draft)
+    and (draft.started, draft.done_at) == (day - 8, day + 2)
+
+  used = hub.tickets[id].promise.used(day - 1)
+  hub.run_until(day)
+  expect hub.desk_of(:haruka) == id
+
+  hub.run_until(day + 6)
+  expect last_answer_of(hub.tickets[id]) == (:haruka, day + 6)
+  expect hub.tickets[id].promise.used(day + 6) == used + 7
 }
 
 test "an answer that's finished as the shift ends is sent" {
@@ -283,11 +299,13 @@ test "an answer that has the hub to itself takes just as long as the lead is tol
   city: City,
   topic: Topic,
   early_by: u8,
+  picks: [u8; 8],
 ) {
+  rota = each(standard_rota, rota_from(picks))
   for agent in Agent.all {
-    now = standard_rota.shifts.hours_of(agent).next_end(day) - 1 - early_by % 60
+    now = rota.shifts.hours_of(agent).next_end(day) - 1 - early_by % 60
     ticket = opened(request(city, topic, now))
-    var hub = Hub([ticket.request], oldest)
+    var hub = Hub([ticket.request], oldest, rota: rota)
     hub.run_until(now)
     while hub.tickets[0].answers_sent == 0 { hub.run_until(hub.now + 1) }
     expect hub.rota.open_minutes(now, hub.now) == time_to_write(ticket, hub.rota, now)
@@ -301,10 +319,13 @@ type Arrivals = List<(City, Topic, Plan, Bool)> where it.size <= 10
 test "free agents share out the queue as well as they could" (
   arrivals: Arrivals,
   priorities: Priorities,
+  picks: [u8; 8],
 ) {
   set_time_limit(2m)
+  rota = each(standard_rota, rota_from(picks))
   for date in [1, 5] {
-    for start in (date * day + 6 * hour)..=(date * day + 22 * hour) by hour {
+    for start in (date * day)..((date + 1) * day) by hour {
+      if not rota.is_open(start) { continue }
       requests = arrivals.map(
         ((city, topic, plan, is_early)) => request(
           city,
@@ -313,7 +334,7 @@ test "free agents share out the queue as well as they could" (
           plan: plan,
         )
       )
-      var hub = Hub(requests, priorities)
+      var hub = Hub(requests, priorities, rota: rota)
       for moment in (start - 10)..(start + 40) by 2 {
         hub.run_until(moment)
         expect_best_share(hub)
@@ -369,12 +390,15 @@ test "the hub agrees with a plain model, whatever the lead does" (
   start: u8,
   priorities: Priorities,
   acts: Acts,
+  picks: [u8; 8],
 ) {
   set_time_limit(2m)
+  rota = each(standard_rota, rota_from(picks))
   rush = Int(start) * 97 % (7 * 24) * hour
   requests = draw_week(seed, :quiet)[..24]
     .map(it => Request { ..it, opens_at: rush + it.opens_at % (4 * hour) })
-  var hub = Hub(requests, priorities), model = Model(requests, priorities)
+  var hub = Hub(requests, priorities, rota: rota)
+  var model = Model(requests, priorities, rota.shifts.starts)
   run_both(edit hub, edit model, rush + hour)
   for (gap, choice, act) in acts {
     run_both(edit hub, edit model, hub.now + gap % 90)
@@ -398,6 +422,7 @@ test "the hub agrees with a plain model, whatever the lead does" (
 
 test "the hub agrees with a plain model through a whole swamped week" {
   set_time_limit(2m)
+  rota = each(standard_rota, rota_with([(:haruka, 0), (:mateo, 16), (:lucia, 15)]))
   requests = draw_week(5, :swamped)
   priorities = each(Preset.awake.priorities, Priorities {
     today: 2,
@@ -407,7 +432,8 @@ test "the hub agrees with a plain model through a whole swamped week" {
     warning: 30,
   })
 
-  var hub = Hub(requests, priorities), model = Model(requests, priorities)
+  var hub = Hub(requests, priorities, rota: rota)
+  var model = Model(requests, priorities, rota.shifts.starts)
   while not hub.is_finished() { run_both(edit hub, edit model, hub.now + 5 * hour) }
 }
 
@@ -416,12 +442,14 @@ test "a draft that's about to break is sent by its deadline, whoever it's handed
   seed: u16,
   start: u8,
   priorities: Priorities,
+  picks: [u8; 8],
 ) {
   set_time_limit(2m)
+  rota = each(standard_rota, rota_from(picks))
   rush = Int(start) * 97 % (7 * 24) * hour
   requests = draw_week(seed, :quiet)[..24]
     .map(it => Request { ..it, plan: :priority, opens_at: rush + it.opens_at % hour })
-  var hub = Hub(requests, priorities)
+  var hub = Hub(requests, priorities, rota: rota)
   hub.run_until(rush)
   while not hub.is_finished() {
     hub.run_until(hub.now + 7)

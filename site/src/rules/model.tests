@@ -22,10 +22,11 @@ pub data Case {
   reply_in: Int = 0,
 }
 
-pub data Model { now: Int = 0, priorities: Priorities, cases: List<Case> }
+// `starts` has the hour at which each agent comes in.
+pub data Model { now: Int = 0, priorities: Priorities, starts: List<Int>, cases: List<Case> }
 
-pub fn Model.new(requests: [Request], priorities: Priorities) -> Model {
-  var model = Model { priorities, cases: requests.map(request => Case { request }) }
+pub fn Model.new(requests: [Request], priorities: Priorities, starts: [Int]) -> Model {
+  var model = Model { priorities, starts, cases: requests.map(request => Case { request }) }
   model.do_what_is_due()
   model
 }
@@ -71,6 +72,7 @@ pub fn Case.is_broken(self) -> Bool { @clock > @request.plan.allowed }
 
 fn Model.do_what_is_due(edit self) {
   now = @now
+  starts = @starts
   for edit case in @cases {
     match copy case.state {
       :unsent => if now == case.request.opens_at { case.hear_from_customer(now) }
@@ -79,7 +81,7 @@ fn Model.do_what_is_due(edit self) {
       }
       :with_agent(agent) => if case.spent == case.work * case.slowdown(agent) {
         case.send_answer()
-      } else if not is_in(agent, now) {
+      } else if not is_in(starts, agent, now) {
         case.set_aside()
       }
       :queued | :resolved(_) => {}
@@ -91,11 +93,12 @@ fn Model.do_what_is_due(edit self) {
 
 fn Model.give_out_work(edit self) {
   var free = Agent.all.filter(agent => not @cases.any(case => case.state == :with_agent(agent)))
-  if not free.any(agent => @cases.any(case => case.is_open_to(agent, @now))) { return }
+  if not free.any(agent => @cases.any(case => case.is_open_to(@starts, agent, @now))) { return }
   for id in @queue() {
-    able = free.filter(agent => @cases[id].is_open_to(agent, @now))
-    taker = able.max_by(agent => (@spare_for(agent, free), @cases[id].is_done_by(agent, @now)))
-      else continue
+    able = free.filter(agent => @cases[id].is_open_to(@starts, agent, @now))
+    taker = able.max_by(
+      agent => (@spare_for(agent, free), @cases[id].is_done_by(@starts, agent, @now))
+    ) else continue
     free = free.filter(agent => agent != taker)
     @cases[id].state = :with_agent(taker)
   }
@@ -103,8 +106,9 @@ fn Model.give_out_work(edit self) {
 
 // How many tickets from the top of the queue can go by before this agent's language needs them.
 fn Model.spare_for(self, agent: Agent, free: [Agent]) -> Int {
-  others =
-    free.count(other => other != agent and other.language == agent.language and is_in(other, @now))
+  others = free.count(
+    other => other != agent and other.language == agent.language and is_in(@starts, other, @now)
+  )
   languages = @queue().map(id => @cases[id].request.customer.city.language)
   List
     .filled_by(languages.size, place => languages[..=place].count(it => it == agent.language))
@@ -115,16 +119,19 @@ fn Model.may_hand_over(self, id: Int, agent: Agent) -> Bool {
   case = @cases[id]
   urgent = @cases.filter(other => @is_urgent(other))
   if not case.is_owed() or case.state == :with_agent(agent) { return false }
-  if not case.suits(agent, @now) or urgent.any(other => other.state == :with_agent(agent)) {
+  if not case.suits(@starts, agent, @now)
+      or urgent.any(other => other.state == :with_agent(agent)) {
     return false
   }
 
-  if case.state is :with_agent(_) and @is_urgent(case) and not case.is_safe_with(agent, @now) {
+  if case.state is :with_agent(_)
+      and @is_urgent(case)
+      and not case.is_safe_with(@starts, agent, @now) {
     return false
   }
 
   (case.state is :queued and @is_urgent(case))
-    or not urgent.any(other => other.is_open_to(agent, @now))
+    or not urgent.any(other => other.is_open_to(@starts, agent, @now))
 }
 
 fn Model.place_of(self, case: Case) -> (Int, Int, Int, Int) {
@@ -136,33 +143,34 @@ fn Model.place_of(self, case: Case) -> (Int, Int, Int, Int) {
 
 fn Model.is_urgent(self, case: Case) -> Bool {
   if not case.is_owed() or case.is_broken() { return false }
-  var to_spare = -case.time_to_write(@now)
+  var to_spare = -case.time_to_write(@starts, @now)
   for number, exchange in case.request.topic.script() {
     if number > case.answers { to_spare -= exchange.minutes }
   }
 
-  for moment in @now..case.deadline(@now) { to_spare += Int(is_open(moment)) }
+  for moment in @now..case.deadline(@now) { to_spare += Int(is_open(@starts, moment)) }
   to_spare <= @priorities.warning
 }
 
 fn Model.score(self, case: Case) -> Int {
   later_work = case.request.topic.script()[case.answers + 1..].sum(exchange => exchange.minutes)
-  @priorities.today * case.promise_of_a_reply(@now)
+  @priorities.today * case.promise_of_a_reply(@starts, @now)
     + @priorities.promise * min(100 * case.clock / case.request.plan.allowed, 100)
     + @priorities.waiting * min(100 * (@now - case.asked_at) / 1440, 100)
-    + @priorities.finish * max(100 - case.time_to_write(@now) - later_work, 0)
+    + @priorities.finish * max(100 - case.time_to_write(@starts, @now) - later_work, 0)
 }
 
 // The chance of a reply today, less up to half of it for a customer who has a long day ahead.
-fn Case.promise_of_a_reply(self, now: Int) -> Int {
+fn Case.promise_of_a_reply(self, starts: [Int], now: Int) -> Int {
   (waking, pace) = (@request.customer.waking, @request.customer.pace)
-  start = next_opening(now)
+  start = next_opening(starts, now)
   var end = now, in_time = 0
-  while is_within(waking, end) and (end < start or is_open(end)) { end += 1 }
+  while is_within(waking, end) and (end < start or is_open(starts, end)) { end += 1 }
 
-  sent_at = start + @time_to_write(now)
+  sent_at = start + @time_to_write(starts, now)
   for minutes in pace / 2..=pace * 3 / 2 { in_time += Int(sent_at + minutes < end) }
-  is_sure = Agent.all.all(agent => not @suits(agent, start) or @is_done_by(agent, start))
+  is_sure =
+    Agent.all.all(agent => not @suits(starts, agent, start) or @is_done_by(starts, agent, start))
   chance = if in_time > pace and is_sure {
     100
   } else {
@@ -211,40 +219,41 @@ fn Case.slowdown(self, agent: Agent) -> Int {
   if @is_fluent(agent) { 1 } else { 2 }
 }
 
-fn Case.time_to_write(self, now: Int) -> Int {
-  start = next_opening(now)
-  able = Agent.all.filter(agent => @suits(agent, start))
+fn Case.time_to_write(self, starts: [Int], now: Int) -> Int {
+  start = next_opening(starts, now)
+  able = Agent.all.filter(agent => @suits(starts, agent, start))
   pace = @slowdown(able[0])
   for spent in 1..@work * pace {
-    if able.any(agent => is_in(agent, start + spent)) { continue }
+    if able.any(agent => is_in(starts, agent, start + spent)) { continue }
     rest = min(@work, @work - spent / pace + 4)
-    return spent + if @has_fluent_agent(next_opening(start + spent)) { rest } else { 2 * rest }
+    return spent
+      + if @has_fluent_agent(starts, next_opening(starts, start + spent)) { rest } else { 2 * rest }
   }
 
   @work * pace
 }
 
-fn Case.is_done_by(self, agent: Agent, now: Int) -> Bool {
-  is_in(agent, now + @work * @slowdown(agent) - 1)
+fn Case.is_done_by(self, starts: [Int], agent: Agent, now: Int) -> Bool {
+  is_in(starts, agent, now + @work * @slowdown(agent) - 1)
 }
 
 // Whether an agent who took over the draft would finish it by the deadline, and within their shift.
-fn Case.is_safe_with(self, agent: Agent, now: Int) -> Bool {
+fn Case.is_safe_with(self, starts: [Int], agent: Agent, now: Int) -> Bool {
   var handed = self
   handed.set_aside()
-  now + handed.work * @slowdown(agent) <= @deadline(now) and handed.is_done_by(agent, now)
+  now + handed.work * @slowdown(agent) <= @deadline(now) and handed.is_done_by(starts, agent, now)
 }
 
-fn Case.is_open_to(self, agent: Agent, now: Int) -> Bool {
-  @state is :queued and @suits(agent, now)
+fn Case.is_open_to(self, starts: [Int], agent: Agent, now: Int) -> Bool {
+  @state is :queued and @suits(starts, agent, now)
 }
 
-fn Case.suits(self, agent: Agent, now: Int) -> Bool {
-  is_in(agent, now) and (@is_fluent(agent) or not @has_fluent_agent(now))
+fn Case.suits(self, starts: [Int], agent: Agent, now: Int) -> Bool {
+  is_in(starts, agent, now) and (@is_fluent(agent) or not @has_fluent_agent(starts, now))
 }
 
-fn Case.has_fluent_agent(self, now: Int) -> Bool {
-  Agent.all.any(agent => is_in(agent, now) and @is_fluent(agent))
+fn Case.has_fluent_agent(self, starts: [Int], now: Int) -> Bool {
+  Agent.all.any(agent => is_in(starts, agent, now) and @is_fluent(agent))
 }
 
 fn Case.is_fluent(self, agent: Agent) -> Bool {
@@ -252,22 +261,16 @@ fn Case.is_fluent(self, agent: Agent) -> Bool {
   language == :english or language == agent.language
 }
 
-fn is_in(agent: Agent, now: Int) -> Bool {
-  is_within(
-    Hours {
-      from: agent.usual_start * 60,
-      to: (agent.usual_start + agent.length) * 60,
-      days: agent.days,
-    },
-    now,
-  )
+fn is_in(starts: [Int], agent: Agent, now: Int) -> Bool {
+  start = starts[Int(agent)]
+  is_within(Hours { from: start * 60, to: (start + agent.length) * 60, days: agent.days }, now)
 }
 
-fn is_open(now: Int) -> Bool { 6 <= now / 60 % 24 < 23 }
+fn is_open(starts: [Int], now: Int) -> Bool { Agent.all.any(agent => is_in(starts, agent, now)) }
 
-fn next_opening(now: Int) -> Int {
+fn next_opening(starts: [Int], now: Int) -> Int {
   var moment = now
-  while not is_open(moment) { moment += 1 }
+  while not is_open(starts, moment) { moment += 1 }
   moment
 }
 

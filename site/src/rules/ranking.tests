@@ -1,6 +1,6 @@
 import ./cities { City }
 import ./rota { standard_rota }
-import ./samples { opened, request }
+import ./samples { opened, request, rota_with, round_the_clock }
 import ./week { Week }
 
 fn order(tickets: [Ticket], priorities: Priorities, now: Int) -> List<Int> {
@@ -152,4 +152,36 @@ test "overnight, a ticket only needs translation if nobody on the morning shift 
   expect not needs_translation(opened(request(:sydney, :tax, hour)), standard_rota, 2 * hour)
   expect not needs_translation(opened(request(:tokyo, :tax, hour)), standard_rota, 2 * hour)
   expect needs_translation(opened(request(:jakarta, :tax, hour)), standard_rota, 2 * hour)
+}
+
+test "translation goes by who'll be in when the rota opens the hub" {
+  rota = rota_with([(:samira, 4)])
+  expect needs_translation(opened(request(:tokyo, :tax, hour)), rota, 2 * hour)
+  expect not needs_translation(opened(request(:cairo, :tax, hour)), rota, 2 * hour)
+}
+
+test "another exchange today can come after midnight, unless the hub closes then" {
+  rota = round_the_clock()
+  (tuesday, friday) = (2 * day - 30, 5 * day - 30)
+  expect outlook_of(opened(request(:sydney, :invoice, tuesday)), rota, tuesday)
+    == :likely(100, tuesday + 11 * hour + 30)
+  expect outlook_of(opened(request(:sydney, :invoice, friday)), rota, friday) == :too_late
+}
+
+test "the warning counts the open time of the rota in use, across the week's end" {
+  // The first answer is sent before the customer's Monday starts, at 21:00 on Lisbon's Sunday.
+  sunday = 6 * day
+  var asked = request(:sydney, :locked_out, sunday + 19 * hour + 30, plan: :priority)
+  asked.customer.working.offset = 12 * hour
+  asked.customer.waking.offset = 12 * hour
+  var ticket = opened(asked)
+  ticket.pick_up(:lucia, standard_rota, asked.opens_at)
+  ticket.deliver(asked.opens_at + 10)
+  ticket.deliver(asked.opens_at + 70)
+  expect ticket.answers_left() == 1 and ticket.minutes_left == 14
+  expect ticket.promise.deadline() == 7 * day + hour
+
+  (rota, turn) = each((round_the_clock(), 21 * hour + 46), (standard_rota, 20 * hour + 46))
+  expect not is_about_to_break(ticket, 120, rota, sunday + turn - 1)
+  expect is_about_to_break(ticket, 120, rota, sunday + turn)
 }

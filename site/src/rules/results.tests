@@ -1,6 +1,7 @@
 import ./hours { hour }
 import ./priorities { Preset }
-import ./samples { request }
+import ./samples { request, rota_with, round_the_clock }
+import ./team { Agent }
 import ./week { Week }
 
 test "an open ticket's broken promise counts, but its time doesn't until it's resolved" {
@@ -82,4 +83,17 @@ test "week 47 ends with the owner's figures under each preset" {
   expect totals.map(total => total.broken) == [15, 12, 22, 20]
   expect totals.filter_map(total => total.average_days()?.to_fixed(2))
     == ["0.59", "0.68", "0.87", "0.64"]
+}
+
+test "week 47 ends with the owner's figures on other rotas" {
+  (rota, broken, days) = each(
+    (rota_with([(:haruka, 4)]), 7, "0.55"),
+    (rota_with([(:tomas, 4), (:lucia, 13)]), 15, "0.58"),
+    (round_the_clock(), 7, "0.68"),
+    (rota_with(Agent.all.map(agent => (agent, 9))), 49, "0.97"),
+  )
+
+  total = results(Week { seed: 47, demand: :busy, rota }.ending())
+  expect (total.broken, total.resolved) == (broken, 235)
+  expect total.average_days()?.to_fixed(2) == days
 }

@@ -1,3 +1,4 @@
+import ./samples { rota_with }
 import ./team { Agent }
 
 fn switch_to(preset: Preset, at: WeekTime) -> Move {
@@ -63,6 +64,13 @@ test "rewinding and playing on repeats the past, until a new move replaces it" {
 test "a swamped week ends in good time, even with no priorities at all" {
   week = Week { seed: each(1, 2, 3), demand: :swamped }
   expect week.run_on(Priorities { warning: 30 }).ending().now < 12 * day
+}
+
+test "so does one on the worst rotas, where everyone comes in at once" {
+  start = each(0, 9, 16)
+  rota = rota_with(Agent.all.map(agent => (agent, min(start, agent.latest_start()))))
+  week = Week { seed: 1, demand: :swamped, rota }
+  expect week.run_on(Priorities { warning: 30 }).ending().now < 15 * day
 }
 
 test "moving on from a moment doesn't make that moment's moves again" {
