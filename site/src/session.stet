@@ -29,7 +29,12 @@ const first_place = Bookmark { week: first_week, now: takeover }
 // Each tab keeps its own place for a reload, and a new tab starts from the one that was used last.
 live own_place = storage.slot("place", first_place, area: :tab)
 live latest_place = storage.slot("bookmark", first_place)
-live bookmark = @own_place.found else @latest_place.value
+
+live bookmark = if @own_place.is_unreadable {
+  first_place
+} else {
+  @own_place.found else @latest_place.value
+}
 
 pub var week = @bookmark.week
 pub var hub = @week.hub_at(@bookmark.now)

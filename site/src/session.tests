@@ -1,4 +1,4 @@
-import test_tabs { BrowserTab, css, open_tab }
+import test_tabs { BrowserTab, css, open_tab, wait }
 
 with test_tabs
 
@@ -73,6 +73,109 @@ test "a reload keeps the lead's moves, though another tab was used since" {
   second.click("+1 hour")
   first.reload()
   expect first.texts(css(".clock strong, .badge.primary")) == ["Mon 11:00", "Pinned by you"]
+}
+
+// Opens a place that was saved in sample week 47, with these hours for the agents to start.
+fn open_on(starts: Str, now: Int) -> BrowserTab {
+  saved = `{"seed":47,"demand":"busy","rota":{"starts":[` + starts + `]},"moves":[]}`
+  open_tab("/").store(:local, "bookmark", `{"week":` + saved + `,"now":` + "{now}}")
+  open_tab("/")
+}
+
+test "a place that was saved before there were rotas opens on the standard one, with its moves" {
+  // The old page wrote this place, and showed these results and this queue.
+  moves = `[{"at":660,"order":{"pin":[20,true]}},{"at":660,"order":{"hand_over":[27,"haruka"]}},`
+    + `{"at":675,"order":{"pin":[2,true]}}]`
+  open_tab("/").store(
+    :local,
+    "bookmark",
+    `{"week":{"seed":47,"demand":"busy","moves":` + moves + `},"now":675}`,
+  )
+  tab = open_tab("/")
+  expect tab.texts(css(".clock strong, .figure, .so-far"))
+    == ["Mon 11:15", "15", "1 so far", "0.60", "0.22 so far"]
+  expect tab.texts(css(".who")).map(text => Text(text.cut(',').0)) == [
+    "Greta Winter", "Nora Reed", "Yui Mori", "Dina Zaki", "Moritz Yilmaz", "Emre Winter",
+    "Laila Saleh", "Salma Farouk", "Mei Hayashi", "Angus Murray", "Isla Kelly",
+  ]
+  expect tab.texts(css(".badge.primary")) == ["Pinned by you"]
+}
+
+test "a saved place whose rota is impossible gives the first week" {
+  // Mateo would work past midnight, the weekend has a gap, Haruka starts too soon, Lucía is
+  // missing.
+  starts =
+    each("6,6,8,11,14,17,6,14", "6,6,8,11,14,15,4,14", "-1,6,8,11,14,15,6,14", "6,6,8,11,14,15,6")
+  expect open_on(starts, 900).texts(css(".clock strong, .figure")) == ["Mon 11:00", "15", "0.59"]
+}
+
+test "so does a tab's own place, though the one that was used last is sound" {
+  tab = open_on("4,6,8,11,14,15,6,14", 900)
+  own = tab.stored(:tab, "place") else panic("the tab has saved its place")
+  tab.store(:tab, "place", own.replace("14,15,", "14,17,"))
+  tab.reload()
+  expect tab.texts(css(".clock strong, .figure")) == ["Mon 11:00", "15", "0.59"]
+}
+
+test "the rota stays through a rewind, a redo, a new week and a reload" {
+  tab = open_on("4,6,8,11,14,15,6,14", 900)
+  expect tab.texts(css(".clock strong, .figure")) == ["Mon 15:00", "7", "0.55"]
+  tab.press("b")
+  expect tab.texts(css(".clock strong, .figure")) == ["Mon 14:00", "7", "0.55"]
+  tab.click("Redo the week with these")
+  expect tab.texts(css(".clock strong, .figure")) == ["Mon 11:00", "7", "0.55"]
+
+  tab.click("New week")
+  tab.click("Start")
+  expect tab.texts(css(".agent"))[0] == "Haruka Japanese, 04–12"
+  expect_to_survive_reload(tab)
+}
+
+test "all that shows the hub's hours goes by the rota in use" {
+  tab = open_on("0,6,8,11,14,16,4,13", day + 2 * 60)
+  expect tab.count(css(".hub.closed")) == 0
+  expect tab.texts(css(".agent small"))[0] == "Japanese, 00–08"
+  expect tab.texts(css(".agent small"))[5] == "Spanish, 16–24"
+  expect tab.attribute(css(".days li:nth-child(5)"), "style") == "--opens: 0; --closes: 24;"
+  expect tab.attribute(css(".days li:nth-child(6)"), "style") == "--opens: 4; --closes: 22;"
+
+  // Nights only pass faster while the hub is closed.
+  tab.click("Play")
+  wait(1s)
+  expect tab.texts(css(".clock strong")) == ["Tue 03:00"]
+
+  tab.click("Pause")
+  tab.type("Time of the week", "{5 * day + 2 * 60}")
+  expect tab.count(css(".hub.closed")) == 1
+    and tab.texts(css(".doing")) == ["In at 04:00", "In at 13:00"]
+
+  tab.click("How it works")
+  expect tab.has_text(css(".guide"), "open 00:00–24:00 on weekdays and 04:00–22:00 at the weekend")
+}
+
+test "a sheet says that a deadline comes while the hub is closed only if it does on this rota" {
+  tab = open_on("0,6,8,11,14,16,6,14", day - 1)
+  tab.click(css(".desk:nth-child(6) .doing"))
+  expect tab.texts(css(".promise-fact small")) == ["running, due Tue 02:33 in Lisbon"]
+}
+
+test "the presets are played on the rota in use, and Compare says so" {
+  tab = open_on("4,6,8,11,14,15,6,14", takeover)
+  expect tab.texts(css(".baseline")) == ["19 with Oldest first", "0.90 with Oldest first"]
+
+  tab.click("Compare")
+  expect tab.texts(css(".runs tbody tr")).map(row => Text(row.cut_last(' ').0)) == [
+    "Your week 7 0.55",
+    "Awake first 7 0.55",
+    "Promises first 6 0.63",
+    "Oldest first 19 0.90",
+    "Quickest first 22 0.67",
+  ]
+
+  expect tab.has_text(
+    css("main"),
+    "All five use your rota, with the hub open 04:00–23:00 on weekdays and 06:00–23:00 at the weekend.",
+  )
 }
 
 type Use = move_on | go_back | choose | pin

@@ -26,6 +26,8 @@ pub fn whole_hours(hours: Hours) -> Text {
   "{(hours.from / hour).zero_pad(2)}–{(hours.to / hour).zero_pad(2)}"
 }
 
+pub fn name_of(rota: Rota) -> Str { if rota == standard_rota { "the standard rota" } else { "your rota" } }
+
 pub fn open_hours(rota: Rota) -> Text {
   (on_weekdays, at_weekend) = (hours(rota.open_hours(:weekdays)), hours(rota.open_hours(:weekend)))
   if on_weekdays == at_weekend { return "{on_weekdays} every day" }

@@ -263,7 +263,7 @@ fn Case.is_fluent(self, agent: Agent) -> Bool {
 
 fn is_in(starts: [Int], agent: Agent, now: Int) -> Bool {
   start = starts[Int(agent)]
-  is_within(Hours { from: start * 60, to: (start + agent.length) * 60, days: agent.days }, now)
+  start <= now / 60 % 24 < start + agent.length and (now / 1440 % 7 >= 5) == (agent.days == :weekend)
 }
 
 fn is_open(starts: [Int], now: Int) -> Bool { Agent.all.any(agent => is_in(starts, agent, now)) }

@@ -9,6 +9,9 @@ pub table DayKind | label: Str | phrase: Str      | days: Days {
   weekend         | "Weekend"  | "at the weekend" | :weekend
 }
 
+// Dates are numbered from the first Monday, which is 0.
+pub fn DayKind.of(date: Int) -> DayKind { if date.floor_mod(7) < 5 { :weekdays } else { :weekend } }
+
 // `starts` has a whole hour for each agent, in the order of the team.
 pub data Shifts { starts: List<Int> }
   where starts.size == Agent.all.size

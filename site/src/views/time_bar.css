@@ -14,11 +14,12 @@
 .days li {
   flex: 1;
   margin: 0;
-  padding-left: 3%;
   display: grid;
   place-items: center;
   font-size: 0.8rem;
-  background: linear-gradient(90deg, var(--asleep) 25%, var(--awake) 25% 95.8%, var(--asleep) 95.8%);
+  --from: calc(100% * var(--opens) / 24);
+  --to: calc(100% * var(--closes) / 24);
+  background: linear-gradient(90deg, var(--asleep) var(--from), var(--awake) var(--from) var(--to), var(--asleep) var(--to));
 }
 
 input { position: absolute; inset: 0; width: 100%; height: 100%; margin: 0; appearance: none; background: none; cursor: ew-resize }

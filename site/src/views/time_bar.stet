@@ -1,6 +1,7 @@
 // The Lisbon clock, and the controls that move it.
 import icons { Icon }
 import ../rules/hours { day, hour }
+import ../rules/shifts { DayKind }
 import ../session { Speed }
 import ../words
 
@@ -41,7 +42,7 @@ pub view TimeBar() {
 view Scrubber() {
   <div class="scrubber">
     <ol class="days" aria-hidden="true">
-      for date in 0..session.last_midnight / day { <li>{words.weekday(date * day)}</li> }
+      for date in 0..session.last_midnight / day { <Day date={date}/> }
     </ol>
     <input
       type="range"
@@ -54,4 +55,12 @@ view Scrubber() {
       on.input={session.go_to(value)}
     />
   </div>
+}
+
+view Day(date: Int) {
+  open = session.rota.open_hours(DayKind.of(date))
+
+  <li style.--opens={open.from / hour} style.--closes={open.to / hour}>
+    {words.weekday(date * day)}
+  </li>
 }

@@ -31,7 +31,8 @@ pub view TradeOff() {
     <header>
       <h2>"The same week, five ways"</h2>
       <p class="muted">
-        "Same customers, same team, played to the end. Only the order of answers differs."
+        "Same customers, played to the end. All five use {words.name_of(session.rota)}, with the hub open "
+        "{words.open_hours(session.rota)}. Only the order of answers differs."
       </p>
     </header>
     <div class="trade-off">
