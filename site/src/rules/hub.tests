@@ -4,7 +4,7 @@ import ./model { Model, State }
 import ./priorities { Preset }
 import ./ranking { time_to_write }
 import ./requests { Plan, draw_week }
-import ./results { results }
+import ./results { broken_by_hour, counted_while_closed, results }
 import ./samples { opened, request, rota_from, rota_with, round_the_clock }
 import ./topics { Topic }
 import ./week { Week }
@@ -486,6 +486,7 @@ fn run_both(edit hub: Hub, edit model: Model, end: Int) {
 fn expect_agreement(hub: Hub, model: Model) {
   expect hub.queue().map(it => it.id) == model.queue()
   expect results(hub).broken == model.cases.count(case => case.is_broken())
+  expect broken_by_hour(hub).sum() == results(hub).broken
   for id, ticket in hub.tickets {
     case = model.cases[id]
     expect (state_of(ticket), ticket.answers_sent, ticket.is_pinned)
@@ -493,8 +494,10 @@ fn expect_agreement(hub: Hub, model: Model) {
     expect ticket.promise.used(hub.now) == case.clock
 
     // These are the stretches that a ticket's sheet draws as being on the clock.
-    drawn = ticket.promise.waits(hub.now).flat_map(wait => ticket.promise.hours.within(wait))
+    drawn = ticket.promise.counted(hub.now)
     expect drawn.sum(span => span.to - span.from) == case.clock
+    expect counted_while_closed(ticket, hub.rota, hub.now) == case.closed_clock
+    expect ticket.promise.missed_deadline(hub.now) == case.broke_at
   }
 }
 

@@ -12,6 +12,9 @@ pub data Case {
   request: Request,
   state: State = :unsent,
   clock: Int = 0,
+  // The part of the clock that was counted while the hub was closed, and when it passed the promise.
+  closed_clock: Int = 0,
+  broke_at: Int? = none,
   answers: Int = 0,
   is_pinned: Bool = false,
   asked_at: Int = 0,
@@ -33,8 +36,14 @@ pub fn Model.new(requests: [Request], priorities: Priorities, starts: [Int]) -> 
 
 pub fn Model.tick(edit self) {
   now = @now
+  is_closed = not is_open(@starts, now)
   for edit case in @cases {
-    if case.is_owed() and is_within(case.request.customer.working, now) { case.clock += 1 }
+    if case.is_owed() and is_within(case.request.customer.working, now) {
+      case.clock += 1
+      if is_closed { case.closed_clock += 1 }
+      if case.is_broken() and case.broke_at is none { case.broke_at = now }
+    }
+
     if case.state is :with_agent(_) { case.spent += 1 }
     if case.state is :with_customer and is_within(case.request.customer.waking, now) {
       case.reply_in -= 1

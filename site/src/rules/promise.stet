@@ -12,15 +12,19 @@ pub type Promise {
   ended_waits: List<Span>,
   // What the clock read at `since`.
   banked: Int,
+  // The deadline that was missed in a wait that has ended.
+  missed: Int?,
 }
   claim @since >= 0 and every wait in @ended_waits { wait.to <= @since }
   claim @banked == range_list(0, @since).count(moment => @counts(moment))
+  claim (@missed is not none) == (@banked > @allowed)
+  claim if @missed is some(due) { due < @since and @runs_out_in(due) }
 
-pub fn Promise.new(hours: Hours, allowed: Int) -> Promise {
+pub fn Promise.new(hours: Hours, allowed: Size) -> Promise {
   claim result.hours == hours and result.allowed == allowed
   claim every moment: Int { not result.waited_at(moment) }
 
-  Promise { hours, allowed, is_waiting: false, since: 0, ended_waits: [], banked: 0 }
+  Promise { hours, allowed, is_waiting: false, since: 0, ended_waits: [], banked: 0, missed: none }
 }
 
 // Whether the hub owed an answer during this minute.
@@ -96,6 +100,7 @@ pub fn Promise.stop_waiting(edit self, now: Int) {
 
   claim @used(now) == (old self).used(now)
 
+  @missed = @missed_deadline(now)
   @banked = @used(now)
   @ended_waits.push(Span { from: @since, to: now })
   @is_waiting = false
@@ -105,4 +110,26 @@ pub fn Promise.stop_waiting(edit self, now: Int) {
 // Every wait so far, with the one that's still going on cut off at `now`.
 pub fn Promise.waits(self, now: Int) -> List<Span> {
   if @is_waiting { @ended_waits + [Span { from: @since, to: now }] } else { @ended_waits }
+}
+
+// The stretches of time that the clock has counted.
+pub fn Promise.counted(self, now: Int) -> List<Span> {
+  @waits(now).flat_map(wait => @hours.within(wait))
+}
+
+// The deadline that was missed, if the promise is broken.
+pub fn Promise.missed_deadline(self, now: Int) -> Int? {
+  require now >= @since
+  claim (result is not none) == @is_broken(now)
+  claim if result is some(due) { due < now and @runs_out_in(due) }
+
+  if @missed is not none { return @missed }
+  if @is_broken(now) { @deadline() } else { none }
+}
+
+// Whether this is the first minute on the clock that the promise doesn't allow.
+pub spec fn Promise.runs_out_in(self, minute: Int) -> Bool {
+  minute >= 0
+    and @counts(minute)
+    and range_list(0, minute).count(moment => @counts(moment)) == @allowed
 }

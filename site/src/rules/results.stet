@@ -1,7 +1,8 @@
 // How well a week went: the promises that were broken, beside the real time that tickets took.
 import ./cities { City }
-import ./hours { day }
+import ./hours { day, hour }
 import ./hub { Hub }
+import ./rota { Rota }
 import ./ticket { Ticket }
 
 // `minutes` and `over_a_day` are only about the tickets that have been resolved.
@@ -72,6 +73,25 @@ pub fn time_to_resolve(ticket: Ticket) -> Int? {
 
 pub fn Results.average_days(self) -> F64? {
   if @resolved == 0 { none } else { F64(@minutes) / F64(@resolved * day) }
+}
+
+// How many promises broke in each hour of Lisbon's day, by the deadline that was missed.
+pub fn broken_by_hour(hub: Hub) -> List<Int> {
+  List.filled_by(
+    24,
+    hour_of_day => hub.tickets.count(ticket => hour_missed(ticket, hub.now) == hour_of_day),
+  )
+}
+
+fn hour_missed(ticket: Ticket, now: Int) -> Int? {
+  due = try ticket.promise.missed_deadline(now)
+  due.floor_mod(day) / hour
+}
+
+// How much of a ticket's clock was counted while the hub was closed.
+pub fn counted_while_closed(ticket: Ticket, rota: Rota, now: Int) -> Int {
+  ticket.promise.counted(now)
+    .sum(span => span.to - span.from - rota.open_minutes(span.from, span.to))
 }
 
 // A ticket that took `minutes` less in one run of a week than in another. That's negative if it

@@ -97,3 +97,26 @@ test "week 47 ends with the owner's figures on other rotas" {
   expect (total.broken, total.resolved) == (broken, 235)
   expect total.average_days()?.to_fixed(2) == days
 }
+
+fn hours_with_broken(hub: Hub) -> List<(Int, Int)> {
+  counts = broken_by_hour(hub)
+  List.filled_by(24, at => (at, counts[at])).filter(it => it.1 > 0)
+}
+
+test "broken promises are counted in the hour of the deadline that was missed" {
+  week = Week { seed: 47, demand: :busy }
+  expect hours_with_broken(week.ending()) == [(0, 1), (2, 2), (3, 4), (5, 5), (6, 2), (7, 1)]
+  expect hours_with_broken(Week { ..week, rota: rota_with([(:haruka, 4)]) }.ending())
+    == [(2, 3), (3, 2), (6, 1), (7, 1)]
+}
+
+test "a promise that's used up as its customer leaves work isn't broken, and a minute more is" {
+  // Tokyo works from 00:00 to 08:00, Lisbon time, and nobody is in until 09:00.
+  late = rota_with(Agent.all.map(agent => (agent, 9)))
+  (opens_at, broken) = each((4 * hour - 1, [(7, 1)].list()), (4 * hour, List<(Int, Int)>()))
+  var hub =
+    Hub([request(:tokyo, :invoice, opens_at, plan: :priority)], Preset.awake.priorities, rota: late)
+  hub.finish()
+  expect hours_with_broken(hub) == broken
+  expect counted_while_closed(hub.tickets[0], late, hub.now) == 8 * hour - opens_at
+}

@@ -12,3 +12,4 @@ h3 { margin: 0; font-size: 1rem }
 dt { font-size: 0.75rem; color: var(--muted-foreground) }
 dd { margin: 0 }
 dd small { color: var(--muted-foreground) }
+.while-closed { margin: 0; font-size: 0.88rem }

@@ -2,6 +2,7 @@
 import icons { Icon }
 import widgets/dialog
 import ../notes
+import ../rules/results { counted_while_closed }
 import ../rules/ticket { Ticket }
 import ../session
 import ../words
@@ -88,5 +89,9 @@ view History(ticket: Ticket, now: Int) {
     <DayNames span={@span} offset={ticket.request.customer.city.offset}/>
     <Timeline ticket={ticket} now={now} span={@span}/>
     <TimelineLegend/>
+    <p class="while-closed">
+      "Of the {words.duration(ticket.promise.used(now))} on its clock, "
+      "{words.duration(counted_while_closed(ticket, session.rota, now))} was while the hub was closed."
+    </p>
   </section>
 }

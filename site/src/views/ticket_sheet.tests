@@ -50,3 +50,14 @@ test "opening a ticket stops time, and Escape closes it" {
   tab.press("escape")
   expect tab.count(css("dialog")) == 0 and tab.texts(css(".clock strong")) == ["Mon 11:00"]
 }
+
+test "a sheet says how much of the clock was counted while the hub was closed" {
+  tab = open_tab("/")
+  tab.click("Skip to the end")
+  tab.click("All tickets")
+  tab.type(css("input[type=search]"), "Yui Sato")
+  tab.press("enter")
+  tab.click("Guest wants a refund, from Yui Sato")
+  expect tab.texts(css(".while-closed"))
+    == ["Of the 4h 52m on its clock, 4h 42m was while the hub was closed."]
+}

@@ -8,7 +8,7 @@ import ./strips { Bars, DayStrip, Marker }
 // solid for the minutes that the clock counted.
 pub view Timeline(ticket: Ticket, now: Int, span: Span) {
   live waits = ticket.promise.waits(now)
-  live counted = @waits.flat_map(wait => ticket.promise.hours.within(wait))
+  live counted = ticket.promise.counted(now)
 
   <DayStrip
     customer={ticket.request.customer}
