@@ -11,6 +11,7 @@ import ./views/desks { Desks }
 import ./views/guide { Guide }
 import ./views/head_to_head { HeadToHead }
 import ./views/new_week { NewWeek }
+import ./views/planner { Planner }
 import ./views/priorities_panel { PrioritiesPanel }
 import ./views/queue { Queue }
 import ./views/scoreboard { Scoreboard }
@@ -22,6 +23,7 @@ import ./views/world_map { WorldMap }
 table Screen | label: Str {
   console    | "Console"
   compare    | "Compare"
+  shifts     | "Shifts"
   tickets    | "All tickets"
 }
 
@@ -87,6 +89,7 @@ view ScreenBody() {
       <Queue/>
     }
     :compare => { <TradeOff/><HeadToHead/> }
+    :shifts => <Planner/>
     :tickets => <AllTickets/>
   }
 }

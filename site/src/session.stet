@@ -5,6 +5,7 @@ import ./rules/hours { day }
 import ./rules/hub { Hub, Order }
 import ./rules/priorities { Preset, Priorities }
 import ./rules/requests { Demand }
+import ./rules/shifts { Shifts }
 import ./rules/week { Move, Seed, Week, WeekTime, takeover }
 
 // This week was picked to open with, since it starts with a full queue.
@@ -38,6 +39,8 @@ live bookmark = if @own_place.is_unreadable {
 
 pub var week = @bookmark.week
 pub var hub = @week.hub_at(@bookmark.now)
+// The shifts that the lead is trying out, which change nothing else until they're used.
+pub var plan = @week.rota.shifts
 pub var speed = Speed.steady
 pub var is_playing = false
 pub var open_ticket: Int? = none
@@ -112,5 +115,7 @@ pub fn start_week(seed: Seed, demand: Demand) {
   @hub = @week.hub_at(takeover)
   @is_playing = false
 }
+
+pub fn set_plan(shifts: Shifts) { @plan = shifts }
 
 pub fn start_over() { start_week(@week.seed, @week.demand) }

@@ -1,6 +1,6 @@
 // How times are put into words.
 import ./rules/cities { City }
-import ./rules/hours { Hours, day, hour }
+import ./rules/hours { Hours, Span, day, hour }
 import ./rules/rota { Rota, standard_rota }
 import ./rules/shifts { DayKind }
 
@@ -22,6 +22,9 @@ pub fn hours(hours: Hours) -> Text {
   "{time_of_day(hours.from)}–{if hours.to == day { "24:00" } else { time_of_day(hours.to) }}"
 }
 
+// A customer's hours, on Lisbon's clock.
+pub fn in_lisbon(hours: Hours) -> Text { "{time_of_day(hours.from - hours.offset)}–{time_of_day(hours.to - hours.offset)}" }
+
 pub fn whole_hours(hours: Hours) -> Text {
   "{(hours.from / hour).zero_pad(2)}–{(hours.to / hour).zero_pad(2)}"
 }
@@ -39,6 +42,10 @@ pub fn duration(minutes: Int) -> Text {
   if minutes < hour { return "{minutes}m" }
   if minutes % hour == 0 { return "{minutes / hour}h" }
   "{minutes / hour}h {minutes % hour}m"
+}
+
+pub fn gap(kind: DayKind, span: Span) -> Text {
+  "Nobody is in from {time_of_day(span.from)} to {time_of_day(span.to)} {kind.phrase}."
 }
 
 pub fn days(count: F64?) -> Text { count?.to_fixed(2) else "–" }

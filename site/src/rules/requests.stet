@@ -81,4 +81,11 @@ fn draw_customer(edit rng: random.Rng, city: City, name: Str) -> Customer {
   }
 }
 
+// The hours of a typical customer in a city. Any one of them may differ by up to an hour.
+pub fn usual_working(city: City) -> Hours {
+  Hours { offset: city.offset, from: 9 * hour, to: 17 * hour, days: city.workdays }
+}
+
+pub fn usual_waking(city: City) -> Hours { Hours { offset: city.offset, from: 7 * hour + 30, to: 22 * hour } }
+
 fn pick<T: Copy>(edit rng: random.Rng, items: [T]) -> T { items[rng.below(items.size)] }

@@ -1,0 +1,92 @@
+// Rows that each span Lisbon's 24 hours, so that they line up with one another.
+import ../rules/cities { City }
+import ../rules/hours { Span, day, hour }
+import ../rules/requests { usual_waking, usual_working }
+import ../rules/shifts { DayKind }
+import ../rules/team { Agent }
+import ../session
+import ../words
+import ./strips { Bars }
+
+pub view HourNames() {
+  <ol class="hour-names" aria-hidden="true">
+    for at in 0..24 by 3 { <li>{words.time_of_day(at * hour)}</li> }
+  </ol>
+}
+
+// The shifts of those who work on one kind of day.
+pub view Crew(kind: DayKind) {
+  live gap = session.plan.gap(kind)
+  live open = session.plan.first_to_last(kind)
+
+  <section class="crew" aria-label={kind.label}>
+    <header>
+      <h3>{kind.label}</h3>
+      <p class="cover" class.danger={@gap is not none} role="status">
+        if @gap is some(span) { {words.gap(kind, span)} } else { "Open {words.hours(@open)}" }
+      </p>
+    </header>
+    <div class="lanes">
+      <Stretch kind="open" span={Span { from: @open.from, to: @open.to }}/>
+      if @gap is some(span) { <Stretch kind="gap" span={span}/> }
+      for agent in Agent.all.filter(it => it.days == kind.days) key agent { <Shift agent={agent}/> }
+    </div>
+  </section>
+}
+
+view Stretch(kind: Literal, span: Span) {
+  <div class="stretch {kind}" style.--from={span.from / hour} style.--length={(span.to - span.from) / hour}></div>
+}
+
+// The slider can't be seen. Its thumb is as long as the shift, and lies over the bar that's drawn.
+view Shift(agent: Agent) {
+  live start = session.plan.start_of(agent)
+  live hours = session.plan.hours_of(agent)
+
+  <div class="shift" style.--from={@start} style.--length={agent.length}>
+    <input
+      type="range"
+      aria-label="{agent.label}’s shift"
+      aria-valuetext="{words.hours(@hours)}, {agent.language.label}"
+      min="0"
+      max={agent.latest_start()}
+      value={@start}
+      on.input={session.set_plan(session.plan.with_start(agent, value))}
+    />
+    <p aria-hidden="true"><b>"{agent.label} {words.whole_hours(@hours)}"</b>" "<small>{agent.language.label}</small></p>
+  </div>
+}
+
+// In every city, Wednesday and the days on either side of it are working days.
+const midweek = Span { from: 2 * day, to: 3 * day }
+
+pub view CityHours() {
+  <section aria-label="Customers’ usual hours">
+    <header>
+      <h3>"Customers’ usual working day"</h3>
+      <ul class="legend">
+        <li class="asleep">"Asleep"</li>
+        <li class="awake">"Awake"</li>
+        <li class="working">"At work"</li>
+      </ul>
+    </header>
+    for city in City.all key city { <CityRow city={city}/> }
+  </section>
+}
+
+view CityRow(city: City) {
+  (waking, working) = (usual_waking(city), usual_working(city))
+
+  <div class="city-hours" data-city={city}>
+    <svg
+      viewBox="0 0 {day} 20"
+      preserveAspectRatio="none"
+      role="img"
+      aria-label="Awake {words.in_lisbon(waking)} and at work {words.in_lisbon(working)}, Lisbon time"
+    >
+      <Bars kind="awake" spans={waking.within(midweek)} origin={midweek.from}/>
+      <Bars kind="working" spans={working.within(midweek)} origin={midweek.from}/>
+    </svg>
+    <p><b>{city.label}</b>" "<small>{city.language.label}if city.workdays == :sunday_to_thursday { ", works Sun–Thu" }</small></p>
+  </div>
+}
