@@ -5,6 +5,7 @@ import ./rules/hours { day }
 import ./rules/hub { Hub, Order }
 import ./rules/priorities { Preset, Priorities }
 import ./rules/requests { Demand }
+import ./rules/rota { Rota }
 import ./rules/shifts { Shifts }
 import ./rules/week { Move, Seed, Week, WeekTime, takeover }
 
@@ -46,6 +47,7 @@ pub var is_playing = false
 pub var open_ticket: Int? = none
 
 pub live rota = @week.rota
+pub live priorities = @hub.priorities
 pub live now = @hub.now
 pub live ending = @week.ending()
 pub live is_over = @now >= @ending.now
@@ -62,6 +64,9 @@ live preset_endings = Preset.all.map(preset => @untouched_week.run_on(preset.pri
 pub live last_midnight = max(@ending.now.ceil_div(day), 7) * day
 
 pub fn ending_with(preset: Preset) -> Hub { @preset_endings[Int(preset)] }
+
+// How this week's customers would fare on a rota, with the present priorities and no other moves.
+pub fn ending_on(tried: Rota) -> Hub { Week { ..@untouched_week, rota: tried }.run_on(@priorities).ending() }
 
 task play {
   run while @is_playing
@@ -110,12 +115,16 @@ pub fn set_priorities(priorities: Priorities) { give(:set_priorities(priorities)
 
 // Starts a week from the takeover, keeping the rota and today's priorities, and none of the other
 // moves.
-pub fn start_week(seed: Seed, demand: Demand) {
-  @week = Week { seed, demand, rota: @rota }.run_on(@hub.priorities)
-  @hub = @week.hub_at(takeover)
-  @is_playing = false
-}
+pub fn start_week(seed: Seed, demand: Demand) { begin(Week { seed, demand, rota: @rota }) }
+
+pub fn start_over() { start_week(@week.seed, @week.demand) }
 
 pub fn set_plan(shifts: Shifts) { @plan = shifts }
 
-pub fn start_over() { start_week(@week.seed, @week.demand) }
+pub fn use_rota(chosen: Rota) { begin(Week { ..@week, rota: chosen }) }
+
+fn begin(fresh: Week) {
+  @week = fresh.run_on(@priorities)
+  @hub = @week.hub_at(takeover)
+  @is_playing = false
+}

@@ -26,6 +26,12 @@ pub fn Week.run_on(self, priorities: Priorities) -> Week {
   Week { ..self, moves: [Move { at: takeover, order: :set_priorities(priorities) }] }
 }
 
+// How many of the lead's moves wouldn't be made if the week were run on these priorities.
+pub fn Week.moves_lost_by(self, priorities: Priorities) -> Int {
+  kept = @run_on(priorities).moves
+  @moves.count(move => not kept.has(move))
+}
+
 pub fn Week.hub_at(self, moment: Int) -> Hub {
   claim result.now == max(moment, 0) and identical(result.rota, @rota)
 

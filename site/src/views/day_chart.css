@@ -5,6 +5,12 @@ p { margin: 0 }
 .hour-names { display: flex; margin: 0.2rem 0 0; padding: 0; list-style: none; font-size: 0.72rem; color: var(--muted-foreground) }
 .hour-names li { flex: 1; min-width: 0; margin: 0; padding-left: 2px; border-left: 1px solid var(--input) }
 
+.by-hour { display: flex; height: 4.25rem; margin: 0; padding: 0; list-style: none; border-bottom: 1px solid var(--input) }
+.by-hour li { position: relative; flex: 1; display: grid; grid-template-columns: minmax(0, 1fr); align-content: end; min-width: 0; margin: 0; font-size: 0.76rem; line-height: 1.1rem }
+.by-hour li > span { justify-self: center }
+.by-hour div { height: calc(3rem * var(--share)); margin-inline: 1px; border-radius: 3px 3px 0 0; background: var(--destructive) }
+.no-results { align-items: center; justify-content: center; font-size: 0.85rem; color: var(--muted-foreground) }
+
 .cover { font-size: 0.8rem }
 .cover:not(.danger) { color: var(--muted-foreground) }
 
@@ -28,11 +34,13 @@ input:focus-visible + p { z-index: 1; outline: 2px solid var(--foreground); outl
 
 .city-hours { position: relative; margin-top: 2px }
 .city-hours svg { display: block; width: 100%; height: 1.2rem; border-radius: 4px; background: var(--asleep) }
-.city-hours p { position: absolute; inset: 0 auto 0 0.4rem; font-size: 0.76rem; line-height: 1.2rem }
+.city-hours p { position: absolute; inset: 0 auto 0 0.4rem; font-size: 0.76rem; line-height: 1.2rem; text-shadow: 0 0 3px light-dark(transparent, black), 0 0 2px light-dark(transparent, black) }
 .city-hours small { font-size: inherit; color: inherit }
 
 @media (max-width: 40rem) {
+  /* The words about a gap need a line of their own, and mustn't move a shift that's being dragged. */
+  .crew header { display: grid }
   .shift { height: 2.25rem }
   .shift p { flex-direction: column; font-size: 0.76rem }
-  .hour-names { font-size: 0.62rem }
+  .hour-names, .by-hour li { font-size: 0.62rem }
 }

@@ -14,6 +14,28 @@ pub view HourNames() {
   </ol>
 }
 
+// `counts` has the promises that break in each hour, and is none while the plan has a gap.
+pub view BrokenByHour(counts: List<Int>?) {
+  <section aria-label="Promises broken in each hour">
+    <header><h3>"When the plan’s promises would break"</h3></header>
+    if counts is some(broken) {
+      tallest = max(broken.max() else 0, 1)
+      <ol class="by-hour">
+        for at, count in broken key at {
+          <li aria-hidden={count == 0}>
+            if count > 0 {
+              <span><b>{count}</b><span class="sr-only">" from {words.time_of_day(at * hour)}"</span></span>
+              <div style.--share={F64(count) / F64(tallest)}></div>
+            }
+          </li>
+        }
+      </ol>
+    } else {
+      <p class="by-hour no-results">"There are no results while the plan has a gap."</p>
+    }
+  </section>
+}
+
 // The shifts of those who work on one kind of day.
 pub view Crew(kind: DayKind) {
   live gap = session.plan.gap(kind)

@@ -37,6 +37,11 @@ pub view Guide(on.close) {
         "The hub is open {words.open_hours(session.rota)}, which is whenever somebody is on shift. "
         "Everyone speaks English. When nobody fluent is on shift, an answer is translated, and takes twice as long."
       </dd>
+      <dt>"The shifts"</dt>
+      <dd>
+        "In Shifts, you can start anyone earlier or later, so long as a day’s shifts overlap or meet. "
+        "A plan changes nothing until you use it, and then the week starts again."
+      </dd>
       <dt>"The days"</dt>
       <dd>
         "They’re real ones, with nights and weekends, from the first message to the final thanks."

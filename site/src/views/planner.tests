@@ -1,4 +1,5 @@
 import test_tabs { BrowserTab, css, open_tab }
+import ../rules/team { Agent }
 
 with test_tabs
 
@@ -35,11 +36,14 @@ test "the tab says when nobody is in, until the gap is closed" {
   tab = plan([("Tomás", 4)])
   expect tab.texts(css(".cover"))
     == ["Open 06:00–23:00", "Nobody is in from 13:00 to 14:00 at the weekend."]
+  expect tab.is_disabled("Use this plan") and tab.count(css(".by-hour li")) == 0
+  expect tab.texts(css(".rotas tbody tr")) == ["Your plan – – –", "Standard rota 15 0.59 19"]
   expect tab.attribute(css(".gap"), "style") == "--from: 13; --length: 1;"
 
   tab.type("Lucía’s shift", "13")
   expect tab.texts(css(".cover")) == ["Open 06:00–23:00", "Open 04:00–22:00"]
-  expect tab.count(css(".gap")) == 0
+  expect tab.count(css(".gap")) == 0 and not tab.is_disabled("Use this plan")
+  expect tab.texts(css(".rotas tbody tr"))[0] == "Your plan 15 0.58 21"
 }
 
 test "a plan outlasts a look at another tab, and one button puts the standard rota back" {
@@ -50,6 +54,95 @@ test "a plan outlasts a look at another tab, and one button puts the standard ro
 
   tab.click("Standard rota")
   expect tab.value("Haruka’s shift") == "6" and tab.value("Lucía’s shift") == "14"
+}
+
+fn broken_hours(tab: BrowserTab) -> List<Text> { tab.texts(css(".by-hour li > span")) }
+
+test "the standard rota has its results, and the hours in which its promises break" {
+  tab = plan([])
+  expect tab.texts(css(".rotas tbody tr")) == ["Your plan 15 0.59 19", "Standard rota 15 0.59 19"]
+  expect broken_hours(tab) == [
+    "1 from 00:00", "2 from 02:00", "4 from 03:00", "5 from 05:00", "2 from 06:00", "1 from 07:00",
+  ]
+  expect tab.texts(css(".by-hour li:nth-child(6) b")) == ["5"]
+}
+
+test "a plan changes nothing else until it's used, and then outlasts a reload" {
+  tab = plan([])
+  saved = tab.stored(:local, "bookmark")
+  tab.type("Haruka’s shift", "4")
+  expect tab.texts(css(".rotas tbody tr")) == ["Your plan 7 0.55 29", "Standard rota 15 0.59 19"]
+  expect broken_hours(tab) == ["3 from 02:00", "2 from 03:00", "1 from 06:00", "1 from 07:00"]
+  expect tab.texts(css(".figure")) == ["15", "0.59"] and tab.stored(:local, "bookmark") == saved
+
+  tab.click("Use this plan")
+  expect tab.texts(css(".figure")) == ["7", "0.55"]
+  tab.reload()
+  expect tab.texts(css(".figure")) == ["7", "0.55"]
+
+  // The plan starts from the rota in use, and putting the standard one in it changes only the plan.
+  tab.click("Shifts")
+  expect tab.texts(css(".rotas tbody tr")) == ["Your plan 7 0.55 29", "Standard rota 15 0.59 19"]
+  expect tab.is_visible("This plan is the rota in use.")
+  tab.click("Standard rota")
+  expect tab.texts(css(".figure")) == ["7", "0.55"]
+    and not tab.is_visible("This plan is the rota in use.")
+}
+
+test "with Haruka in at 04:00, Yui Sato's promise is kept" {
+  tab = plan([("Haruka", 4)])
+  tab.click("Use this plan")
+  tab.click("Skip to the end")
+  tab.click("All tickets")
+  tab.type(css("input[type=search]"), "Yui Sato")
+  tab.press("enter")
+  expect tab.has_text(css(".all-tickets tbody tr", showing: "Guest wants a refund"), "Kept")
+  tab.click("Guest wants a refund, from Yui Sato")
+  expect tab.texts(css(".while-closed"))
+    == ["Of the 3h 32m on its clock, 2h 42m was while the hub was closed."]
+}
+
+test "a plan may keep the hub open all night, or bring everyone in at once" {
+  expect plan([("Haruka", 0), ("Mateo", 16)]).texts(css(".rotas tbody tr"))[0]
+    == "Your plan 7 0.68 54"
+  expect plan(Agent.all.map(agent => (agent.label, 9))).texts(css(".rotas tbody tr"))[0]
+    == "Your plan 49 0.97 0"
+}
+
+test "results are for the present priorities and no other moves, and so is the week once it's used" {
+  tab = plan([("Haruka", 4)])
+  tab.click("Console")
+  tab.click("Pin June Ellis")
+  tab.type("Time of the week", "3000")
+  tab.click("Oldest first")
+  tab.click("Shifts")
+  expect tab.texts(css(".rotas tbody tr")) == ["Your plan 19 0.90 29", "Standard rota 22 0.87 19"]
+
+  tab.click("Play")
+  tab.click("Use this plan")
+  expect tab.texts(css(".clock strong, .figure, .presets [aria-pressed=true]"))
+    == ["Mon 11:00", "19", "0.90", "Oldest first"]
+  expect tab.is_visible("Play")
+}
+
+test "the lead is told beforehand of just the moves that would be lost" {
+  tab = plan([("Haruka", 4)])
+  tab.click("Quickest first")
+  expect tab.count(css(".moves-lost")) == 0
+
+  tab.click("+1 hour")
+  tab.click("Console")
+  tab.click(css(".ticket:last-child .pin"))
+  tab.click("Shifts")
+  expect tab.texts(css(".moves-lost")) == ["Using it loses 1 move of yours."]
+
+  // Moves that are further on, after a rewind, would be lost too.
+  tab.click("Oldest first")
+  tab.press("b")
+  expect tab.texts(css(".moves-lost")) == ["Using it loses 2 moves of yours."]
+
+  tab.click("Use this plan")
+  expect tab.count(css(".moves-lost, .priorities .alert")) == 0
 }
 
 test "the keys move a shift by an hour, and no further than midnight" {

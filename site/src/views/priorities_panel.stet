@@ -7,7 +7,7 @@ import ../words
 
 pub view PrioritiesPanel() {
   var is_tuning = false
-  live priorities = session.hub.priorities
+  live priorities = session.priorities
 
   <section class="panel priorities" aria-label="Priorities">
     <header><h2>"Your priorities"</h2></header>

@@ -14,6 +14,7 @@
 .days li {
   flex: 1;
   margin: 0;
+  padding-left: 3%;
   display: grid;
   place-items: center;
   font-size: 0.8rem;
