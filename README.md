@@ -104,7 +104,7 @@ range. A saved place that fails gives the first week.
 - That the customers who are drawn keep their city's time and their own pace, and that every week ends.
 - That a replayed week is the one that you saw, the division that gives the average days, the
   comparisons, each tab's saved place, and all that the page draws. Many page tests read figures from
-  week 47, but no rule above rests on those alone.
+  sample week 47, but no rule above rests on those alone.
 - Awake first beats Oldest first in the weeks that the tests play, which isn't a guarantee. In 13 of
   busy weeks 1 to 1,000 it breaks more promises, though it's quicker in all of them.
 

@@ -40,6 +40,7 @@ live bookmark = if @own_place.is_unreadable {
 
 pub var week = @bookmark.week
 pub var hub = @week.hub_at(@bookmark.now)
+
 // The shifts that the lead is trying out, which change nothing else until they're used.
 pub var plan = @week.rota.shifts
 pub var speed = Speed.steady
@@ -66,7 +67,9 @@ pub live last_midnight = max(@ending.now.ceil_div(day), 7) * day
 pub fn ending_with(preset: Preset) -> Hub { @preset_endings[Int(preset)] }
 
 // How this week's customers would fare on a rota, with the present priorities and no other moves.
-pub fn ending_on(tried: Rota) -> Hub { Week { ..@untouched_week, rota: tried }.run_on(@priorities).ending() }
+pub fn ending_on(tried: Rota) -> Hub {
+  Week { ..@untouched_week, rota: tried }.run_on(@priorities).ending()
+}
 
 task play {
   run while @is_playing

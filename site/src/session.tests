@@ -23,7 +23,7 @@ test "a bookmark that can't be used gives the first week" {
     "bookmark",
     each("\{", `{"week":{"seed":5,"demand":"busy","moves":[]},"now":99999999}`),
   )
-  expect open_tab("/").texts(css(".clock")) == ["Mon 11:00 in Lisbon, week 47"]
+  expect open_tab("/").texts(css(".clock")) == ["Mon 11:00 in Lisbon, sample week 47"]
 }
 
 test "a saved place with a handover that's now refused opens as if it hadn't been made" {

@@ -17,10 +17,12 @@ pub view NewWeek(on.close) {
   <dialog.Dialog aria-label="New week" on.close={on.close()}>
     <form on.submit={start()}>
       <h2>"Start a new week"</h2>
-      <p>"Your priorities carry over, and the rest of week {session.week.seed} is forgotten."</p>
+      <p>
+        "Your priorities and rota carry over, and the rest of sample week {session.week.seed} is forgotten."
+      </p>
       <label>
-        "Week number"
-        <input inputmode="numeric" aria-label="Week number" value={edit @seed}/>
+        "Sample week number"
+        <input inputmode="numeric" aria-label="Sample week number" value={edit @seed}/>
         <small class.danger={@seed is none}>
           "From 1 to {max_seed}. The same choices bring the same customers."
         </small>

@@ -7,12 +7,13 @@ test "a new week brings other customers, and keeps the lead's priorities" {
   tab.click("+1 hour")
   tab.click("Quickest first")
   tab.click("New week")
-  expect tab.value("Week number") == "48"
+  expect tab.has_text(css("dialog"), "the rest of sample week 47 is forgotten")
+  expect tab.value("Sample week number") == "48"
 
-  tab.type("Week number", "7")
+  tab.type("Sample week number", "7")
   tab.type("Demand", "quiet")
   tab.click("Start")
-  expect tab.texts(css(".clock")) == ["Mon 11:00 in Lisbon, week 7"]
+  expect tab.texts(css(".clock")) == ["Mon 11:00 in Lisbon, sample week 7"]
   expect tab.has_text(css(".scoreboard"), "All 190 tickets")
   expect tab.texts(css(".presets [aria-pressed=true]")) == ["Quickest first"]
 
@@ -25,10 +26,10 @@ test "a new week brings other customers, and keeps the lead's priorities" {
 test "a week number that's blank or out of range can't be started, and Cancel changes nothing" {
   tab = open_tab("/")
   tab.click("New week")
-  tab.type("Week number", each("", "0", "10000", "soon"))
+  tab.type("Sample week number", each("", "0", "10000", "soon"))
   expect tab.is_disabled("Start")
 
   tab.click("Cancel")
   expect tab.count(css("dialog")) == 0
-  expect tab.texts(css(".clock")) == ["Mon 11:00 in Lisbon, week 47"]
+  expect tab.texts(css(".clock")) == ["Mon 11:00 in Lisbon, sample week 47"]
 }

@@ -9,7 +9,7 @@ pub view TimeBar() {
   <section class="time-bar" aria-label="Time">
     <p class="clock">
       <strong>{words.day_and_time(session.now)}</strong>
-      <small>"in Lisbon, week {session.week.seed}"</small>
+      <small>"in Lisbon, sample week {session.week.seed}"</small>
     </p>
     <div class="buttons">
       <button class="primary play" on.click={session.play_or_pause()}>
