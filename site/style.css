@@ -72,7 +72,22 @@ html, body { background: var(--paper) }
 }
 
 @media (max-width: 40rem) {
-  .page { gap: 0.75rem; padding-inline: 0.75rem }
+  .page { gap: 0.5rem; padding: 0.5rem 0.75rem 3rem }
+  .masthead { gap: 0 0.25rem }
+  .masthead img { display: none }
+  .masthead hgroup { flex-basis: 100% }
   .masthead h1 { font-size: 1.25rem }
-  .masthead p { font-size: 0.85rem }
+  .masthead p { font-size: 0.8rem; line-height: 1.3 }
+  .masthead [role="tablist"] { gap: 0.75rem }
+  .masthead [role="tab"] { font-size: 0.9rem }
+  .masthead .tools button { padding-inline: 0.55rem }
+
+  .workspace, .workspace > aside { gap: 0.5rem }
+  .panel { padding-block: 0.6rem }
+  .panel > header { margin-bottom: 0.3rem }
+  .panel h2 { font-size: 1.05rem }
+  .legend { column-gap: 0.5rem; font-size: 0.72rem }
+
+  /* The queue comes straight after the results and priorities, and the map and the team after it. */
+  .overview { order: 1 }
 }

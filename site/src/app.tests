@@ -1,4 +1,4 @@
-import test_tabs { css, open_tab, wait }
+import test_tabs { BrowserTab, css, open_blank_tab, open_tab, wait }
 
 with test_tabs
 
@@ -80,6 +80,28 @@ test "every screen fits a phone, where the sliders fold away" {
     tab.click(screen.label)
     expect not tab.overflows_horizontally(css("html"))
   }
+}
+
+test "on a phone, the first ticket is within 700 pixels of the top, below both results" {
+  set_time_limit(2m)
+  tab = open_blank_tab()
+  if each(false, true) { tab.add_touch_screen() }
+  tab.resize(each(360, 390), 740)
+  tab.visit("/")
+  expect_queue_near_top(tab)
+
+  // After a rewind, the priorities have the most to say.
+  for key in ["n", "n", "3", "b"] { tab.press(key) }
+  expect tab.count(css(".priorities footer, .priorities .alert")) == 2
+  expect_queue_near_top(tab)
+}
+
+fn expect_queue_near_top(tab: BrowserTab) {
+  top = tab.bounding_box(css(".page")).y
+  subject = tab.bounding_box(css(".ticket:first-child .subject"))
+  figures = tab.bounding_boxes(css(".figure"))
+  expect subject.y + subject.height - top <= 700.0
+  expect figures.size == 2 and figures.all(figure => figure.y + figure.height < subject.y)
 }
 
 test "wherever the warning is explained, it counts the later answers" {

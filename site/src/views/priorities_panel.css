@@ -21,3 +21,16 @@ footer { display: grid; gap: 0.4rem; margin-top: 0.8rem; padding-top: 0.7rem; bo
   .fine-tune { display: flex }
   .folded { display: none }
 }
+
+/* On a phone it's packed tight, to leave room for the queue. */
+@media (max-width: 40rem) {
+  .priorities { display: grid; grid-template-columns: minmax(0, 1fr) auto; column-gap: 0.2rem }
+  .priorities > header { display: none }
+  .sliders, footer, .alert { grid-column: 1 / 3 }
+  .presets { grid-template-columns: repeat(auto-fit, minmax(3.6rem, 1fr)); gap: 0.2rem }
+  .presets button, .fine-tune { height: auto; padding: 0.25rem; font-size: 0.78rem; line-height: 1.15; white-space: normal }
+  .fine-tune { flex-direction: column; gap: 0; width: auto; margin: 0; padding-inline: 0 }
+  footer { grid-template-columns: 1fr auto; align-items: center; margin-top: 0.4rem; padding-top: 0; border: 0; line-height: 1.2 }
+  footer button { padding-inline: 0.5rem; font-size: 0.82rem }
+  .alert { margin-top: 0.4rem; padding: 0.3rem 0.5rem; font-size: 0.74rem; line-height: 1.25 }
+}

@@ -7,3 +7,10 @@ dd { margin: 0; font-size: 0.8rem; color: var(--muted-foreground) }
 .figure { order: -1; font: 700 2.75rem/1.05 var(--font-heading); font-variant-numeric: lining-nums; color: var(--primary-text) }
 
 p { margin: 0.6rem 0 0; font-size: 0.8rem; color: var(--muted-foreground) }
+
+@media (max-width: 40rem) {
+  dl, p { line-height: 1.3 }
+  dt { margin: 0 }
+  .figure { font-size: 2rem }
+  p { margin-top: 0.3rem }
+}

@@ -34,10 +34,12 @@ input::-moz-range-thumb { width: 6px; height: 2.75rem; border: 0; border-radius:
 }
 
 @media (max-width: 40rem) {
-  .time-bar { column-gap: 0.4rem }
+  .time-bar { gap: 0.4rem }
   .clock { flex: 1 1 50% }
   .skip { order: 1 }
   .buttons { order: 2; flex: 1 1 100% }
   .buttons > * { flex: 1 }
-  .scrubber { order: 3 }
+  .scrubber { order: 3; height: 1.9rem }
+  input::-webkit-slider-thumb { height: 2.4rem }
+  input::-moz-range-thumb { height: 2.4rem }
 }
