@@ -23,13 +23,17 @@ pub fn hours(hours: Hours) -> Text {
 }
 
 // A customer's hours, on Lisbon's clock.
-pub fn in_lisbon(hours: Hours) -> Text { "{time_of_day(hours.from - hours.offset)}–{time_of_day(hours.to - hours.offset)}" }
+pub fn in_lisbon(hours: Hours) -> Text {
+  "{time_of_day(hours.from - hours.offset)}–{time_of_day(hours.to - hours.offset)}"
+}
 
 pub fn whole_hours(hours: Hours) -> Text {
   "{(hours.from / hour).zero_pad(2)}–{(hours.to / hour).zero_pad(2)}"
 }
 
-pub fn name_of(rota: Rota) -> Str { if rota == standard_rota { "the standard rota" } else { "your rota" } }
+pub fn name_of(rota: Rota) -> Str {
+  if rota == standard_rota { "the standard rota" } else { "your rota" }
+}
 
 pub fn open_hours(rota: Rota) -> Text {
   (on_weekdays, at_weekend) = (hours(rota.open_hours(:weekdays)), hours(rota.open_hours(:weekend)))

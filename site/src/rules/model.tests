@@ -12,7 +12,8 @@ pub data Case {
   request: Request,
   state: State = :unsent,
   clock: Int = 0,
-  // The part of the clock that was counted while the hub was closed, and when it passed the promise.
+  // The part of the clock that was counted while the hub was closed, and when it passed the
+  // promise.
   closed_clock: Int = 0,
   broke_at: Int? = none,
   answers: Int = 0,
@@ -272,7 +273,8 @@ fn Case.is_fluent(self, agent: Agent) -> Bool {
 
 fn is_in(starts: [Int], agent: Agent, now: Int) -> Bool {
   start = starts[Int(agent)]
-  start <= now / 60 % 24 < start + agent.length and (now / 1440 % 7 >= 5) == (agent.days == :weekend)
+  start <= now / 60 % 24 < start + agent.length
+    and (now / 1440 % 7 >= 5) == (agent.days == :weekend)
 }
 
 fn is_open(starts: [Int], now: Int) -> Bool { Agent.all.any(agent => is_in(starts, agent, now)) }

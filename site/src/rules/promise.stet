@@ -62,6 +62,10 @@ pub fn Promise.deadline(self) -> Int? {
     }
   }
 
+  claim if result is some(last) {
+    last >= @since and @hours.includes(last) and @used(last) == @allowed
+  }
+
   if not @is_waiting or @banked > @allowed { return none }
   due = @hours.after(@since, @allowed - @banked)
 
@@ -100,8 +104,7 @@ pub fn Promise.stop_waiting(edit self, now: Int) {
 
   claim @used(now) == (old self).used(now)
 
-  @missed = @missed_deadline(now)
-  @banked = @used(now)
+  (@banked, @missed) = (@used(now), @missed_deadline(now))
   @ended_waits.push(Span { from: @since, to: now })
   @is_waiting = false
   @since = now
@@ -120,11 +123,17 @@ pub fn Promise.counted(self, now: Int) -> List<Span> {
 // The deadline that was missed, if the promise is broken.
 pub fn Promise.missed_deadline(self, now: Int) -> Int? {
   require now >= @since
-  claim (result is not none) == @is_broken(now)
+  claim (result is not none) == (range_list(0, now).count(moment => @counts(moment)) > @allowed)
   claim if result is some(due) { due < now and @runs_out_in(due) }
 
+  if not @is_broken(now) { return none }
   if @missed is not none { return @missed }
-  if @is_broken(now) { @deadline() } else { none }
+
+  due = @deadline() else panic("it broke in the wait that's going on")
+  prove due >= @since and due < now
+  prove @used(due) == @allowed
+  prove @hours.includes(due)
+  due
 }
 
 // Whether this is the first minute on the clock that the promise doesn't allow.

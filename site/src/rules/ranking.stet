@@ -272,8 +272,8 @@ pub proof fn less_to_write_is_no_more_urgent(
 ) {
   require identical(after.request, before.request) and identical(after.promise, before.promise)
   require after.answers_sent == before.answers_sent and after.minutes_left <= before.minutes_left
-  claim if is_about_to_break(after, warning, rota, now) {
-    is_about_to_break(before, warning, rota, now)
+  claim if is_about_to_break(before, warning, rota, now) returns false {
+    not is_about_to_break(after, warning, rota, now)
   }
 
   prove time_to_write(after, rota, now) <= time_to_write(before, rota, now)

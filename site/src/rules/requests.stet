@@ -86,6 +86,8 @@ pub fn usual_working(city: City) -> Hours {
   Hours { offset: city.offset, from: 9 * hour, to: 17 * hour, days: city.workdays }
 }
 
-pub fn usual_waking(city: City) -> Hours { Hours { offset: city.offset, from: 7 * hour + 30, to: 22 * hour } }
+pub fn usual_waking(city: City) -> Hours {
+  Hours { offset: city.offset, from: 7 * hour + 30, to: 22 * hour }
+}
 
 fn pick<T: Copy>(edit rng: random.Rng, items: [T]) -> T { items[rng.below(items.size)] }

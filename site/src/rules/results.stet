@@ -77,15 +77,20 @@ pub fn Results.average_days(self) -> F64? {
 
 // How many promises broke in each hour of Lisbon's day, by the deadline that was missed.
 pub fn broken_by_hour(hub: Hub) -> List<Int> {
-  List.filled_by(
-    24,
-    hour_of_day => hub.tickets.count(ticket => hour_missed(ticket, hub.now) == hour_of_day),
-  )
-}
+  // Each broken promise is in one hour, and no other promise is in any.
+  claim result.size == 24
+  claim result.sum() == hub.tickets.count(ticket => has_waited_too_long(ticket, hub.now))
 
-fn hour_missed(ticket: Ticket, now: Int) -> Int? {
-  due = try ticket.promise.missed_deadline(now)
-  due.floor_mod(day) / hour
+  var counts = List.filled(24, 0)
+  for id, ticket in hub.tickets {
+    invariant counts.size == 24
+    invariant counts.sum() == hub.tickets[..id].count(seen => has_waited_too_long(seen, hub.now))
+
+    due = ticket.promise.missed_deadline(hub.now) else continue
+    counts[due.floor_mod(day) / hour] += 1
+  }
+
+  counts
 }
 
 // How much of a ticket's clock was counted while the hub was closed.

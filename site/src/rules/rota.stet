@@ -1,11 +1,19 @@
 // Shifts that the hub can run on: when it's open, who's in, and who may answer in which language.
 import ./cities { Language }
-import ./hours { Hours, Span, day, hour }
+import ./hours { Hours, day }
 import ./shifts { DayKind, Shifts, standard_shifts }
 import ./team { Agent }
 
 // The open hours are asked for all the time, so they're worked out once.
 pub type Rota { pub readonly shifts: Shifts, weekdays: Hours, weekend: Hours }
+  claim fills(@shifts, :weekdays, @weekdays) and fills(@shifts, :weekend, @weekend)
+
+// Whether these are just the hours of that kind of day in which somebody is in.
+spec fn fills(shifts: Shifts, kind: DayKind, hours: Hours) -> Bool {
+  hours.offset == 0 and hours.days == kind.days and every minute in 0..day {
+    (hours.from <= minute < hours.to) == shifts.covers(kind, minute)
+  }
+}
 
 // Only the shifts are saved, and those with a gap can't be read back.
 pub Rota is StandIn {
@@ -20,6 +28,9 @@ pub const standard_rota = Rota.of(standard_shifts) else panic("the standard shif
 
 // It's none if the shifts leave a gap.
 pub fn Rota.of(shifts: Shifts) -> Rota? {
+  claim (result is none) == any kind: DayKind { shifts.gap(kind) is not none }
+  claim if result is some(rota) { rota.shifts == shifts }
+
   if DayKind.all.any(kind => shifts.gap(kind) is not none) { return none }
   Rota {
     shifts,
@@ -35,22 +46,38 @@ pub fn Rota.open_hours(self, kind: DayKind) -> Hours {
   }
 }
 
-pub fn Rota.is_open(self, now: Int) -> Bool { @weekdays.includes(now) or @weekend.includes(now) }
+pub fn Rota.is_open(self, now: Int) -> Bool {
+  // The hub is open in exactly the minutes when somebody is on shift.
+  claim result == any agent: Agent { @is_on_shift(agent, now) }
+
+  spec minute = now.floor_mod(day)
+  prove (@weekdays.from <= minute < @weekdays.to) == @shifts.covers(:weekdays, minute)
+  prove (@weekend.from <= minute < @weekend.to) == @shifts.covers(:weekend, minute)
+  @weekdays.includes(now) or @weekend.includes(now)
+}
 
 // How many of the minutes from `start` up to `end` the hub is open for.
 pub fn Rota.open_minutes(self, start: Int, end: Int) -> Int {
   require start <= end
+  claim result == range_list(start, end).count(moment => @is_open(moment))
 
   @weekdays.minutes_between(start, end) + @weekend.minutes_between(start, end)
 }
 
 // The first minute from `now` on in which the hub is open.
 pub fn Rota.opens_at(self, now: Int) -> Int {
+  claim result >= now and @is_open(result)
+  claim every moment in now..result { not @is_open(moment) }
+
   if @is_open(now) { now } else { min(@weekdays.after(now, 0), @weekend.after(now, 0)) }
 }
 
-// When the hub next closes. That isn't at a midnight when the next day's first shift begins.
+// When the hub next closes. That isn't at a midnight when the next day's first shift begins. It
+// always does close, since the weekend's two shifts can't fill a day.
 pub fn Rota.closes_at(self, now: Int) -> Int {
+  claim result > @opens_at(now) and not @is_open(result)
+  claim every moment in @opens_at(now)..result { @is_open(moment) }
+
   var end = @opens_at(now)
   while @is_open(end) {
     end = end.floor_div(day) * day
@@ -141,4 +168,20 @@ pub spec fn Rota.has_same_team(self, start: Int, end: Int) -> Bool {
 // While the hub is open, no language is left without somebody who may answer it.
 pub proof fn every_language_is_covered(rota: Rota, language: Language, now: Int) {
   claim rota.is_open(now) == any agent: Agent { rota.may_answer(agent, language, now) }
+}
+
+// The hub never closes between two shifts of one day.
+pub proof fn no_day_has_a_gap(
+  rota: Rota,
+  one: Agent,
+  other: Agent,
+  earlier: Int,
+  now: Int,
+  later: Int,
+) {
+  require earlier <= now <= later and earlier.floor_div(day) == later.floor_div(day)
+  require rota.is_on_shift(one, earlier) and rota.is_on_shift(other, later)
+  claim rota.is_open(now)
+
+  prove rota.is_open(earlier) and rota.is_open(later)
 }

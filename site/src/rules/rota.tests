@@ -1,3 +1,4 @@
+import ./hours { hour }
 import ./samples { rota_from, rota_with, round_the_clock, shifts_with }
 
 test "a plan with a gap on either kind of day is no rota" {

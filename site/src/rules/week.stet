@@ -44,6 +44,7 @@ pub fn Week.hub_at(self, moment: Int) -> Hub {
 pub fn Week.ending(self) -> Hub {
   // The forecast leaves no ticket out.
   claim every ticket in result.tickets { ticket.stage is :resolved(_) }
+  claim identical(result.rota, @rota)
 
   var hub = @hub_at(@moves.last()?.at else takeover)
   hub.finish()

@@ -24,7 +24,9 @@ pub view BrokenByHour(counts: List<Int>?) {
         for at, count in broken key at {
           <li aria-hidden={count == 0}>
             if count > 0 {
-              <span><b>{count}</b><span class="sr-only">" from {words.time_of_day(at * hour)}"</span></span>
+              <span>
+                <b>{count}</b><span class="sr-only">" from {words.time_of_day(at * hour)}"</span>
+              </span>
               <div style.--share={F64(count) / F64(tallest)}></div>
             }
           </li>
@@ -57,7 +59,11 @@ pub view Crew(kind: DayKind) {
 }
 
 view Stretch(kind: Literal, span: Span) {
-  <div class="stretch {kind}" style.--from={span.from / hour} style.--length={(span.to - span.from) / hour}></div>
+  <div
+    class="stretch {kind}"
+    style.--from={span.from / hour}
+    style.--length={(span.to - span.from) / hour}
+  ></div>
 }
 
 // The slider can't be seen. Its thumb is as long as the shift, and lies over the bar that's drawn.
@@ -75,7 +81,9 @@ view Shift(agent: Agent) {
       value={@start}
       on.input={session.set_plan(session.plan.with_start(agent, value))}
     />
-    <p aria-hidden="true"><b>"{agent.label} {words.whole_hours(@hours)}"</b>" "<small>{agent.language.label}</small></p>
+    <p aria-hidden="true">
+      <b>"{agent.label} {words.whole_hours(@hours)}"</b>" "<small>{agent.language.label}</small>
+    </p>
   </div>
 }
 
@@ -109,6 +117,11 @@ view CityRow(city: City) {
       <Bars kind="awake" spans={waking.within(midweek)} origin={midweek.from}/>
       <Bars kind="working" spans={working.within(midweek)} origin={midweek.from}/>
     </svg>
-    <p><b>{city.label}</b>" "<small>{city.language.label}if city.workdays == :sunday_to_thursday { ", works Sun–Thu" }</small></p>
+    <p>
+      <b>{city.label}</b>" "
+      <small>
+        {city.language.label}if city.workdays == :sunday_to_thursday { ", works Sun–Thu" }
+      </small>
+    </p>
   </div>
 }
