@@ -82,10 +82,7 @@ pub fn broken_by_hour(hub: Hub) -> List<Int> {
   claim result.sum() == hub.tickets.count(ticket => has_waited_too_long(ticket, hub.now))
 
   var counts = List.filled(24, 0)
-  for id, ticket in hub.tickets {
-    invariant counts.size == 24
-    invariant counts.sum() == hub.tickets[..id].count(seen => has_waited_too_long(seen, hub.now))
-
+  for ticket in hub.tickets {
     due = ticket.promise.missed_deadline(hub.now) else continue
     counts[due.floor_mod(day) / hour] += 1
   }

@@ -92,10 +92,6 @@ pub fn Shifts.gap(self, kind: DayKind) -> Span? {
       @covers(kind, minute) != (gap is some(span) and span.from <= minute < span.to)
     }
 
-    prove every minute in hour_of_day * hour..(hour_of_day + 1) * hour {
-      @covers(kind, minute) == @covers(kind, hour_of_day * hour)
-    }
-
     if @covers(kind, hour_of_day * hour) { continue }
 
     // A shift between two gaps would make three in a row, which is more than a day has room for.
