@@ -19,7 +19,7 @@ pub view Guide(on.close) {
       <dd>
         "Each ticket may wait on us for 4, 8 or 16 of its customer’s working hours in all. The clock "
         "stops outside those hours, and while the customer owes a reply. A handover never resets it. "
-        "A few promises can’t be saved, since they start and run out while the hub is closed."
+        "No priority can save a promise that starts and runs out while the hub is closed."
       </dd>
       <dt>"The queue"</dt>
       <dd>

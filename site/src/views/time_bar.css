@@ -13,10 +13,11 @@
 .days { display: flex; height: 100%; margin: 0 3px; padding: 0; list-style: none; border-radius: 6px; overflow: hidden }
 .days li {
   flex: 1;
+  min-width: 0;
   margin: 0;
   padding-left: 3%;
   display: grid;
-  place-items: center;
+  place-content: center;
   font-size: 0.8rem;
   --from: calc(100% * var(--opens) / 24);
   --to: calc(100% * var(--closes) / 24);
@@ -40,6 +41,7 @@ input::-moz-range-thumb { width: 6px; height: 2.75rem; border: 0; border-radius:
   .buttons { order: 2; flex: 1 1 100% }
   .buttons > * { flex: 1 }
   .scrubber { order: 3; height: 1.9rem }
+  .days li { padding: 0 }
   input::-webkit-slider-thumb { height: 2.4rem }
   input::-moz-range-thumb { height: 2.4rem }
 }
