@@ -26,7 +26,16 @@ week of that in the browser, with no server. It's written in Stet, whose pages a
 
 ## The rules that it keeps
 
-**Proved,** of the clock:
+**Proved,** for every rota that can be used. Of the rota itself:
+
+- The hub is open in exactly the minutes when somebody is on shift, and never closes between two shifts
+  of one day. Its next opening, its next closing and its open time before a deadline are exact, across
+  midnights and weekends too.
+- On every day, each agent works as many hours as on the standard rota.
+- A plan is refused just when it has a gap, and that gap is just the time between a day's shifts when
+  nobody is in. A week keeps its rota from start to end, whatever moves are made.
+
+**Of the clock:**
 
 - A ticket's clock reads exactly the number of its customer's working minutes in which the hub owed an
   answer. That's from each question in its conversation to the answer.
@@ -81,23 +90,31 @@ week of that in the browser, with no server. It's written in Stet, whose pages a
 - The count of broken promises is the number of tickets whose clocks have passed their promise, open or
   resolved, in all and in each city. The counts of tickets and their total time to resolve are exact
   too, and the forecast is of a week with every ticket resolved.
+- The deadline that a broken promise missed is the first minute on its clock that it didn't allow. The
+  counts by the hour add up to the broken promises. Which hour each one goes in is only tested.
 
 **Where the proofs stop.** They cover the functions in site/src/rules/, for calls that return. They
 share these definitions with the code, so a slip in one would change both, and they're only tested:
 
-- Which minutes are in a customer's hours or an agent's shift, given the time zone and the week.
+- Which minutes are in a customer's hours or an agent's shift, given the time zone, the week and the
+  hour that the shift starts.
 - Who speaks what, how long each plan's promise is, and one-line helpers such as `Hub.is_open_to`.
 - How strongly Promise running down, Longest wait and Closest to done speak for a ticket, and just how
   much an earlier bedtime adds.
 
 **Checked as it runs,** wherever it isn't proved: that no number overflows, that no ticket opens before
 the week does, that writing and replying take at least a minute, and that a saved place has values in
-range. A saved place that fails gives the first week.
+range and a possible rota. A saved place that fails gives the first week.
 
 **Only tested:**
 
 - That the hub as a whole agrees with a plain model that goes a minute at a time, under generated
-  orders. That also checks the stretches that a ticket's sheet draws as counted.
+  orders and rotas. That also checks the stretches that a ticket's sheet draws as counted, and how much
+  of them was while the hub was closed.
+- That weeks on the standard rota play out as they did before shifts could be planned. The tests keep
+  checksums of twelve, and 3,600 were compared once.
+- Night hours, the moves that using a plan would lose, and that the page keeps the rota through a redo,
+  a new week and a reload.
 - That agents who are free at once share out the queue as well as they could: a ticket is only left
   waiting if they can't cover it along with those ahead of it.
 - That an answer begun too late in a shift takes as long as was estimated, when nothing else is waiting.
@@ -105,8 +122,8 @@ range. A saved place that fails gives the first week.
 - That a replayed week is the one that you saw, the division that gives the average days, the
   comparisons, each tab's saved place, and all that the page draws. Many page tests read figures from
   sample week 47, but no rule above rests on those alone.
-- Awake first beats Oldest first in the weeks that the tests play, which isn't a guarantee. In 13 of
-  busy weeks 1 to 1,000 it breaks more promises, though it's quicker in all of them.
+- Awake first beats Oldest first in the weeks that the tests play, which isn't a guarantee. On the
+  standard rota, it breaks more promises in 13 of busy weeks 1 to 1,000, though it's quicker in all.
 
 ## How the details are settled
 
@@ -120,14 +137,16 @@ range. A saved place that fails gives the first week.
   day's last shift ends at midnight and the next day's first begins then, it doesn't close, and drafts
   are handed over as at any shift's end. All that follows goes by the rota in use, and so do the presets
   in Compare and the results' "with Oldest first". Customers and their clocks' hours don't depend on it.
+- **A city's usual hours** are drawn as working 09:00–17:00 and awake 07:30–22:00, on a working day. Each
+  customer's own differ by up to an hour.
 - **A plan's results** are for this week's customers, under the present priorities and no other moves,
   and so are the standard rota's beside them. Night hours are the team's hours in a week between 22:00
   and 07:00. A broken promise counts in the Lisbon hour of the deadline that was missed, on whichever day.
 - **Using a plan** runs the week again from Monday 00:00. You take over at 11:00 with the present
-  priorities and no other moves, and the tab says beforehand how many moves would be lost. The rota stays
-  through a rewind, a redo, a new week and a reload, but a plan that hasn't been used isn't saved. A
-  place that was saved before there were rotas opens on the standard one, and one whose rota is
-  impossible gives the first week.
+  priorities and no other moves, and the tab says beforehand how many moves would be lost. That's all of
+  them, but for setting those priorities at Monday 11:00. The rota stays through a rewind, a redo, a new
+  week and a reload, but a plan that hasn't been used isn't saved. A place that was saved before there
+  were rotas opens on the standard one, and one whose rota is impossible gives the first week.
 - **About to break** means that a promise isn't broken, and that the hub's open time before its deadline,
   less the time to write the answer that's owed and all of the topic's later answers, is within the
   warning. The lead sets that from 30 minutes to 4 hours. So a promise that runs out overnight is urgent
@@ -170,8 +189,8 @@ range. A saved place that fails gives the first week.
 
 ## The code
 
-site/src/rules/ has the rules, with no vars or views. Read hours, promise, ticket, ranking and hub in
-that order. model.tests there is the plain model, which must never share code with them.
+site/src/rules/ has the rules, with no vars or views. Read hours, shifts, rota, promise, ticket, ranking
+and hub in that order. model.tests there is the plain model, which must never share code with them.
 site/src/session.stet has the page's state, and site/src/views/ draws it.
 
 The page uses Stet's look, data_table, dialog, tabs, toasts, tooltips, shortcuts, avatar and icons. It
@@ -179,5 +198,7 @@ leaves these parts:
 
 - extra/data_table for the queue, which is a ranked list. Sorting it by a column would hide its order.
 - extra/sortable, since dragging a ticket to any place could break the first rule of the queue, and
-  the priorities are weights and not an order.
-- widgets/menus and widgets/range_slider, since plain selects and sliders with one thumb are enough.
+  the priorities are weights and not an order. Shifts move in time, and not in an order either.
+- widgets/menus and widgets/range_slider, since plain selects and sliders with one thumb are enough. A
+  shift's length is fixed, so it's one wide thumb and not two.
+- extra/data_table for the shifts and the promises by the hour, which are drawings on one time scale.
