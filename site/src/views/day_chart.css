@@ -20,7 +20,7 @@ p { margin: 0 }
 .gap { background: repeating-linear-gradient(135deg, var(--destructive) 0 2px, var(--card) 2px 7px) }
 
 /* A line comes down from each hour that's named. */
-.lanes, .city-hours { --rules: linear-gradient(90deg, light-dark(#0002, #fff2) 1px, transparent 1px) 0 0 / 12.5% 100% }
+.lanes, .city-hours { --rules: linear-gradient(90deg, #8884 1px, transparent 1px) 0 0 / 12.5% 100% }
 .shift::before, .city-hours::after { content: ""; position: absolute; inset: -1px 0; background: var(--rules); pointer-events: none }
 
 .shift { position: relative; height: 1.75rem }
@@ -34,7 +34,7 @@ input:focus-visible + p { z-index: 1; outline: 2px solid var(--foreground); outl
 
 .city-hours { position: relative; margin-top: 2px }
 .city-hours svg { display: block; width: 100%; height: 1.2rem; border-radius: 4px; background: var(--asleep) }
-.city-hours p { position: absolute; inset: 0 auto 0 0.4rem; font-size: 0.76rem; line-height: 1.2rem; text-shadow: 0 0 3px light-dark(transparent, black), 0 0 2px light-dark(transparent, black) }
+.city-hours p { position: absolute; inset: 0 auto 0 0.4rem; font-size: 0.76rem; line-height: 1.2rem; text-shadow: 0 0 3px var(--card), 0 0 2px var(--card) }
 .city-hours small { font-size: inherit; color: inherit }
 
 @media (max-width: 40rem) {

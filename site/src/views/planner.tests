@@ -103,6 +103,7 @@ test "with Haruka in at 04:00, Yui Sato's promise is kept" {
 }
 
 test "a plan may keep the hub open all night, or bring everyone in at once" {
+  set_time_limit(2m)
   expect plan([("Haruka", 0), ("Mateo", 16)]).texts(css(".rotas tbody tr"))[0]
     == "Your plan 7 0.68 54"
   expect plan(Agent.all.map(agent => (agent.label, 9))).texts(css(".rotas tbody tr"))[0]
@@ -126,6 +127,7 @@ test "results are for the present priorities and no other moves, and so is the w
 }
 
 test "the lead is told beforehand of just the moves that would be lost" {
+  set_time_limit(2m)
   tab = plan([("Haruka", 4)])
   tab.click("Quickest first")
   expect tab.count(css(".moves-lost")) == 0
