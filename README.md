@@ -13,10 +13,10 @@ week of that in the browser, with no server. It's written in Stet, whose pages a
 
 - **Set your priorities** with a preset or the sliders. The queue reorders at once, and the week's
   broken promises and real days to resolution are worked out again.
-- **Play** the week, or drag the time bar either way. A move that you make after going back replaces
-  your later ones.
+- **Play** the week, or drag the time bar either way. The bar marks each midnight. A move that you make
+  after going back replaces your later ones.
 - **Open a ticket** to read it, see which minutes its clock counted and why it stands where it does,
-  and pin it or hand it to an agent.
+  and pin it, hand it to an agent, or put it off until its customer wakes.
 - **Compare** plays the same customers under each preset, and shows the tickets and cities where
   timing mattered most. **All tickets** lists those opened so far.
 - **Shifts** lets you plan when each agent starts, and shows what the plan would do to this week, what
@@ -156,12 +156,21 @@ range and a possible rota. A saved place that fails gives the first week.
   safe, though the clock has no room for its later answers.
 - **The time to write** an answer assumes that it's begun now. If everyone who may start on it goes home
   first, it assumes that a colleague carries on at once, by translation if need be.
-- **The order** is about to break (soonest deadline first), pinned, already broken, and then the rest.
-  Within the last three bands, and between equal deadlines, the lead's weights decide, and then the
-  longest wait. The lead's other weights may outvote a likely exchange today, since setting them is the
-  lead's job.
+- **The order** is about to break (soonest deadline first), pinned, already broken, the rest, and then
+  put off. Within the last four bands, and between equal deadlines, the lead's weights decide, and then
+  the longest wait. The lead's other weights may outvote a likely exchange today, since setting them is
+  the lead's job.
 - **A promise that can no longer be met** still goes first, and a broken one keeps its band. A customer
-  whom we've failed shouldn't also go to the back.
+  whom we've failed shouldn't also go to the back, unless the lead puts their ticket off.
+- **Putting off** is for a ticket that's waiting for an agent while its customer is asleep, and only the
+  lead does it. It takes off a pin, and sends the ticket to the back even if its promise is broken. A
+  free agent with nothing else to answer still takes it, and it can be handed over like any other. It
+  ends on the minute that the customer wakes, when an agent starts on it, or when the lead brings it
+  back or pins it, and doesn't return with the next night or a draft that's set down. Putting off and
+  bringing back are moves, like a pin. One that's refused changes nothing, not even a pin.
+- **A ticket that's put off and about to break** still goes first, by its deadline, since no move of the
+  lead's outranks a promise that's about to break. It stays put off, and its row has both marks, so it
+  goes to the back if a shorter warning means that it can wait.
 - **When several agents are free,** the first ticket that any of them may answer goes to whoever's own
   language comes up latest in the queue, and then to one who can finish it before going home. Ties go
   by the order of the team.
