@@ -49,6 +49,7 @@ pub table on_band(band: Band) -> Str {
   :pinned         => "You pinned it, so it’s ahead of everything but promises that are about to break."
   :broken         => "Its promise is already broken, so it’s ahead of the tickets that have time."
   :in_time        => "Its promise has time to spare, counting this answer and all later answers, so it goes by its score."
+  :put_off        => "You put it off, so it’s behind every ticket that you haven’t. An agent with nothing else to answer will still take it."
 }
 
 pub table on_refusal(refusal: Refusal) -> Str {

@@ -13,6 +13,8 @@ pub type Order =
   | set_priorities(Priorities)
   | pin(id: Int, is_pinned: Bool)
   | hand_over(id: Int, to: Agent)
+  | put_off(id: Int)
+  | bring_back(id: Int)
 
 // Why a ticket can't be handed to an agent.
 pub type Refusal =
@@ -226,12 +228,28 @@ pub fn Hub.obey(edit self, order: Order) {
     } else {
       identical(self, old self)
     }
+    :put_off(id) => if 0 <= id < @tickets.size
+        and (old @tickets)[id].stage is :queued
+        and not (old @tickets)[id].request.customer.waking.includes(@now) {
+      @tickets[id].is_put_off(@now) and @changes_only_place_of(old self, id)
+    } else {
+      identical(self, old self)
+    }
+    :bring_back(id) => if 0 <= id < @tickets.size {
+      not @tickets[id].is_put_off(@now)
+        and @tickets[id].is_pinned == (old @tickets)[id].is_pinned
+        and @changes_only_place_of(old self, id)
+    } else {
+      identical(self, old self)
+    }
   }
 
   match order {
     :set_priorities(priorities) => @priorities = priorities
     :pin(id, is_pinned) => if 0 <= id < @tickets.size { @tickets[id].set_pinned(is_pinned) }
     :hand_over(id, agent) => if 0 <= id < @tickets.size { @hand_over(id, agent) }
+    :put_off(id) => if 0 <= id < @tickets.size { @tickets[id].put_off(@now) }
+    :bring_back(id) => if 0 <= id < @tickets.size { @tickets[id].bring_back() }
   }
 }
 
@@ -452,6 +470,13 @@ spec fn Hub.has_choices_of(self, earlier: Hub) -> Bool {
   @priorities == earlier.priorities
     and @tickets.size == earlier.tickets.size
     and every id, ticket in @tickets { ticket.has_pin_of(earlier.tickets[id]) }
+}
+
+// Whether an order left that ticket at its stage, and the priorities and all other tickets alone.
+spec fn Hub.changes_only_place_of(self, earlier: Hub, moved: Int) -> Bool {
+  @priorities == earlier.priorities and every id, before in earlier.tickets {
+    if id == moved { @tickets[id].stage == before.stage } else { identical(@tickets[id], before) }
+  }
 }
 
 // Whether everyone who was writing is still on that draft, unless it's done or they've gone home.

@@ -246,6 +246,76 @@ test "a pin outlasts a handover, whether the lead or the end of a shift makes it
   expect hub.tickets[0].answers_sent == 1 and not hub.tickets[0].is_pinned
 }
 
+fn queued_ids(hub: Hub) -> List<Int> { hub.queue().map(it => it.id) }
+
+test "a ticket is put off until the very minute that its customer wakes, and not again" {
+  // Berlin is up from 6:00 to 21:00. Jonas comes in at 8:00, and everyone else at 9:00.
+  rota = rota_with([(:haruka, 9), (:samira, 9)])
+  requests = [request(:berlin, :tax, hour), request(:berlin, :tax, 2 * hour)]
+  var hub = Hub(requests, oldest, rota: rota)
+  hub.run_until(3 * hour)
+  hub.obey(:put_off(0))
+  hub.run_until(6 * hour - 1)
+  expect queued_ids(hub) == [1, 0] and hub.tickets[0].put_off_until(hub.now) == 6 * hour
+
+  hub.run_until(6 * hour)
+  expect queued_ids(hub) == [0, 1] and not hub.tickets[0].is_put_off(hub.now)
+  expect not hub.tickets[0].is_put_off(22 * hour)
+}
+
+test "a free agent takes a ticket that's put off, and it isn't put off when it's set down" {
+  // San Francisco sleeps from 6:00 to 15:00. It's asked at 7:00, and Haruka starts at 8:00.
+  rota = rota_with([(:haruka, 8), (:samira, 9), (:jonas, 9)])
+  requests = [request(:san_francisco, :emails, 7 * hour), request(:mumbai, :tax, 8 * hour + 5)]
+  var hub = Hub(requests, oldest, rota: rota)
+  hub.run_until(7 * hour)
+  hub.obey(:put_off(0))
+  expect hub.tickets[0].is_put_off(hub.now)
+
+  hub.run_until(8 * hour + 5)
+  expect hub.desk_of(:haruka) == 0
+  hub.obey(:hand_over(1, :haruka))
+  expect queued_ids(hub) == [0] and not hub.tickets[0].is_put_off(hub.now)
+}
+
+test "a ticket that can't be put off is left just as it was, pin and all" {
+  // At 6:05, Tokyo is awake, and San Francisco has gone to bed.
+  var hub = Hub(
+    [
+      request(:san_francisco, :emails, hour),
+      request(:tokyo, :emails, 2 * hour),
+      request(:tokyo, :emails, 3 * hour),
+      request(:san_francisco, :emails, 16 * hour),
+    ],
+    oldest,
+  )
+
+  hub.run_until(6 * hour + 5)
+  expect hub.desk_of(:samira) == 0 and queued_ids(hub) == [2]
+
+  id = each(-1..=4)
+  hub.obey(:pin(id, true))
+  before = copy hub
+  hub.obey(each(Order.put_off(id), :bring_back(id)))
+  expect hub == before
+}
+
+test "a ticket that's put off still goes first for as long as it's about to break" {
+  // Berlin sleeps until 6:00. Its promise is due at 12:00, and Jonas comes in at 8:00.
+  rota = rota_with([(:haruka, 9), (:samira, 9)])
+  requests = [request(:berlin, :tax, hour), request(:berlin, :tax, 2 * hour, plan: :priority)]
+  var hub = Hub(requests, oldest, rota: rota)
+  hub.run_until(3 * hour)
+  hub.obey(:put_off(1))
+  expect queued_ids(hub) == [0, 1]
+
+  hub.obey(:set_priorities(Priorities { ..oldest, warning: 240 }))
+  expect queued_ids(hub) == [1, 0] and hub.tickets[1].is_put_off(hub.now)
+
+  hub.obey(:set_priorities(oldest))
+  expect queued_ids(hub) == [0, 1]
+}
+
 test "desks stay sound however the lead hands tickets round" (steps: List<(u8, u8, Agent)>) {
   var hub = Hub(draw_week(3, :swamped)[..40], oldest)
   hub.run_until(7 * hour)
@@ -381,7 +451,7 @@ fn can_cover(languages: [Language], agents: [Agent], hub: Hub) -> Bool {
   )
 }
 
-type Act = wait | set_priorities(Priorities) | pin(Bool) | hand_over(Agent)
+type Act = wait | set_priorities(Priorities) | pin(Bool) | hand_over(Agent) | put_off | bring_back
 type Acts = List<(u8, u8, Act)> where it.size <= 30
 
 // Two dozen tickets come within four hours, on any day and at any time, so that there's a queue.
@@ -409,6 +479,8 @@ test "the hub agrees with a plain model, whatever the lead does" (
       :set_priorities(chosen) => :set_priorities(chosen)
       :pin(is_pinned) => :pin(id, is_pinned)
       :hand_over(agent) => :hand_over(id, agent)
+      :put_off => :put_off(id)
+      :bring_back => :bring_back(id)
     }
 
     hub.obey(order)
@@ -435,6 +507,39 @@ test "the hub agrees with a plain model through a whole swamped week" {
   var hub = Hub(requests, priorities, rota: rota)
   var model = Model(requests, priorities, rota.shifts.starts)
   while not hub.is_finished() { run_both(edit hub, edit model, hub.now + 5 * hour) }
+}
+
+// Generated orders seldom meet a ticket that's put off, so here the lead tries to put off most of
+// those that are owed an answer, and then pins, brings back and hands over a few.
+test "the hub agrees with a plain model through a week of putting tickets off" {
+  set_time_limit(2m)
+  rota = each(standard_rota, round_the_clock())
+  priorities = each(oldest, Preset.promises.priorities)
+  requests = draw_week(47, :busy)
+  var hub = Hub(requests, priorities, rota: rota)
+  var model = Model(requests, priorities, rota.shifts.starts)
+  var turn = 0, times_put_off = 0
+  while not hub.is_finished() {
+    run_both(edit hub, edit model, hub.now + 90)
+    for id in List.filled_by(requests.size, id => id).filter(id => model.cases[id].is_owed()) {
+      turn += 1
+      order: Order = match turn % 11 {
+        0 => :pin(id, true)
+        1 => :pin(id, false)
+        2 => :bring_back(id)
+        3 => :hand_over(id, Agent.all[turn % Agent.all.size])
+        else => :put_off(id)
+      }
+
+      hub.obey(order)
+      model.obey(order)
+    }
+
+    expect_agreement(hub, model)
+    times_put_off += model.cases.count(case => case.is_put_off)
+  }
+
+  expect times_put_off > 100
 }
 
 // Two dozen tickets with short promises come at once, so that many are answered at the last moment.
@@ -491,6 +596,7 @@ fn expect_agreement(hub: Hub, model: Model) {
     case = model.cases[id]
     expect (state_of(ticket), ticket.answers_sent, ticket.is_pinned)
       == (case.state, case.answers, case.is_pinned)
+    expect ticket.is_put_off(hub.now) == case.is_put_off
     expect ticket.promise.used(hub.now) == case.clock
 
     // These are the stretches that a ticket's sheet draws as being on the clock.

@@ -18,6 +18,7 @@ pub data Case {
   broke_at: Int? = none,
   answers: Int = 0,
   is_pinned: Bool = false,
+  is_put_off: Bool = false,
   asked_at: Int = 0,
   // The answer's minutes of fluent work, and those that its writer has spent on it.
   work: Int = 0,
@@ -58,14 +59,23 @@ pub fn Model.tick(edit self) {
 pub fn Model.obey(edit self, order: Order) {
   match order {
     :set_priorities(priorities) => @priorities = priorities
-    :pin(id, is_pinned) => @cases[id].is_pinned = is_pinned
+    :pin(id, is_pinned) => {
+      @cases[id].is_pinned = is_pinned
+      if is_pinned { @cases[id].is_put_off = false }
+    }
+    :put_off(id) => if @cases[id].state is :queued
+        and not is_within(@cases[id].request.customer.waking, @now) {
+      @cases[id].is_put_off = true
+      @cases[id].is_pinned = false
+    }
+    :bring_back(id) => @cases[id].is_put_off = false
     :hand_over(id, agent) => if @may_hand_over(id, agent) {
       for edit case in @cases {
         if case.state == :with_agent(agent) { case.set_aside() }
       }
 
       @cases[id].set_aside()
-      @cases[id].state = :with_agent(agent)
+      @cases[id].start_with(agent)
       @give_out_work()
     }
   }
@@ -84,6 +94,7 @@ fn Model.do_what_is_due(edit self) {
   now = @now
   starts = @starts
   for edit case in @cases {
+    if case.is_put_off and is_within(case.request.customer.waking, now) { case.is_put_off = false }
     match copy case.state {
       :unsent => if now == case.request.opens_at { case.hear_from_customer(now) }
       :with_customer => if case.reply_in == 0 and is_within(case.request.customer.waking, now) {
@@ -110,7 +121,7 @@ fn Model.give_out_work(edit self) {
       agent => (@spare_for(agent, free), @cases[id].is_done_by(@starts, agent, @now))
     ) else continue
     free = free.filter(agent => agent != taker)
-    @cases[id].state = :with_agent(taker)
+    @cases[id].start_with(taker)
   }
 }
 
@@ -147,6 +158,7 @@ fn Model.may_hand_over(self, id: Int, agent: Agent) -> Bool {
 fn Model.place_of(self, case: Case) -> (Int, Int, Int, Int) {
   score = @score(case)
   if @is_urgent(case) { return (0, case.deadline(@now), -score, case.asked_at) }
+  if case.is_put_off { return (4, 0, -score, case.asked_at) }
   band = if case.is_pinned { 1 } else if case.is_broken() { 2 } else { 3 }
   (band, 0, -score, case.asked_at)
 }
@@ -208,6 +220,11 @@ fn Case.hear_from_customer(edit self, now: Int) {
   @work = exchange.minutes
   @asked_at = now
   @state = :queued
+}
+
+fn Case.start_with(edit self, agent: Agent) {
+  @state = :with_agent(agent)
+  @is_put_off = false
 }
 
 fn Case.send_answer(edit self) {

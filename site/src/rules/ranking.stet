@@ -12,6 +12,7 @@ pub table Band   | label: Str {
   pinned         | "Pinned by you"
   broken         | "Promise already broken"
   in_time        | "In time"
+  put_off        | "Put off"
 }
 
 // A waiting ticket's place. `score` is the sum of its factors, each times the lead's weight.
@@ -144,6 +145,7 @@ pub fn standing(id: Int, ticket: Ticket, priorities: Priorities, rota: Rota, now
 
 fn band_of(ticket: Ticket, warning: Int, rota: Rota, now: Int) -> Band {
   if is_about_to_break(ticket, warning, rota, now) { return :about_to_break }
+  if ticket.is_put_off(now) { return :put_off }
   if ticket.is_pinned { return :pinned }
   if ticket.promise.is_broken(now) { :broken } else { :in_time }
 }
@@ -177,7 +179,9 @@ pub spec fn outranks(
   if is_urgent {
     (due, other_due) = (one.promise.deadline() else 0, other.promise.deadline() else 0)
     if due != other_due { return due < other_due }
-  } else {
+  } else if one.is_put_off(now) != other.is_put_off(now) {
+    return other.is_put_off(now)
+  } else if not one.is_put_off(now) {
     if one.is_pinned != other.is_pinned { return one.is_pinned }
     is_broken = one.promise.is_broken(now)
     if not one.is_pinned and is_broken != other.promise.is_broken(now) { return is_broken }
@@ -207,8 +211,9 @@ pub spec fn Standing.describes(
   now: Int,
 ) -> Bool {
   (@band == :about_to_break) == is_about_to_break(ticket, priorities.warning, rota, now)
-    and (@band == :about_to_break or (@band == :pinned) == ticket.is_pinned)
-    and (@band is :about_to_break | :pinned or (@band == :broken) == ticket.promise.is_broken(now))
+    and (@band == :about_to_break or (@band == :put_off) == ticket.is_put_off(now))
+    and (@band is :about_to_break | :put_off or (@band == :pinned) == ticket.is_pinned)
+    and (@band is not :broken | :in_time or (@band == :broken) == ticket.promise.is_broken(now))
     and @deadline == ticket.promise.deadline()
     and @score == score_of(ticket, priorities, rota, now)
     and @waiting_since == ticket.promise.since
@@ -361,5 +366,8 @@ spec fn go_by_score(
     and not is_about_to_break(one, priorities.warning, rota, now)
     and not is_about_to_break(other, priorities.warning, rota, now)
     and one.is_pinned == other.is_pinned
-    and (one.is_pinned or one.promise.is_broken(now) == other.promise.is_broken(now))
+    and one.is_put_off(now) == other.is_put_off(now)
+    and (one.is_pinned
+      or one.is_put_off(now)
+      or one.promise.is_broken(now) == other.promise.is_broken(now))
 }

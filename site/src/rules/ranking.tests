@@ -46,6 +46,24 @@ test "the bands keep their order, and the sooner deadline goes first" {
   expect order(tickets, Preset.quickest.priorities, 11 * hour) == [4, 3, 2, 1, 0]
 }
 
+test "tickets that are put off go last and by the weights, whether or not they're broken" {
+  // At 14:00, Sydney and Tokyo are asleep, and the first Sydney promise has been broken.
+  now = 14 * hour
+  var tickets = [
+    opened(request(:sydney, :payout, 0, plan: :priority)),
+    opened(request(:tokyo, :invoice, 12 * hour)),
+    opened(request(:sydney, :invoice, 10 * hour)),
+    opened(request(:berlin, :moving_in, 13 * hour)),
+  ]
+
+  expect tickets[0].promise.is_broken(now)
+  for edit ticket in tickets { ticket.put_off(now) }
+  expect order(tickets, Priorities {}, now) == [3, 0, 2, 1]
+
+  // Haruka has gone home, so Tokyo's invoice has to be translated.
+  expect order(tickets, Preset.quickest.priorities, now) == [3, 2, 1, 0]
+}
+
 test "of two that are about to break, the sooner goes first, whatever the priorities" (
   priorities: Priorities,
 ) {

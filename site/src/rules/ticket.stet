@@ -34,6 +34,9 @@ pub type Ticket {
   // What a fluent agent would need to finish the answer that's owed.
   pub readonly minutes_left: Size,
   pub readonly is_pinned: Bool,
+  // When the customer wakes, if the lead has put the ticket off. That may have passed, so ask
+  // `put_off_until`.
+  wakes_at: Int?,
   pub readonly events: List<Event>,
 }
   // The clock is the customer's own, and runs just while the hub owes an answer.
@@ -56,7 +59,7 @@ pub type Ticket {
     draft.is_translated == not draft.agent.speaks(@language())
       and draft.done_at == draft.started + @time_for(draft.agent)
   }
-  claim every method except [set_pinned] { @has_pin_of(old self) }
+  claim every method except [set_pinned, put_off] { @has_pin_of(old self) }
 
 pub fn Ticket.new(request: Request) -> Ticket {
   claim result.request == request and result.stage is :unsent
@@ -69,6 +72,7 @@ pub fn Ticket.new(request: Request) -> Ticket {
     answers_sent: 0,
     minutes_left: 0,
     is_pinned: false,
+    wakes_at: none,
     events: [],
   }
 }
@@ -236,12 +240,13 @@ fn Ticket.send(edit self, take draft: Draft, now: Int) {
 pub fn Ticket.pick_up(edit self, agent: Agent, rota: Rota, now: Int) {
   require @stage is :queued
   proved require rota.may_answer(agent, @language(), now)
-  claim identical(self, Ticket { ..old self, stage: @stage }) and @is_with(agent)
+  claim identical(self, Ticket { ..old self, stage: @stage, wakes_at: none }) and @is_with(agent)
   claim @stage is :writing(draft) and draft.started == now
 
   is_translated = not agent.speaks(@language())
   done_at = now + @writing_time(is_translated)
   @stage = :writing(Draft { agent, is_translated, started: now, done_at })
+  @wakes_at = none
 }
 
 // An agent leaves an answer unfinished, and it goes back to the queue for someone else.
@@ -267,7 +272,30 @@ pub fn Ticket.put_down(edit self, now: Int) {
   @events.push(Event { at: now, what: :handed_over(draft) })
 }
 
-pub fn Ticket.set_pinned(edit self, is_pinned: Bool) { @is_pinned = is_pinned }
+pub fn Ticket.set_pinned(edit self, is_pinned: Bool) {
+  @is_pinned = is_pinned
+  if is_pinned { @wakes_at = none }
+}
+
+// When the customer wakes, if the ticket is put off at this moment.
+pub fn Ticket.put_off_until(self, now: Int) -> Int? {
+  if @wakes_at is some(moment) and now < moment { moment } else { none }
+}
+
+pub fn Ticket.is_put_off(self, now: Int) -> Bool { @put_off_until(now) is not none }
+
+pub fn Ticket.can_be_put_off(self, now: Int) -> Bool {
+  @stage is :queued and not @request.customer.waking.includes(now)
+}
+
+// A ticket that can't be put off stays as it is, and keeps any pin.
+pub fn Ticket.put_off(edit self, now: Int) {
+  if not @can_be_put_off(now) { return }
+  @wakes_at = @request.customer.waking.after(now, 0)
+  @is_pinned = false
+}
+
+pub fn Ticket.bring_back(edit self) { @wakes_at = none }
 
 // A pin lasts until the next answer is sent, and no longer.
 pub spec fn Ticket.has_pin_of(self, earlier: Ticket) -> Bool {

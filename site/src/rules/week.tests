@@ -1,4 +1,4 @@
-import ./samples { rota_with }
+import ./samples { rota_with, round_the_clock }
 import ./team { Agent }
 
 fn switch_to(preset: Preset, at: WeekTime) -> Move {
@@ -32,9 +32,11 @@ test "replaying the lead's moves gives the hub that they saw" (
   for (gap, choice, agent, priorities) in steps[..min(steps.size, 12)] {
     week.advance(edit hub, hub.now + gap % 4 * 20)
     id = hub.queue().last()?.id else 0
-    order: Order = match choice % 3 {
+    order: Order = match choice % 5 {
       0 => :set_priorities(priorities)
       1 => :pin(id, true)
+      2 => :put_off(id)
+      3 => :bring_back(id)
       else => :hand_over(id, agent)
     }
 
@@ -106,4 +108,30 @@ test "on the standard rota, weeks play out as they always have" {
   expect fingerprints(47, :busy) == [219832451, 392219375, 670815131, 522614830]
   expect fingerprints(1, :quiet) == [122245110, 527992440, 480586421, 650775220]
   expect fingerprints(9999, :swamped) == [939169897, 590215940, 605669589, 763699528]
+}
+
+// The lead pins, unpins and hands over tickets all week.
+fn meddled_with(seed: Seed, rota: Rota, preset: Preset) -> Week {
+  var week = Week { seed, demand: :busy, rota }.run_on(preset.priorities)
+  var hub = week.hub_at(takeover)
+  for turn in 0..60 {
+    week.advance(edit hub, hub.now + 97)
+    id = hub.queue().last()?.id else continue
+    order: Order = if turn % 2 == 0 {
+      :pin(id, turn % 6 != 0)
+    } else {
+      :hand_over(id, Agent.all[turn / 2 % 6])
+    }
+
+    week.record(Move { at: hub.now, order })
+    hub.obey(order)
+  }
+
+  week
+}
+
+// These were recorded from the program as it was before a ticket could be put off.
+test "with pins and handovers but nothing put off, weeks play out as they always have" {
+  expect fingerprint(meddled_with(47, standard_rota, :promises).ending()) == 83817626
+  expect fingerprint(meddled_with(47, round_the_clock(), :oldest).ending()) == 83668914
 }
