@@ -59,6 +59,7 @@ test "the guide opens and closes" {
   tab = open_tab("/")
   tab.click("How it works")
   expect tab.has_text(css("dialog"), "The hub is open 06:00–23:00")
+  expect tab.has_text(css("dialog"), "put it off until they wake")
   tab.click("Got it")
   expect tab.count(css("dialog")) == 0
 }

@@ -63,6 +63,44 @@ test "rewinding and playing on repeats the past, until a new move replaces it" {
   expect week.ending() == week.run_on(Preset.promises.priorities).ending()
 }
 
+fn id_of(name: Str) -> Int {
+  draw_week(47, :busy).find_where(it => it.customer.name == name) else panic("{name} doesn't write")
+}
+
+// Sample week 47 under Oldest first, with these orders given at the takeover.
+fn oldest_first_with(orders: [Order]) -> Week {
+  var week = Week { seed: 47, demand: :busy }.run_on(Preset.oldest.priorities)
+  for order in orders { week.record(Move { at: takeover, order }) }
+  week
+}
+
+// Who wrote a customer's first answer, when they began, and when it was sent.
+fn first_answer_to(name: Str, week: Week) -> (Agent, Int, Int)? {
+  for event in week.ending().tickets[id_of(name)].events {
+    if event.what is :answered(_, draft) { return (draft.agent, draft.started, event.at) }
+  }
+
+  none
+}
+
+test "a ticket that's put off is answered once those ahead of it are all for other agents" {
+  week = oldest_first_with(
+    ["Isla Kelly", "June Ellis", "Nora Reed"].map(name => Order.put_off(id_of(name)))
+  )
+  expect first_answer_to("Nora Reed", week) == (:haruka, 13 * hour + 2, 13 * hour + 14)
+
+  hub = week.hub_at(13 * hour + 1)
+  expect hub.queue()[..3].map(it => hub.tickets[it.id].language()) == [:arabic, :arabic, :german]
+  expect hub.queue()[3].id == id_of("Nora Reed")
+}
+
+test "one that's handed over is answered at once" {
+  june = id_of("June Ellis")
+  week = oldest_first_with([:put_off(june), :hand_over(june, :samira)])
+  expect not week.hub_at(takeover).tickets[june].is_put_off(takeover)
+  expect first_answer_to("June Ellis", week) == (:samira, takeover, takeover + 12)
+}
+
 test "a swamped week ends in good time, even with no priorities at all" {
   week = Week { seed: each(1, 2, 3), demand: :swamped }
   expect week.run_on(Priorities { warning: 30 }).ending().now < 12 * day

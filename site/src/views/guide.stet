@@ -26,6 +26,12 @@ pub view Guide(on.close) {
         "Tickets that are about to break their promise come first, whatever you do. Then come your "
         "pins, then promises that are already broken, and then the rest by your weights."
       </dd>
+      <dt>"Putting off"</dt>
+      <dd>
+        "If a waiting ticket’s customer is asleep, you can open it and put it off until they wake. It "
+        "goes to the back of the queue, unless it’s about to break, and an agent with nothing else to "
+        "answer still takes it. You can bring it back, and pinning does that too."
+      </dd>
       <dt>"The warning"</dt>
       <dd>
         "A ticket is about to break when the hub’s open time before its deadline, less the time to "

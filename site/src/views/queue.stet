@@ -68,6 +68,9 @@ view Row(place: Int, standing: Standing, ticket: Ticket, now: Int) {
         if standing.band != :in_time {
           <span class="badge {tone(standing.band)}">{standing.band.label}</span>
         }
+        if standing.band == :about_to_break and ticket.is_put_off(now) {
+          <span class="badge">{Band.put_off.label}</span>
+        }
       </div>
       <small>
         <span class="who">
@@ -108,5 +111,6 @@ view Row(place: Int, standing: Standing, ticket: Ticket, now: Int) {
 table tone(band: Band) -> Literal {
   :about_to_break => "warning"
   :broken         => "danger"
+  :put_off        => ""
   else            => "primary"
 }

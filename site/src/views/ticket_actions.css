@@ -3,6 +3,9 @@ header { display: flex; align-items: center; justify-content: space-between }
 h3 { margin: 0; font-size: 1rem }
 p { margin: 0; font-size: 0.88rem; color: var(--muted-foreground) }
 
+.put-off { display: flex; flex-wrap: wrap; align-items: center; gap: 0.3rem 0.75rem }
+.put-off p { color: var(--foreground) }
+
 dl { display: grid; grid-template-columns: auto 1fr auto; align-items: center; gap: 0.2rem 0.75rem; margin: 0; font-size: 0.88rem }
 dt, dd { margin: 0; grid-column: auto }
 .bar { height: 6px; border-radius: 3px; background: var(--accent); overflow: hidden }

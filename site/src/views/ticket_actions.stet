@@ -3,7 +3,7 @@ import icons { Icon }
 import widgets/toasts
 import ../notes
 import ../rules/priorities { Factor }
-import ../rules/ranking { strength }
+import ../rules/ranking { Band, strength }
 import ../rules/team { Agent }
 import ../rules/ticket { Ticket }
 import ../session
@@ -22,12 +22,37 @@ pub view Reasons(id: Int, ticket: Ticket) {
       </PinButton>
     </header>
     <p>{notes.on_band(standing.band)}</p>
+    if ticket.can_be_put_off(session.now) { <PutOff id={id} ticket={ticket} band={standing.band}/> }
     <dl>
       for factor in Factor.all key factor { <Points factor={factor} ticket={ticket}/> }
       <dt class="total">"Score"</dt>
       <dd class="total points">{standing.score}</dd>
     </dl>
   </section>
+}
+
+// It's one button either way, so that it keeps the focus.
+view PutOff(id: Int, ticket: Ticket, band: Band) {
+  live is_put_off = ticket.is_put_off(session.now)
+
+  <div class="put-off">
+    <button
+      class="small"
+      on.click={session.give(if @is_put_off { :bring_back(id) } else { :put_off(id) })}
+    >
+      if @is_put_off {
+        <Icon name={icons.undo_2}/>"Bring it back"
+      } else {
+        <Icon name={icons.moon}/>"Put off until they wake"
+      }
+    </button>
+    <p role="status">
+      if ticket.put_off_until(session.now) is some(wakes_at) {
+        "Put off until {words.day_and_time(wakes_at)} in Lisbon."
+      }
+      if band == :about_to_break { " Putting off doesn’t move it while it’s about to break." }
+    </p>
+  </div>
 }
 
 view Points(factor: Factor, ticket: Ticket) {

@@ -1,5 +1,6 @@
 import test_tabs { BrowserTab, css, open_tab }
 import ../rules/hours { day, hour }
+import ../rules/requests { draw_week }
 
 with test_tabs
 
@@ -97,4 +98,174 @@ test "nor to someone who'd be late, though its writer will be late too" {
   expect tab.texts(css(".agents button"))
     == ["Haruka Already has it", "Samira Would miss the deadline"]
   expect tab.is_disabled("Hand to Samira")
+}
+
+const put_off = "Put off until they wake"
+
+fn open_on_oldest_first() -> BrowserTab {
+  tab = open_tab("/")
+  tab.click("Oldest first")
+  tab
+}
+
+fn names(tab: BrowserTab) -> List<Text> { tab.texts(css(".who")).map(it => Text(it.cut(',').0)) }
+
+// A customer's place in the queue, counting from 1, and the marks on their row.
+fn row_of(tab: BrowserTab, name: Str) -> (Int, List<Text>) {
+  place = (names(tab).find(name) else panic("{name} isn't waiting")) + 1
+  (place, tab.texts(css(".ticket:nth-child({place}) .badge")))
+}
+
+fn open_sheet(tab: BrowserTab, name: Str) {
+  tab.click(css(".ticket:nth-child({row_of(tab, name).0}) .subject"))
+}
+
+fn press_on_sheet(tab: BrowserTab, name: Str, button: Str) {
+  open_sheet(tab, name)
+  tab.click(button)
+  tab.click("Close")
+}
+
+// The time bar only stops every quarter of an hour, so this reloads the tab at another moment.
+fn reload_at(tab: BrowserTab, moment: Int) {
+  place = tab.stored(:tab, "place") else panic("the tab has saved its place")
+  tab.store(:tab, "place", "{place.cut_last(':').0}:{moment}}")
+  tab.reload()
+}
+
+test "a ticket that's put off goes to the back until it's brought back, and the forecast follows" {
+  tab = open_on_oldest_first()
+  before = names(tab)
+  expect before.size == 11
+    and before[..5] == ["Greta Winter", "Nora Reed", "June Ellis", "Isla Kelly", "Emre Winter"]
+  expect tab.texts(css(".figure")) == ["22", "0.87"]
+
+  open_sheet(tab, "Nora Reed")
+  tab.click(put_off)
+  expect tab.texts(css(".put-off p")) == ["Put off until Mon 15:00 in Lisbon."]
+  expect tab.is_visible("Why it’s number 11 of 11") and tab.is_focused("Bring it back")
+  tab.click("Close")
+  expect row_of(tab, "Nora Reed") == (11, ["Put off"]) and row_of(tab, "June Ellis") == (2, [])
+  expect tab.texts(css(".figure")) == ["23", "0.87"]
+
+  press_on_sheet(tab, "Nora Reed", "Bring it back")
+  for _ in 0..2 {
+    expect names(tab) == before and row_of(tab, "Nora Reed") == (2, [])
+    expect tab.texts(css(".figure")) == ["22", "0.87"]
+    tab.reload()
+  }
+
+  tab.click("Shifts")
+  expect tab.texts(css(".moves-lost")) == ["Using it loses 2 moves of yours."]
+}
+
+fn put_three_off() -> BrowserTab {
+  tab = open_on_oldest_first()
+  for name in ["Isla Kelly", "June Ellis", "Nora Reed"] { press_on_sheet(tab, name, put_off) }
+  tab
+}
+
+test "tickets that are put off go by the weights, outlast a reload, and count as moves" {
+  tab = put_three_off()
+  for _ in 0..2 {
+    expect names(tab)[8..] == ["Nora Reed", "June Ellis", "Isla Kelly"]
+    expect tab.texts(css(".figure")) == ["22", "0.85"]
+    tab.reload()
+  }
+
+  tab.click("Shifts")
+  expect tab.texts(css(".moves-lost")) == ["Using it loses 3 moves of yours."]
+}
+
+test "an agent who has nothing else to answer takes a ticket that's put off" {
+  tab = put_three_off()
+  reload_at(tab, 13 * hour + 1)
+  expect row_of(tab, "Nora Reed").1 == ["Put off"]
+
+  reload_at(tab, 13 * hour + 2)
+  tab.click(css(".desk:nth-child(1) .doing"))
+  expect tab.has_text(css(".customer"), "Nora Reed")
+  expect tab.texts(css(".stage")) == ["Haruka is writing"]
+  expect tab.texts(css(".desk:nth-child(1) .doing")) == ["Writing to San Francisco, 12m left"]
+}
+
+test "a ticket comes back on the minute that its customer wakes, and a rewind puts it off again" {
+  set_time_limit(2m)
+  morning = 2 * day + 9 * hour
+  tab = open_on_oldest_first()
+  tab.type("Time of the week", "{morning}")
+  expect names(tab).size == 31 and row_of(tab, "Davi Rocha") == (3, [])
+  expect tab.texts(css(".subject"))[2] == "Payout hasn't arrived"
+
+  press_on_sheet(tab, "Davi Rocha", put_off)
+  expect_davi(tab, 31, 31, ["Put off"])
+  reload_at(tab, morning + 29)
+  expect_davi(tab, 26, 26, ["Put off"])
+  reload_at(tab, morning + 30)
+  expect_davi(tab, 1, 26, [])
+
+  tab.type("Time of the week", "{morning + 15}")
+  expect row_of(tab, "Davi Rocha") == (names(tab).size, ["Put off"])
+}
+
+fn expect_davi(tab: BrowserTab, place: Int, size: Int, marks: List<Text>) {
+  expect names(tab).size == size and row_of(tab, "Davi Rocha") == (place, marks)
+  expect tab.texts(css(".clock-cell"))[place - 1] == "50m of 8h stopped, due Wed 18:10"
+}
+
+test "pinning brings a ticket back, and putting it off takes off the pin" {
+  tab = open_on_oldest_first()
+  press_on_sheet(tab, "Isla Kelly", put_off)
+  tab.click("Pin Isla Kelly")
+  expect row_of(tab, "Isla Kelly") == (2, ["Pinned by you"])
+
+  press_on_sheet(tab, "Isla Kelly", put_off)
+  expect row_of(tab, "Isla Kelly") == (11, ["Put off"])
+  expect tab.attribute("Pin Isla Kelly", "aria-pressed") == "false"
+
+  press_on_sheet(tab, "Isla Kelly", "Bring it back")
+  expect row_of(tab, "Isla Kelly") == (4, [])
+}
+
+test "a ticket that's put off can be handed over, and is then put off no longer" {
+  tab = open_on_oldest_first()
+  open_sheet(tab, "June Ellis")
+  tab.click(put_off)
+  expect tab.count(css(".put-off")) == 1
+  tab.click("Hand to Samira")
+  expect tab.texts(css(".stage")) == ["Samira is writing"] and tab.count(css(".put-off")) == 0
+  expect tab.texts(css(".desk:nth-child(2) .doing")) == ["Writing to San Francisco, 12m left"]
+}
+
+test "a ticket can't be put off while its customer is awake, or once it's being answered" {
+  tab = open_on_oldest_first()
+  untouched = tab.texts(css(".clock, .workspace"))
+  (name, opener) =
+    each(("Emre Winter", ".ticket:nth-child(5) .subject"), ("Yui Mori", ".desk:first-child .doing"))
+  tab.click(css(opener))
+  expect tab.has_text(css(".customer"), name) and not tab.is_visible(put_off)
+
+  id = draw_week(47, :busy).find_where(it => it.customer.name == name) else panic("they write")
+  move = `,{"at":660,"order":{"put_off":` + "{id}}}]"
+  place = tab.stored(:tab, "place") else panic("the tab has saved its place")
+  tab.store(:tab, "place", place.replace("}]", "}" + move))
+  tab.reload()
+  expect tab.texts(css(".clock, .workspace")) == untouched
+
+  // It's the place with the move that was opened.
+  tab.click("Shifts")
+  expect tab.texts(css(".moves-lost")) == ["Using it loses 1 move of yours."]
+}
+
+test "a ticket that's about to break stays first when it's put off, and its sheet says why" {
+  tab = open_tab("/")
+  tab.type("Time of the week", "{2 * day + 23 * hour}")
+  before = names(tab)
+  open_sheet(tab, "Agus Santoso")
+  tab.click(put_off)
+  expect tab.texts(css(".put-off p"))
+    == ["Put off until Wed 23:30 in Lisbon. Putting off doesn’t move it while it’s about to break."]
+
+  tab.click("Close")
+  expect names(tab) == before and row_of(tab, "Agus Santoso") == (1, ["About to break", "Put off"])
 }
