@@ -35,6 +35,25 @@ test "time can be dragged either way, but not to before the lead came in" {
   expect tab.texts(css(".clock strong")) == ["Mon 11:00"]
 }
 
+test "the time bar marks each midnight, where the hub stays open overnight" {
+  set_time_limit(2m)
+  tab = open_tab("/")
+  tab.click("Shifts")
+  tab.type("Haruka’s shift", "0")
+  tab.type("Mateo’s shift", "16")
+  tab.click("Use this plan")
+  tab.resize(each(360, 1280), 800)
+
+  bar = tab.bounding_box(css(".days"))
+  days = tab.count(css(".days li"))
+  marks = tab.bounding_boxes(css(".midnight"))
+  expect days >= 7 and marks.size == days - 1
+  for date, mark in marks {
+    expect (mark.x - bar.x - bar.width * F64(date + 1) / F64(days)).abs() < 1.0
+    expect mark.width >= 1.0 and mark.height == bar.height
+  }
+}
+
 test "the week stops at its end, and can be played again" {
   tab = open_tab("/")
   tab.click("Play")

@@ -12,6 +12,7 @@
 /* Each day is dark for the hours that the hub is closed. */
 .days { display: flex; height: 100%; margin: 0 3px; padding: 0; list-style: none; border-radius: 6px; overflow: hidden }
 .days li {
+  position: relative;
   flex: 1;
   min-width: 0;
   margin: 0;
@@ -23,6 +24,9 @@
   --to: calc(100% * var(--closes) / 24);
   background: linear-gradient(90deg, var(--asleep) var(--from), var(--awake) var(--from) var(--to), var(--asleep) var(--to));
 }
+
+/* A line parts the days, even where the hub never closes. */
+.midnight { position: absolute; inset: 0 auto 0 0; border-left: 1px solid var(--muted-foreground) }
 
 input { position: absolute; inset: 0; width: 100%; height: 100%; margin: 0; appearance: none; background: none; cursor: ew-resize }
 input::-webkit-slider-runnable-track { height: 100%; background: none }

@@ -61,6 +61,7 @@ view Day(date: Int) {
   open = session.rota.open_hours(DayKind.of(date))
 
   <li style.--opens={open.from / hour} style.--closes={open.to / hour}>
+    if date > 0 { <span class="midnight"></span> }
     {words.weekday(date * day)}
   </li>
 }
