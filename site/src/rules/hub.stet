@@ -42,6 +42,8 @@ pub type Hub {
       if ticket.stage is :writing(draft) { not @tickets[other].is_with(draft.agent) }
     }
   }
+  // No ticket is put off while its customer is awake, or beyond the minute that they wake.
+  claim every ticket in @tickets { ticket.is_only_put_off_asleep(@now) }
   // Nobody sits idle while there's a ticket that they may answer. A new hub starts out so.
   claim every method except [start] {
     if (old self).is_all_at_work() { @is_all_at_work() }
@@ -51,14 +53,15 @@ pub type Hub {
   claim every method { @has_past_of(old self) }
   // The rota is the same all week.
   claim every method { identical(@rota, old @rota) }
-  // Only the lead changes the priorities or a pin, except that sending an answer clears its pin.
+  // Only the lead changes the priorities or a pin, or puts a ticket off. But sending an answer
+  // clears its pin, and starting on one brings its ticket back.
   claim every method except [obey] { @has_choices_of(old self) }
 
 pub fn Hub.new(requests: [Request], priorities: Priorities, rota: Rota = standard_rota) -> Hub {
   claim result.now == 0 and result.priorities == priorities and result.is_all_at_work()
   claim identical(result.rota, rota)
   claim result.tickets.map(ticket => ticket.request) == requests
-  claim every ticket in result.tickets { not ticket.is_pinned }
+  claim every ticket in result.tickets { not ticket.is_pinned and not ticket.is_put_off(0) }
 
   var tickets = requests.map(request => Ticket(request))
   for edit ticket in tickets { settle(edit ticket, rota, 0) }
@@ -215,7 +218,10 @@ pub fn Hub.obey(edit self, order: Order) {
     :pin(pinned, is_pinned) => @priorities == old @priorities and every id, ticket in @tickets {
       before = (old @tickets)[id]
       if id == pinned {
-        ticket.is_pinned == is_pinned and ticket.stage == before.stage
+        ticket.is_pinned == is_pinned
+          and ticket.stage == before.stage
+          and ticket.put_off_until(@now)
+            == if is_pinned { none } else { before.put_off_until(@now) }
       } else {
         identical(ticket, before)
       }
@@ -337,6 +343,7 @@ fn settle(edit ticket: Ticket, rota: Rota, now: Int) {
   claim ticket.promise.since <= now and ticket.is_quiet_before(now + 1)
   claim ticket.is_in_shift_through(rota, now)
   claim ticket.has_past_of(old ticket, now) and ticket.has_pin_of(old ticket)
+  claim ticket.has_put_off_of(old ticket)
   claim if ticket.stage is :writing(_) { ticket.stage == old ticket.stage }
   claim ticket.promise.used(now) == (old ticket).promise.used(now)
   claim if old ticket.stage is :writing(done) and done.done_at == now {
@@ -470,6 +477,7 @@ spec fn Hub.has_choices_of(self, earlier: Hub) -> Bool {
   @priorities == earlier.priorities
     and @tickets.size == earlier.tickets.size
     and every id, ticket in @tickets { ticket.has_pin_of(earlier.tickets[id]) }
+    and every id, ticket in @tickets { ticket.has_put_off_of(earlier.tickets[id]) }
 }
 
 // Whether an order left that ticket at its stage, and the priorities and all other tickets alone.

@@ -267,6 +267,23 @@ pub proof fn the_answer_owed_is_warning_enough(
     or outranks(ticket, other, priorities, rota, now)
 }
 
+// Putting off must never bury a promise that's about to break. Short of that, a ticket that's put
+// off is behind every one that isn't, even if its promise is broken.
+pub proof fn put_off_goes_last_unless_urgent(
+  ticket: Ticket,
+  other: Ticket,
+  priorities: Priorities,
+  rota: Rota,
+  now: Int,
+) {
+  require ticket.is_put_off(now) and not other.is_put_off(now)
+  claim if not is_about_to_break(ticket, priorities.warning, rota, now) {
+    outranks(other, ticket, priorities, rota, now)
+  } else if not is_about_to_break(other, priorities.warning, rota, now) {
+    outranks(ticket, other, priorities, rota, now)
+  }
+}
+
 // Setting a draft down never makes a ticket urgent, since it leaves no more to write.
 pub proof fn less_to_write_is_no_more_urgent(
   before: Ticket,

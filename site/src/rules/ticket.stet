@@ -60,10 +60,13 @@ pub type Ticket {
       and draft.done_at == draft.started + @time_for(draft.agent)
   }
   claim every method except [set_pinned, put_off] { @has_pin_of(old self) }
+  // A ticket is only put off while it waits for an agent, and never while it's pinned.
+  claim if @wakes_at is not none { @stage is :queued and not @is_pinned }
+  claim every method except [set_pinned, put_off, bring_back] { @has_put_off_of(old self) }
 
 pub fn Ticket.new(request: Request) -> Ticket {
   claim result.request == request and result.stage is :unsent
-  claim result.events.is_empty() and not result.is_pinned
+  claim result.events.is_empty() and not result.is_pinned and result.wakes_at is none
 
   Ticket {
     request,
@@ -221,7 +224,7 @@ fn Ticket.receive(edit self, now: Int) {
 }
 
 fn Ticket.send(edit self, take draft: Draft, now: Int) {
-  require @promise.is_waiting and now >= @promise.since
+  require @stage is :writing(_) and now >= @promise.since
   claim @stage is :with_customer(due)
     and @request.customer.waking.includes(due)
     and @request.customer.waking.minutes_between(now, due)
@@ -301,6 +304,24 @@ pub fn Ticket.bring_back(edit self) { @wakes_at = none }
 pub spec fn Ticket.has_pin_of(self, earlier: Ticket) -> Bool {
   @answers_sent >= earlier.answers_sent
     and @is_pinned == (earlier.is_pinned and @answers_sent == earlier.answers_sent)
+}
+
+// A ticket stays put off until an agent starts on it, and nothing else has put it off.
+pub spec fn Ticket.has_put_off_of(self, earlier: Ticket) -> Bool {
+  @times_begun() >= earlier.times_begun()
+    and @wakes_at == if @times_begun() == earlier.times_begun() { earlier.wakes_at } else { none }
+}
+
+// How many times an agent has started on it.
+spec fn Ticket.times_begun(self) -> Int {
+  @answers_sent + @events.count(event => event.what is :handed_over(_)) + Int(@stage is :writing(_))
+}
+
+// Whether, if it's put off, that lasts just as long as its customer goes on sleeping.
+pub spec fn Ticket.is_only_put_off_asleep(self, now: Int) -> Bool {
+  end = @put_off_until(now) else return true
+  @request.customer.waking.includes(end)
+    and every moment in now..end { not @request.customer.waking.includes(moment) }
 }
 
 // Whether this is the same request, which waited in just the same minutes before `end`.
