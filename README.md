@@ -42,14 +42,15 @@ week of that in the browser, with no server. It's written in Stet, whose pages a
 - Every message is delivered on the very minute that it's due: the first when the ticket opens, an
   answer when it's written, and a reply once the customer has been awake for as long as they take. No
   ticket is resolved until it has had every answer.
-- No priority, pin or handover changes a clock, no message or change of shift makes one jump, and as
-  time passes, no minute that's gone is added to one or taken off it.
+- No move of the lead's changes a clock, no message or change of shift makes one jump, and as time
+  passes, no minute that's gone is added to one or taken off it.
 - A deadline is the last moment at which an answer keeps the promise.
 
 **Of the queue:**
 
 - It has every waiting ticket once, and no other, in the order that's given below. Those that are
-  about to break come before all the rest, soonest deadline first, whatever the weights and pins.
+  about to break come before all the rest, soonest deadline first, whatever the weights and pins, and
+  even if they're put off. Any other ticket that's put off is behind all those that aren't.
 - The time to write an answer is just what it takes anyone who may start on it and can finish it in
   their shift, allowing for translation. The time when nobody can is only tested.
 - A ticket is about to break just when the definition below says so. Later answers only bring that
@@ -67,6 +68,10 @@ week of that in the browser, with no server. It's written in Stet, whose pages a
   about to break, deadlines come first. At the same chance, an earlier bedtime never counts for less.
 - Only the lead pins a ticket. A pin lasts until the next answer is sent or the lead takes it off,
   through any handover.
+- Only the lead puts a ticket off, and can do so just when it's waiting for an agent and its customer is
+  asleep. Trying at any other time changes nothing. None is ever put off while its customer is awake, or
+  while it's pinned. It lasts until the minute that they wake, unless an agent starts on it first, or
+  the lead brings it back or pins it.
 
 **Of the team:**
 
@@ -113,6 +118,8 @@ range and a possible rota. A saved place that fails gives the first week.
   of them was while the hub was closed.
 - That weeks on the standard rota play out as they did before shifts could be planned. The tests keep
   checksums of twelve, and 3,600 were compared once.
+- That a week in which nothing is put off plays out as it did before a ticket could be. The tests keep
+  checksums of two more, with pins and handovers, and 1,000 such weeks on two rotas were compared once.
 - Night hours, the moves that using a plan would lose, and that the page keeps the rota through a redo,
   a new week and a reload.
 - That agents who are free at once share out the queue as well as they could: a ticket is only left
