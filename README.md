@@ -26,84 +26,96 @@ week of that in the browser, with no server. It's written in Stet, whose pages a
 
 ## The rules that it keeps
 
-**Proved,** for every rota that can be used. Of the rota itself:
+A *rota* says when each agent's shift starts, and a *draft* is an answer that's been begun. A ticket is
+*about to break* when the time to spare before its deadline is within the *warning* that the lead sets.
+"How the details are settled", below, has the exact terms. The proofs hold for every usable rota.
+
+**Proved of the rota:**
 
 - The hub is open in exactly the minutes when somebody is on shift, and never closes between two shifts
   of one day. Its next opening, its next closing and its open time before a deadline are exact, across
   midnights and weekends too.
 - On every day, each agent works as many hours as on the standard rota.
-- A plan is refused just when it has a gap, and that gap is just the time between a day's shifts when
-  nobody is in. A week keeps its rota from start to end, whatever moves are made.
+- A plan of shifts is refused just when it has a gap, which is a time between a day's shifts when nobody
+  is in.
+- A week keeps its rota from start to end, whatever moves are made.
 
-**Of the clock:**
+**Proved of the clock:**
 
 - A ticket's clock reads exactly the number of its customer's working minutes in which the hub owed an
   answer. That's from each question in its conversation to the answer.
 - Every message is delivered on the very minute that it's due: the first when the ticket opens, an
   answer when it's written, and a reply once the customer has been awake for as long as they take. No
   ticket is resolved until it has had every answer.
-- No move of the lead's changes a clock, no message or change of shift makes one jump, and as time
-  passes, no minute that's gone is added to one or taken off it.
+- A clock never jumps or resets, whether at a handover, another move of the lead's, a message or a change
+  of shift. As time passes, the minutes that it has counted stay as they were.
 - A deadline is the last moment at which an answer keeps the promise.
 
-**Of the queue:**
+**Proved of the queue:**
 
 - It has every waiting ticket once, and no other, in the order that's given below. Those that are
   about to break come before all the rest, soonest deadline first, whatever the weights and pins, and
   even if they're put off. Any other ticket that's put off is behind all those that aren't.
-- The time to write an answer is just what it takes anyone who may start on it and can finish it in
-  their shift, allowing for translation. The time when nobody can is only tested.
-- A ticket is about to break just when the definition below says so. Later answers only bring that
-  forward, so one that's at risk from the answer that's owed alone still outranks any that can wait.
-  A promise that isn't broken or about to break can wait out the warning, and its deadline still leaves
-  time for that answer, as long as it would take now, and for the later ones straight after it.
+- The estimate of how long an answer takes is exact, translation included, if someone who may start on it
+  can finish it in their shift. Otherwise the estimate is only tested, and so is its part in the next
+  three rules.
+- A ticket is about to break just when the definition below says so. One that's short of time for the
+  answer that's owed always counts, whatever its later answers.
+- A ticket that isn't broken or about to break has a deadline far enough off to wait out the warning, and
+  then write all its answers back to back. Its promise may still break, since its clock may have no room
+  left for the later answers. See "The warning has a limit".
 - For a customer who's awake, the chance of another exchange today is the share of their possible reply
   times that come soon enough, to within a percent. It's never 100% if someone who may start the answer
-  would have to hand it over. If an agent starts now, the lead leaves them to it and the customer keeps
-  to their pace, a reply at 100% does come today, and one that's too late doesn't.
-  Where the draft is handed over, "too late" rests on the estimate that's only tested.
-- While Another exchange today has any weight, an answer that may get one goes ahead of one in its band
-  that can't, unless the other weights add up in favor of that one. With Awake first they never do
-  against a certain reply from someone with up to nine hours of their day left. Among tickets that are
-  about to break, deadlines come first. At the same chance, an earlier bedtime never counts for less.
-- Only the lead pins a ticket. A pin lasts until the next answer is sent or the lead takes it off,
-  through any handover.
+  would have to hand it over. A reply at 100% does come today, and one that's "too late" doesn't, so long
+  as an agent starts now, the lead leaves them to it and the customer keeps to their pace.
+- Where the weights decide, and Another exchange today has any, an answer that may get a reply today
+  goes ahead of one that can't, unless the other weights favor that one. With Awake first, it goes ahead
+  even then, if the reply is certain and the customer's day ends within nine hours. At the same chance,
+  an earlier bedtime never counts for less.
+- Only the lead pins a ticket. A pin lasts through any handover, until the next answer is sent, or the
+  lead unpins the ticket or puts it off.
 - Only the lead puts a ticket off, and can do so just when it's waiting for an agent and its customer is
   asleep. Trying at any other time changes nothing. None is ever put off while its customer is awake, or
   while it's pinned. It lasts until the minute that they wake, unless an agent starts on it first, or
   the lead brings it back or pins it.
 
-**Of the team:**
+**Proved of the team:**
 
 - A free agent takes the first ticket in the queue that they may answer, and never sits idle while
-  there's one. No agent starts on a ticket that can wait while one that they may answer is about to
-  break, even if the lead hands it to them.
+  there's one. While a waiting ticket that they may answer is about to break, they never start on one that
+  isn't, even if the lead hands it to them.
 - Nobody writes outside their shift, writes two answers at once, or starts translating while someone
   fluent is on shift. Whenever the hub is open, someone may answer each language.
-- Translation takes twice as long. As time passes, a draft is only set down when its writer's shift
-  ends. A handover keeps each whole minute of its progress, less the time to read in, and
-  disturbs no draft but the ticket's own and its new agent's.
-- A handover is refused only if no answer is owed, the agent has it already or may not answer it,
-  they're needed for a ticket that's about to break, or it's a draft that's about to break and they
-  wouldn't finish it in time. Otherwise they get it at once. A refused handover changes nothing.
-- When the lead hands over a draft that's about to break, and then leaves it alone, that answer is sent
-  by its deadline. Giving its new writer another ticket isn't leaving it alone, but that's refused for
-  as long as the draft is about to break.
+- Translation takes twice as long.
+- A draft is only set down when its writer's shift ends, or when the lead hands it over or gives its
+  writer another ticket. A handover disturbs no other draft.
+- A draft keeps each whole minute of its progress, less the time to read in. That's proved for the draft
+  that the lead hands over. For one that's set down at a shift's end, or to make way for another ticket,
+  it's only tested.
+- A handover takes effect at once, or is refused and changes nothing. It's refused only if no answer is
+  owed, the agent has it already or may not answer it, they're needed for a ticket that's about to break,
+  or it's a draft that's about to break and they wouldn't finish it in time.
+- When the lead hands over a draft that's about to break, and then leaves it and its new writer alone,
+  that answer is sent by its deadline. The promise may still break on a later answer.
+- An agent can't be given another ticket while their draft is about to break.
 
-**Of the results:**
+**Proved of the results:**
 
 - The count of broken promises is the number of tickets whose clocks have passed their promise, open or
-  resolved, in all and in each city. The counts of tickets and their total time to resolve are exact
-  too, and the forecast is of a week with every ticket resolved.
+  resolved, in all and in each city. The counts of tickets and their total time to resolve are exact too.
+- The forecast is of a week with every ticket resolved.
 - The deadline that a broken promise missed is the first minute on its clock that it didn't allow. The
   counts by the hour add up to the broken promises. Which hour each one goes in is only tested.
 
-**Where the proofs stop.** They cover the functions in site/src/rules/, for calls that return. They
-share these definitions with the code, so a slip in one would change both, and they're only tested:
+**Where the proofs stop.** They cover the functions in site/src/rules/, for calls that return. They say
+what a move does once the hub is given it. That the lead's moves are made again after a rewind or a
+reload, and in the forecast, is only tested.
+
+The proofs share these definitions with the code and can't catch a slip in them, so they're only tested:
 
 - Which minutes are in a customer's hours or an agent's shift, given the time zone, the week and the
   hour that the shift starts.
-- Who speaks what, how long each plan's promise is, and one-line helpers such as `Hub.is_open_to`.
+- Who speaks what, how long each kind of promise is, and one-line helpers such as `Hub.is_open_to`.
 - How strongly Promise running down, Longest wait and Closest to done speak for a ticket, and just how
   much an earlier bedtime adds.
 
@@ -126,9 +138,8 @@ range and a possible rota. A saved place that fails gives the first week.
   waiting if they can't cover it along with those ahead of it.
 - That an answer begun too late in a shift takes as long as was estimated, when nothing else is waiting.
 - That the customers who are drawn keep their city's time and their own pace, and that every week ends.
-- That a replayed week is the one that you saw, the division that gives the average days, the
-  comparisons, each tab's saved place, and all that the page draws. Many page tests read figures from
-  sample week 47, but no rule above rests on those alone.
+- The division that gives the average days, the comparisons, each tab's saved place, and all that the
+  page draws. Many page tests read figures from sample week 47, but no rule above rests on those alone.
 - Awake first beats Oldest first in the weeks that the tests play, which isn't a guarantee. On the
   standard rota, it breaks more promises in 13 of busy weeks 1 to 1,000, though it's quicker in all.
 
