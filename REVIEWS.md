@@ -50,3 +50,68 @@ README.md names the first three as deliberate, but each can cost the lead a prom
   that a free agent had time to translate.
 - README.md's figures for busy weeks 1 to 1,000. Awake first breaks more promises in 13 and is quicker
   in all, as it says. 11.7 promises a week run out while the hub is closed, where it says about eleven.
+
+## 2027-01-09, second review, at 040e425
+
+Three bugs, all in how the page is handled, and none in its figures. They were seen in the released page
+in Chromium, the only browser tried. Unless it says otherwise, each case starts afresh: sample week 47,
+Busy, on the standard rota, with Awake first. The first review's bug hasn't been worked on since.
+
+### Bugs
+
+**1. On a phone, scrolling the page changes the plan.** This was with emulated touch, at 390 by 800.
+
+- Input: open Shifts. Put a finger on the empty part of Haruka's row, at about 19:00, and swipe straight
+  up to scroll towards "Use this plan".
+- Right answer: the page scrolls, and the plan stays. The lead touched no shift and dragged nothing
+  sideways. The rows span the screen's width, on the way down to that button.
+- What it did: it scrolled, and also moved Haruka from 06–14 to 15–23. "Use this plan" then gave 33 broken
+  promises and 0.92 days, in place of 15 and 0.59.
+- The other sliders do so too, as a bare one does in Chromium, and there it can lose moves. Press
+  "+1 hour", pin the last ticket, go back an hour, open Fine-tune, and scroll from the left end of Another
+  exchange today. Its weight went from 10 to 1, and the pin was gone for good. A scroll that began on the
+  time bar jumped from Mon 11:00 to Fri 22:15.
+
+**2. A shift that's dragged by either end goes the wrong way.**
+
+- Input: in Shifts, press the mouse on Jonas's bar (08–16) at 09:00, and drag it one hour to the right.
+- Right answer: 09–17. The tab says "Drag a shift", and it was dragged an hour later.
+- What it did: 06–14, two hours earlier. Dragged from 15:00 one hour to the left, it went to 10–18. A click
+  at 09:00 that slipped two pixels gave 05–13. By touch, a drag from 09:00 to 11:00 gave 07–15. Held at
+  its middle, it does follow the pointer.
+
+**3. A hidden tab that was left playing overwrites the week that was used last.**
+
+- Input: press Play, and open the page in a second tab. There, start sample week 48 and pin the last
+  ticket. Wait three seconds, close that tab, and open a new one.
+- Right answer: week 48 with its pin. README.md says that "a new tab starts from the one that was used
+  last", and the first tab hasn't been seen or touched since the second opened. It does give that if the
+  first tab isn't playing.
+- What it did: it opened week 47 at Mon 12:45, with no sign of week 48 or its moves.
+
+### For the owner to decide
+
+1. **A last answer is "too late for a reply" near closing time, though its reply needs nobody in the
+   hub.** That follows README.md's "Another exchange today", but the reply is only the thanks that ends
+   the ticket. On Wed at 22:15, Ethan Chen's one-answer ticket is 4th, and reads "Not today", at 14:15 in
+   San Francisco. It's answered while he sleeps, and takes 20h 49m. Pinned, it takes 3h 21m, though the
+   week then breaks one more promise. In busy weeks 1 to 59, 411 last answers read so when they could
+   have been sent before closing and thanked before bedtime. A pin would have saved 127 of them six hours
+   or more.
+2. **One drag of a slider during Play counts as many moves.** Drag Longest wait from 0 to 10, and Shifts
+   says "loses 10 moves". Paused, the same drag counts as 1.
+
+### Tried, and sound
+
+- The sheets of 1,639 tickets, in seven weeks on six rotas, two of them stopped midway. From the printed
+  conversations and hours alone, a separate script worked out each clock, deadline, time while closed and
+  time to resolve. They all matched, as did the drawn stretches, All tickets, the results, the lead's own
+  figures in Compare, the promises by the hour and the night hours.
+- Filters and pages of All tickets while time jumps either way, and searches with accents, curly
+  apostrophes and markup.
+- The time bar by keyboard, at both ends and between its steps. Shortcuts with Ctrl, Alt or Meta held,
+  and after the focused button has gone.
+- Every screen at 11 widths from 320 to 2,560 pixels, in an 11-day week. None scrolls sideways.
+- Playing a swamped week at 4 h/s on each screen. The Console was the slowest, at about 3 h/s.
+- A promise that can't be met going first, which the owner has settled. In 200 busy weeks, it took an
+  agent ahead of a last answer that could have been in time, and then wasn't, just twice (weeks 78 and 153).
