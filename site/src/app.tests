@@ -1,4 +1,5 @@
 import test_tabs { BrowserTab, css, open_blank_tab, open_tab, wait }
+import ./hands { open_phone, swipe }
 
 with test_tabs
 
@@ -32,6 +33,14 @@ test "time can be dragged either way, but not to before the lead came in" {
   tab.type("Time of the week", "3000")
   expect tab.texts(css(".clock strong")) == ["Wed 02:00"]
   tab.type("Time of the week", "0")
+  expect tab.texts(css(".clock strong")) == ["Mon 11:00"]
+}
+
+test "a swipe up from Friday on the time bar scrolls the page, and leaves the time" {
+  set_time_limit(2m)
+  tab = open_phone()
+  friday_noon = 4.5 / F64(tab.count(css(".days li")))
+  expect swipe(tab, "Time of the week", friday_noon, [(0.0, -150.0)])
   expect tab.texts(css(".clock strong")) == ["Mon 11:00"]
 }
 

@@ -1,4 +1,5 @@
 import test_tabs { BrowserTab, css, open_tab }
+import ../hands { open_phone, swipe }
 import ../rules/team { Agent }
 
 with test_tabs
@@ -168,4 +169,13 @@ test "on a phone, a shift follows the finger that drags it" {
   for step in [9.0, 8.5, 8.0] { tab.finger_move(slider, step * an_hour, 15.0) }
   tab.finger_up()
   expect tab.texts(css(".shift b"))[0] == "Haruka 04–12"
+}
+
+test "a swipe up from a shift's row or its bar scrolls the page, and leaves the plan" {
+  set_time_limit(2m)
+  tab = open_phone()
+  tab.click("Shifts")
+  expect swipe(tab, "Haruka’s shift", each(19.0, 7.0) / 24.0, [(0.0, -150.0)])
+  expect tab.texts(css(".shift b"))[0] == "Haruka 06–14"
+  expect tab.texts(css(".rotas tbody tr"))[0] == "Your plan 15 0.59 19"
 }

@@ -1,4 +1,5 @@
 import test_tabs { css, open_tab }
+import ../hands { open_phone, swipe }
 
 with test_tabs
 
@@ -55,4 +56,18 @@ test "after a rewind, later moves are played again unless a new one replaces the
   expect tab.count(css(".priorities .alert")) == 0
   tab.click("+1 hour")
   expect tab.texts(css(".presets [aria-pressed=true]")) == ["Promises first"]
+}
+
+test "a swipe up or down from a weight's slider leaves the weight, and a later pin" {
+  set_time_limit(2m)
+  tab = open_phone()
+  tab.click("+1 hour")
+  tab.click("Pin June Ellis")
+  tab.type("Time of the week", "660")
+  tab.click("Fine-tune")
+  _ = swipe(tab, "Another exchange today", 0.1, [(0.0, each(-150.0, 150.0))])
+  expect tab.value("Another exchange today") == "10"
+
+  tab.click("+1 hour")
+  expect tab.attribute("Pin June Ellis", "aria-pressed") == "true"
 }
