@@ -111,6 +111,29 @@ test "every screen fits a phone, where the sliders fold away" {
   }
 }
 
+// This finds the sliders by itself, so it covers any that's added later. The finger may wobble
+// sideways as it lands, and go on at a slant.
+test "a swipe up or down from any slider changes nothing" (along: u8, wobble: i8, slant: i8) {
+  set_time_limit(2m)
+  tab = open_phone()
+  tab.resize(390, 2400)
+  for key in ["n", "n", "3", "b"] { tab.press(key) }
+  for button in ["Shifts", "Fine-tune"] { tab.click(button) }
+  state = (tab.texts(css(".clock, .workspace")), tab.stored(:tab, "place"))
+
+  page = css(".page")
+  for i, track in tab.bounding_boxes(css("input[type=range]")) {
+    x = track.x + 1.0 + (track.width - 2.0) * F64(along) / 255.0
+    y = track.y + track.height / 2.0
+    down = if (i + along) % 2 == 0 { 60.0 } else { -60.0 }
+    tab.finger_down(page, x, y)
+    tab.finger_move(page, x + F64(wobble % 10), y)
+    tab.finger_move(page, x + F64(slant % 40), y + down)
+    tab.finger_up()
+    expect (tab.texts(css(".clock, .workspace")), tab.stored(:tab, "place")) == state
+  }
+}
+
 test "on a phone, the first ticket is within 700 pixels of the top, below both results" {
   set_time_limit(2m)
   tab = open_blank_tab()
