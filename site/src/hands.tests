@@ -28,3 +28,19 @@ pub fn swipe(tab: BrowserTab, label: Str, share: F64, path: [(F64, F64)]) -> Boo
   tab.finger_up()
   tab.bounding_box(css(".page")).y != top
 }
+
+pub type Pointer = mouse | finger
+
+// Holds a slider at `share` of its width, and drags it this many pixels to the right.
+pub fn drag(tab: BrowserTab, pointer: Pointer, label: Str, share: F64, pixels: F64) {
+  if pointer == :finger {
+    expect not swipe(tab, label, share, [(pixels, 0.0)])
+    return
+  }
+
+  (x, y) = point_on(tab, label, share)
+  tab.point_at(slider(label), x, y)
+  tab.pointer_down()
+  tab.point_at(slider(label), x + pixels, y)
+  tab.pointer_up()
+}

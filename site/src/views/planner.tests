@@ -1,5 +1,5 @@
 import test_tabs { BrowserTab, css, open_tab }
-import ../hands { open_phone, swipe }
+import ../hands { Pointer, drag, open_phone, swipe }
 import ../rules/team { Agent }
 
 with test_tabs
@@ -178,4 +178,34 @@ test "a swipe up from a shift's row or its bar scrolls the page, and leaves the 
   expect swipe(tab, "Haruka’s shift", each(19.0, 7.0) / 24.0, [(0.0, -150.0)])
   expect tab.texts(css(".shift b"))[0] == "Haruka 06–14"
   expect tab.texts(css(".rotas tbody tr"))[0] == "Your plan 15 0.59 19"
+}
+
+// Holds an agent's row at one hour of the day, and drags it to another.
+fn drag_shift(tab: BrowserTab, pointer: Pointer, agent: Agent, from: F64, to: F64) {
+  label = "{agent.label}’s shift"
+  drag(tab, pointer, label, from / 24.0, (to - from) * tab.bounding_box(label).width / 24.0)
+}
+
+test "a shift that's held near either end moves as far as it's dragged" {
+  set_time_limit(2m)
+  tab = plan([])
+  two_pixels = 2.0 * 24.0 / tab.bounding_box("Jonas’s shift").width
+  for (from, to, hours) in [
+    (9.0, 10.0, "09–17"),
+    (15.0, 14.0, "07–15"),
+    (9.0, 9.0 + two_pixels, "08–16"),
+    (9.0, 24.0, "16–24"),
+  ] {
+    drag_shift(tab, :mouse, :jonas, from, to)
+    expect tab.texts(css(".shift b"))[2] == "Jonas {hours}"
+    tab.click("Standard rota")
+  }
+}
+
+test "so does one that's held by a finger" {
+  set_time_limit(2m)
+  tab = open_phone()
+  tab.click("Shifts")
+  drag_shift(tab, :finger, :jonas, 9.0, 11.0)
+  expect tab.texts(css(".shift b"))[2] == "Jonas 10–18"
 }
