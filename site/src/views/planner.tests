@@ -209,3 +209,24 @@ test "so does one that's held by a finger" {
   drag_shift(tab, :finger, :jonas, 9.0, 11.0)
   expect tab.texts(css(".shift b"))[2] == "Jonas 10–18"
 }
+
+test "wherever a bar is held, it moves by the nearest whole hour to the distance dragged" (
+  pointer: Pointer,
+  drags: [(u8, u8, i8); 8],
+) {
+  set_time_limit(2m)
+  tab = if pointer == :finger { open_phone() } else { open_tab("/") }
+  tab.click("Shifts")
+  for i, agent in Agent.all {
+    (pick, along, distance) = drags[i]
+    start = pick % (24 - agent.length + 1)
+    tab.type("{agent.label}’s shift", "{start}")
+
+    // Thirds of an hour are never halfway between two hours.
+    held_at = F64(start) + F64(agent.length) * (F64(along) + 8.0) / 271.0
+    hours = F64(distance % 48) / 3.0
+    drag_shift(tab, pointer, agent, held_at, held_at + hours)
+    expected = (F64(start) + hours).round().to_int_clamped(0, 24 - agent.length)
+    expect tab.value("{agent.label}’s shift") == "{expected}"
+  }
+}
