@@ -134,6 +134,8 @@ range and a possible rota. A saved place that fails gives the first week.
   checksums of two more, with pins and handovers, and 1,000 such weeks on two rotas were compared once.
 - Night hours, the moves that using a plan would lose, and that the page keeps the rota through a redo,
   a new week and a reload.
+- That scrolling changes nothing, and that a shift follows a drag. Touch is only tried as Chromium
+  emulates it.
 - That agents who are free at once share out the queue as well as they could: a ticket is only left
   waiting if they can't cover it along with those ahead of it.
 - That an answer begun too late in a shift takes as long as was estimated, when nothing else is waiting.
@@ -155,6 +157,11 @@ range and a possible rota. A saved place that fails gives the first week.
   day's last shift ends at midnight and the next day's first begins then, it doesn't close, and drafts
   are handed over as at any shift's end. All that follows goes by the rota in use, and so do the presets
   in Compare and the results' "with Oldest first". Customers and their clocks' hours don't depend on it.
+- **Scrolling changes nothing.** On a shift, a priority or the time bar, a finger that sets off more up or
+  down than sideways only scrolls. One that goes sideways drags, and a tap counts once it's lifted.
+- **A shift's bar** moves by the distance that it's dragged, to the nearest whole hour, wherever it's held.
+  It stops at the ends of the day. Pressing the bar leaves it, and pressing its row elsewhere brings its
+  middle there. The other sliders' thumbs do the same.
 - **A city's usual hours** are drawn as working 09:00–17:00 and awake 07:30–22:00, on a working day. Each
   customer's own differ by up to an hour.
 - **A plan's results** are for this week's customers, under the present priorities and no other moves,
@@ -218,7 +225,8 @@ range and a possible rota. A saved place that fails gives the first week.
 
 site/src/rules/ has the rules, with no vars or views. Read hours, shifts, rota, promise, ticket, ranking
 and hub in that order. model.tests there is the plain model, which must never share code with them.
-site/src/session.stet has the page's state, and site/src/views/ draws it.
+site/src/session.stet has the page's state, and site/src/views/ draws it. Every slider is a
+`Slider` from there, since a bare range input takes a scroll for a choice.
 
 The page uses Stet's look, data_table, dialog, tabs, toasts, tooltips, shortcuts, avatar and icons. It
 leaves these parts:
@@ -228,4 +236,5 @@ leaves these parts:
   the priorities are weights and not an order. Shifts move in time, and not in an order either.
 - widgets/menus and widgets/range_slider, since plain selects and sliders with one thumb are enough. A
   shift's length is fixed, so it's one wide thumb and not two.
+- extra/gestures for the sliders, since it takes every finger, and here those that go up or down must scroll.
 - extra/data_table for the shifts and the promises by the hour, which are drawings on one time scale.

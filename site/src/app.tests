@@ -1,5 +1,6 @@
+import random
 import test_tabs { BrowserTab, css, open_blank_tab, open_tab, wait }
-import ./hands { open_phone, swipe }
+import ./hands { Pointer, drag, open_phone, swipe }
 
 with test_tabs
 
@@ -42,6 +43,25 @@ test "a swipe up from Friday on the time bar scrolls the page, and leaves the ti
   friday_noon = 4.5 / F64(tab.count(css(".days li")))
   expect swipe(tab, "Time of the week", friday_noon, [(0.0, -150.0)])
   expect tab.texts(css(".clock strong")) == ["Mon 11:00"]
+}
+
+test "the time bar and the priorities can be pressed, dragged sideways, and then moved by keys" {
+  set_time_limit(2m)
+  pointer = each(Pointer.all)
+  tab = open_phone()
+  tab.click("Fine-tune")
+  for (label, middle, end, next) in [
+    ("Longest wait", "5", "0", "1"),
+    ("About to break its promise", "135", "30", "45"),
+    ("Time of the week", "5040", "660", "675"),
+  ] {
+    drag(tab, pointer, label, 0.5, 0.0)
+    expect tab.value(label) == middle
+    drag(tab, pointer, label, 0.5, -tab.bounding_box(label).width / 2.0)
+    expect tab.value(label) == end
+    tab.press("right")
+    expect tab.value(label) == next
+  }
 }
 
 test "the time bar marks each midnight, where the hub stays open overnight" {
@@ -113,7 +133,7 @@ test "every screen fits a phone, where the sliders fold away" {
 
 // This finds the sliders by itself, so it covers any that's added later. The finger may wobble
 // sideways as it lands, and go on at a slant.
-test "a swipe up or down from any slider changes nothing" (along: u8, wobble: i8, slant: i8) {
+test "a swipe up or down from any slider changes nothing" {
   set_time_limit(2m)
   tab = open_phone()
   tab.resize(390, 2400)
@@ -122,13 +142,13 @@ test "a swipe up or down from any slider changes nothing" (along: u8, wobble: i8
   state = (tab.texts(css(".clock, .workspace")), tab.stored(:tab, "place"))
 
   page = css(".page")
-  for i, track in tab.bounding_boxes(css("input[type=range]")) {
-    x = track.x + 1.0 + (track.width - 2.0) * F64(along) / 255.0
-    y = track.y + track.height / 2.0
-    down = if (i + along) % 2 == 0 { 60.0 } else { -60.0 }
+  down = each(-60, 60)
+  var rng = random.new(100 + down)
+  for track in tab.bounding_boxes(css("input[type=range]")) {
+    (x, y) = (track.x + track.width * rng.float(), track.y + track.height / 2.0)
     tab.finger_down(page, x, y)
-    tab.finger_move(page, x + F64(wobble % 10), y)
-    tab.finger_move(page, x + F64(slant % 40), y + down)
+    tab.finger_move(page, x + F64(rng.below(19) - 9), y)
+    tab.finger_move(page, (x + F64(rng.below(81) - 40)).clamp(0.0, 389.0), y + F64(down))
     tab.finger_up()
     expect (tab.texts(css(".clock, .workspace")), tab.stored(:tab, "place")) == state
   }

@@ -23,14 +23,11 @@ p { margin: 0 }
 .lanes, .city-hours { --rules: linear-gradient(90deg, #8884 1px, transparent 1px) 0 0 / 12.5% 100% }
 .shift::before, .city-hours::after { content: ""; position: absolute; inset: -1px 0; background: var(--rules); pointer-events: none }
 
-.shift { position: relative; height: 1.75rem }
-.shift p { display: flex; align-items: center; justify-content: center; gap: 0 0.5rem; border-radius: 6px; background: var(--primary); color: var(--primary-foreground); font-size: 0.82rem; line-height: 1.15; white-space: nowrap; pointer-events: none }
+.shift { position: relative; height: 1.75rem; cursor: ew-resize }
+.shift p { display: flex; align-items: center; justify-content: center; gap: 0 0.5rem; border-radius: 6px; background: var(--primary); color: var(--primary-foreground); font-size: 0.82rem; line-height: 1.15; white-space: nowrap }
 .shift small { color: inherit }
-input { position: absolute; inset: 0; width: 100%; height: 100%; min-height: 0; margin: 0; padding: 0; appearance: none; opacity: 0; cursor: ew-resize }
-input::-webkit-slider-runnable-track { height: 100% }
-input::-webkit-slider-thumb { appearance: none; width: calc(100cqw * var(--length) / 24); height: 2.25rem; margin: 0; border: 0 }
-input::-moz-range-thumb { width: calc(100cqw * var(--length) / 24); height: 2.25rem; border: 0; border-radius: 0 }
-input:focus-visible + p { z-index: 1; outline: 2px solid var(--foreground); outline-offset: 1px }
+.shift :global(input) { position: absolute; inset: 0; min-height: 0; opacity: 0 }
+.shift :global(input:focus-visible) + p { z-index: 1; outline: 2px solid var(--foreground); outline-offset: 1px }
 
 .city-hours { position: relative; margin-top: 2px }
 .city-hours svg { display: block; width: 100%; height: 1.2rem; border-radius: 4px; background: var(--asleep) }

@@ -1,4 +1,5 @@
 // Rows that each span Lisbon's 24 hours, so that they line up with one another.
+import ../grip { Track }
 import ../rules/cities { City }
 import ../rules/hours { Span, day, hour }
 import ../rules/requests { usual_waking, usual_working }
@@ -6,6 +7,7 @@ import ../rules/shifts { DayKind }
 import ../rules/team { Agent }
 import ../session
 import ../words
+import ./slider { Slider }
 import ./strips { Bars }
 
 pub view HourNames() {
@@ -66,25 +68,26 @@ view Stretch(kind: Literal, span: Span) {
   ></div>
 }
 
-// The slider can't be seen. Its thumb is as long as the shift, and lies over the bar that's drawn.
+// The browser's slider can't be seen, and the bar that's drawn is the thumb.
 view Shift(agent: Agent) {
   live start = session.plan.start_of(agent)
   live hours = session.plan.hours_of(agent)
 
-  <div class="shift" style.--from={@start} style.--length={agent.length}>
-    <input
-      type="range"
-      aria-label="{agent.label}’s shift"
-      aria-valuetext="{words.hours(@hours)}, {agent.language.label}"
-      min="0"
-      max={agent.latest_start()}
-      value={@start}
-      on.input={session.set_plan(session.plan.with_start(agent, value))}
-    />
+  <Slider
+    id="shift-{agent.name}"
+    class="shift"
+    style.--from={@start}
+    style.--length={agent.length}
+    label="{agent.label}’s shift"
+    track={Track { high: agent.latest_start(), thumb: :units(agent.length) }}
+    at={@start}
+    reads_as="{words.hours(@hours)}, {agent.language.label}"
+    on.slide={session.set_plan(session.plan.with_start(agent, value))}
+  >
     <p aria-hidden="true">
       <b>"{agent.label} {words.whole_hours(@hours)}"</b>" "<small>{agent.language.label}</small>
     </p>
-  </div>
+  </Slider>
 }
 
 // In every city, Wednesday and the days on either side of it are working days.

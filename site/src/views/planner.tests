@@ -1,5 +1,6 @@
+import random
 import test_tabs { BrowserTab, css, open_tab }
-import ../hands { Pointer, drag, open_phone, swipe }
+import ../hands { Pointer, drag, open_phone, slider, swipe }
 import ../rules/team { Agent }
 
 with test_tabs
@@ -163,10 +164,10 @@ test "on a phone, a shift follows the finger that drags it" {
   set_time_limit(2m)
   tab = plan([])
   tab.resize(360, 740)
-  slider = "Haruka’s shift"
-  an_hour = tab.bounding_box(slider).width / 24.0
-  tab.finger_down(slider, 10.0 * an_hour, 15.0)
-  for step in [9.0, 8.5, 8.0] { tab.finger_move(slider, step * an_hour, 15.0) }
+  row = slider("Haruka’s shift")
+  an_hour = tab.bounding_box(row).width / 24.0
+  tab.finger_down(row, 10.0 * an_hour, 15.0)
+  for step in [9.0, 8.5, 8.0] { tab.finger_move(row, step * an_hour, 15.0) }
   tab.finger_up()
   expect tab.texts(css(".shift b"))[0] == "Haruka 04–12"
 }
@@ -210,21 +211,19 @@ test "so does one that's held by a finger" {
   expect tab.texts(css(".shift b"))[2] == "Jonas 10–18"
 }
 
-test "wherever a bar is held, it moves by the nearest whole hour to the distance dragged" (
-  pointer: Pointer,
-  drags: [(u8, u8, i8); 8],
-) {
+test "wherever a bar is held, it moves by the nearest whole hour to the distance dragged" {
   set_time_limit(2m)
+  pointer = each(Pointer.all)
   tab = if pointer == :finger { open_phone() } else { open_tab("/") }
   tab.click("Shifts")
-  for i, agent in Agent.all {
-    (pick, along, distance) = drags[i]
-    start = pick % (24 - agent.length + 1)
+  var rng = random.new(Int(pointer))
+  for agent in Agent.all {
+    start = rng.below(24 - agent.length + 1)
     tab.type("{agent.label}’s shift", "{start}")
 
-    // Thirds of an hour are never halfway between two hours.
-    held_at = F64(start) + F64(agent.length) * (F64(along) + 8.0) / 271.0
-    hours = F64(distance % 48) / 3.0
+    // It's dragged to anywhere in the row. Thirds of an hour are never halfway between two hours.
+    held_at = F64(start) + 0.2 + (F64(agent.length) - 0.4) * rng.float()
+    hours = (F64(rng.below(73)) - 3.0 * held_at).round() / 3.0
     drag_shift(tab, pointer, agent, held_at, held_at + hours)
     expected = (F64(start) + hours).round().to_int_clamped(0, 24 - agent.length)
     expect tab.value("{agent.label}’s shift") == "{expected}"

@@ -6,8 +6,9 @@ h3 { display: flex; align-items: center; gap: 0.3rem; margin: 0.9rem 0 0; font: 
 .slider { display: grid; grid-template-columns: 1fr auto; gap: 0; margin-top: 0.45rem }
 .slider span { grid-area: 1 / 1 }
 .slider b { grid-area: 1 / 2 }
-.slider input, .slider small { grid-column: 1 / 3 }
-.slider input { width: 100%; height: 1.25rem; min-height: 0; margin: 0; --ring: var(--factor); accent-color: var(--factor) }
+.track, .slider small { grid-column: 1 / 3 }
+.track { height: 1.25rem; cursor: pointer }
+.track :global(input) { min-height: 0; --ring: var(--factor); accent-color: var(--factor) }
 .slider small { margin-top: -0.15rem; font-size: 0.76rem }
 .warning-slider { --factor: var(--warning-mark) }
 

@@ -1,9 +1,14 @@
 // The team lead's controls over the order of the queue.
 import icons { Icon }
+import ../grip { Thumb, Track }
 import ../rules/priorities { Factor, Preset, Priorities, max_weight }
 import ../rules/week { takeover }
 import ../session
 import ../words
+import ./slider { Slider }
+
+// The look draws it this wide.
+const thumb = Thumb.pixels(16.0)
 
 pub view PrioritiesPanel() {
   var is_tuning = false
@@ -48,15 +53,14 @@ view WarningSlider(priorities: Priorities) {
   <label class="slider warning-slider">
     <span>"About to break its promise"</span>
     <b>{words.duration(priorities.warning)}</b>
-    <input
-      type="range"
-      aria-label="About to break its promise"
-      aria-valuetext={words.duration(priorities.warning)}
-      min="30"
-      max="240"
-      step="15"
-      value={priorities.warning}
-      on.input={session.set_priorities(Priorities { ..priorities, warning: value })}
+    <Slider
+      id="warning"
+      class="track"
+      label="About to break its promise"
+      track={Track { low: 30, high: 240, step: 15, thumb }}
+      at={priorities.warning}
+      reads_as={words.duration(priorities.warning)}
+      on.slide={session.set_priorities(Priorities { ..priorities, warning: value })}
     />
     <small>
       "Has only this long to spare in the hub’s open hours, after writing the answer that’s owed "
@@ -69,13 +73,13 @@ view WeightSlider(factor: Factor, priorities: Priorities) {
   <label class="slider factor-{factor.name}">
     <span>{factor.label}</span>
     <b>{priorities.weight(factor)}</b>
-    <input
-      type="range"
-      aria-label={factor.label}
-      min="0"
-      max={max_weight}
-      value={priorities.weight(factor)}
-      on.input={session.set_priorities(priorities.with_weight(factor, value))}
+    <Slider
+      id="weight-{factor.name}"
+      class="track"
+      label={factor.label}
+      track={Track { high: max_weight, thumb }}
+      at={priorities.weight(factor)}
+      on.slide={session.set_priorities(priorities.with_weight(factor, value))}
     />
     <small>{factor.hint}</small>
   </label>

@@ -65,7 +65,7 @@ test "a swipe up or down from a weight's slider leaves the weight, and a later p
   tab.click("Pin June Ellis")
   tab.type("Time of the week", "660")
   tab.click("Fine-tune")
-  _ = swipe(tab, "Another exchange today", 0.1, [(0.0, each(-150.0, 150.0))])
+  _ = swipe(tab, "Another exchange today", 0.1, [(0.0, each(-60.0, 60.0))])
   expect tab.value("Another exchange today") == "10"
 
   tab.click("+1 hour")

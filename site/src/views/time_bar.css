@@ -7,7 +7,7 @@
 .clock strong { font-size: 1.45rem; font-variant-numeric: tabular-nums }
 .clock small { color: var(--muted-foreground) }
 
-.scrubber { position: relative; flex: 1 1 20rem; height: 2.25rem }
+.scrubber { position: relative; flex: 1 1 20rem; height: 2.25rem; cursor: ew-resize }
 
 /* Each day is dark for the hours that the hub is closed. */
 .days { display: flex; height: 100%; margin: 0 3px; padding: 0; list-style: none; border-radius: 6px; overflow: hidden }
@@ -28,11 +28,11 @@
 /* A line parts the days, even where the hub never closes. */
 .midnight { position: absolute; inset: 0 auto 0 0; border-left: 1px solid var(--muted-foreground) }
 
-input { position: absolute; inset: 0; width: 100%; height: 100%; margin: 0; appearance: none; background: none; cursor: ew-resize }
-input::-webkit-slider-runnable-track { height: 100%; background: none }
-input::-moz-range-track { background: none }
-input::-webkit-slider-thumb { appearance: none; width: 6px; height: 2.75rem; margin-top: -0.25rem; border: 0; border-radius: 3px; background: var(--primary); box-shadow: 0 0 0 2px var(--background) }
-input::-moz-range-thumb { width: 6px; height: 2.75rem; border: 0; border-radius: 3px; background: var(--primary) }
+.scrubber :global(input) { position: absolute; inset: 0; z-index: 1; appearance: none; background: none }
+.scrubber :global(input)::-webkit-slider-runnable-track { height: 100%; background: none }
+.scrubber :global(input)::-moz-range-track { background: none }
+.scrubber :global(input)::-webkit-slider-thumb { appearance: none; width: 6px; height: 2.75rem; margin-top: -0.25rem; border: 0; border-radius: 3px; background: var(--primary); box-shadow: 0 0 0 2px var(--background) }
+.scrubber :global(input)::-moz-range-thumb { width: 6px; height: 2.75rem; border: 0; border-radius: 3px; background: var(--primary) }
 
 @media (min-width: 72.01rem) {
   .time-bar { position: sticky; top: 0; z-index: 5; margin-block: -0.5rem; padding-block: 0.5rem; background: var(--paper) }
@@ -46,6 +46,6 @@ input::-moz-range-thumb { width: 6px; height: 2.75rem; border: 0; border-radius:
   .buttons > * { flex: 1 }
   .scrubber { order: 3; height: 1.9rem }
   .days li { padding: 0 }
-  input::-webkit-slider-thumb { height: 2.4rem }
-  input::-moz-range-thumb { height: 2.4rem }
+  .scrubber :global(input)::-webkit-slider-thumb { height: 2.4rem }
+  .scrubber :global(input)::-moz-range-thumb { height: 2.4rem }
 }

@@ -1,9 +1,11 @@
 // The Lisbon clock, and the controls that move it.
 import icons { Icon }
+import ../grip { Track }
 import ../rules/hours { day, hour }
 import ../rules/shifts { DayKind }
 import ../session { Speed }
 import ../words
+import ./slider { Slider }
 
 pub view TimeBar() {
   <section class="time-bar" aria-label="Time">
@@ -40,21 +42,19 @@ pub view TimeBar() {
 }
 
 view Scrubber() {
-  <div class="scrubber">
+  <Slider
+    id="time"
+    class="scrubber"
+    label="Time of the week"
+    track={Track { high: session.last_midnight, step: 15, thumb: :pixels(6.0) }}
+    at={session.now}
+    reads_as={words.day_and_time(session.now)}
+    on.slide={session.go_to(value)}
+  >
     <ol class="days" aria-hidden="true">
       for date in 0..session.last_midnight / day { <Day date={date}/> }
     </ol>
-    <input
-      type="range"
-      aria-label="Time of the week"
-      aria-valuetext={words.day_and_time(session.now)}
-      min="0"
-      max={session.last_midnight}
-      step="15"
-      value={session.now}
-      on.input={session.go_to(value)}
-    />
-  </div>
+  </Slider>
 }
 
 view Day(date: Int) {
