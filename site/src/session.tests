@@ -207,3 +207,22 @@ fn expect_to_survive_reload(tab: BrowserTab) {
   tab.reload()
   expect tab.texts(css(".clock, .workspace")) == before
 }
+
+test "a tab that was left playing doesn't take the place of the one that was used last" {
+  set_time_limit(2m)
+  first = open_tab("/")
+  first.click("Play")
+  first.hide()
+  second = open_tab("/")
+  for button in ["New week", "Start", "Pin Lachlan Murray"] { second.click(button) }
+  wait(3s)
+  second.close()
+
+  third = open_tab("/")
+  expect third.texts(css(".clock")) == ["Mon 11:00 in Lisbon, sample week 48"]
+  expect third.attribute("Pin Lachlan Murray", "aria-pressed") == "true"
+
+  first.show()
+  first.reload()
+  expect first.texts(css(".clock")) == ["Mon 14:00 in Lisbon, sample week 47"]
+}
