@@ -226,3 +226,43 @@ test "a tab that was left playing doesn't take the place of the one that was use
   first.reload()
   expect first.texts(css(".clock")) == ["Mon 14:00 in Lisbon, sample week 47"]
 }
+
+// Each is a control, and what's typed in it if it isn't just pressed.
+const doings: List<(Text, Text?)> = [
+  ("+1 hour", none),
+  ("Play", none),
+  ("Quickest first", none),
+  ("Pin June Ellis", none),
+  ("Tourist tax is missing, from Isla Kelly", none),
+  ("Compare", none),
+  ("How it works", none),
+  ("Speed", "slow"),
+  ("Longest wait", "7"),
+  ("Time of the week", "900"),
+]
+
+fn place_of(tab: BrowserTab) -> List<Text> {
+  tab.texts(css(".clock, .scoreboard, .slider b, .badge.primary"))
+}
+
+// Time passes first, in any tab that's playing.
+fn expect_last_used(tab: BrowserTab) {
+  wait(200ms)
+  fresh = open_tab("/")
+  expect place_of(fresh) == place_of(tab)
+  fresh.close()
+}
+
+test "whatever the lead did last, and whoever is playing, a new tab starts where that tab is now" {
+  set_time_limit(2m)
+  (first, second) = (open_tab("/"), open_tab("/"))
+  for key in ["3", "p"] { first.press(key) }
+  expect_last_used(first)
+
+  (control, typed) = each(doings)
+  if typed is some(text) { second.type(control, text) } else { second.click(control) }
+  expect_last_used(second)
+
+  first.press("p")
+  expect_last_used(first)
+}
