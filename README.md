@@ -162,6 +162,9 @@ range and a possible rota. A saved place that fails gives the first week.
 - **A shift's bar** moves by the distance that it's dragged, to the nearest whole hour, wherever it's held.
   It stops at the ends of the day. Pressing the bar leaves it, and pressing its row elsewhere brings its
   middle there. The other sliders' thumbs do the same.
+- **A tab is used** when the lead presses, types or changes something in it. Opening, reloading or
+  scrolling it doesn't count, and nor does time passing. A new tab starts where the one that was used last
+  has got to, even if it has played on since.
 - **A city's usual hours** are drawn as working 09:00–17:00 and awake 07:30–22:00, on a working day. Each
   customer's own differ by up to an hour.
 - **A plan's results** are for this week's customers, under the present priorities and no other moves,

@@ -65,7 +65,10 @@ view Masthead() {
       aria-label="Screens"
       items={Screen.all}
       selected={@screen}
-      on.select={@screen = value}
+      on.select={
+        @screen = value
+        session.note_use()
+      }
     >
       view label(tab) { {tab.label} }
     </tabs.Tabs>

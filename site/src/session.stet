@@ -1,5 +1,6 @@
 // The week that's on the screen, and the only ways to change it.
 import json { Json }
+import page
 import storage
 import ./rules/hours { day }
 import ./rules/hub { Hub, Order }
@@ -23,8 +24,12 @@ pub table Speed | label: Str | tick: Duration | minutes: Int {
 const night_speedup = 4
 
 // Only the lead's place is saved, since the hub can be worked out again from that.
-data Bookmark { week: Week, now: WeekTime }
+data Bookmark { week: Week, now: WeekTime, tab: Text? = none }
 Bookmark is Json
+
+// How far a tab has played since the lead last did something in it.
+data Progress { tab: Text, now: WeekTime }
+Progress is Json
 
 const first_place = Bookmark { week: first_week, now: takeover }
 
@@ -32,10 +37,19 @@ const first_place = Bookmark { week: first_week, now: takeover }
 live own_place = storage.slot("place", first_place, area: :tab)
 live latest_place = storage.slot("bookmark", first_place)
 
+// Time passing is saved apart from the latest place. Storage has no lock, so even a tab that looked
+// first could write over one that had only just been used.
+live progress = storage.slot<Progress?>("progress", none)
+var this_tab = page.uuid()
+
 live bookmark = if @own_place.is_unreadable {
   first_place
+} else if @own_place.found is some(own) {
+  own
+} else if @progress.value is some(played) and played.tab == @latest_place.value.tab {
+  Bookmark { ..@latest_place.value, now: played.now }
 } else {
-  @own_place.found else @latest_place.value
+  @latest_place.value
 }
 
 pub var week = @bookmark.week
@@ -74,29 +88,53 @@ pub fn ending_on(tried: Rota) -> Hub {
 task play {
   run while @is_playing
 
+  claim note_use never called
+
   loop {
     await sleep(@speed.tick)
-    go_to(@now + @speed.minutes * if @rota.is_open(@now) { 1 } else { night_speedup })
+    set_time(@now + @speed.minutes * if @rota.is_open(@now) { 1 } else { night_speedup })
+    if @latest_place.value.tab == @this_tab { save_progress() }
   }
 }
 
 task save {
   restart on @week, @now
 
-  place = Bookmark { week: @week, now: @now }
-  @own_place.set(place)
-  @latest_place.set(place)
+  @own_place.set(Bookmark { week: @week, now: @now })
 }
 
+// Any press or typing is a use, even if it only looks at something. A key by itself isn't, since it
+// may be on its way to switch or close tabs.
+task hear_uses {
+  loop {
+    await Window.wait_for(["click", "input"])
+    note_use()
+  }
+}
+
+// The lead has done something in this tab, so a new one should start from here.
+pub fn note_use() {
+  @latest_place.set(Bookmark { week: @week, now: @now, tab: @this_tab })
+  save_progress()
+}
+
+fn save_progress() { @progress.set(Progress { tab: @this_tab, now: @now }) }
+
 pub fn go_to(moment: Int) {
+  set_time(moment)
+  note_use()
+}
+
+fn set_time(moment: Int) {
   target = moment.clamp(takeover, @ending.now)
   if target < @now { @hub = @week.hub_at(target) } else { @week.advance(edit @hub, target) }
   if @is_over { @is_playing = false }
 }
 
 pub fn play_or_pause() {
-  if @is_over { go_to(takeover) }
+  if @is_over { set_time(takeover) }
   @is_playing = not @is_playing
+  note_use()
 }
 
 pub fn set_speed(chosen: Speed) { @speed = chosen }
@@ -107,11 +145,15 @@ pub fn show_ticket(id: Int) {
   @open_ticket = id
 }
 
-pub fn close_ticket() { @open_ticket = none }
+pub fn close_ticket() {
+  @open_ticket = none
+  note_use()
+}
 
 pub fn give(order: Order) {
   @week.record(Move { at: @now, order })
   @hub.obey(order)
+  note_use()
 }
 
 pub fn set_priorities(priorities: Priorities) { give(:set_priorities(priorities)) }
@@ -122,7 +164,10 @@ pub fn start_week(seed: Seed, demand: Demand) { begin(Week { seed, demand, rota:
 
 pub fn start_over() { start_week(@week.seed, @week.demand) }
 
-pub fn set_plan(shifts: Shifts) { @plan = shifts }
+pub fn set_plan(shifts: Shifts) {
+  @plan = shifts
+  note_use()
+}
 
 pub fn use_rota(chosen: Rota) { begin(Week { ..@week, rota: chosen }) }
 
@@ -130,4 +175,5 @@ fn begin(fresh: Week) {
   @week = fresh.run_on(@priorities)
   @hub = @week.hub_at(takeover)
   @is_playing = false
+  note_use()
 }

@@ -241,9 +241,7 @@ const doings: List<(Text, Text?)> = [
   ("Time of the week", "900"),
 ]
 
-fn place_of(tab: BrowserTab) -> List<Text> {
-  tab.texts(css(".clock, .scoreboard, .slider b, .badge.primary"))
-}
+fn place_of(tab: BrowserTab) -> List<Text> { tab.texts(css(".clock, .scoreboard, .slider b")) }
 
 // Time passes first, in any tab that's playing.
 fn expect_last_used(tab: BrowserTab) {
@@ -265,4 +263,46 @@ test "whatever the lead did last, and whoever is playing, a new tab starts where
 
   first.press("p")
   expect_last_used(first)
+}
+
+test "so it does after a press in a dialog, or a change of screen or plan by the keys" {
+  set_time_limit(2m)
+  (first, second) = (open_tab("/"), open_tab("/"))
+  (opens, control, key) = each(
+    ("How it works", "Got it", "enter"),
+    ("Pin June Ellis", "Console", "right"),
+    ("Shifts", "Jonas’s shift", "right"),
+    ("Tourist tax is missing, from Isla Kelly", "Close", "escape"),
+  )
+  second.click(opens)
+  first.press("p")
+  second.press_in(control, key)
+  expect_last_used(second)
+}
+
+test "opening a tab, reloading it or leaving it by the keys isn't using it" {
+  set_time_limit(2m)
+  (first, second) = (open_tab("/"), open_tab("/"))
+  second.press("p")
+  first.reload()
+  first.press("ctrl+w")
+  open_tab("/").close()
+  expect_last_used(second)
+}
+
+test "a playing tab that hasn't heard of the latest use doesn't write over it" {
+  tab = open_tab("/")
+  tab.press("p")
+  latest = `{"week":{"seed":48,"demand":"busy","moves":[]},"now":660,"tab":"another"}`
+  tab.store(:local, "bookmark", latest, is_heard: false)
+  wait(200ms)
+  expect open_tab("/").texts(css(".clock")) == ["Mon 11:00 in Lisbon, sample week 48"]
+}
+
+test "a rewind after playing is where a new tab starts" {
+  tab = open_tab("/")
+  tab.press("p")
+  wait(200ms)
+  for key in ["p", "b"] { tab.press(key) }
+  expect open_tab("/").texts(css(".clock strong")) == ["Mon 11:00"]
 }
