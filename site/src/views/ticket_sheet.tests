@@ -1,4 +1,5 @@
-import test_tabs { css, open_tab, wait }
+import test_tabs { BrowserTab, css, open_tab, wait }
+import ../rules/hours { day, hour }
 
 with test_tabs
 
@@ -60,4 +61,41 @@ test "a sheet says how much of the clock was counted while the hub was closed" {
   tab.click("Guest wants a refund, from Yui Sato")
   expect tab.texts(css(".while-closed"))
     == ["Of the 4h 52m on its clock, 4h 42m was while the hub was closed."]
+}
+
+// Opens a customer's ticket in a sample week, this many minutes into Thursday.
+fn sheet_on_thursday(seed: Int, name: Str, minutes: Int) -> BrowserTab {
+  tab = open_tab("/")
+  tab.click("New week")
+  tab.type("Sample week number", "{seed}")
+  tab.click("Start")
+  tab.type("Time of the week", "{3 * day + minutes}")
+  tab.click(css(".ticket .subject[aria-label$=\"from {name}\"]"))
+  tab
+}
+
+test "a sheet whose clock has no room for its answers gives both figures, and no time to spare" {
+  set_time_limit(2m)
+  (seed, name, minutes, place, left, writing) = each(
+    (50, "Takumi Ono", 7 * hour + 15, "number 5 of 28", "16m", "1h 24m"),
+    (47, "Rin Abe", 7 * hour, "number 3 of", "51m", "52m"),
+  )
+  tab = sheet_on_thursday(seed, name, minutes)
+  expect tab.has_text(css(".reasons h3"), place)
+  expect tab.texts(css(".figure")) == if seed == 50 { ["13", "0.58"] } else { ["15", "0.59"] }
+  expect not tab.has_text(css("dialog"), "time to spare")
+  expect tab.texts(css(".reasons > p")) == [
+    "It goes by its score, but has {left} left on its clock, and this answer and all later answers "
+      + "take {writing} to write. Its promise may break unless some of that writing is done outside "
+      + "the customer’s working hours.",
+  ]
+}
+
+test "one with a minute more than its answers take has time to spare" {
+  set_time_limit(2m)
+  tab = sheet_on_thursday(47, "Sora Ito", 8 * hour + 30)
+  expect tab.has_text(css(".reasons h3"), "number 2 of")
+  expect tab.texts(css(".reasons > p")) == [
+    "Its promise has time to spare, counting this answer and all later answers, so it goes by its score.",
+  ]
 }
