@@ -2,7 +2,7 @@
 import ./rules/hub { Refusal }
 import ./rules/outlook { Outlook }
 import ./rules/promise { Promise }
-import ./rules/ranking { Band }
+import ./rules/ranking { Reason }
 import ./rules/rota { Rota }
 import ./rules/ticket { Ticket }
 import ./words
@@ -44,11 +44,11 @@ pub fn on_stage(ticket: Ticket) -> Text {
   }
 }
 
-pub table on_band(band: Band) -> Str {
+pub table on_reason(reason: Reason) -> Str {
   :about_to_break => "It’s about to break its promise, counting this answer and all later answers, so it goes by its deadline, ahead of any score or pin."
   :pinned         => "You pinned it, so it’s ahead of everything but promises that are about to break."
   :broken         => "Its promise is already broken, so it’s ahead of the tickets that have time."
-  :in_time        => "Its promise has time to spare, counting this answer and all later answers, so it goes by its score."
+  :time_to_spare  => "Its promise has time to spare, counting this answer and all later answers, so it goes by its score."
   :put_off        => "You put it off, so it’s behind every ticket that you haven’t. An agent with nothing else to answer will still take it."
 }
 

@@ -150,6 +150,28 @@ fn band_of(ticket: Ticket, warning: Int, rota: Rota, now: Int) -> Band {
   if ticket.promise.is_broken(now) { :broken } else { :in_time }
 }
 
+// What the lead is told of why a waiting ticket stands where it does.
+pub type Reason = about_to_break | pinned | broken | time_to_spare | put_off
+
+pub fn reason_for(band: Band, ticket: Ticket, rota: Rota, now: Int) -> Reason {
+  require now >= ticket.promise.since
+
+  spec on_clock =
+    ticket.promise.allowed - range_list(0, now).count(moment => ticket.promise.counts(moment))
+  spec to_write = time_to_write(ticket, rota, now) + ticket.later_work()
+
+  // The lead leaves such a ticket alone, so its clock must have room for all of its answers.
+  claim (result is :time_to_spare) == (band == :in_time and on_clock >= to_write)
+
+  match band {
+    :about_to_break => :about_to_break
+    :pinned => :pinned
+    :broken => :broken
+    :in_time => :time_to_spare
+    :put_off => :put_off
+  }
+}
+
 pub fn rank(standings: [Standing]) -> List<Standing> {
   claim is_permutation(result, standings)
 

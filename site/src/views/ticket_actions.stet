@@ -3,7 +3,7 @@ import icons { Icon }
 import widgets/toasts
 import ../notes
 import ../rules/priorities { Factor }
-import ../rules/ranking { Band, strength }
+import ../rules/ranking { Band, reason_for, strength }
 import ../rules/team { Agent }
 import ../rules/ticket { Ticket }
 import ../session
@@ -21,7 +21,7 @@ pub view Reasons(id: Int, ticket: Ticket) {
         if ticket.is_pinned { "Unpin" } else { "Pin" }
       </PinButton>
     </header>
-    <p>{notes.on_band(standing.band)}</p>
+    <p>{notes.on_reason(reason_for(standing.band, ticket, session.rota, session.now))}</p>
     if ticket.can_be_put_off(session.now) { <PutOff id={id} ticket={ticket} band={standing.band}/> }
     <dl>
       for factor in Factor.all key factor { <Points factor={factor} ticket={ticket}/> }
