@@ -58,12 +58,15 @@ A *rota* says when each agent's shift starts, and a *draft* is an answer that's 
   even if they're put off. Any other ticket that's put off is behind all those that aren't.
 - The estimate of how long an answer takes is exact, translation included, if someone who may start on it
   can finish it in their shift. Otherwise the estimate is only tested, and so is its part in the next
-  three rules.
+  four rules.
 - A ticket is about to break just when the definition below says so. One that's short of time for the
   answer that's owed always counts, whatever its later answers.
 - A ticket that isn't broken or about to break has a deadline far enough off to wait out the warning, and
   then write all its answers back to back. Its promise may still break, since its clock may have no room
   left for the later answers. See "The warning has a limit".
+- A ticket that goes by its score is said to have time to spare just when its clock has at least as many
+  minutes left as the answer that's owed and all later ones take. Otherwise the two figures that are
+  given are those. The sheet's wording is only tested.
 - For a customer who's awake, the chance of another exchange today is the share of their possible reply
   times that come soon enough, to within a percent. It's never 100% if someone who may start the answer
   would have to hand it over. A reply at 100% does come today, and one that's "too late" doesn't, so long
@@ -180,8 +183,10 @@ range and a possible rota. A saved place that fails gives the first week.
   warning. The lead sets that from 30 minutes to 4 hours. So a promise that runs out overnight is urgent
   the evening before. Later answers count at a fluent agent's pace, whatever the language.
 - **The warning has a limit.** It counts all of the hub's open time before the deadline, even what falls
-  in the customer's hours off. So a ticket with a few minutes left on its clock, due tomorrow, can look
-  safe, though the clock has no room for its later answers.
+  in the customer's hours off. So a ticket with a few minutes left on its clock, due tomorrow, may go by
+  its score, though the clock has no room for its later answers. If its clock has fewer minutes left than
+  its answers take, counted as for the warning, its sheet gives both figures and says that the promise may
+  break. Otherwise the sheet says that it has time to spare.
 - **The time to write** an answer assumes that it's begun now. If everyone who may start on it goes home
   first, it assumes that a colleague carries on at once, by translation if need be.
 - **The order** is about to break (soonest deadline first), pinned, already broken, the rest, and then

@@ -44,12 +44,15 @@ pub fn on_stage(ticket: Ticket) -> Text {
   }
 }
 
-pub table on_reason(reason: Reason) -> Str {
-  :about_to_break => "It’s about to break its promise, counting this answer and all later answers, so it goes by its deadline, ahead of any score or pin."
-  :pinned         => "You pinned it, so it’s ahead of everything but promises that are about to break."
-  :broken         => "Its promise is already broken, so it’s ahead of the tickets that have time."
-  :time_to_spare  => "Its promise has time to spare, counting this answer and all later answers, so it goes by its score."
-  :put_off        => "You put it off, so it’s behind every ticket that you haven’t. An agent with nothing else to answer will still take it."
+pub fn on_reason(reason: Reason) -> Text {
+  match reason {
+    :about_to_break => "It’s about to break its promise, counting this answer and all later answers, so it goes by its deadline, ahead of any score or pin."
+    :pinned => "You pinned it, so it’s ahead of everything but promises that are about to break."
+    :broken => "Its promise is already broken, so it’s ahead of the tickets that have time."
+    :time_to_spare => "Its promise has time to spare, counting this answer and all later answers, so it goes by its score."
+    :short_of_time(left, writing) => "It goes by its score, but has {words.duration(left)} left on its clock, and this answer and all later answers take {words.duration(writing)} to write. Its promise may break unless some of that writing is done outside the customer’s working hours."
+    :put_off => "You put it off, so it’s behind every ticket that you haven’t. An agent with nothing else to answer will still take it."
+  }
 }
 
 pub table on_refusal(refusal: Refusal) -> Str {

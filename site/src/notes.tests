@@ -28,3 +28,7 @@ test "a clock is said to run just when it's counting" {
   expect on_clock(promise, 17 * hour) == "stopped, due Tue 09:30"
   expect on_clock(promise, day + 10 * hour) == "running, broken"
 }
+
+test "no other reason speaks of time to spare" (reason: Reason) {
+  expect on_reason(reason).contains("to spare") == (reason == :time_to_spare)
+}
