@@ -1,5 +1,5 @@
 import random
-import test_tabs { BrowserTab, css, open_tab }
+import test_tabs { BrowserTab, css, open_tab, role }
 import ../hands { Pointer, drag, open_phone, slider, swipe }
 import ../rules/team { Agent }
 
@@ -147,6 +147,21 @@ test "the lead is told beforehand of just the moves that would be lost" {
 
   tab.click("Use this plan")
   expect tab.count(css(".moves-lost, .priorities .alert")) == 0
+}
+
+test "the priorities that a week starts with are no move, whether carried over or chosen" {
+  set_time_limit(2m)
+  (presses, lost) = each(
+    ("+1 hour, Redo the week with these, +1 hour, Oldest first", "1 move"),
+    ("+1 hour, New week, Start, +1 hour, Oldest first", "1 move"),
+    ("Shifts, Use this plan, +1 hour, Oldest first", "1 move"),
+    ("Oldest first, +1 hour, Awake first", "1 move"),
+    ("Pin June Ellis, +1 hour, Oldest first", "2 moves"),
+  )
+  tab = open_tab("/")
+  for button in presses.split_text(", ") { tab.click(button) }
+  tab.click(role(:tab, "Shifts"))
+  expect tab.texts(css(".moves-lost")) == ["Using it loses {lost} of yours."]
 }
 
 test "the keys move a shift by an hour, and no further than midnight" {
