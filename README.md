@@ -175,9 +175,10 @@ range and a possible rota. A saved place that fails gives the first week.
   and 07:00. A broken promise counts in the Lisbon hour of the deadline that was missed, on whichever day.
 - **Using a plan** runs the week again from Monday 00:00. You take over at 11:00 with the present
   priorities and no other moves, and the tab says beforehand how many moves would be lost. That's all of
-  them, but for setting those priorities at Monday 11:00. The rota stays through a rewind, a redo, a new
-  week and a reload, but a plan that hasn't been used isn't saved. A place that was saved before there
-  were rotas opens on the standard one, and one whose rota is impossible gives the first week.
+  them. Priorities that are set at Monday 11:00, whether carried over or chosen, are those that the week
+  starts with, and never count. The rota stays through a rewind, a redo, a new week and a reload, but a
+  plan that hasn't been used isn't saved. A place that was saved before there were rotas opens on the
+  standard one, and one whose rota is impossible gives the first week.
 - **About to break** means that a promise isn't broken, and that the hub's open time before its deadline,
   less the time to write the answer that's owed and all of the topic's later answers, is within the
   warning. The lead sets that from 30 minutes to 4 hours. So a promise that runs out overnight is urgent

@@ -26,10 +26,10 @@ pub fn Week.run_on(self, priorities: Priorities) -> Week {
   Week { ..self, moves: [Move { at: takeover, order: :set_priorities(priorities) }] }
 }
 
-// How many of the lead's moves wouldn't be made if the week were run on these priorities.
-pub fn Week.moves_lost_by(self, priorities: Priorities) -> Int {
-  kept = @run_on(priorities).moves
-  @moves.count(move => not kept.has(move))
+// How many moves the lead has made. Priorities that are set at the takeover are those that the week
+// starts with, and don't count.
+pub fn Week.moves_made(self) -> Int {
+  @moves.count(move => move.at > takeover or move.order is not :set_priorities(_))
 }
 
 pub fn Week.hub_at(self, moment: Int) -> Hub {

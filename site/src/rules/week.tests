@@ -30,16 +30,15 @@ test "the moves to lose are those that the lead made, however the week's priorit
   var week = Week { seed: 1, demand: :quiet }
   if carried_over is some(priorities) { week = week.run_on(priorities) }
 
-  var now = takeover, made = 0, present = carried_over else Preset.awake.priorities
+  var now = takeover, made = 0
   for (is_later, order) in steps {
     // Two changes of priorities in one minute may count as one, so a later change gets its own.
     if is_later or (now > takeover and order is :set_priorities(_)) { now += 1 }
     week.record(Move { at: now, order })
-    if order is :set_priorities(chosen) { present = chosen }
     if now > takeover or order is not :set_priorities(_) { made += 1 }
   }
 
-  expect week.moves_lost_by(present) == made
+  expect week.moves_made() == made
 }
 
 test "replaying the lead's moves gives the hub that they saw" (

@@ -66,7 +66,7 @@ view Outcomes(ending: Hub?) {
 }
 
 view Decision(planned: Rota?) {
-  live moves_lost = session.week.moves_lost_by(session.priorities)
+  live moves_lost = session.week.moves_made()
 
   fn use_plan() {
     session.use_rota(planned else return)
