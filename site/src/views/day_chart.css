@@ -14,7 +14,7 @@ p { margin: 0 }
 .cover { font-size: 0.8rem }
 .cover:not(.danger) { color: var(--muted-foreground) }
 
-.lanes { position: relative; display: grid; gap: 2px; padding-block: 2px; border-radius: 4px; background: var(--asleep); container-type: inline-size }
+.lanes { position: relative; display: grid; gap: 2px; padding-block: 2px; border-radius: 4px; background: var(--asleep) }
 .stretch, .shift p { position: absolute; inset-block: 0; left: calc(100% * var(--from) / 24); width: calc(100% * var(--length) / 24) }
 .open { background: var(--muted) }
 .gap { background: repeating-linear-gradient(135deg, var(--destructive) 0 2px, var(--card) 2px 7px) }
