@@ -1,4 +1,5 @@
 import test_tabs { BrowserTab, css, open_tab, wait }
+import ./screens { open_desk, queued_names }
 
 with test_tabs
 
@@ -94,7 +95,7 @@ test "a place that was saved before there were rotas opens on the standard one, 
   tab = open_tab("/")
   expect tab.texts(css(".clock strong, .figure, .so-far"))
     == ["Mon 11:15", "15", "1 so far", "0.60", "0.22 so far"]
-  expect tab.texts(css(".who")).map(text => Text(text.cut(',').0)) == [
+  expect queued_names(tab) == [
     "Greta Winter", "Nora Reed", "Yui Mori", "Dina Zaki", "Moritz Yilmaz", "Emre Winter",
     "Laila Saleh", "Salma Farouk", "Mei Hayashi", "Angus Murray", "Isla Kelly",
   ]
@@ -155,7 +156,7 @@ test "all that shows the hub's hours goes by the rota in use" {
 
 test "a sheet says that a deadline comes while the hub is closed only if it does on this rota" {
   tab = open_on("0,6,8,11,14,16,6,14", day - 1)
-  tab.click(css(".desk:nth-child(6) .doing"))
+  open_desk(tab, :mateo)
   expect tab.texts(css(".promise-fact small")) == ["running, due Tue 02:33 in Lisbon"]
 }
 

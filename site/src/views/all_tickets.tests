@@ -1,5 +1,6 @@
 import test_tabs { css, open_tab }
 import ../rules/week { Week }
+import ../screens { search_tickets }
 
 with test_tabs
 
@@ -8,8 +9,7 @@ test "the list has the tickets opened so far, and a search finds one by its cust
   tab.click("All tickets")
   expect tab.is_visible("31 tickets so far")
 
-  tab.type(css("input[type=search]"), "Isla Kelly")
-  tab.press("enter")
+  search_tickets(tab, "Isla Kelly")
   expect tab.texts(css(".all-tickets tbody tr"))
     == ["Tourist tax is missing Isla Kelly Sydney Mon 02:31 Waiting Still open 3h 29m of 16h –"]
 
@@ -20,22 +20,17 @@ test "the list has the tickets opened so far, and a search finds one by its cust
 test "at the end, the broken promises in the list are as many as the scoreboard says" {
   tab = open_tab("/")
   tab.click("Skip to the end")
-  tab.click("All tickets")
-  tab.type(css("input[type=search]"), "Broken")
-  tab.press("enter")
+  search_tickets(tab, "Broken")
   expect tab.count(css(".all-tickets tbody tr")) == 15
 
-  tab.type(css("input[type=search]"), "Ximena Campos")
-  tab.press("enter")
+  search_tickets(tab, "Ximena Campos")
   expect tab.texts(css(".all-tickets tbody td:last-child")) == ["0.30"]
 }
 
 test "a promise that's about to break isn't listed as kept" {
   tab = open_tab("/")
   expect tab.texts(css("[data-band=about_to_break] .who")) == ["Greta Winter, 12:00 in Berlin"]
-  tab.click("All tickets")
-  tab.type(css("input[type=search]"), "Greta Winter")
-  tab.press("enter")
+  search_tickets(tab, "Greta Winter")
   expect tab.texts(css(".all-tickets tbody td:nth-child(5)")) == ["Still open"]
 }
 

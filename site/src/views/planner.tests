@@ -2,6 +2,7 @@ import random
 import test_tabs { BrowserTab, css, open_tab, role }
 import ../hands { Pointer, drag, open_phone, slider, swipe }
 import ../rules/team { Agent }
+import ../screens { search_tickets }
 
 with test_tabs
 
@@ -95,9 +96,7 @@ test "with Haruka in at 04:00, Yui Sato's promise is kept" {
   tab = plan([("Haruka", 4)])
   tab.click("Use this plan")
   tab.click("Skip to the end")
-  tab.click("All tickets")
-  tab.type(css("input[type=search]"), "Yui Sato")
-  tab.press("enter")
+  search_tickets(tab, "Yui Sato")
   expect tab.has_text(css(".all-tickets tbody tr", showing: "Guest wants a refund"), "Kept")
   tab.click("Guest wants a refund, from Yui Sato")
   expect tab.texts(css(".while-closed"))

@@ -1,6 +1,7 @@
 import test_tabs { css, open_tab }
 import ../rules/priorities { Preset }
 import ../rules/week { Week, takeover }
+import ../screens { queued_names }
 
 with test_tabs
 
@@ -36,7 +37,7 @@ test "the rows are in the order that the rules give" {
 
   hub = Week { seed: 47, demand: :busy }.run_on(preset.priorities).hub_at(takeover)
   names = hub.queue().map(it => hub.tickets[it.id].request.customer.name)
-  expect names.size > 1 and tab.texts(css(".who")).map(text => Text(text.cut(',').0)) == names
+  expect names.size > 1 and queued_names(tab) == names
 }
 
 test "a strip shows the customer's next 24 hours, and where the promise breaks" {

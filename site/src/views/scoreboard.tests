@@ -1,6 +1,7 @@
 import test_tabs { css, open_tab }
 import ../rules/priorities { Preset }
 import ../rules/week { Week }
+import ../screens { search_tickets }
 
 with test_tabs
 
@@ -21,9 +22,7 @@ test "the forecast is just how the week turns out" {
 // By 11:00 only Yui Sato's promise has broken, and the average is of the nine resolved tickets.
 test "the figures so far agree with the list of tickets" {
   tab = open_tab("/")
-  tab.click("All tickets")
-  tab.type(css("input[type=search]"), "Resolved")
-  tab.press("enter")
+  search_tickets(tab, "Resolved")
   days = tab.texts(css(".all-tickets tbody td:last-child")).filter_map(text => text.to_float())
   expect days.size == 9 and tab.has_text(css(".scoreboard"), " 9 are resolved so far.")
   expect tab.texts(css(".so-far")) == ["1 so far", "{(days.sum() / 9.0).to_fixed(2)} so far"]

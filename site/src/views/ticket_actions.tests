@@ -1,6 +1,7 @@
 import test_tabs { BrowserTab, css, open_tab }
 import ../rules/hours { day, hour }
 import ../rules/requests { draw_week }
+import ../screens { open_desk, open_sheet, queued_names, row_of }
 
 with test_tabs
 
@@ -66,7 +67,7 @@ fn open_draft(seed: Int, now: Int, writer: Agent) -> BrowserTab {
   place = `{"week":{"seed":` + "{seed}" + `,"demand":"busy","moves":[]},"now":` + "{now}}"
   open_tab("/").store(:local, "bookmark", place)
   tab = open_tab("/")
-  tab.click(css(".desk:nth-child({Int(writer) + 1}) .doing"))
+  open_desk(tab, writer)
   tab
 }
 
@@ -108,18 +109,6 @@ fn open_on_oldest_first() -> BrowserTab {
   tab
 }
 
-fn names(tab: BrowserTab) -> List<Text> { tab.texts(css(".who")).map(it => Text(it.cut(',').0)) }
-
-// A customer's place in the queue, counting from 1, and the marks on their row.
-fn row_of(tab: BrowserTab, name: Str) -> (Int, List<Text>) {
-  place = (names(tab).find(name) else panic("{name} isn't waiting")) + 1
-  (place, tab.texts(css(".ticket:nth-child({place}) .badge")))
-}
-
-fn open_sheet(tab: BrowserTab, name: Str) {
-  tab.click(css(".ticket:nth-child({row_of(tab, name).0}) .subject"))
-}
-
 fn press_on_sheet(tab: BrowserTab, name: Str, button: Str) {
   open_sheet(tab, name)
   tab.click(button)
@@ -135,7 +124,7 @@ fn reload_at(tab: BrowserTab, moment: Int) {
 
 test "a ticket that's put off goes to the back until it's brought back, and the forecast follows" {
   tab = open_on_oldest_first()
-  before = names(tab)
+  before = queued_names(tab)
   expect before.size == 11
     and before[..5] == ["Greta Winter", "Nora Reed", "June Ellis", "Isla Kelly", "Emre Winter"]
   expect tab.texts(css(".figure")) == ["22", "0.87"]
@@ -150,7 +139,7 @@ test "a ticket that's put off goes to the back until it's brought back, and the 
 
   press_on_sheet(tab, "Nora Reed", "Bring it back")
   for _ in 0..2 {
-    expect names(tab) == before and row_of(tab, "Nora Reed") == (2, [])
+    expect queued_names(tab) == before and row_of(tab, "Nora Reed") == (2, [])
     expect tab.texts(css(".figure")) == ["22", "0.87"]
     tab.reload()
   }
@@ -168,7 +157,7 @@ fn put_three_off() -> BrowserTab {
 test "tickets that are put off go by the weights, outlast a reload, and count as moves" {
   tab = put_three_off()
   for _ in 0..2 {
-    expect names(tab)[8..] == ["Nora Reed", "June Ellis", "Isla Kelly"]
+    expect queued_names(tab)[8..] == ["Nora Reed", "June Ellis", "Isla Kelly"]
     expect tab.texts(css(".figure")) == ["22", "0.85"]
     tab.reload()
   }
@@ -183,7 +172,7 @@ test "an agent who has nothing else to answer takes a ticket that's put off" {
   expect row_of(tab, "Nora Reed").1 == ["Put off"]
 
   reload_at(tab, 13 * hour + 2)
-  tab.click(css(".desk:nth-child(1) .doing"))
+  open_desk(tab, :haruka)
   expect tab.has_text(css(".customer"), "Nora Reed")
   expect tab.texts(css(".stage")) == ["Haruka is writing"]
   expect tab.texts(css(".desk:nth-child(1) .doing")) == ["Writing to San Francisco, 12m left"]
@@ -194,7 +183,7 @@ test "a ticket comes back on the minute that its customer wakes, and a rewind pu
   morning = 2 * day + 9 * hour
   tab = open_on_oldest_first()
   tab.type("Time of the week", "{morning}")
-  expect names(tab).size == 31 and row_of(tab, "Davi Rocha") == (3, [])
+  expect queued_names(tab).size == 31 and row_of(tab, "Davi Rocha") == (3, [])
   expect tab.texts(css(".subject"))[2] == "Payout hasn't arrived"
 
   press_on_sheet(tab, "Davi Rocha", put_off)
@@ -205,11 +194,11 @@ test "a ticket comes back on the minute that its customer wakes, and a rewind pu
   expect_davi(tab, 1, 26, [])
 
   tab.type("Time of the week", "{morning + 15}")
-  expect row_of(tab, "Davi Rocha") == (names(tab).size, ["Put off"])
+  expect row_of(tab, "Davi Rocha") == (queued_names(tab).size, ["Put off"])
 }
 
 fn expect_davi(tab: BrowserTab, place: Int, size: Int, marks: List<Text>) {
-  expect names(tab).size == size and row_of(tab, "Davi Rocha") == (place, marks)
+  expect queued_names(tab).size == size and row_of(tab, "Davi Rocha") == (place, marks)
   expect tab.texts(css(".clock-cell"))[place - 1] == "50m of 8h stopped, due Wed 18:10"
 }
 
@@ -260,12 +249,13 @@ test "a ticket can't be put off while its customer is awake, or once it's being 
 test "a ticket that's about to break stays first when it's put off, and its sheet says why" {
   tab = open_tab("/")
   tab.type("Time of the week", "{2 * day + 23 * hour}")
-  before = names(tab)
+  before = queued_names(tab)
   open_sheet(tab, "Agus Santoso")
   tab.click(put_off)
   expect tab.texts(css(".put-off p"))
     == ["Put off until Wed 23:30 in Lisbon. Putting off doesn’t move it while it’s about to break."]
 
   tab.click("Close")
-  expect names(tab) == before and row_of(tab, "Agus Santoso") == (1, ["About to break", "Put off"])
+  expect queued_names(tab) == before
+    and row_of(tab, "Agus Santoso") == (1, ["About to break", "Put off"])
 }

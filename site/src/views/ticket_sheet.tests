@@ -1,5 +1,6 @@
 import test_tabs { BrowserTab, css, open_tab, wait }
 import ../rules/hours { day, hour }
+import ../screens { open_sheet, search_tickets }
 
 with test_tabs
 
@@ -55,9 +56,7 @@ test "opening a ticket stops time, and Escape closes it" {
 test "a sheet says how much of the clock was counted while the hub was closed" {
   tab = open_tab("/")
   tab.click("Skip to the end")
-  tab.click("All tickets")
-  tab.type(css("input[type=search]"), "Yui Sato")
-  tab.press("enter")
+  search_tickets(tab, "Yui Sato")
   tab.click("Guest wants a refund, from Yui Sato")
   expect tab.texts(css(".while-closed"))
     == ["Of the 4h 52m on its clock, 4h 42m was while the hub was closed."]
@@ -70,7 +69,7 @@ fn sheet_on_thursday(seed: Int, name: Str, minutes: Int) -> BrowserTab {
   tab.type("Sample week number", "{seed}")
   tab.click("Start")
   tab.type("Time of the week", "{3 * day + minutes}")
-  tab.click(css(".ticket .subject[aria-label$=\"from {name}\"]"))
+  open_sheet(tab, name)
   tab
 }
 
