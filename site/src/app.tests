@@ -103,6 +103,23 @@ test "keys move time and choose a preset, but not while someone is typing" {
   expect tab.texts(css(".clock strong")) == ["Mon 12:00"]
 }
 
+test "each preset's key brings its results, and the top speed plays four hours a second" {
+  tab = open_tab("/")
+  for (key, preset, broken, days) in [
+    ("2", "Promises first", "12", "0.68"),
+    ("4", "Quickest first", "20", "0.64"),
+    ("1", "Awake first", "15", "0.59"),
+  ] {
+    tab.press(key)
+    expect tab.texts(css(".figure, .presets [aria-pressed=true]")) == [broken, days, preset]
+  }
+
+  tab.type("Speed", "4 h/s")
+  tab.click("Play")
+  wait(1s)
+  expect tab.texts(css(".clock strong")) == ["Mon 15:00"]
+}
+
 test "the guide opens and closes" {
   tab = open_tab("/")
   tab.click("How it works")

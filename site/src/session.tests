@@ -307,3 +307,19 @@ test "a rewind after playing is where a new tab starts" {
   for key in ["p", "b"] { tab.press(key) }
   expect open_tab("/").texts(css(".clock strong")) == ["Mon 11:00"]
 }
+
+test "a new tab follows the saved progress only if it's of the tab that was used last" {
+  (played, time) = each(
+    (`{"tab":"a","now":900}`, "Mon 15:00"),
+    (`{"tab":"b","now":900}`, "Mon 11:00"),
+    (`{"tab":"a","no`, "Mon 11:00"),
+  )
+  tab = open_tab("/")
+  tab.store(
+    :local,
+    "bookmark",
+    `{"week":{"seed":48,"demand":"busy","moves":[]},"now":660,"tab":"a"}`,
+  )
+  tab.store(:local, "progress", played)
+  expect open_tab("/").texts(css(".clock")) == ["{time} in Lisbon, sample week 48"]
+}

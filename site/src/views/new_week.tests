@@ -33,3 +33,14 @@ test "a week number that's blank or out of range can't be started, and Cancel ch
   expect tab.count(css("dialog")) == 0
   expect tab.texts(css(".clock")) == ["Mon 11:00 in Lisbon, sample week 47"]
 }
+
+test "after the last sample week, the first is offered" {
+  tab = open_tab("/")
+  tab.click("New week")
+  tab.type("Sample week number", "9999")
+  tab.click("Start")
+  expect tab.texts(css(".clock")) == ["Mon 11:00 in Lisbon, sample week 9999"]
+
+  tab.click("New week")
+  expect tab.value("Sample week number") == "1"
+}

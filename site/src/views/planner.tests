@@ -1,6 +1,6 @@
 import random
 import test_tabs { BrowserTab, css, open_tab, role }
-import ../hands { Pointer, drag, open_phone, slider, swipe }
+import ../hands { Pointer, drag, open_phone, point_on, slider, swipe }
 import ../rules/team { Agent }
 import ../screens { search_tickets }
 
@@ -241,5 +241,23 @@ test "wherever a bar is held, it moves by the nearest whole hour to the distance
     drag_shift(tab, pointer, agent, held_at, held_at + hours)
     expected = (F64(start) + hours).round().to_int_clamped(0, 24 - agent.length)
     expect tab.value("{agent.label}’s shift") == "{expected}"
+  }
+}
+
+test "a shift follows a mouse that leaves its row, and stays once it's let go there" {
+  set_time_limit(2m)
+  tab = plan([])
+  row = slider("Jonas’s shift")
+  (at_nine, y) = point_on(tab, "Jonas’s shift", 9.0 / 24.0)
+  (at_eleven, _) = point_on(tab, "Jonas’s shift", 11.0 / 24.0)
+  tab.point_at(row, at_nine, y)
+  tab.pointer_down()
+  tab.point_at(row, at_eleven, y + 150.0)
+  tab.pointer_up()
+  expect tab.texts(css(".shift b"))[2] == "Jonas 10–18"
+
+  for x in [at_eleven, at_nine] {
+    tab.point_at(row, x, y)
+    expect tab.texts(css(".shift b"))[2] == "Jonas 10–18"
   }
 }

@@ -53,6 +53,22 @@ test "handing a ticket over, and then over again, leaves its clock as it was" {
     == ["Duarte handed over an unfinished answer. The clock wasn’t reset."]
 }
 
+test "a handover's button says who's free, and a free agent takes the draft with its clock" {
+  tab = open_tab("/")
+  tab.type("Time of the week", "{15 * hour + 30}")
+  open_desk(tab, :mateo)
+  expect tab.has_text(css(".customer"), "Budi Gunawan")
+  expect tab.texts(css(".agents button"))[..3] == [
+    "Jonas By translation, sets a draft aside",
+    "Duarte By translation, and free",
+    "Inês By translation, and free",
+  ]
+
+  tab.click("Hand to Inês")
+  expect tab.texts(css(".stage")) == ["Inês is translating"]
+  expect tab.texts(css(".promise-fact .reading")) == ["44m of 16h"]
+}
+
 test "an agent who can't take a ticket says why" {
   tab = open_tab("/")
   tab.click("Locked out of my account, from Moritz Yilmaz")
@@ -258,4 +274,36 @@ test "a ticket that's about to break stays first when it's put off, and its shee
   tab.click("Close")
   expect queued_names(tab) == before
     and row_of(tab, "Agus Santoso") == (1, ["About to break", "Put off"])
+}
+
+test "a broken ticket's sheet says why it's ahead, and then that it's pinned, though it doesn't move" {
+  tab = open_tab("/")
+  tab.type("Time of the week", "{day + 4 * hour}")
+  expect row_of(tab, "Angus Nash") == (4, ["Promise already broken"])
+
+  open_sheet(tab, "Angus Nash")
+  expect tab.is_visible("Why it’s number 4 of 25")
+  expect tab.texts(css(".promise-fact .reading")) == ["4h 2m of 4h"]
+  expect tab.texts(css(".hand-over p")) == ["There’s nobody on shift to hand it to."]
+  expect tab.texts(css(".reasons > p"))
+    == ["Its promise is already broken, so it’s ahead of the tickets that have time."]
+
+  tab.click("Pin")
+  expect tab.is_visible("Why it’s number 4 of 25")
+  expect tab.texts(css(".reasons header button")) == ["Unpin"]
+  expect tab.texts(css(".reasons > p"))
+    == ["You pinned it, so it’s ahead of everything but promises that are about to break."]
+
+  tab.click("Close")
+  expect row_of(tab, "Angus Nash") == (4, ["Pinned by you"])
+}
+
+test "the sheet of a ticket that's put off says that a free agent will still take it" {
+  tab = open_tab("/")
+  open_sheet(tab, "Nora Reed")
+  tab.click(put_off)
+  expect tab.texts(css(".reasons > p")) == [
+    "You put it off, so it’s behind every ticket that you haven’t. An agent with nothing else to "
+      + "answer will still take it.",
+  ]
 }

@@ -62,6 +62,23 @@ test "a sheet says how much of the clock was counted while the hub was closed" {
     == ["Of the 4h 52m on its clock, 4h 42m was while the hub was closed."]
 }
 
+test "a resolved ticket's sheet has its whole conversation, and nothing left to do" {
+  tab = open_tab("/")
+  tab.click("Skip to the end")
+  expect tab.is_visible("All 235 tickets are resolved, and 41 took over a day.")
+
+  search_tickets(tab, "Budi Gunawan")
+  tab.click("Payout hasn't arrived, from Budi Gunawan")
+  expect tab.texts(css(".stage")) == ["Resolved in 15h 37m"]
+  expect tab.count(css(".hand-over, .reasons")) == 0
+
+  messages = tab.texts(css(".conversation .theirs, .conversation .ours"))
+  expect messages.size == 9
+  expect tab.texts(css(".conversation .ours small"))[0]
+    == "Duarte, by translation, Mon 18:28 their time"
+  expect messages[8] == "That’s everything. Thank you! Budi Gunawan, Tue 07:23 their time"
+}
+
 // Opens a customer's ticket in a sample week, this many minutes into Thursday.
 fn sheet_on_thursday(seed: Int, name: Str, minutes: Int) -> BrowserTab {
   tab = open_tab("/")
