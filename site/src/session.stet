@@ -24,14 +24,14 @@ pub table Speed | label: Str | tick: Duration | minutes: Int {
 const night_speedup = 4
 
 // Only the lead's place is saved, since the hub can be worked out again from that.
-data Bookmark { week: Week, now: WeekTime, tab: Text? = none }
-Bookmark is Json
+data Place { week: Week, now: WeekTime, tab: Text? = none }
+Place is Json
 
 // How far a tab has played since the lead last did something in it.
 data Progress { tab: Text, now: WeekTime }
 Progress is Json
 
-const first_place = Bookmark { week: first_week, now: takeover }
+const first_place = Place { week: first_week, now: takeover }
 
 // Each tab keeps its own place for a reload, and a new tab starts from the one that was used last.
 live own_place = storage.slot("place", first_place, area: :tab)
@@ -42,18 +42,18 @@ live latest_place = storage.slot("bookmark", first_place)
 live progress = storage.slot<Progress?>("progress", none)
 var this_tab = page.uuid()
 
-live bookmark = if @own_place.is_unreadable {
+live start = if @own_place.is_unreadable {
   first_place
 } else if @own_place.found is some(own) {
   own
 } else if @progress.value is some(played) and played.tab == @latest_place.value.tab {
-  Bookmark { ..@latest_place.value, now: played.now }
+  Place { ..@latest_place.value, now: played.now }
 } else {
   @latest_place.value
 }
 
-pub var week = @bookmark.week
-pub var hub = @week.hub_at(@bookmark.now)
+pub var week = @start.week
+pub var hub = @week.hub_at(@start.now)
 
 // The shifts that the lead is trying out, which change nothing else until they're used.
 pub var plan = @week.rota.shifts
@@ -100,7 +100,7 @@ task play {
 task save {
   restart on @week, @now
 
-  @own_place.set(Bookmark { week: @week, now: @now })
+  @own_place.set(Place { week: @week, now: @now })
 }
 
 // Any press or typing is a use, even if it only looks at something. A key by itself isn't, since it
@@ -114,7 +114,7 @@ task hear_uses {
 
 // The lead has done something in this tab, so a new one should start from here.
 pub fn note_use() {
-  @latest_place.set(Bookmark { week: @week, now: @now, tab: @this_tab })
+  @latest_place.set(Place { week: @week, now: @now, tab: @this_tab })
   save_progress()
 }
 

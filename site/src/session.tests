@@ -17,7 +17,7 @@ test "a reload comes back to the same moment, with the lead's moves made" {
   expect tab.texts(css(".clock, .workspace")) == before
 }
 
-test "a bookmark that can't be used gives the first week" {
+test "a saved place that can't be used gives the first week" {
   tab = open_tab("/")
   tab.store(
     :local,
