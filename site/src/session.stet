@@ -1,17 +1,12 @@
 // The week that's on the screen, and the only ways to change it.
-import json { Json }
-import page
-import storage
+import ./places
 import ./rules/hours { day }
 import ./rules/hub { Hub, Order }
 import ./rules/priorities { Preset, Priorities }
 import ./rules/requests { Demand }
 import ./rules/rota { Rota }
 import ./rules/shifts { Shifts }
-import ./rules/week { Move, Seed, Week, WeekTime, takeover }
-
-// This week was picked to open with, since it starts with a full queue.
-const first_week = Week { seed: 47, demand: :busy }
+import ./rules/week { Move, Seed, Week, takeover }
 
 // Each `tick` of real time moves the hub on by `minutes`.
 pub table Speed | label: Str | tick: Duration | minutes: Int {
@@ -23,37 +18,8 @@ pub table Speed | label: Str | tick: Duration | minutes: Int {
 // Time goes this much faster while the hub is closed, as there's little to watch.
 const night_speedup = 4
 
-// Only the lead's place is saved, since the hub can be worked out again from that.
-data Place { week: Week, now: WeekTime, tab: Text? = none }
-Place is Json
-
-// How far a tab has played since the lead last did something in it.
-data Progress { tab: Text, now: WeekTime }
-Progress is Json
-
-const first_place = Place { week: first_week, now: takeover }
-
-// Each tab keeps its own place for a reload, and a new tab starts from the one that was used last.
-live own_place = storage.slot("place", first_place, area: :tab)
-live latest_place = storage.slot("bookmark", first_place)
-
-// Time passing is saved apart from the latest place. Storage has no lock, so even a tab that looked
-// first could write over one that had only just been used.
-live progress = storage.slot<Progress?>("progress", none)
-var this_tab = page.uuid()
-
-live start = if @own_place.is_unreadable {
-  first_place
-} else if @own_place.found is some(own) {
-  own
-} else if @progress.value is some(played) and played.tab == @latest_place.value.tab {
-  Place { ..@latest_place.value, now: played.now }
-} else {
-  @latest_place.value
-}
-
-pub var week = @start.week
-pub var hub = @week.hub_at(@start.now)
+pub var week = places.start.week
+pub var hub = @week.hub_at(places.start.now)
 
 // The shifts that the lead is trying out, which change nothing else until they're used.
 pub var plan = @week.rota.shifts
@@ -93,14 +59,14 @@ task play {
   loop {
     await sleep(@speed.tick)
     set_time(@now + @speed.minutes * if @rota.is_open(@now) { 1 } else { night_speedup })
-    if @latest_place.value.tab == @this_tab { save_progress() }
+    places.save_progress(@now)
   }
 }
 
 task save {
   restart on @week, @now
 
-  @own_place.set(Place { week: @week, now: @now })
+  places.save_for_reload(@week, @now)
 }
 
 // Any press or typing is a use, even if it only looks at something. A key by itself isn't, since it
@@ -113,12 +79,7 @@ task hear_uses {
 }
 
 // The lead has done something in this tab, so a new one should start from here.
-pub fn note_use() {
-  @latest_place.set(Place { week: @week, now: @now, tab: @this_tab })
-  save_progress()
-}
-
-fn save_progress() { @progress.set(Progress { tab: @this_tab, now: @now }) }
+pub fn note_use() { places.save_as_last_used(@week, @now) }
 
 pub fn go_to(moment: Int) {
   set_time(moment)
