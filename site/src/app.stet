@@ -5,7 +5,7 @@ import widgets/tabs
 import widgets/toasts
 import widgets/tooltips
 import ./commands { commands, perform }
-import ./session
+import ./lead { Screen }
 import ./views/all_tickets { AllTickets }
 import ./views/desks { Desks }
 import ./views/guide { Guide }
@@ -20,15 +20,6 @@ import ./views/time_bar { TimeBar }
 import ./views/trade_off { TradeOff }
 import ./views/world_map { WorldMap }
 
-table Screen | label: Str {
-  console    | "Console"
-  compare    | "Compare"
-  shifts     | "Shifts"
-  tickets    | "All tickets"
-}
-
-var screen = Screen.console
-
 view Page() {
   var listener = shortcuts.Listener()
 
@@ -38,11 +29,11 @@ view Page() {
   >
     <Masthead/>
     <TimeBar/>
-    <div class="workspace" data-screen={@screen}>
+    <div class="workspace" data-screen={lead.screen}>
       <main><tabs.Panel id="screens" class="screen"><ScreenBody/></tabs.Panel></main>
       <aside aria-label="Results and priorities"><Scoreboard/><PrioritiesPanel/></aside>
     </div>
-    if session.open_ticket is some(id) { <TicketSheet id={id}/> }
+    if lead.open_ticket is some(id) { <TicketSheet id={id}/> }
     <toasts.ToastList/>
     <tooltips.Tooltips/>
   </div>
@@ -64,11 +55,8 @@ view Masthead() {
       id="screens"
       aria-label="Screens"
       items={Screen.all}
-      selected={@screen}
-      on.select={
-        @screen = value
-        session.note_use()
-      }
+      selected={lead.screen}
+      on.select={lead.show_screen(value)}
     >
       view label(tab) { {tab.label} }
     </tabs.Tabs>
@@ -86,7 +74,7 @@ view Masthead() {
 }
 
 view ScreenBody() {
-  match @screen {
+  match lead.screen {
     :console => {
       <div class="overview"><WorldMap/><Desks/></div>
       <Queue/>

@@ -1,5 +1,6 @@
 // The keyboard's shortcuts.
 import widgets/shortcuts { Command }
+import ./lead
 import ./rules/hours { hour }
 import ./rules/priorities { Preset }
 import ./session
@@ -18,8 +19,8 @@ pub const commands: List<Command<Action>> = [
 
 pub fn perform(chosen: Action) {
   match chosen {
-    :play_or_pause => session.play_or_pause()
-    :move_by(minutes) => session.go_to(session.now + minutes)
-    :choose(preset) => session.set_priorities(preset.priorities)
+    :play_or_pause => lead.play_or_pause()
+    :move_by(minutes) => lead.go_to(session.now + minutes)
+    :choose(preset) => lead.set_priorities(preset.priorities)
   }
 }

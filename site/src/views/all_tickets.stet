@@ -1,6 +1,7 @@
 // Every ticket that has been opened so far, to search, sort and filter.
 import fields
 import extra/data_table { DataTable }
+import ../lead
 import ../rules/hours { day }
 import ../rules/hub { Hub }
 import ../rules/results { time_to_resolve }
@@ -91,7 +92,7 @@ view Subject(row: Row) {
   <button
     class="plain row-link"
     aria-label="{row.subject}, from {row.customer}"
-    on.click={session.show_ticket(row.id)}
+    on.click={lead.show_ticket(row.id)}
   >
     <b>{row.subject}</b>" "<small class="muted">{row.customer}</small>
   </button>

@@ -1,11 +1,11 @@
 // Rows that each span Lisbon's 24 hours, so that they line up with one another.
 import ../grip { Track }
+import ../lead
 import ../rules/cities { City }
 import ../rules/hours { Span, day, hour }
 import ../rules/requests { usual_waking, usual_working }
 import ../rules/shifts { DayKind }
 import ../rules/team { Agent }
-import ../session
 import ../words
 import ./slider { Slider }
 import ./strips { Bars }
@@ -42,8 +42,8 @@ pub view BrokenByHour(counts: List<Int>?) {
 
 // The shifts of those who work on one kind of day.
 pub view Crew(kind: DayKind) {
-  live gap = session.plan.gap(kind)
-  live open = session.plan.first_to_last(kind)
+  live gap = lead.plan.gap(kind)
+  live open = lead.plan.first_to_last(kind)
 
   <section class="crew" aria-label={kind.label}>
     <header>
@@ -70,8 +70,8 @@ view Stretch(kind: Literal, span: Span) {
 
 // The browser's slider can't be seen, and the bar that's drawn is the thumb.
 view Shift(agent: Agent) {
-  live start = session.plan.start_of(agent)
-  live hours = session.plan.hours_of(agent)
+  live start = lead.plan.start_of(agent)
+  live hours = lead.plan.hours_of(agent)
 
   <Slider
     id="shift-{agent.name}"
@@ -82,7 +82,7 @@ view Shift(agent: Agent) {
     track={Track { high: agent.latest_start(), thumb: :units(agent.length) }}
     at={@start}
     reads_as="{words.hours(@hours)}, {agent.language.label}"
-    on.slide={session.set_plan(session.plan.with_start(agent, value))}
+    on.slide={lead.set_plan(lead.plan.with_start(agent, value))}
   >
     <p aria-hidden="true">
       <b>"{agent.label} {words.whole_hours(@hours)}"</b>" "<small>{agent.language.label}</small>

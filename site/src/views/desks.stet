@@ -1,6 +1,7 @@
 // The agents who work today, and what each is doing.
 import avatar { Avatar }
 import icons { Icon }
+import ../lead
 import ../rules/hours { day }
 import ../rules/team { Agent }
 import ../rules/ticket { Ticket }
@@ -47,7 +48,7 @@ view Work(id: Int, ticket: Ticket, now: Int) {
   <button
     class="plain doing covers-row"
     class.translating={draft.is_translated}
-    on.click={session.show_ticket(id)}
+    on.click={lead.show_ticket(id)}
   >
     if draft.is_translated {
       <Icon name={icons.languages}/>"Translating for "

@@ -1,5 +1,6 @@
 // A dialog for starting another week, with other customers.
 import widgets/dialog
+import ../lead
 import ../rules/requests { Demand }
 import ../rules/week { Seed, max_seed }
 import ../session
@@ -10,7 +11,7 @@ pub view NewWeek(on.close) {
 
   fn start() {
     chosen = @seed else return
-    session.start_week(chosen, @demand)
+    lead.start_week(chosen, @demand)
     on.close()
   }
 

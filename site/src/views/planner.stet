@@ -3,6 +3,7 @@ import fields
 import icons { Icon }
 import extra/data_table
 import widgets/toasts
+import ../lead
 import ../rules/hub { Hub }
 import ../rules/results { broken_by_hour, results }
 import ../rules/rota { Rota, standard_rota }
@@ -12,7 +13,7 @@ import ../words
 import ./day_chart { BrokenByHour, CityHours, Crew, HourNames }
 
 pub view Planner() {
-  live planned = Rota.of(session.plan)
+  live planned = Rota.of(lead.plan)
   live ending = @planned.map(rota => session.ending_on(rota))
 
   <section class="panel planner" aria-label="Shifts">
@@ -69,7 +70,7 @@ view Decision(planned: Rota?) {
   live moves_lost = session.week.moves_made()
 
   fn use_plan() {
-    session.use_rota(planned else return)
+    lead.use_rota(planned else return)
     toasts.show("The week has started again on {words.name_of(session.rota)}.")
   }
 
@@ -89,7 +90,7 @@ view Decision(planned: Rota?) {
         }
       }
     </p>
-    <button on.click={session.set_plan(standard_shifts)}>
+    <button on.click={lead.set_plan(standard_shifts)}>
       <Icon name={icons.rotate_ccw}/>"Standard rota"
     </button>
     <button

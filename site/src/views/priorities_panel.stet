@@ -1,6 +1,7 @@
 // The team lead's controls over the order of the queue.
 import icons { Icon }
 import ../grip { Thumb, Track }
+import ../lead
 import ../rules/priorities { Factor, Preset, Priorities, max_weight }
 import ../rules/week { takeover }
 import ../session
@@ -20,7 +21,7 @@ pub view PrioritiesPanel() {
       for preset in Preset.all {
         <button
           aria-pressed={@priorities == preset.priorities}
-          on.click={session.set_priorities(preset.priorities)}
+          on.click={lead.set_priorities(preset.priorities)}
         >
           {preset.label}
         </button>
@@ -60,7 +61,7 @@ view WarningSlider(priorities: Priorities) {
       track={Track { low: 30, high: 240, step: 15, thumb }}
       at={priorities.warning}
       reads_as={words.duration(priorities.warning)}
-      on.slide={session.set_priorities(Priorities { ..priorities, warning: value })}
+      on.slide={lead.set_priorities(Priorities { ..priorities, warning: value })}
     />
     <small>
       "Has only this long to spare in the hub’s open hours, after writing the answer that’s owed "
@@ -79,7 +80,7 @@ view WeightSlider(factor: Factor, priorities: Priorities) {
       label={factor.label}
       track={Track { high: max_weight, thumb }}
       at={priorities.weight(factor)}
-      on.slide={session.set_priorities(priorities.with_weight(factor, value))}
+      on.slide={lead.set_priorities(priorities.with_weight(factor, value))}
     />
     <small>{factor.hint}</small>
   </label>
@@ -94,7 +95,7 @@ view StartOver() {
         "A change counts from now on."
       }
     </small>
-    <button on.click={session.start_over()}>
+    <button on.click={lead.start_over()}>
       <Icon name={icons.rotate_ccw}/>"Redo the week with these"
     </button>
   </footer>

@@ -1,5 +1,6 @@
 // The tickets that are waiting for an agent, in the order that they'll be answered.
 import icons { Icon }
+import ../lead
 import ../notes
 import ../rules/hours { Span, day }
 import ../rules/ranking { Band, Standing, needs_translation, outlook_of }
@@ -61,7 +62,7 @@ view Row(place: Int, standing: Standing, ticket: Ticket, now: Int) {
         <button
           class="plain subject covers-row"
           aria-label="{ticket.request.topic.subject}, from {@customer.name}"
-          on.click={session.show_ticket(standing.id)}
+          on.click={lead.show_ticket(standing.id)}
         >
           {ticket.request.topic.subject}
         </button>

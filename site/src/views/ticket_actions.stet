@@ -1,6 +1,7 @@
 // Why a ticket stands where it does in the queue, and what the lead can do about that.
 import icons { Icon }
 import widgets/toasts
+import ../lead
 import ../notes
 import ../rules/priorities { Factor }
 import ../rules/ranking { Band, reason_for, strength }
@@ -38,7 +39,7 @@ view PutOff(id: Int, ticket: Ticket, band: Band) {
   <div class="put-off">
     <button
       class="small"
-      on.click={session.give(if @is_put_off { :bring_back(id) } else { :put_off(id) })}
+      on.click={lead.give(if @is_put_off { :bring_back(id) } else { :put_off(id) })}
     >
       if @is_put_off {
         <Icon name={icons.undo_2}/>"Bring it back"
@@ -65,11 +66,7 @@ view Points(factor: Factor, ticket: Ticket) {
 }
 
 pub view PinButton(id: Int, ticket: Ticket, children: view(), ...button) {
-  <button
-    aria-pressed={ticket.is_pinned}
-    on.click={session.give(:pin(id, not ticket.is_pinned))}
-    ...
-  >
+  <button aria-pressed={ticket.is_pinned} on.click={lead.give(:pin(id, not ticket.is_pinned))} ...>
     <Icon name={icons.pin}/>children()
   </button>
 }
@@ -78,7 +75,7 @@ pub view HandOver(id: Int, ticket: Ticket) {
   live on_shift = Agent.all.filter(agent => session.rota.is_on_shift(agent, session.now))
 
   fn hand_to(agent: Agent) {
-    session.give(:hand_over(id, agent))
+    lead.give(:hand_over(id, agent))
     used = words.duration(session.hub.tickets[id].promise.used(session.now))
     toasts.show("{agent.label} has it now. Its clock still reads {used}.")
   }

@@ -1,6 +1,7 @@
 // Everything about one ticket, in a sheet at the side of the window.
 import icons { Icon }
 import widgets/dialog
+import ../lead
 import ../notes
 import ../rules/results { counted_while_closed }
 import ../rules/ticket { Ticket }
@@ -19,7 +20,7 @@ pub view TicketSheet(id: Int) {
     side={:right}
     class="ticket-sheet"
     aria-label="Ticket {id + 1}"
-    on.close={session.close_ticket()}
+    on.close={lead.close_ticket()}
   >
     <header>
       <hgroup>
@@ -29,7 +30,7 @@ pub view TicketSheet(id: Int) {
           "where it’s {words.day_and_time(session.now + @customer.city.offset)}."
         </p>
       </hgroup>
-      <button class="ghost icon" aria-label="Close" on.click={session.close_ticket()}>
+      <button class="ghost icon" aria-label="Close" on.click={lead.close_ticket()}>
         <Icon name={icons.x}/>
       </button>
     </header>
