@@ -1,4 +1,7 @@
 import test_tabs { BrowserTab, css, open_tab, wait }
+import ./moments { open_at, open_saved }
+import ./rules/hours { hour }
+import ./rules/samples { rota_with, round_the_clock }
 import ./screens { open_desk, queued_names }
 
 with test_tabs
@@ -18,34 +21,26 @@ test "a reload comes back to the same moment, with the lead's moves made" {
 }
 
 test "a saved place that can't be used gives the first week" {
-  tab = open_tab("/")
-  tab.store(
-    :local,
-    "bookmark",
-    each("\{", `{"week":{"seed":5,"demand":"busy","moves":[]},"now":99999999}`),
-  )
-  expect open_tab("/").texts(css(".clock")) == ["Mon 11:00 in Lisbon, sample week 47"]
+  tab = open_saved(each("\{", `{"week":{"seed":5,"demand":"busy","moves":[]},"now":99999999}`))
+  expect tab.texts(css(".clock")) == ["Mon 11:00 in Lisbon, sample week 47"]
 }
 
 test "a saved place with a handover that's now refused opens as if it hadn't been made" {
-  // On Thursday at 07:22, Samira would miss the deadline of the draft that Haruka has.
-  tab = open_tab("/")
-  tab.store(:local, "bookmark", `{"week":{"seed":47,"demand":"busy","moves":[]},"now":4770}`)
-  untouched = open_tab("/").texts(css(".clock, .workspace"))
+  untouched = open_at(3 * day + 7 * hour + 30).texts(css(".clock, .workspace"))
 
-  moves = `[{"at":4762,"order":{"hand_over":[156,"samira"]}}]`
-  tab.store(
-    :local,
-    "bookmark",
-    `{"week":{"seed":47,"demand":"busy","moves":` + moves + `},"now":4770}`,
+  // An older page wrote this. On Thursday at 07:22, Samira would miss the deadline of the draft
+  // that Haruka has.
+  reopened = open_saved(
+    `{"week":{"seed":47,"demand":"busy","moves":[{"at":4762,"order":{"hand_over":[156,"samira"]}}]},"now":4770}`
   )
-  reopened = open_tab("/")
   expect reopened.texts(css(".clock strong")) == ["Thu 07:30"]
   expect reopened.texts(css(".clock, .workspace")) == untouched
 
   // It's the place with the move that was opened, and not the one before it.
   reopened.click("+1 hour")
-  expect (reopened.stored(:local, "bookmark") else "").contains(moves)
+  expect (reopened.stored(:local, "bookmark") else "").contains(
+    `[{"at":4762,"order":{"hand_over":[156,"samira"]}}]`
+  )
 }
 
 test "a new tab starts from the one that was used last" {
@@ -76,23 +71,11 @@ test "a reload keeps the lead's moves, though another tab was used since" {
   expect first.texts(css(".clock strong, .badge.primary")) == ["Mon 11:00", "Pinned by you"]
 }
 
-// Opens a place that was saved in sample week 47, with these hours for the agents to start.
-fn open_on(starts: Str, now: Int) -> BrowserTab {
-  saved = `{"seed":47,"demand":"busy","rota":{"starts":[` + starts + `]},"moves":[]}`
-  open_tab("/").store(:local, "bookmark", `{"week":` + saved + `,"now":` + "{now}}")
-  open_tab("/")
-}
-
 test "a place that was saved before there were rotas opens on the standard one, with its moves" {
   // The old page wrote this place, and showed these results and this queue.
-  moves = `[{"at":660,"order":{"pin":[20,true]}},{"at":660,"order":{"hand_over":[27,"haruka"]}},`
-    + `{"at":675,"order":{"pin":[2,true]}}]`
-  open_tab("/").store(
-    :local,
-    "bookmark",
-    `{"week":{"seed":47,"demand":"busy","moves":` + moves + `},"now":675}`,
+  tab = open_saved(
+    `{"week":{"seed":47,"demand":"busy","moves":[{"at":660,"order":{"pin":[20,true]}},{"at":660,"order":{"hand_over":[27,"haruka"]}},{"at":675,"order":{"pin":[2,true]}}]},"now":675}`
   )
-  tab = open_tab("/")
   expect tab.texts(css(".clock strong, .figure, .so-far"))
     == ["Mon 11:15", "15", "1 so far", "0.60", "0.22 so far"]
   expect queued_names(tab) == [
@@ -102,24 +85,34 @@ test "a place that was saved before there were rotas opens on the standard one, 
   expect tab.texts(css(".badge.primary")) == ["Pinned by you"]
 }
 
+// A place on Monday at 15:00, with Haruka in at 04:00. It's text, since no Place could hold the
+// impossible rotas that tests put in it.
+const early_start = `{"week":{"seed":47,"demand":"busy","rota":{"starts":[4,6,8,11,14,15,6,14]},"moves":[]},"now":900}`
+
+fn with_starts(starts: Str) -> Text { early_start.replace("4,6,8,11,14,15,6,14", starts) }
+
+test "a place that was saved with a rota opens on that rota" {
+  expect open_saved(early_start).texts(css(".clock strong, .figure")) == ["Mon 15:00", "7", "0.55"]
+}
+
 test "a saved place whose rota is impossible gives the first week" {
   // Mateo would work past midnight, the weekend has a gap, Haruka starts too soon, Lucía is
   // missing.
   starts =
     each("6,6,8,11,14,17,6,14", "6,6,8,11,14,15,4,14", "-1,6,8,11,14,15,6,14", "6,6,8,11,14,15,6")
-  expect open_on(starts, 900).texts(css(".clock strong, .figure")) == ["Mon 11:00", "15", "0.59"]
+  expect open_saved(with_starts(starts)).texts(css(".clock strong, .figure"))
+    == ["Mon 11:00", "15", "0.59"]
 }
 
-test "so does a tab's own place, though the one that was used last is sound" {
-  tab = open_on("4,6,8,11,14,15,6,14", 900)
-  own = tab.stored(:tab, "place") else panic("the tab has saved its place")
-  tab.store(:tab, "place", own.replace("14,15,", "14,17,"))
+test "a tab whose own rota is impossible reloads to the first week, not to the last used place" {
+  tab = open_saved(early_start)
+  tab.store(:tab, "place", with_starts("4,6,8,11,14,17,6,14"))
   tab.reload()
   expect tab.texts(css(".clock strong, .figure")) == ["Mon 11:00", "15", "0.59"]
 }
 
 test "the rota stays through a rewind, a redo, a new week and a reload" {
-  tab = open_on("4,6,8,11,14,15,6,14", 900)
+  tab = open_at(15 * hour, rota: rota_with([(:haruka, 4)]))
   expect tab.texts(css(".clock strong, .figure")) == ["Mon 15:00", "7", "0.55"]
   tab.press("b")
   expect tab.texts(css(".clock strong, .figure")) == ["Mon 14:00", "7", "0.55"]
@@ -133,7 +126,8 @@ test "the rota stays through a rewind, a redo, a new week and a reload" {
 }
 
 test "all that shows the hub's hours goes by the rota in use" {
-  tab = open_on("0,6,8,11,14,16,4,13", day + 2 * 60)
+  long_days = rota_with([(:haruka, 0), (:mateo, 16), (:tomas, 4), (:lucia, 13)])
+  tab = open_at(day + 2 * hour, rota: long_days)
   expect tab.count(css(".hub.closed")) == 0
   expect tab.texts(css(".agent small"))[0] == "Japanese, 00–08"
   expect tab.texts(css(".agent small"))[5] == "Spanish, 16–24"
@@ -146,7 +140,7 @@ test "all that shows the hub's hours goes by the rota in use" {
   expect tab.texts(css(".clock strong")) == ["Tue 03:00"]
 
   tab.click("Pause")
-  tab.type("Time of the week", "{5 * day + 2 * 60}")
+  tab.type("Time of the week", "{5 * day + 2 * hour}")
   expect tab.count(css(".hub.closed")) == 1
     and tab.texts(css(".doing")) == ["In at 04:00", "In at 13:00"]
 
@@ -155,13 +149,13 @@ test "all that shows the hub's hours goes by the rota in use" {
 }
 
 test "a sheet says that a deadline comes while the hub is closed only if it does on this rota" {
-  tab = open_on("0,6,8,11,14,16,6,14", day - 1)
+  tab = open_at(day - 1, rota: round_the_clock())
   open_desk(tab, :mateo)
   expect tab.texts(css(".promise-fact small")) == ["running, due Tue 02:33 in Lisbon"]
 }
 
 test "the presets are played on the rota in use, and Compare says so" {
-  tab = open_on("4,6,8,11,14,15,6,14", takeover)
+  tab = open_at(takeover, rota: rota_with([(:haruka, 4)]))
   expect tab.texts(css(".baseline")) == ["19 with Oldest first", "0.90 with Oldest first"]
 
   tab.click("Compare")

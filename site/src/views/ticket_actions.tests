@@ -1,6 +1,8 @@
 import test_tabs { BrowserTab, css, open_tab }
+import ../moments { open_at, own_place_of, reload_at, reload_with }
 import ../rules/hours { day, hour }
 import ../rules/requests { draw_week }
+import ../rules/week { Move, takeover }
 import ../screens { open_desk, open_sheet, queued_names, row_of }
 
 with test_tabs
@@ -54,8 +56,7 @@ test "handing a ticket over, and then over again, leaves its clock as it was" {
 }
 
 test "a handover's button says who's free, and a free agent takes the draft with its clock" {
-  tab = open_tab("/")
-  tab.type("Time of the week", "{15 * hour + 30}")
+  tab = open_at(15 * hour + 30)
   open_desk(tab, :mateo)
   expect tab.has_text(css(".customer"), "Budi Gunawan")
   expect tab.texts(css(".agents button"))[..3] == [
@@ -77,19 +78,10 @@ test "an agent who can't take a ticket says why" {
     == ["Samira Someone fluent is on shift", "Jonas Has a promise to save first"]
 }
 
-// Opens the sheet of the draft that's on a desk, in a busy week with no moves. The time bar only
-// stops every quarter of an hour, so this starts from a saved place.
-fn open_draft(seed: Int, now: Int, writer: Agent) -> BrowserTab {
-  place = `{"week":{"seed":` + "{seed}" + `,"demand":"busy","moves":[]},"now":` + "{now}}"
-  open_tab("/").store(:local, "bookmark", place)
-  tab = open_tab("/")
-  open_desk(tab, writer)
-  tab
-}
-
 test "a draft can be handed over until the minute when it would miss its deadline" {
   minute = each(46, 47)
-  tab = open_draft(52, 2 * day + 8 * hour + minute, :jonas)
+  tab = open_at(2 * day + 8 * hour + minute, seed: 52)
+  open_desk(tab, :jonas)
   expect tab.has_text(css(".customer"), "Intan Lubis")
 
   says = if minute == 46 { "By translation, sets a draft aside" } else { "Would miss the deadline" }
@@ -99,7 +91,8 @@ test "a draft can be handed over until the minute when it would miss its deadlin
 }
 
 test "a draft that's about to break can't go to someone who'd go home first" {
-  tab = open_draft(47, 3 * day + 13 * hour + 26, :samira)
+  tab = open_at(3 * day + 13 * hour + 26)
+  open_desk(tab, :samira)
   expect tab.has_text(css(".customer"), "Paola Ortiz")
   expect tab.texts(css(".agents button"))[0] == "Haruka Goes home before it’s done"
   expect tab.is_disabled("Hand to Haruka")
@@ -110,7 +103,8 @@ test "a draft that's about to break can't go to someone who'd go home first" {
 }
 
 test "nor to someone who'd be late, though its writer will be late too" {
-  tab = open_draft(47, 3 * day + 7 * hour + 22, :haruka)
+  tab = open_at(3 * day + 7 * hour + 22)
+  open_desk(tab, :haruka)
   expect tab.has_text(css(".customer"), "Budi Halim")
   expect tab.texts(css(".agents button"))
     == ["Haruka Already has it", "Samira Would miss the deadline"]
@@ -129,13 +123,6 @@ fn press_on_sheet(tab: BrowserTab, name: Str, button: Str) {
   open_sheet(tab, name)
   tab.click(button)
   tab.click("Close")
-}
-
-// The time bar only stops every quarter of an hour, so this reloads the tab at another moment.
-fn reload_at(tab: BrowserTab, moment: Int) {
-  place = tab.stored(:tab, "place") else panic("the tab has saved its place")
-  tab.store(:tab, "place", "{place.cut_last(':').0}:{moment}}")
-  tab.reload()
 }
 
 test "a ticket that's put off goes to the back until it's brought back, and the forecast follows" {
@@ -251,10 +238,9 @@ test "a ticket can't be put off while its customer is awake, or once it's being 
   expect tab.has_text(css(".customer"), name) and not tab.is_visible(put_off)
 
   id = draw_week(47, :busy).find_where(it => it.customer.name == name) else panic("they write")
-  move = `,{"at":660,"order":{"put_off":` + "{id}}}]"
-  place = tab.stored(:tab, "place") else panic("the tab has saved its place")
-  tab.store(:tab, "place", place.replace("}]", "}" + move))
-  tab.reload()
+  var place = own_place_of(tab)
+  place.week.moves.push(Move { at: takeover, order: :put_off(id) })
+  reload_with(tab, place)
   expect tab.texts(css(".clock, .workspace")) == untouched
 
   // It's the place with the move that was opened.
@@ -263,8 +249,7 @@ test "a ticket can't be put off while its customer is awake, or once it's being 
 }
 
 test "a ticket that's about to break stays first when it's put off, and its sheet says why" {
-  tab = open_tab("/")
-  tab.type("Time of the week", "{2 * day + 23 * hour}")
+  tab = open_at(2 * day + 23 * hour)
   before = queued_names(tab)
   open_sheet(tab, "Agus Santoso")
   tab.click(put_off)
@@ -277,8 +262,7 @@ test "a ticket that's about to break stays first when it's put off, and its shee
 }
 
 test "a broken ticket's sheet says why it's ahead, and then that it's pinned, though it doesn't move" {
-  tab = open_tab("/")
-  tab.type("Time of the week", "{day + 4 * hour}")
+  tab = open_at(day + 4 * hour)
   expect row_of(tab, "Angus Nash") == (4, ["Promise already broken"])
 
   open_sheet(tab, "Angus Nash")

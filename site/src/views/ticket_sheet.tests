@@ -1,4 +1,5 @@
-import test_tabs { BrowserTab, css, open_tab, wait }
+import test_tabs { css, open_tab, wait }
+import ../moments { open_at }
 import ../rules/hours { day, hour }
 import ../screens { open_sheet, search_tickets }
 
@@ -79,24 +80,14 @@ test "a resolved ticket's sheet has its whole conversation, and nothing left to 
   expect messages[8] == "That’s everything. Thank you! Budi Gunawan, Tue 07:23 their time"
 }
 
-// Opens a customer's ticket in a sample week, this many minutes into Thursday.
-fn sheet_on_thursday(seed: Int, name: Str, minutes: Int) -> BrowserTab {
-  tab = open_tab("/")
-  tab.click("New week")
-  tab.type("Sample week number", "{seed}")
-  tab.click("Start")
-  tab.type("Time of the week", "{3 * day + minutes}")
-  open_sheet(tab, name)
-  tab
-}
-
 test "a sheet whose clock has no room for its answers gives both figures, and no time to spare" {
   set_time_limit(2m)
   (seed, name, minutes, place, left, writing) = each(
     (50, "Takumi Ono", 7 * hour + 15, "number 5 of 28", "16m", "1h 24m"),
     (47, "Rin Abe", 7 * hour, "number 3 of", "51m", "52m"),
   )
-  tab = sheet_on_thursday(seed, name, minutes)
+  tab = open_at(3 * day + minutes, seed: seed)
+  open_sheet(tab, name)
   expect tab.has_text(css(".reasons h3"), place)
   expect tab.texts(css(".figure")) == if seed == 50 { ["13", "0.58"] } else { ["15", "0.59"] }
   expect not tab.has_text(css("dialog"), "time to spare")
@@ -109,7 +100,8 @@ test "a sheet whose clock has no room for its answers gives both figures, and no
 
 test "one with a minute more than its answers take has time to spare" {
   set_time_limit(2m)
-  tab = sheet_on_thursday(47, "Sora Ito", 8 * hour + 30)
+  tab = open_at(3 * day + 8 * hour + 30)
+  open_sheet(tab, "Sora Ito")
   expect tab.has_text(css(".reasons h3"), "number 2 of")
   expect tab.texts(css(".reasons > p")) == [
     "Its promise has time to spare, counting this answer and all later answers, so it goes by its score.",
