@@ -34,7 +34,7 @@ test "a finger that sets off up or down changes nothing, however it wobbles or g
   expect values(start % 17, x % 241, path).is_empty()
 }
 
-test "nor does a short swipe up or down" {
+test "a short swipe up or down changes nothing" {
   expect values(8, 20, [(each(-5, 0, 5), each(-5, 5, 15))]).is_empty()
 }
 

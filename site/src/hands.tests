@@ -10,10 +10,10 @@ pub fn open_phone() -> BrowserTab {
 }
 
 // The element around the slider that has this label, which is as wide as it is.
-pub fn slider(label: Str) -> Text { css(":has(> input[aria-label=\"{label}\"])") }
+fn slider(label: Str) -> Text { css(":has(> input[aria-label=\"{label}\"])") }
 
 // A point halfway down a slider. `share` is how far along it that is, from 0 to 1.
-pub fn point_on(tab: BrowserTab, label: Str, share: F64) -> (F64, F64) {
+fn point_on(tab: BrowserTab, label: Str, share: F64) -> (F64, F64) {
   (around, track) = (tab.bounding_box(slider(label)), tab.bounding_box(label))
   (track.x - around.x + share * track.width, track.y - around.y + track.height / 2.0)
 }
@@ -29,18 +29,31 @@ pub fn swipe(tab: BrowserTab, label: Str, share: F64, path: [(F64, F64)]) -> Boo
   tab.bounding_box(css(".page")).y != top
 }
 
+// Moves the mouse to `share` of a slider's width, and presses nothing.
+pub fn hover(tab: BrowserTab, label: Str, share: F64) {
+  (x, y) = point_on(tab, label, share)
+  tab.point_at(slider(label), x, y)
+}
+
 pub type Pointer = mouse | finger
 
-// Holds a slider at `share` of its width, and drags it this many pixels to the right.
-pub fn drag(tab: BrowserTab, pointer: Pointer, label: Str, share: F64, pixels: F64) {
+// Holds a slider at `share` of its width, and drags it this many pixels to the right and down.
+pub fn drag(
+  tab: BrowserTab,
+  pointer: Pointer,
+  label: Str,
+  share: F64,
+  right: F64,
+  down: F64 = 0.0,
+) {
   if pointer == :finger {
-    expect not swipe(tab, label, share, [(pixels, 0.0)])
+    expect not swipe(tab, label, share, [(right, down)])
     return
   }
 
   (x, y) = point_on(tab, label, share)
   tab.point_at(slider(label), x, y)
   tab.pointer_down()
-  tab.point_at(slider(label), x + pixels, y)
+  tab.point_at(slider(label), x + right, y + down)
   tab.pointer_up()
 }

@@ -29,6 +29,6 @@ test "a clock is said to run just when it's counting" {
   expect on_clock(promise, day + 10 * hour) == "running, broken"
 }
 
-test "no other reason speaks of time to spare" (reason: Reason) {
+test "a sheet only speaks of time to spare when that's its reason" (reason: Reason) {
   expect on_reason(reason).contains("to spare") == (reason == :time_to_spare)
 }

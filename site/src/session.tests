@@ -260,7 +260,7 @@ test "whatever the lead did last, and whoever is playing, a new tab starts where
   expect_last_used(first)
 }
 
-test "so it does after a press in a dialog, or a change of screen or plan by the keys" {
+test "a tab is used by a press in a dialog, and by a change of screen or plan with the keys" {
   set_time_limit(2m)
   (first, second) = (open_tab("/"), open_tab("/"))
   (opens, control, key) = each(

@@ -159,7 +159,7 @@ test "a reply isn't called certain when the only fluent agent is about to go hom
   expect outlook_of(opened(asked), standard_rota, 21 * hour + 58) == :likely(86, 23 * hour)
 }
 
-test "nor is it certain when the draft may go back to the queue" {
+test "a reply isn't called certain when the draft may go back to the queue" {
   // Inês would have to leave it to Mateo, who may be busy.
   var quick = request(:san_francisco, :emails, 21 * hour)
   quick.customer.pace = 20

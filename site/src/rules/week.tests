@@ -112,7 +112,7 @@ test "a ticket that's put off is answered once those ahead of it are all for oth
   expect hub.queue()[3].id == id_of("Nora Reed")
 }
 
-test "one that's handed over is answered at once" {
+test "a ticket that's put off and then handed over is answered at once" {
   june = id_of("June Ellis")
   week = oldest_first_with([:put_off(june), :hand_over(june, :samira)])
   expect not week.hub_at(takeover).tickets[june].is_put_off(takeover)
@@ -124,7 +124,7 @@ test "a swamped week ends in good time, even with no priorities at all" {
   expect week.run_on(Priorities { warning: 30 }).ending().now < 12 * day
 }
 
-test "so does one on the worst rotas, where everyone comes in at once" {
+test "a swamped week ends in good time on the worst rotas, where everyone comes in at once" {
   start = each(0, 9, 16)
   rota = rota_with(Agent.all.map(agent => (agent, min(start, agent.latest_start()))))
   week = Week { seed: 1, demand: :swamped, rota }

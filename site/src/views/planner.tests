@@ -1,6 +1,6 @@
 import random
 import test_tabs { BrowserTab, css, open_tab, role }
-import ../hands { Pointer, drag, open_phone, point_on, slider, swipe }
+import ../hands { Pointer, drag, hover, open_phone, swipe }
 import ../rules/team { Agent }
 import ../screens { search_tickets }
 
@@ -178,11 +178,9 @@ test "on a phone, a shift follows the finger that drags it" {
   set_time_limit(2m)
   tab = plan([])
   tab.resize(360, 740)
-  row = slider("Haruka’s shift")
-  an_hour = tab.bounding_box(row).width / 24.0
-  tab.finger_down(row, 10.0 * an_hour, 15.0)
-  for step in [9.0, 8.5, 8.0] { tab.finger_move(row, step * an_hour, 15.0) }
-  tab.finger_up()
+  an_hour = tab.bounding_box("Haruka’s shift").width / 24.0
+  path = [-1.0, -1.5, -2.0].map(hours => (hours * an_hour, 0.0))
+  expect not swipe(tab, "Haruka’s shift", 10.0 / 24.0, path)
   expect tab.texts(css(".shift b"))[0] == "Haruka 04–12"
 }
 
@@ -196,9 +194,17 @@ test "a swipe up from a shift's row or its bar scrolls the page, and leaves the 
 }
 
 // Holds an agent's row at one hour of the day, and drags it to another.
-fn drag_shift(tab: BrowserTab, pointer: Pointer, agent: Agent, from: F64, to: F64) {
+fn drag_shift(
+  tab: BrowserTab,
+  pointer: Pointer,
+  agent: Agent,
+  from: F64,
+  to: F64,
+  down: F64 = 0.0,
+) {
   label = "{agent.label}’s shift"
-  drag(tab, pointer, label, from / 24.0, (to - from) * tab.bounding_box(label).width / 24.0)
+  right = (to - from) * tab.bounding_box(label).width / 24.0
+  drag(tab, pointer, label, from / 24.0, right, down: down)
 }
 
 test "a shift that's held near either end moves as far as it's dragged" {
@@ -217,7 +223,7 @@ test "a shift that's held near either end moves as far as it's dragged" {
   }
 }
 
-test "so does one that's held by a finger" {
+test "a shift that a finger holds near its start moves as far as it's dragged" {
   set_time_limit(2m)
   tab = open_phone()
   tab.click("Shifts")
@@ -247,17 +253,11 @@ test "wherever a bar is held, it moves by the nearest whole hour to the distance
 test "a shift follows a mouse that leaves its row, and stays once it's let go there" {
   set_time_limit(2m)
   tab = plan([])
-  row = slider("Jonas’s shift")
-  (at_nine, y) = point_on(tab, "Jonas’s shift", 9.0 / 24.0)
-  (at_eleven, _) = point_on(tab, "Jonas’s shift", 11.0 / 24.0)
-  tab.point_at(row, at_nine, y)
-  tab.pointer_down()
-  tab.point_at(row, at_eleven, y + 150.0)
-  tab.pointer_up()
+  drag_shift(tab, :mouse, :jonas, 9.0, 11.0, down: 150.0)
   expect tab.texts(css(".shift b"))[2] == "Jonas 10–18"
 
-  for x in [at_eleven, at_nine] {
-    tab.point_at(row, x, y)
+  for at in [11.0, 9.0] {
+    hover(tab, "Jonas’s shift", at / 24.0)
     expect tab.texts(css(".shift b"))[2] == "Jonas 10–18"
   }
 }

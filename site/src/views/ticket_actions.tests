@@ -102,7 +102,7 @@ test "a draft that's about to break can't go to someone who'd go home first" {
   expect tab.texts(css(".stage")) == ["{name} is translating"]
 }
 
-test "nor to someone who'd be late, though its writer will be late too" {
+test "a draft that's about to break can't go to someone who'd be late, even if its writer is" {
   tab = open_at(3 * day + 7 * hour + 22)
   open_desk(tab, :haruka)
   expect tab.has_text(css(".customer"), "Budi Halim")

@@ -98,7 +98,7 @@ test "a sheet whose clock has no room for its answers gives both figures, and no
   ]
 }
 
-test "one with a minute more than its answers take has time to spare" {
+test "a sheet whose clock has a minute more than its answers take says that it has time to spare" {
   set_time_limit(2m)
   tab = open_at(3 * day + 8 * hour + 30)
   open_sheet(tab, "Sora Ito")
