@@ -1,7 +1,7 @@
 // How tests bring the page to a moment. The time bar only stops every quarter of an hour, so these
 // go by a saved place.
 import json
-import test_tabs { BrowserTab, open_blank_tab }
+import test_tabs { BrowserTab, css, open_blank_tab }
 import ./places { Place }
 import ./rules/rota { Rota, standard_rota }
 import ./rules/week { Seed, Week, WeekTime }
@@ -33,4 +33,10 @@ pub fn reload_with(tab: BrowserTab, place: Place) {
 // Takes a tab to another moment of its week, and keeps the lead's moves.
 pub fn reload_at(tab: BrowserTab, now: WeekTime) {
   reload_with(tab, Place { ..own_place_of(tab), now })
+}
+
+pub fn expect_to_survive_reload(tab: BrowserTab) {
+  before = tab.texts(css(".clock, .workspace"))
+  tab.reload()
+  expect tab.texts(css(".clock, .workspace")) == before
 }
