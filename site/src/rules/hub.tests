@@ -1,11 +1,13 @@
 import ./cities { City, Language }
-import ./hours { Hours, day, hour }
+import ./hours { day, hour }
 import ./model { Model, State }
 import ./priorities { Preset }
 import ./ranking { time_to_write }
 import ./requests { Plan, draw_week }
 import ./results { broken_by_hour, counted_while_closed, results }
-import ./samples { opened, request, rota_from, rota_with, round_the_clock }
+import ./samples {
+  opened, queued_ids, request, rota_from, rota_with, round_the_clock, rush, working_all_day,
+}
 import ./topics { Topic }
 import ./week { Week }
 
@@ -20,7 +22,7 @@ test "a hub with no tickets has nothing to do" {
 test "a ticket that comes overnight waits for the morning shift" {
   var hub = Hub([request(:tokyo, :invoice, 2 * hour)], oldest)
   hub.run_until(6 * hour - 1)
-  expect hub.queue().map(it => it.id) == [0]
+  expect queued_ids(hub) == [0]
 
   hub.run_until(6 * hour)
   expect hub.desk_of(:haruka) == 0 and hub.desk_of(:samira) is none
@@ -132,9 +134,9 @@ test "a handover is refused for each reason, and then changes nothing" {
 // On Tuesday at 20:06, Mateo starts on an 18-minute last answer that's due at 20:26. Inês is
 // writing one that can wait.
 fn mateo_at(minute: Int) -> Hub {
-  var maya = request(:san_francisco, :moving_in, day + 3 * hour + 38, plan: :priority)
-  maya.customer.working = Hours { from: 0, to: day }
-  maya.customer.waking = Hours { from: 0, to: day }
+  var maya =
+    working_all_day(request(:san_francisco, :moving_in, day + 3 * hour + 38, plan: :priority))
+  maya.customer.waking = maya.customer.working
   maya.reply_times[3] = 9 * hour + 48
 
   var hub = Hub([maya, request(:sao_paulo, :emails, day + 20 * hour)], Preset.awake.priorities)
@@ -178,8 +180,7 @@ test "a draft that's taken over can be translated by its deadline's very minute"
 
 test "only a draft that's about to break has to be finished within its new writer's shift" {
   // Haruka starts at 13:49 on ten minutes' work that's due at 17:49. Samira leaves at 14:00.
-  var asked = request(:mumbai, :invoice, 13 * hour + 49, plan: :priority)
-  asked.customer.working = Hours { from: 0, to: day }
+  asked = working_all_day(request(:mumbai, :invoice, 13 * hour + 49, plan: :priority))
   var hub = Hub([asked], Priorities { warning: 240 })
   hub.run_until(13 * hour + 50)
   expect hub.desk_of(:haruka) == 0 and hub.refusal_to_hand_over(0, :samira) is none
@@ -194,8 +195,7 @@ test "only a draft that's about to break has to be finished within its new write
 
 test "lateness is the last reason to refuse, and is no reason once the promise is broken" {
   // Each is due at 6:05, and takes ten minutes. Haruka and Samira come in at 6:00.
-  var asked = request(:sydney, :invoice, 2 * hour + 5, plan: :priority)
-  asked.customer.working = Hours { from: 0, to: day }
+  asked = working_all_day(request(:sydney, :invoice, 2 * hour + 5, plan: :priority))
 
   var one = Hub([asked], oldest)
   one.run_until(6 * hour + 5)
@@ -211,8 +211,7 @@ test "lateness is the last reason to refuse, and is no reason once the promise i
 
 test "a waiting ticket that's about to break may still go to someone who's about to leave" {
   // It's asked at 13:55, when Samira has just begun on one that can wait.
-  var asked = request(:cairo, :invoice, 13 * hour + 55, plan: :priority)
-  asked.customer.working = Hours { from: 0, to: day }
+  asked = working_all_day(request(:cairo, :invoice, 13 * hour + 55, plan: :priority))
   var hub = Hub([request(:cairo, :emails, 13 * hour + 54), asked], Priorities { warning: 240 })
   hub.run_until(13 * hour + 55)
   expect hub.is_urgent(1) and hub.tickets[1].stage is :queued
@@ -245,8 +244,6 @@ test "a pin outlasts a handover, whether the lead or the end of a shift makes it
   hub.run_until(15 * hour)
   expect hub.tickets[0].answers_sent == 1 and not hub.tickets[0].is_pinned
 }
-
-fn queued_ids(hub: Hub) -> List<Int> { hub.queue().map(it => it.id) }
 
 test "a ticket is put off until the very minute that its customer wakes, and not again" {
   // Berlin is up from 6:00 to 21:00. Jonas comes in at 8:00, and everyone else at 9:00.
@@ -424,7 +421,7 @@ fn expect_best_share(hub: Hub) {
   free = idle + Agent.all.filter(agent => begun.any(id => hub.tickets[id].is_with(agent)))
 
   // A ticket is only left waiting if it can't be answered along with those that are ahead of it.
-  ids = (begun + hub.queue().map(it => it.id)).sorted()
+  ids = (begun + queued_ids(hub)).sorted()
   var ahead = List<Language>()
   for it in rank(ids.map(id => standing(id, hub.tickets[id], hub.priorities, hub.rota, hub.now))) {
     with_this = ahead + [hub.tickets[it.id].language()]
@@ -454,7 +451,7 @@ fn can_cover(languages: [Language], agents: [Agent], hub: Hub) -> Bool {
 type Act = wait | set_priorities(Priorities) | pin(Bool) | hand_over(Agent) | put_off | bring_back
 type Acts = List<(u8, u8, Act)> where it.size <= 30
 
-// Two dozen tickets come within four hours, on any day and at any time, so that there's a queue.
+// The rush lasts four hours, which is short enough to make a queue.
 test "the hub agrees with a plain model, whatever the lead does" (
   seed: u16,
   start: u8,
@@ -464,15 +461,13 @@ test "the hub agrees with a plain model, whatever the lead does" (
 ) {
   set_time_limit(2m)
   rota = each(standard_rota, rota_from(picks))
-  rush = Int(start) * 97 % (7 * 24) * hour
-  requests = draw_week(seed, :quiet)[..24]
-    .map(it => Request { ..it, opens_at: rush + it.opens_at % (4 * hour) })
+  (begins_at, requests) = rush(seed, start, 4 * hour)
   var hub = Hub(requests, priorities, rota: rota)
   var model = Model(requests, priorities, rota.shifts.starts)
-  run_both(edit hub, edit model, rush + hour)
+  run_both(edit hub, edit model, begins_at + hour)
   for (gap, choice, act) in acts {
     run_both(edit hub, edit model, hub.now + gap % 90)
-    owed = List.filled_by(24, id => id).filter(id => model.cases[id].is_owed())
+    owed = List.filled_by(requests.size, id => id).filter(id => model.cases[id].is_owed())
     id = if owed.is_empty() { 0 } else { owed[Int(choice) % owed.size] }
     order: Order = match act {
       :wait => continue
@@ -542,7 +537,7 @@ test "the hub agrees with a plain model through a week of putting tickets off" {
   expect times_put_off > 100
 }
 
-// Two dozen tickets with short promises come at once, so that many are answered at the last moment.
+// The rush is of short promises, all within an hour, so that many are answered at the last moment.
 test "a draft that's about to break is sent by its deadline, whoever it's handed to and when" (
   seed: u16,
   start: u8,
@@ -551,11 +546,9 @@ test "a draft that's about to break is sent by its deadline, whoever it's handed
 ) {
   set_time_limit(2m)
   rota = each(standard_rota, rota_from(picks))
-  rush = Int(start) * 97 % (7 * 24) * hour
-  requests = draw_week(seed, :quiet)[..24]
-    .map(it => Request { ..it, plan: :priority, opens_at: rush + it.opens_at % hour })
-  var hub = Hub(requests, priorities, rota: rota)
-  hub.run_until(rush)
+  (begins_at, requests) = rush(seed, start, hour)
+  var hub = Hub(requests.map(it => Request { ..it, plan: :priority }), priorities, rota: rota)
+  hub.run_until(begins_at)
   while not hub.is_finished() {
     hub.run_until(hub.now + 7)
     for id, ticket in hub.tickets {
@@ -589,7 +582,7 @@ fn run_both(edit hub: Hub, edit model: Model, end: Int) {
 }
 
 fn expect_agreement(hub: Hub, model: Model) {
-  expect hub.queue().map(it => it.id) == model.queue()
+  expect queued_ids(hub) == model.queue()
   expect results(hub).broken == model.cases.count(case => case.is_broken())
   expect broken_by_hour(hub).sum() == results(hub).broken
   for id, ticket in hub.tickets {

@@ -2,7 +2,7 @@ import ./hours { hour }
 import ./priorities { Preset }
 import ./samples { request, rota_with, round_the_clock }
 import ./team { Agent }
-import ./week { Week }
+import ./week { Seed, Week }
 
 test "an open ticket's broken promise counts, but its time doesn't until it's resolved" {
   var hub = Hub(
@@ -64,28 +64,32 @@ test "answering the customer who's about to go to bed saves them a night" {
     == [Saving { id: 2, minutes: 9 * hour + 10 }, Saving { id: 1, minutes: -10 }]
 }
 
-test "Awake first is quicker than Oldest first week after week, and seldom breaks more promises" {
-  week = Week { seed: each(1, 2, 3, 4, 5), demand: :busy }
-  awake = results(week.run_on(Preset.awake.priorities).ending())
-  oldest = results(week.run_on(Preset.oldest.priorities).ending())
-  expect awake.minutes < oldest.minutes
-  if week.seed == 2 {
-    expect (awake.broken, oldest.broken) == (23, 22)
-  } else {
-    expect awake.broken <= oldest.broken
-  }
+fn busy_week(seed: Seed, preset: Preset) -> Results {
+  results(Week { seed, demand: :busy }.run_on(preset.priorities).ending())
 }
 
-test "week 47 ends with the owner's figures under each preset" {
-  totals = Preset.all.map(
-    preset => results(Week { seed: 47, demand: :busy }.run_on(preset.priorities).ending())
-  )
+test "in most weeks, Awake first is quicker than Oldest first and breaks no more promises" {
+  seed = each(1, 3, 4, 5)
+  (awake, oldest) = (busy_week(seed, :awake), busy_week(seed, :oldest))
+  expect awake.minutes < oldest.minutes and awake.broken <= oldest.broken
+}
+
+// No rule says that Awake first keeps more promises. It breaks more in 13 of busy weeks 1 to 1,000,
+// and week 2 is the first of those.
+test "in a rare week, Awake first is quicker than Oldest first but breaks one more promise" {
+  (awake, oldest) = (busy_week(2, :awake), busy_week(2, :oldest))
+  expect awake.minutes < oldest.minutes
+  expect (awake.broken, oldest.broken) == (23, 22)
+}
+
+test "each preset has its own broken promises and days to resolve in sample week 47" {
+  totals = Preset.all.map(preset => busy_week(47, preset))
   expect totals.map(total => total.broken) == [15, 12, 22, 20]
   expect totals.filter_map(total => total.average_days()?.to_fixed(2))
     == ["0.59", "0.68", "0.87", "0.64"]
 }
 
-test "week 47 ends with the owner's figures on other rotas" {
+test "moving the shifts changes sample week 47's broken promises and days to resolve" {
   (rota, broken, days) = each(
     (rota_with([(:haruka, 4)]), 7, "0.55"),
     (rota_with([(:tomas, 4), (:lucia, 13)]), 15, "0.58"),

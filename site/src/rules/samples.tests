@@ -1,7 +1,8 @@
-// Requests for tests, whose times are easy to work out by hand.
+// What the rules' tests share: requests and rotas to try, and a hub's queue in short.
 import ./cities { City }
-import ./hours { Hours, hour }
-import ./requests { Customer, Plan, Request }
+import ./hours { Hours, day, hour }
+import ./hub { Hub }
+import ./requests { Customer, Plan, Request, draw_week }
 import ./rota { Rota }
 import ./shifts { DayKind, Shifts, standard_shifts }
 import ./team { Agent }
@@ -20,6 +21,23 @@ pub fn request(city: City, topic: Topic, opens_at: Int, plan: Plan = :standard) 
 
   Request { customer, topic, plan, opens_at, reply_times: topic.script().map(_ => hour) }
 }
+
+// The same request, from a customer whose clock runs at every hour.
+pub fn working_all_day(request: Request) -> Request {
+  var changed = request
+  changed.customer.working = Hours { from: 0, to: day }
+  changed
+}
+
+// Two dozen drawn tickets that all come within `length` minutes, and when that begins. `pick`
+// chooses that hour, from any day of the week.
+pub fn rush(seed: u16, pick: u8, length: Int) -> (Int, List<Request>) {
+  begins_at = Int(pick) * 97 % (7 * 24) * hour
+  drawn = draw_week(seed, :quiet)[..24]
+  (begins_at, drawn.map(it => Request { ..it, opens_at: begins_at + it.opens_at % length }))
+}
+
+pub fn queued_ids(hub: Hub) -> List<Int> { hub.queue().map(it => it.id) }
 
 pub fn opened(request: Request) -> Ticket {
   var ticket = Ticket(request)
