@@ -2,7 +2,7 @@
 import ./rules/hub { Refusal }
 import ./rules/outlook { Outlook }
 import ./rules/promise { Promise }
-import ./rules/ranking { Reason }
+import ./rules/reasons { Reason }
 import ./rules/rota { Rota }
 import ./rules/ticket { Ticket }
 import ./words

@@ -1,12 +1,11 @@
 // The support hub at one moment, and how it moves on. A ticket's id is its place in `tickets`.
 import ./priorities { Priorities }
-import ./ranking {
-  Standing, is_about_to_break, less_to_write_is_no_more_urgent, outranks, rank, standing,
-}
+import ./ranking { Standing, outranks, rank, standing }
 import ./requests { Request }
 import ./rota { Rota, standard_rota }
 import ./team { Agent }
 import ./ticket { Ticket }
+import ./warning { is_about_to_break, less_to_write_is_no_more_urgent }
 
 // What the team lead can tell the hub to do.
 pub type Order =

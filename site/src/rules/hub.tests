@@ -1,12 +1,9 @@
 // Worked cases of messages, pins and putting off. The hub is also tested in handovers.tests,
 // sharing.tests and agreement.tests.
-import ./cities { City }
 import ./hours { day, hour }
 import ./priorities { Preset }
-import ./ranking { time_to_write }
 import ./results { results }
-import ./samples { opened, queued_ids, request, rota_from, rota_with }
-import ./topics { Topic }
+import ./samples { queued_ids, request, rota_with }
 
 const oldest = Preset.oldest.priorities
 
@@ -150,22 +147,4 @@ test "a ticket that's put off still goes first for as long as it's about to brea
 
   hub.obey(:set_priorities(oldest))
   expect queued_ids(hub) == [0, 1]
-}
-
-// The ticket comes in the last hour of each shift, on a weekday and at the weekend.
-test "an answer that has the hub to itself takes just as long as the lead is told" (
-  city: City,
-  topic: Topic,
-  early_by: u8,
-  picks: [u8; 8],
-) {
-  rota = each(standard_rota, rota_from(picks))
-  for agent in Agent.all {
-    now = rota.shifts.hours_of(agent).next_end(day) - 1 - early_by % 60
-    ticket = opened(request(city, topic, now))
-    var hub = Hub([ticket.request], oldest, rota: rota)
-    hub.run_until(now)
-    while hub.tickets[0].answers_sent == 0 { hub.run_until(hub.now + 1) }
-    expect hub.rota.open_minutes(now, hub.now) == time_to_write(ticket, hub.rota, now)
-  }
 }

@@ -1,6 +1,10 @@
 // Whether answering a customer now is likely to get another exchange today.
+import ./hours { unbroken_stretch }
 import ./requests { Customer }
 import ./rota { Rota }
+import ./team { Agent }
+import ./ticket { Ticket }
+import ./writing { time_to_write }
 
 pub type Outlook =
   | asleep(wakes_at: Int)
@@ -49,8 +53,41 @@ pub fn outlook(customer: Customer, writing_time: Int, rota: Rota, now: Int) -> O
   :likely(min((100 * soon_enough).ceil_div(reply_times), 99), ends_at)
 }
 
+pub fn outlook_of(ticket: Ticket, rota: Rota, now: Int) -> Outlook {
+  spec opening = rota.opens_at(now)
+  spec expected = outlook(ticket.request.customer, time_to_write(ticket, rota, now), rota, now)
+  spec is_unsure = any agent: Agent {
+    rota.may_answer(agent, ticket.language(), opening)
+      and not ticket.fits_shift(agent, rota, opening)
+  }
+
+  // It allows for the time that the answer really takes, by translation if need be.
+  claim if expected is :likely(100, end) and is_unsure {
+    result == :likely(99, end)
+  } else {
+    result == expected
+  }
+
+  found = outlook(ticket.request.customer, time_to_write(ticket, rota, now), rota, now)
+
+  // A draft that's set down may wait in the queue, so its reply is never certain.
+  if found is :likely(100, ends_at) and may_be_handed_over(ticket, rota, now) {
+    return :likely(99, ends_at)
+  }
+
+  found
+}
+
+fn may_be_handed_over(ticket: Ticket, rota: Rota, now: Int) -> Bool {
+  start = rota.opens_at(now)
+  Agent.all.any(
+    agent => rota.may_answer(agent, ticket.language(), start)
+      and not ticket.fits_shift(agent, rota, start)
+  )
+}
+
 // The customer's bedtime or the hub's closing, whichever comes first.
-pub spec fn end_of_day(customer: Customer, rota: Rota, now: Int) -> Int {
+spec fn end_of_day(customer: Customer, rota: Rota, now: Int) -> Int {
   min(customer.waking.next_end(now), rota.closes_at(now))
 }
 
@@ -68,4 +105,40 @@ proof fn count_below(first: Int, size: Int, end: Int) {
   decreases size
 
   if size > 0 { count_below(first, size - 1, end) }
+}
+
+// The outlook is true to what happens. If an agent starts now, and the customer replies within
+// their usual range, then a certain reply does come today, and one that was written off doesn't.
+pub proof fn the_outlook_comes_true(
+  ticket: Ticket,
+  agent: Agent,
+  rota: Rota,
+  now: Int,
+  sent_at: Int,
+  replies_at: Int,
+) {
+  spec customer = ticket.request.customer
+
+  // A draft that's set down at the end of a shift may wait in the queue for any length of time.
+  require rota.may_answer(agent, ticket.language(), now)
+    and if ticket.fits_shift(agent, rota, now) {
+      sent_at == now + ticket.time_for(agent)
+    } else {
+      sent_at >= now + time_to_write(ticket, rota, now)
+    }
+
+  require sent_at <= replies_at and customer.waking.includes(replies_at)
+
+  spec taken = customer.waking.minutes_between(sent_at, replies_at)
+
+  require customer.pace / 2 <= taken <= customer.pace / 2 + customer.pace
+
+  claim if outlook_of(ticket, rota, now) is :likely(100, ends_at) { replies_at < ends_at }
+  claim if outlook_of(ticket, rota, now) is :too_late {
+    replies_at >= end_of_day(customer, rota, now)
+  }
+
+  if outlook_of(ticket, rota, now) is :likely(100, _) {
+    unbroken_stretch(customer.waking, now, sent_at, replies_at)
+  }
 }

@@ -1,7 +1,7 @@
 import ./cities { City }
 import ./hours { day, hour }
 import ./rota { standard_rota }
-import ./samples { request }
+import ./samples { opened, request, round_the_clock }
 
 test "the chance of hearing from Tokyo runs out as its bedtime nears" {
   sam = request(:tokyo, :tax, 0).customer
@@ -62,4 +62,36 @@ test "the chance is the share of possible replies that come before the day ends"
   }
 
   expect outlook(sam, writing, standard_rota, now) == expected
+}
+
+test "the time to translate counts against the chance of another exchange today" {
+  // Jakarta's bedtime is at 15:00, and a reply takes 30 to 90 minutes. Translating takes 32.
+  ticket = opened(request(:jakarta, :emails, 13 * hour))
+  expect outlook_of(ticket, standard_rota, 13 * hour + 28) == :likely(50, 15 * hour)
+  expect outlook_of(ticket, standard_rota, 13 * hour + 57) == :likely(2, 15 * hour)
+  expect outlook_of(ticket, standard_rota, 13 * hour + 58) == :too_late
+}
+
+test "a reply isn't called certain when the only fluent agent is about to go home" {
+  // Inês leaves at 22:00, and Mateo then takes 32 minutes to translate it. That leaves 28 before
+  // the hub closes, and this customer takes from 10 to 30.
+  var asked = request(:sao_paulo, :emails, 21 * hour + 58)
+  asked.customer.pace = 20
+  expect outlook_of(opened(asked), standard_rota, 21 * hour + 58) == :likely(86, 23 * hour)
+}
+
+test "a reply isn't called certain when the draft may go back to the queue" {
+  // Inês would have to leave it to Mateo, who may be busy.
+  var quick = request(:san_francisco, :emails, 21 * hour)
+  quick.customer.pace = 20
+  expect outlook_of(opened(quick), standard_rota, 21 * hour + 44) == :likely(100, 23 * hour)
+  expect outlook_of(opened(quick), standard_rota, 21 * hour + 45) == :likely(99, 23 * hour)
+}
+
+test "another exchange today can come after midnight, unless the hub closes then" {
+  rota = round_the_clock()
+  (tuesday, friday) = (2 * day - 30, 5 * day - 30)
+  expect outlook_of(opened(request(:sydney, :invoice, tuesday)), rota, tuesday)
+    == :likely(100, tuesday + 11 * hour + 30)
+  expect outlook_of(opened(request(:sydney, :invoice, friday)), rota, friday) == :too_late
 }

@@ -3,8 +3,10 @@ import icons { Icon }
 import ../lead
 import ../notes
 import ../rules/hours { Span, day }
-import ../rules/ranking { Band, Standing, needs_translation, outlook_of }
+import ../rules/outlook { outlook_of }
+import ../rules/ranking { Band, Standing }
 import ../rules/ticket { Ticket }
+import ../rules/writing { needs_translation }
 import ../session
 import ../words
 import ./strips { DayStrip, Marker, PromiseMeter }

@@ -4,7 +4,8 @@ import widgets/toasts
 import ../lead
 import ../notes
 import ../rules/priorities { Factor }
-import ../rules/ranking { Band, reason_for, strength }
+import ../rules/ranking { Band, strength }
+import ../rules/reasons { reason_for }
 import ../rules/team { Agent }
 import ../rules/ticket { Ticket }
 import ../session
