@@ -46,12 +46,14 @@ pub fn on_stage(ticket: Ticket) -> Text {
 
 pub fn on_reason(reason: Reason) -> Text {
   match reason {
-    :about_to_break => "It’s about to break its promise, counting this answer and all later answers, so it goes by its deadline, ahead of any score or pin."
-    :pinned => "You pinned it, so it’s ahead of everything but promises that are about to break."
-    :broken => "Its promise is already broken, so it’s ahead of the tickets that have time."
-    :time_to_spare => "Its promise has time to spare, counting this answer and all later answers, so it goes by its score."
+    :in_band(:about_to_break) => "It’s about to break its promise, counting this answer and all later answers, so it goes by its deadline, ahead of any score or pin."
+    :in_band(:pinned) =>
+      "You pinned it, so it’s ahead of everything but promises that are about to break."
+    :in_band(:broken) =>
+      "Its promise is already broken, so it’s ahead of the tickets that have time."
+    :in_band(:in_time) => "Its promise has time to spare, counting this answer and all later answers, so it goes by its score."
+    :in_band(:put_off) => "You put it off, so it’s behind every ticket that you haven’t. An agent with nothing else to answer will still take it."
     :short_of_time(left, writing) => "It goes by its score, but has {words.duration(left)} left on its clock, and this answer and all later answers take {words.duration(writing)} to write. Its promise may break unless some of that writing is done outside the customer’s working hours."
-    :put_off => "You put it off, so it’s behind every ticket that you haven’t. An agent with nothing else to answer will still take it."
   }
 }
 

@@ -30,5 +30,5 @@ test "a clock is said to run just when it's counting" {
 }
 
 test "a sheet only speaks of time to spare when that's its reason" (reason: Reason) {
-  expect on_reason(reason).contains("to spare") == (reason == :time_to_spare)
+  expect on_reason(reason).contains("to spare") == (reason == :in_band(:in_time))
 }

@@ -1,6 +1,6 @@
 // The support hub at one moment, and how it moves on. A ticket's id is its place in `tickets`.
 import ./priorities { Priorities }
-import ./ranking { Standing, outranks, rank, standing }
+import ./ranking { Standing, outranks, rank, standing, standings_follow_tickets }
 import ./requests { Request }
 import ./rota { Rota, standard_rota }
 import ./team { Agent }
@@ -113,7 +113,6 @@ pub fn Hub.queue(self) -> List<Standing> {
     invariant every it in waiting {
       0 <= it.id < id
         and @tickets[it.id].stage is :queued
-        and (it.band == :about_to_break) == @is_urgent(it.id)
         and it.describes(@tickets[it.id], @priorities, @rota, @now)
     }
 
@@ -131,6 +130,17 @@ pub fn Hub.queue(self) -> List<Standing> {
 
   prove every one in ranked {
     every other in ranked { @outranks(one.id, other.id) == one.is_ahead_of(other) }
+  } by {
+    standings_follow_tickets(
+      one,
+      @tickets[one.id],
+      other,
+      @tickets[other.id],
+      @priorities,
+      @rota,
+      @now,
+    )
+    unfold @outranks(one.id, other.id)
   }
 
   ranked

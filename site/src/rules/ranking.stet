@@ -5,7 +5,7 @@ import ./priorities { Factor, Preset, Priorities }
 import ./rota { Rota }
 import ./ticket { Ticket }
 import ./warning { is_about_to_break }
-import ./writing { time_to_write }
+import ./writing { time_to_write, work_left }
 
 part ranking_proofs
 
@@ -38,7 +38,7 @@ pub fn strength(factor: Factor, ticket: Ticket, rota: Rota, now: Int) -> Int {
     :today => strength_of_outlook(outlook_of(ticket, rota, now), now)
     :promise => min(100 * ticket.promise.used(now) / ticket.promise.allowed, 100)
     :waiting => min(100 * (now - ticket.promise.since) / day, 100)
-    :finish => max(100 - time_to_write(ticket, rota, now) - ticket.later_work(), 0)
+    :finish => max(100 - work_left(ticket, rota, now), 0)
   }
 }
 
@@ -51,9 +51,7 @@ fn strength_of_outlook(outlook: Outlook, now: Int) -> Int {
 }
 
 pub fn standing(id: Int, ticket: Ticket, priorities: Priorities, rota: Rota, now: Int) -> Standing {
-  claim result.id == id and result.deadline == ticket.promise.deadline()
-  claim (result.band == :about_to_break) == is_about_to_break(ticket, priorities.warning, rota, now)
-  claim result.describes(ticket, priorities, rota, now)
+  claim result.id == id and result.describes(ticket, priorities, rota, now)
 
   Standing {
     id,

@@ -1,6 +1,22 @@
 // What the order of the queue means for the lead and the customers. None of this runs.
 part of ranking
 
+// Two tickets' standings are in the same order as the tickets themselves.
+pub proof fn standings_follow_tickets(
+  one: Standing,
+  its_ticket: Ticket,
+  other: Standing,
+  other_ticket: Ticket,
+  priorities: Priorities,
+  rota: Rota,
+  now: Int,
+) {
+  require its_ticket.promise.since <= now and other_ticket.promise.since <= now
+  require one.describes(its_ticket, priorities, rota, now)
+  require other.describes(other_ticket, priorities, rota, now)
+  claim outranks(its_ticket, other_ticket, priorities, rota, now) == one.is_ahead_of(other)
+}
+
 // Later answers only ever bring the warning forward. A ticket that's at risk from the answer that's
 // owed is about to break, and outranks any that isn't, however soon that one would finish.
 pub proof fn the_answer_owed_is_warning_enough(
@@ -13,9 +29,11 @@ pub proof fn the_answer_owed_is_warning_enough(
   require ticket.promise.deadline() is some(due)
     and now <= due
     and rota.open_minutes(now, due) - time_to_write(ticket, rota, now) <= priorities.warning
-  claim is_about_to_break(ticket, priorities.warning, rota, now)
-  claim is_about_to_break(other, priorities.warning, rota, now)
-    or outranks(ticket, other, priorities, rota, now)
+  claim if is_about_to_break(ticket, priorities.warning, rota, now) returns is_urgent {
+    is_urgent
+      and (is_about_to_break(other, priorities.warning, rota, now)
+        or outranks(ticket, other, priorities, rota, now))
+  }
 }
 
 // Putting off must never bury a promise that's about to break. Short of that, a ticket that's put

@@ -1,5 +1,4 @@
 import ./hours { hour }
-import ./ranking { band_of }
 import ./rota { standard_rota }
 import ./samples { opened, request }
 
@@ -7,6 +6,6 @@ test "a clock has room while it has as many minutes left as the warning counts f
   // It isn't due until tomorrow. Its answers take 32 minutes by translation, and then 22 and 14.
   ticket = opened(request(:jakarta, :emails, 6 * hour + 30, plan: :priority))
   expect band_of(ticket, 240, standard_rota, 9 * hour + 23) == :in_time
-  expect reason_for(:in_time, ticket, standard_rota, 9 * hour + 22) == :time_to_spare
-  expect reason_for(:in_time, ticket, standard_rota, 9 * hour + 23) == :short_of_time(67, 68)
+  expect reason_for(ticket, 240, standard_rota, 9 * hour + 22) == :in_band(:in_time)
+  expect reason_for(ticket, 240, standard_rota, 9 * hour + 23) == :short_of_time(67, 68)
 }

@@ -1,7 +1,7 @@
 // When a ticket is about to break its promise.
 import ./rota { Rota }
 import ./ticket { Ticket }
-import ./writing { time_to_write }
+import ./writing { time_to_write, work_left }
 
 // Only the time that the hub is open is any use, so a promise that runs out overnight is about to
 // break in the evening. A promise covers the whole conversation, so later answers need time too.
@@ -15,9 +15,7 @@ pub fn is_about_to_break(ticket: Ticket, warning: Int, rota: Rota, now: Int) -> 
         <= warning)
 
   due = ticket.promise.deadline() else return false
-  now <= due
-    and rota.open_minutes(now, due)
-      <= time_to_write(ticket, rota, now) + ticket.later_work() + warning
+  now <= due and rota.open_minutes(now, due) <= work_left(ticket, rota, now) + warning
 }
 
 // The harm would be a promise that breaks without warning. One that's still whole, and would be

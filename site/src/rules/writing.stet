@@ -32,3 +32,9 @@ pub fn time_to_write(ticket: Ticket, rota: Rota, now: Int) -> Int {
   spent
     + ticket.left_after(spent, is_translated) * slowdown(needs_translation(ticket, rota, leaves_at))
 }
+
+// The answer that's owed and all later ones. The warning, Closest to done and a ticket's sheet must
+// agree on this.
+pub fn work_left(ticket: Ticket, rota: Rota, now: Int) -> Int {
+  time_to_write(ticket, rota, now) + ticket.later_work()
+}

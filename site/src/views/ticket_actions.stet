@@ -15,6 +15,7 @@ pub view Reasons(id: Int, ticket: Ticket) {
   queue = session.hub.queue()
   place = queue.find_where(standing => standing.id == id) else return
   standing = queue[place]
+  reason = reason_for(ticket, session.priorities.warning, session.rota, session.now)
 
   <section class="reasons">
     <header>
@@ -23,7 +24,7 @@ pub view Reasons(id: Int, ticket: Ticket) {
         if ticket.is_pinned { "Unpin" } else { "Pin" }
       </PinButton>
     </header>
-    <p>{notes.on_reason(reason_for(standing.band, ticket, session.rota, session.now))}</p>
+    <p>{notes.on_reason(reason)}</p>
     if ticket.can_be_put_off(session.now) { <PutOff id={id} ticket={ticket} band={standing.band}/> }
     <dl>
       for factor in Factor.all key factor { <Points factor={factor} ticket={ticket}/> }
