@@ -1,5 +1,6 @@
 // One conversation, as it goes back and forth between a customer and the hub.
 import ./cities { Language }
+import ./hours { Span }
 import ./promise { Promise }
 import ./requests { Request }
 import ./rota { Rota }
@@ -34,9 +35,8 @@ pub type Ticket {
   // What a fluent agent would need to finish the answer that's owed.
   pub readonly minutes_left: Size,
   pub readonly is_pinned: Bool,
-  // When the customer wakes, if the lead has put the ticket off. That may have passed, so ask
-  // `put_off_until`.
-  wakes_at: Int?,
+  // The minutes for which the lead put the ticket off. It's put off while they last.
+  put_off_during: Span?,
   pub readonly events: List<Event>,
 }
   // The clock is the customer's own, and runs just while the hub owes an answer.
@@ -61,12 +61,18 @@ pub type Ticket {
   }
   claim every method except [set_pinned, put_off] { @has_pin_of(old self) }
   // A ticket is only put off while it waits for an agent, and never while it's pinned.
-  claim if @wakes_at is not none { @stage is :queued and not @is_pinned }
+  claim if @put_off_during is not none { @stage is :queued and not @is_pinned }
+  // It's put off for the rest of one sleep, up to the very minute that its customer wakes.
+  claim if @put_off_during is some(span) {
+    span.from < span.to
+      and @sleeps_through(span.from, span.to - 1)
+      and @request.customer.waking.includes(span.to)
+  }
   claim every method except [set_pinned, put_off, bring_back] { @has_put_off_of(old self) }
 
 pub fn Ticket.new(request: Request) -> Ticket {
   claim result.request == request and result.stage is :unsent
-  claim result.events.is_empty() and not result.is_pinned and result.wakes_at is none
+  claim result.events.is_empty() and not result.is_pinned and result.put_off_during is none
 
   Ticket {
     request,
@@ -75,7 +81,7 @@ pub fn Ticket.new(request: Request) -> Ticket {
     answers_sent: 0,
     minutes_left: 0,
     is_pinned: false,
-    wakes_at: none,
+    put_off_during: none,
     events: [],
   }
 }
@@ -243,13 +249,14 @@ fn Ticket.send(edit self, take draft: Draft, now: Int) {
 pub fn Ticket.pick_up(edit self, agent: Agent, rota: Rota, now: Int) {
   require @stage is :queued
   proved require rota.may_answer(agent, @language(), now)
-  claim identical(self, Ticket { ..old self, stage: @stage, wakes_at: none }) and @is_with(agent)
+  claim identical(self, Ticket { ..old self, stage: @stage, put_off_during: none })
+    and @is_with(agent)
   claim @stage is :writing(draft) and draft.started == now
 
   is_translated = not agent.speaks(@language())
   done_at = now + @writing_time(is_translated)
   @stage = :writing(Draft { agent, is_translated, started: now, done_at })
-  @wakes_at = none
+  @put_off_during = none
 }
 
 // An agent leaves an answer unfinished, and it goes back to the queue for someone else.
@@ -277,12 +284,20 @@ pub fn Ticket.put_down(edit self, now: Int) {
 
 pub fn Ticket.set_pinned(edit self, is_pinned: Bool) {
   @is_pinned = is_pinned
-  if is_pinned { @wakes_at = none }
+  if is_pinned { @put_off_during = none }
 }
 
 // When the customer wakes, if the ticket is put off at this moment.
 pub fn Ticket.put_off_until(self, now: Int) -> Int? {
-  if @wakes_at is some(moment) and now < moment { moment } else { none }
+  // It's put off for just as long as its customer has slept on since the lead did that.
+  claim if @put_off_during is some(span) and @sleeps_through(span.from, now) {
+    result == span.to
+  } else {
+    result is none
+  }
+
+  moment = try @put_off_during?.to
+  if now < moment { moment } else { none }
 }
 
 pub fn Ticket.is_put_off(self, now: Int) -> Bool { @put_off_until(now) is not none }
@@ -294,11 +309,11 @@ pub fn Ticket.can_be_put_off(self, now: Int) -> Bool {
 // A ticket that can't be put off stays as it is, and keeps any pin.
 pub fn Ticket.put_off(edit self, now: Int) {
   if not @can_be_put_off(now) { return }
-  @wakes_at = @request.customer.waking.after(now, 0)
+  @put_off_during = Span { from: now, to: @request.customer.waking.after(now, 0) }
   @is_pinned = false
 }
 
-pub fn Ticket.bring_back(edit self) { @wakes_at = none }
+pub fn Ticket.bring_back(edit self) { @put_off_during = none }
 
 // A pin lasts until the next answer is sent, and no longer.
 pub spec fn Ticket.has_pin_of(self, earlier: Ticket) -> Bool {
@@ -309,7 +324,8 @@ pub spec fn Ticket.has_pin_of(self, earlier: Ticket) -> Bool {
 // A ticket stays put off until an agent starts on it, and nothing else has put it off.
 pub spec fn Ticket.has_put_off_of(self, earlier: Ticket) -> Bool {
   @times_begun() >= earlier.times_begun()
-    and @wakes_at == if @times_begun() == earlier.times_begun() { earlier.wakes_at } else { none }
+    and @put_off_during
+      == if @times_begun() == earlier.times_begun() { earlier.put_off_during } else { none }
 }
 
 // How many times an agent has started on it.
@@ -317,11 +333,16 @@ spec fn Ticket.times_begun(self) -> Int {
   @answers_sent + @events.count(event => event.what is :handed_over(_)) + Int(@stage is :writing(_))
 }
 
-// Whether, if it's put off, that lasts just as long as its customer goes on sleeping.
+// Whether its customer is asleep in every minute from `first` through `last`.
+spec fn Ticket.sleeps_through(self, first: Int, last: Int) -> Bool {
+  every minute in first..=last { not @request.customer.waking.includes(minute) }
+}
+
+// Whether any putting off has begun by now, and is over if the customer has been awake since then,
+// even for this one minute.
 pub spec fn Ticket.is_only_put_off_asleep(self, now: Int) -> Bool {
-  end = @put_off_until(now) else return true
-  @request.customer.waking.includes(end)
-    and every moment in now..end { not @request.customer.waking.includes(moment) }
+  span = @put_off_during else return not @is_put_off(now)
+  span.from <= now and (@sleeps_through(span.from, now) or not @is_put_off(now))
 }
 
 // Whether this is the same request, which waited in just the same minutes before `end`.

@@ -50,8 +50,8 @@ view PutOff(id: Int, ticket: Ticket, band: Band) {
       }
     </button>
     <p role="status">
-      if ticket.put_off_until(session.now) is some(wakes_at) {
-        "Put off until {words.day_and_time(wakes_at)} in Lisbon."
+      if ticket.put_off_until(session.now) is some(end) {
+        "Put off until {words.day_and_time(end)} in Lisbon."
       }
       if band == :about_to_break { " Putting off doesn’t move it while it’s about to break." }
     </p>
