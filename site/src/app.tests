@@ -195,7 +195,7 @@ fn expect_queue_near_top(tab: BrowserTab) {
 
 test "wherever the warning is explained, it counts the later answers" {
   tab = open_tab("/")
-  expect tab.has_text(css(".warning-slider small"), "all later answers")
+  expect tab.has_text(css(".warning-setting small"), "all later answers")
 
   for (row, verdict) in [
     (1, "It’s about to break its promise"),

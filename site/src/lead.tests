@@ -16,7 +16,7 @@ const doings: List<(Text, Text?)> = [
   ("Time of the week", "900"),
 ]
 
-fn place_of(tab: BrowserTab) -> List<Text> { tab.texts(css(".clock, .scoreboard, .slider b")) }
+fn place_of(tab: BrowserTab) -> List<Text> { tab.texts(css(".clock, .scoreboard, .setting b")) }
 
 // Time passes first, in any tab that's playing.
 fn expect_last_used(tab: BrowserTab) {

@@ -53,6 +53,18 @@ test "a place that was saved before there were rotas opens on the standard one, 
   expect tab.texts(css(".badge.primary")) == ["Pinned by you"]
 }
 
+test "a saved place opens only if its warning is from 30 minutes to 4 hours" {
+  saved = `{"week":{"seed":47,"demand":"busy","moves":[{"at":660,"order":{"set_priorities":{"today":0,"promise":10,"waiting":0,"finish":0,"warning":MINUTES}}}]},"now":900}`
+  (minutes, time, warning) = each(
+    ("29", "Mon 11:00", "2h"),
+    ("30", "Mon 15:00", "30m"),
+    ("240", "Mon 15:00", "4h"),
+    ("241", "Mon 11:00", "2h"),
+  )
+  tab = open_saved(saved.replace("MINUTES", minutes))
+  expect tab.texts(css(".clock strong, .warning-setting b")) == [time, warning]
+}
+
 // A place on Monday at 15:00, with Haruka in at 04:00. It's text, since no Place could hold the
 // impossible rotas that tests put in it.
 const early_start = `{"week":{"seed":47,"demand":"busy","rota":{"starts":[4,6,8,11,14,15,6,14]},"moves":[]},"now":900}`

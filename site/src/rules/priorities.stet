@@ -5,7 +5,10 @@ pub const max_weight = 10
 pub type Weight = Int where 0 <= it <= max_weight
 
 // The warning can't be set to nothing, since that would switch the first rule off.
-pub type Warning = Int where 30 <= it <= 240
+pub const min_warning = 30
+pub const max_warning = 240
+
+pub type Warning = Int where min_warning <= it <= max_warning
 
 pub table Factor | label: Str               | hint: Str {
   today          | "Another exchange today" | "Likely to write back before their day ends"
@@ -47,8 +50,8 @@ pub fn Priorities.with_weight(self, factor: Factor, weight: Weight) -> Prioritie
   }
 }
 
-// The presets share one warning, so that they can be compared fairly. Promises first is all about a
-// longer one.
+// Promises first has a longer warning, which is its point. The other three keep the usual one, so
+// that only their weights set them apart.
 pub table Preset | label: Str       | priorities: Priorities {
   awake          | "Awake first"    | Priorities { today: 10, promise: 3, finish: 4 }
   promises       | "Promises first" | Priorities { promise: 10, warning: 180 }

@@ -8,7 +8,7 @@ import ../rules/shifts { DayKind }
 import ../rules/team { Agent }
 import ../words
 import ./slider { Slider }
-import ./strips { Bars }
+import ./strips { Bars, DayLegend }
 
 pub view HourNames() {
   <ol class="hour-names" aria-hidden="true">
@@ -97,11 +97,7 @@ pub view CityHours() {
   <section aria-label="Customers’ usual hours">
     <header>
       <h3>"Customers’ usual working day"</h3>
-      <ul class="legend">
-        <li class="asleep">"Asleep"</li>
-        <li class="awake">"Awake"</li>
-        <li class="working">"At work"</li>
-      </ul>
+      <DayLegend/>
     </header>
     for city in City.all key city { <CityRow city={city}/> }
   </section>

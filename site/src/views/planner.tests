@@ -25,6 +25,7 @@ test "all eight shifts are drawn, with weekdays and the weekend apart" {
 test "each city's usual hours are drawn on Lisbon's clock" {
   tab = plan([])
   expect tab.count(css(".city-hours")) == 9
+  expect tab.texts(css(".planner .legend li")) == ["Asleep", "Awake", "At work"]
 
   berlin = css(".city-hours[data-city=berlin] .working")
   expect tab.attribute(berlin, "x") == "480" and tab.attribute(berlin, "width") == "480"

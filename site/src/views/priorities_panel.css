@@ -3,14 +3,14 @@
 
 h3 { display: flex; align-items: center; gap: 0.3rem; margin: 0.9rem 0 0; font: 600 0.72rem var(--font-sans); letter-spacing: 0.06em; text-transform: uppercase; color: var(--muted-foreground) }
 
-.slider { display: grid; grid-template-columns: 1fr auto; gap: 0; margin-top: 0.45rem }
-.slider span { grid-area: 1 / 1 }
-.slider b { grid-area: 1 / 2 }
-.track, .slider small { grid-column: 1 / 3 }
+.setting { display: grid; grid-template-columns: 1fr auto; gap: 0; margin-top: 0.45rem }
+.setting span { grid-area: 1 / 1 }
+.setting b { grid-area: 1 / 2 }
+.track, .setting small { grid-column: 1 / 3 }
 .track { height: 1.25rem; cursor: pointer }
 .track :global(input) { min-height: 0; --ring: var(--factor); accent-color: var(--factor) }
-.slider small { margin-top: -0.15rem; font-size: 0.76rem }
-.warning-slider { --factor: var(--warning-mark) }
+.setting small { margin-top: -0.15rem; font-size: 0.76rem }
+.warning-setting { --factor: var(--warning-mark) }
 
 footer { display: grid; gap: 0.4rem; margin-top: 0.8rem; padding-top: 0.7rem; border-top: 1px solid var(--border); color: var(--muted-foreground) }
 .alert { margin: 0.7rem 0 0; font-size: 0.85rem }

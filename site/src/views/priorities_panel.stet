@@ -2,7 +2,7 @@
 import icons { Icon }
 import ../grip { Thumb, Track }
 import ../lead
-import ../rules/priorities { Factor, Preset, Priorities, max_weight }
+import ../rules/priorities { Factor, Preset, Priorities, max_warning, max_weight, min_warning }
 import ../rules/week { takeover }
 import ../session
 import ../words
@@ -36,9 +36,11 @@ pub view PrioritiesPanel() {
     </button>
     <div class="sliders" class.folded={not @is_tuning}>
       <h3><Icon name={icons.lock}/>"Always first"</h3>
-      <WarningSlider priorities={@priorities}/>
+      <WarningSetting priorities={@priorities}/>
       <h3>"Then, by weight"</h3>
-      for factor in Factor.all { <WeightSlider factor={factor} priorities={@priorities}/> }
+      for factor in Factor.all {
+        <WeightSetting factor={factor} priorities={@priorities}/>
+      }
     </div>
     if session.now > takeover { <StartOver/> }
     if session.later_moves > 0 {
@@ -50,15 +52,15 @@ pub view PrioritiesPanel() {
   </section>
 }
 
-view WarningSlider(priorities: Priorities) {
-  <label class="slider warning-slider">
+view WarningSetting(priorities: Priorities) {
+  <label class="setting warning-setting">
     <span>"About to break its promise"</span>
     <b>{words.duration(priorities.warning)}</b>
     <Slider
       id="warning"
       class="track"
       label="About to break its promise"
-      track={Track { low: 30, high: 240, step: 15, thumb }}
+      track={Track { low: min_warning, high: max_warning, step: 15, thumb }}
       at={priorities.warning}
       reads_as={words.duration(priorities.warning)}
       on.slide={lead.set_priorities(Priorities { ..priorities, warning: value })}
@@ -70,8 +72,8 @@ view WarningSlider(priorities: Priorities) {
   </label>
 }
 
-view WeightSlider(factor: Factor, priorities: Priorities) {
-  <label class="slider factor-{factor.name}">
+view WeightSetting(factor: Factor, priorities: Priorities) {
+  <label class="setting factor-{factor.name}">
     <span>{factor.label}</span>
     <b>{priorities.weight(factor)}</b>
     <Slider

@@ -13,17 +13,17 @@ test "a preset reorders the queue at once, below the ticket that's about to brea
   ]
 
   expect tab.texts(css(".presets [aria-pressed=true]")) == ["Oldest first"]
-  expect tab.texts(css(".slider b")) == ["2h", "0", "0", "10", "0"]
+  expect tab.texts(css(".setting b")) == ["2h", "0", "0", "10", "0"]
 }
 
 test "each slider changes its own setting, and leaves the presets behind" {
   tab = open_tab("/")
   tab.type("About to break its promise", "60")
   for i, factor in Factor.all { tab.type(factor.label, "{i + 5}") }
-  expect tab.texts(css(".slider b")) == ["1h", "5", "6", "7", "8"]
+  expect tab.texts(css(".setting b")) == ["1h", "5", "6", "7", "8"]
 
   tab.type("About to break its promise", "45")
-  expect tab.texts(css(".slider b")) == ["45m", "5", "6", "7", "8"]
+  expect tab.texts(css(".setting b")) == ["45m", "5", "6", "7", "8"]
   expect tab.count(css(".presets [aria-pressed=true]")) == 0
 }
 

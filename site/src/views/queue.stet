@@ -9,7 +9,7 @@ import ../rules/ticket { Ticket }
 import ../rules/writing { needs_translation }
 import ../session
 import ../words
-import ./strips { DayStrip, Marker, PromiseMeter }
+import ./strips { DayLegend, DayStrip, Marker, PromiseMeter }
 import ./ticket_actions { PinButton }
 
 pub view Queue() {
@@ -18,7 +18,7 @@ pub view Queue() {
   <section class="panel queue" aria-label="Queue">
     <header>
       <h2>"{@queue.size} waiting"</h2>
-      <Legend/>
+      <DayLegend><li class="deadline">"Promise breaks"</li></DayLegend>
     </header>
     if @queue.is_empty() {
       <p class="empty">"Nobody is waiting for an agent."</p>
@@ -41,15 +41,6 @@ pub view Queue() {
       }
     </ol>
   </section>
-}
-
-view Legend() {
-  <ul class="legend">
-    <li class="asleep">"Asleep"</li>
-    <li class="awake">"Awake"</li>
-    <li class="working">"At work"</li>
-    <li class="deadline">"Promise breaks"</li>
-  </ul>
 }
 
 view Row(place: Int, standing: Standing, ticket: Ticket, now: Int) {

@@ -51,6 +51,11 @@ test "a strip shows the customer's next 24 hours, and where the promise breaks" 
   expect tab.attribute(css(".ticket:nth-child(10) .deadline"), "x1") == "570"
 }
 
+test "the legend names a strip's three colors, and the mark where a promise breaks" {
+  expect open_tab("/").texts(css(".queue .legend li"))
+    == ["Asleep", "Awake", "At work", "Promise breaks"]
+}
+
 test "a promise's meter is as full as its clock" {
   // Greta has used 106 of 240 minutes.
   expect open_tab("/").attribute(css(".ticket:first-child .meter div"), "style") == "width: 44%;"

@@ -26,7 +26,7 @@ pub view Slider(
   }
 
   <div
-    class="slides"
+    class="slider"
     role="presentation"
     on.pointerdown={press(event)}
     on.pointermove={if edit @grip is some(held) { report(held.move(event)) }}

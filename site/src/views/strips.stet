@@ -19,6 +19,16 @@ pub view DayStrip(customer: Customer, span: Span, children: view(), ...svg) {
   </svg>
 }
 
+// What a day's three colors mean. Any children are further items.
+pub view DayLegend(children: view()) {
+  <ul class="legend">
+    <li class="asleep">"Asleep"</li>
+    <li class="awake">"Awake"</li>
+    <li class="working">"At work"</li>
+    children()
+  </ul>
+}
+
 pub view Bars(kind: Literal, spans: List<Span>, origin: Int, thickness: Int = 20) {
   for i, span in spans key i {
     <rect
