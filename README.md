@@ -2,248 +2,241 @@
 
 You lead a support desk in Lisbon that answers written questions from nine cities. Most take a few
 exchanges, so an answer that misses a customer's evening can add a whole day. This page simulates a
-week of that in the browser, with no server. It's written in Stet, whose pages are experimental.
+week of that in the browser, with no server. You choose which tickets are answered first, and it shows
+how many promises you break, beside the real days that customers wait.
 
-    stet run --watch    # serves it at http://127.0.0.1:8080, with Node 22.15 or later
-    stet test           # runs the tests, a few of them in Chromium
-    stet prove          # proves the claims
-    stet release        # writes the site to site/dist
+## Try it
 
-## Using it
+The page is written in Stet, whose pages are experimental, and it needs Node 22.15 or later. Run this
+in the project's folder, and open http://127.0.0.1:8080.
 
-- **Set your priorities** with a preset or the sliders. The queue reorders at once, and the week's
-  broken promises and real days to resolution are worked out again.
-- **Play** the week, or drag the time bar either way. The bar marks each midnight. A move that you make
-  after going back replaces your later ones.
-- **Open a ticket** to read it, see which minutes its clock counted and why it stands where it does,
-  and pin it, hand it to an agent, or put it off until its customer wakes.
-- **Compare** plays the same customers under each preset, and shows the tickets and cities where
-  timing mattered most. **All tickets** lists those opened so far.
-- **Shifts** lets you plan when each agent starts, and shows what the plan would do to this week, what
-  it costs in night hours and in which hours promises would break. Nothing else changes until you use it.
-- **New week** brings another sample week's customers. The browser remembers your place. Each tab
-  keeps its own through a reload, and a new tab starts from the one that was used last.
+    stet run --watch
 
-## The rules that it keeps
+1. On a first visit, it's Monday at 11:00 in sample week 47, and the priorities are **Awake first**.
+   "Where your week is heading" reads **15** promises broken and **0.59** days to resolve.
+2. Press **Promises first**. The queue reorders, and the results become **12** and **0.68**. You keep
+   three more promises, but customers wait longer.
+3. Press **Play** to watch the week, or **Skip to the end**. It ends with those same results.
 
-A *rota* says when each agent's shift starts, and a *draft* is an answer that's been begun. A ticket is
-*about to break* when the time to spare before its deadline is within the *warning* that the lead sets.
-"How the details are settled", below, has the exact terms. The proofs hold for every usable rota.
+The sliders set priorities of your own, and the time bar, which marks each midnight, drags either way.
+Open a ticket to read its *sheet*, which shows what its clock counted and why it stands where it does.
+There you can pin it, put it off or hand it to an agent. **Compare** plays the same customers under each
+preset, and shows where timing mattered most. **Shifts** plans when the agents start, **All tickets**
+lists those opened so far, and **New week** brings other customers.
 
-**Proved of the rota:**
+## The rules
 
-- The hub is open in exactly the minutes when somebody is on shift, and never closes between two shifts
-  of one day. Its next opening, its next closing and its open time before a deadline are exact, across
-  midnights and weekends too.
-- On every day, each agent works as many hours as on the standard rota.
-- A plan of shifts is refused just when it has a gap, which is a time between a day's shifts when nobody
-  is in.
-- A week keeps its rota from start to end, whatever moves are made.
+### The week
 
-**Proved of the clock:**
+- The week is in January, with no clock changes or holidays. Tickets arrive from Monday to Friday, and
+  you take over on Monday at 11:00. Messages are shown in English.
+- A customer replies once they've been awake for as long as that reply takes them, even at the weekend.
+  A ticket is resolved when they've had every answer and said thanks. *Days to resolve* run from the
+  first message to those thanks, by the calendar.
+- The results are a forecast of the whole week. It's exact, since it's the same simulation played on.
 
-- A ticket's clock reads exactly the number of its customer's working minutes in which the hub owed an
-  answer. That's from each question in its conversation to the answer.
-- Every message is delivered on the very minute that it's due: the first when the ticket opens, an
-  answer when it's written, and a reply once the customer has been awake for as long as they take. No
-  ticket is resolved until it has had every answer.
-- A clock never jumps or resets, whether at a handover, another move of the lead's, a message or a change
-  of shift. As time passes, the minutes that it has counted stay as they were.
-- A deadline is the last moment at which an answer keeps the promise.
+### Promises
 
-**Proved of the queue:**
+- A ticket's *promise* is 4, 8 or 16 of its customer's working hours, for the whole conversation.
+- Its *clock* counts just those working minutes in which the hub owes an answer, even while the hub is
+  closed. Its sheet says how much was counted then. Nothing resets a clock, not even a handover.
+- The *deadline* is the last moment at which an answer keeps the promise. Using the last minute keeps it.
 
-- It has every waiting ticket once, and no other, in the order that's given below. Those that are
-  about to break come before all the rest, soonest deadline first, whatever the weights and pins, and
-  even if they're put off. Any other ticket that's put off is behind all those that aren't.
-- The estimate of how long an answer takes is exact, translation included, if someone who may start on it
-  can finish it in their shift. Otherwise the estimate is only tested, and so is its part in the next
-  four rules.
-- A ticket is about to break just when the definition below says so. One that's short of time for the
-  answer that's owed always counts, whatever its later answers.
-- A ticket that isn't broken or about to break has a deadline far enough off to wait out the warning, and
-  then write all its answers back to back. Its promise may still break, since its clock may have no room
-  left for the later answers. See "The warning has a limit".
-- A ticket that goes by its score is said to have time to spare just when its clock has at least as many
-  minutes left as the answer that's owed and all later ones take. Otherwise the two figures that are
-  given are those. The sheet's wording is only tested.
-- For a customer who's awake, the chance of another exchange today is the share of their possible reply
+### The team
+
+- A *rota* starts each agent on a whole hour that ends their shift by midnight. A shift's length, its days
+  and the agent's language never change. A day's shifts must overlap or meet, with no *gap* between them.
+- The hub is open just when somebody is on shift, which on the standard rota is from 06:00 to 23:00 every
+  day. It doesn't close at a midnight when one shift ends and another begins.
+- An agent writes one answer at a time, and only on shift. An answer that's been begun is a *draft*.
+- Translation takes twice as long. While a fluent agent is on shift, a ticket waits for them, however
+  urgent it is.
+- A free agent takes the first ticket in the queue that they may answer. If several are free, it goes to
+  the one whose own language comes up latest in the queue, then to one who can finish it before going
+  home, and then by the order of the team.
+
+### The queue
+
+The queue has every waiting ticket, in five bands:
+
+1. Tickets that are about to break go first, by deadline, whatever you do and even if it can't be met.
+2. Pinned tickets come next.
+3. Tickets whose promise is already broken follow, so that a customer whom we've failed isn't also last.
+4. The rest go by their *score*, which adds up four factors, each times the weight that you give it.
+5. Tickets that you've put off go last, even if their promise is broken.
+
+Within a band, and between equal deadlines, the score decides, and then the longest wait.
+
+**The warning.** A ticket's *work left* is the time to write the answer that's owed and all later ones.
+The one that's owed is taken to begin now, and if everyone who may start it goes home first, a colleague
+carries on at once, by translation if need be. Later answers count at a fluent agent's pace. A ticket is
+*about to break* when its promise isn't broken, and the hub's open time before its deadline, less its
+work left, is within the *warning*, which you set from 30 minutes to 4 hours. So a promise that runs out
+overnight is urgent the evening before.
+
+That open time includes the customer's hours off, so a ticket can go by its score though its clock has
+fewer minutes left than its work. Its sheet then gives both figures, and says that the promise may break.
+Otherwise the sheet says that it has time to spare.
+
+**Another exchange today** is the factor for a reply that comes before the customer's bedtime and before
+the hub next closes. The ranking knows a customer's usual pace and a topic's length, but not how long a
+reply will really take. A customer who's asleep has no chance until they wake, however soon that is. A
+chance is rounded up, but only reads 100% when it's certain. Your other weights may outvote it.
+
+### Your moves
+
+A *move* changes the priorities, or pins, puts off, brings back or hands over a ticket. It counts from
+when it's made, and one that's refused changes nothing. After you go back in time, your later moves are
+played again, unless you make a new one, which replaces them. Priorities that are set on Monday at 11:00,
+whether chosen or carried over, are those that the week starts with, and never count as a move.
+
+**A pin** lasts through any handover, until the next answer is sent, or you unpin the ticket or put it off.
+
+**Putting off** is for a ticket that's waiting for an agent while its customer is asleep. It ends on the
+minute that they wake, when an agent starts on it, or when you bring it back or pin it. It doesn't return
+with the next night, or when a draft is set down. An agent with nothing else to answer still takes the
+ticket, and you can still hand it over. While it's about to break it stays put off, with both marks on its
+row, so it goes to the back if a shorter warning means that it can wait.
+
+**A handover** happens when a draft's writer goes home, or at once when you give a ticket to an agent,
+whose own draft then goes back to the queue. A draft keeps each whole minute of its progress, and the next
+agent spends up to four minutes reading in, or eight by translation. Your handover is refused only for
+these reasons, of which the last is given only if no other applies:
+
+- No answer is owed, or the agent has the ticket already or may not answer it.
+- The agent's own draft is about to break.
+- A waiting ticket that the agent may answer is about to break, and this isn't such a ticket too.
+- It's a draft that's about to break, and the agent wouldn't finish it by its deadline and within their
+  shift, counting reading in and translation. The last minute of either is in time. This holds even if
+  its present writer will be late too. The button says "Would miss the deadline" if they would, and
+  otherwise "Goes home before it’s done".
+
+### Planning shifts
+
+- A *plan* changes nothing, and isn't saved, until you use it. One with a gap can't be used, and has no
+  results. Otherwise its results, and the standard rota's beside them, are for this week's customers,
+  with your present priorities and no other moves.
+- *Night hours* are the team's hours in a week between 22:00 and 07:00. A broken promise is charted in the
+  Lisbon hour of its missed deadline, on whichever day.
+- A city's usual working day is drawn as at work from 09:00 to 17:00, and awake from 07:30 to 22:00. Each
+  customer's own hours differ by up to an hour.
+- Using a plan runs the week again from Monday at 00:00, and you take over with your present priorities.
+  All your moves are lost, and Shifts says beforehand how many that is.
+- The rota stays through a rewind, a redo, a new week and a reload. Everything goes by it, including
+  Compare and the results "with Oldest first", except the customers and their hours.
+
+### Sliders and tabs
+
+- Scrolling changes nothing. On any slider, a finger that sets off more up or down than sideways only
+  scrolls. One that goes sideways drags, and a tap counts once it's lifted.
+- A shift's bar moves by the distance that it's dragged, to the nearest hour, wherever it's held, and stops
+  at the ends of the day. Pressing the bar leaves it, and pressing its row elsewhere brings its middle
+  there. The other sliders' thumbs do the same.
+- The browser saves your *place*, which is the week, your moves and the time. Each tab keeps its own
+  through a reload. A new tab starts where the one that was used last has got to, even if it has played on.
+- A tab is *used* when you press, type or change something in it. Opening, reloading or scrolling it
+  doesn't count, and nor does time passing.
+- A place that was saved with no rota opens on the standard one. One that can't be read, or has a value
+  out of range or an impossible rota, gives sample week 47 afresh.
+
+## What is proved
+
+The proofs cover the functions in site/src/rules/, on every usable rota, for calls that return.
+
+- **The rota.** The rules for gaps and open hours hold, and the hub's next opening, next closing and open
+  time are exact. Each agent works as many hours a day as on the standard rota, somebody may answer every
+  language while the hub is open, and no move changes the rota.
+- **The clock.** Clocks and deadlines are exact, and a minute that's been counted never changes. Every
+  message is delivered on the minute that it's due, and no ticket is resolved before its last answer.
+- **The order.** The queue has each waiting ticket once, and no other, in the order above.
+- **The time to write.** The estimate is exact if someone who may start the answer can finish it in their
+  shift. Otherwise it's only tested, and so is its part in the next two items.
+- **The warning.** A ticket is about to break just when the rule says, and later answers only ever bring
+  that forward. If it's neither broken nor about to break, its present deadline leaves time for the warning
+  and its work left. A sheet is given "time to spare", or the right two figures, just when the rule says.
+- **Another exchange today.** For a customer who's awake, the chance is the share of their possible reply
   times that come soon enough, to within a percent. It's never 100% if someone who may start the answer
-  would have to hand it over. A reply at 100% does come today, and one that's "too late" doesn't, so long
-  as an agent starts now, the lead leaves them to it and the customer keeps to their pace.
-- Where the weights decide, and Another exchange today has any, an answer that may get a reply today
-  goes ahead of one that can't, unless the other weights favor that one. With Awake first, it goes ahead
-  even then, if the reply is certain and the customer's day ends within nine hours. At the same chance,
-  an earlier bedtime never counts for less.
-- Only the lead pins a ticket. A pin lasts through any handover, until the next answer is sent, or the
-  lead unpins the ticket or puts it off.
-- Only the lead puts a ticket off, and can do so just when it's waiting for an agent and its customer is
-  asleep. Trying at any other time changes nothing. None is ever put off while its customer is awake, or
-  while it's pinned. It lasts until the minute that they wake, unless an agent starts on it first, or
-  the lead brings it back or pins it.
+  would have to hand it over. If an agent starts now, you leave them to it and the customer keeps to their
+  pace, then a reply at 100% comes today, and one that's "too late" doesn't.
+- **Its weight.** Where scores decide and that factor has any weight, an answer that may get a reply today
+  goes ahead of one that can't, unless the other weights favor that one. With Awake first it goes ahead
+  even then, if the reply is certain and the customer's day ends within nine hours. At the same chance, an
+  earlier bedtime never counts for less.
+- **Pins and putting off.** Only you do either, and each begins and ends just as the rules say. No ticket
+  is ever put off while it's pinned or its customer is awake.
+- **The team.** The rules for shifts and translation hold. A free agent takes the first ticket that they
+  may answer, and never idles while there's one. Nobody starts on a ticket that can wait while a waiting
+  one that they may answer is about to break, even if you hand it to them.
+- **Handovers.** They're refused just when the rules say, and disturb no draft but the ticket's and the
+  agent's. Nothing else sets a draft down, and one that you hand over keeps its progress. If it's about to
+  break, and you then leave it and its new writer alone, that answer is sent by its deadline.
+- **The results.** The counts of tickets and broken promises, and the total time to resolve, are exact, in
+  all and in each city. The forecast has every ticket resolved. Each missed deadline is right, and the
+  counts by the hour add up to the broken promises.
 
-**Proved of the team:**
+Where it isn't proved, the page checks as it runs that no number overflows, that no ticket opens before
+the week does, that writing and replying take at least a minute, and that a saved place is valid.
 
-- A free agent takes the first ticket in the queue that they may answer, and never sits idle while
-  there's one. While a waiting ticket that they may answer is about to break, they never start on one that
-  isn't, even if the lead hands it to them.
-- Nobody writes outside their shift, writes two answers at once, or starts translating while someone
-  fluent is on shift. Whenever the hub is open, someone may answer each language.
-- Translation takes twice as long.
-- A draft is only set down when its writer's shift ends, or when the lead hands it over or gives its
-  writer another ticket. A handover disturbs no other draft.
-- A draft keeps each whole minute of its progress, less the time to read in. That's proved for the draft
-  that the lead hands over. For one that's set down at a shift's end, or to make way for another ticket,
-  it's only tested.
-- A handover takes effect at once, or is refused and changes nothing. It's refused only if no answer is
-  owed, the agent has it already or may not answer it, they're needed for a ticket that's about to break,
-  or it's a draft that's about to break and they wouldn't finish it in time.
-- When the lead hands over a draft that's about to break, and then leaves it and its new writer alone,
-  that answer is sent by its deadline. The promise may still break on a later answer.
-- An agent can't be given another ticket while their draft is about to break.
+## What is only tested
 
-**Proved of the results:**
+The proofs share these definitions with the code, so only tests can catch a slip in them:
 
-- The count of broken promises is the number of tickets whose clocks have passed their promise, open or
-  resolved, in all and in each city. The counts of tickets and their total time to resolve are exact too.
-- The forecast is of a week with every ticket resolved.
-- The deadline that a broken promise missed is the first minute on its clock that it didn't allow. The
-  counts by the hour add up to the broken promises. Which hour each one goes in is only tested.
+- They take as given which minutes are in a customer's hours or an agent's shift, who speaks what, how
+  long each promise is, and one-line helpers such as `Hub.is_open_to`.
+- They don't say how strongly the other three factors speak for a ticket, or how much an earlier bedtime adds.
 
-**Where the proofs stop.** They cover the functions in site/src/rules/, for calls that return. They say
-what a move does once the hub is given it. That the lead's moves are made again after a rewind or a
-reload, and in the forecast, is only tested.
+These have tests, and no proof:
 
-The proofs share these definitions with the code and can't catch a slip in them, so they're only tested:
+- The hub as a whole agrees with a plain model that goes a minute at a time, under generated moves and
+  rotas. That also checks the stretches that a sheet draws as counted, and the part counted while closed.
+- Agents who are free at once share out the queue as well as they could.
+- A draft keeps its progress when it's set down at a shift's end, or to make way for another ticket.
+- Your moves are made again after a rewind or a reload, and in the forecast.
+- The customers who are drawn keep their city's time and their own pace, and every week ends.
+- The average days, the comparisons, night hours, the hour in which a broken promise is charted and the
+  count of moves to lose are right.
+- The sliders, the tabs and the saved places follow their rules, and the page draws and words what it should.
 
-- Which minutes are in a customer's hours or an agent's shift, given the time zone, the week and the
-  hour that the shift starts.
-- Who speaks what, how long each kind of promise is, and one-line helpers such as `Hub.is_open_to`.
-- How strongly Promise running down, Longest wait and Closest to done speak for a ticket, and just how
-  much an earlier bedtime adds.
+## Known limits
 
-**Checked as it runs,** wherever it isn't proved: that no number overflows, that no ticket opens before
-the week does, that writing and replying take at least a minute, and that a saved place has values in
-range and a possible rota. A saved place that fails gives the first week.
-
-**Only tested:**
-
-- That the hub as a whole agrees with a plain model that goes a minute at a time, under generated
-  orders and rotas. That also checks the stretches that a ticket's sheet draws as counted, and how much
-  of them was while the hub was closed.
-- That weeks on the standard rota play out as they did before shifts could be planned. The tests keep
-  checksums of twelve, and 3,600 were compared once.
-- That a week in which nothing is put off plays out as it did before a ticket could be. The tests keep
-  checksums of two more, with pins and handovers, and 1,000 such weeks on two rotas were compared once.
-- Night hours, the moves that using a plan would lose, and that the page keeps the rota through a redo,
-  a new week and a reload.
-- That scrolling changes nothing, and that a shift follows a drag. Touch is only tried as Chromium
-  emulates it.
-- That agents who are free at once share out the queue as well as they could: a ticket is only left
-  waiting if they can't cover it along with those ahead of it.
-- That an answer begun too late in a shift takes as long as was estimated, when nothing else is waiting.
-- That the customers who are drawn keep their city's time and their own pace, and that every week ends.
-- The division that gives the average days, the comparisons, each tab's saved place, and all that the
-  page draws. Many page tests read figures from sample week 47, but no rule above rests on those alone.
-- Awake first beats Oldest first in the weeks that the tests play, which isn't a guarantee. On the
-  standard rota, it breaks more promises in 13 of busy weeks 1 to 1,000, though it's quicker in all.
-
-## How the details are settled
-
-- **A promise** is 4, 8 or 16 working hours for the whole conversation, not for each answer. Using its
-  last minute keeps it. On the standard rota, about eleven in a busy week run out in hours when the hub
-  is closed. A ticket's sheet says how much of its clock was counted in such hours.
-- **A rota** starts each agent on a whole hour that ends their shift by midnight. A shift's length, its
-  days and the agent's language never change. A day's shifts must overlap or meet, so a plan with a gap
-  can't be used, and has no results. The standard rota opens the hub from 06:00 to 23:00 every day.
-- **The hub is open** just when somebody is on shift, so weekdays and the weekend may differ. Where one
-  day's last shift ends at midnight and the next day's first begins then, it doesn't close, and drafts
-  are handed over as at any shift's end. All that follows goes by the rota in use, and so do the presets
-  in Compare and the results' "with Oldest first". Customers and their clocks' hours don't depend on it.
-- **Scrolling changes nothing.** On a shift, a priority or the time bar, a finger that sets off more up or
-  down than sideways only scrolls. One that goes sideways drags, and a tap counts once it's lifted.
-- **A shift's bar** moves by the distance that it's dragged, to the nearest whole hour, wherever it's held.
-  It stops at the ends of the day. Pressing the bar leaves it, and pressing its row elsewhere brings its
-  middle there. The other sliders' thumbs do the same.
-- **A tab is used** when the lead presses, types or changes something in it. Opening, reloading or
-  scrolling it doesn't count, and nor does time passing. A new tab starts where the one that was used last
-  has got to, even if it has played on since.
-- **A city's usual hours** are drawn as working 09:00–17:00 and awake 07:30–22:00, on a working day. Each
-  customer's own differ by up to an hour.
-- **A plan's results** are for this week's customers, under the present priorities and no other moves,
-  and so are the standard rota's beside them. Night hours are the team's hours in a week between 22:00
-  and 07:00. A broken promise counts in the Lisbon hour of the deadline that was missed, on whichever day.
-- **Using a plan** runs the week again from Monday 00:00. You take over at 11:00 with the present
-  priorities and no other moves, and the tab says beforehand how many moves would be lost. That's all of
-  them. Priorities that are set at Monday 11:00, whether carried over or chosen, are those that the week
-  starts with, and never count. The rota stays through a rewind, a redo, a new week and a reload, but a
-  plan that hasn't been used isn't saved. A place that was saved before there were rotas opens on the
-  standard one, and one whose rota is impossible gives the first week.
-- **About to break** means that a promise isn't broken, and that the hub's open time before its deadline,
-  less the time to write the answer that's owed and all of the topic's later answers, is within the
-  warning. The lead sets that from 30 minutes to 4 hours. So a promise that runs out overnight is urgent
-  the evening before. Later answers count at a fluent agent's pace, whatever the language.
-- **The warning has a limit.** It counts all of the hub's open time before the deadline, even what falls
-  in the customer's hours off. So a ticket with a few minutes left on its clock, due tomorrow, may go by
-  its score, though the clock has no room for its later answers. If its clock has fewer minutes left than
-  its answers take, counted as for the warning, its sheet gives both figures and says that the promise may
-  break. Otherwise the sheet says that it has time to spare.
-- **The time to write** an answer assumes that it's begun now. If everyone who may start on it goes home
-  first, it assumes that a colleague carries on at once, by translation if need be.
-- **The order** is about to break (soonest deadline first), pinned, already broken, the rest, and then
-  put off. Within the last four bands, and between equal deadlines, the lead's weights decide, and then
-  the longest wait. The lead's other weights may outvote a likely exchange today, since setting them is
-  the lead's job.
-- **A promise that can no longer be met** still goes first, and a broken one keeps its band. A customer
-  whom we've failed shouldn't also go to the back, unless the lead puts their ticket off.
-- **Putting off** is for a ticket that's waiting for an agent while its customer is asleep, and only the
-  lead does it. It takes off a pin, and sends the ticket to the back even if its promise is broken. A
-  free agent with nothing else to answer still takes it, and it can be handed over like any other. It
-  ends on the minute that the customer wakes, when an agent starts on it, or when the lead brings it
-  back or pins it, and doesn't return with the next night or a draft that's set down. Putting off and
-  bringing back are moves, like a pin. One that's refused changes nothing, not even a pin.
-- **A ticket that's put off and about to break** still goes first, by its deadline, since no move of the
-  lead's outranks a promise that's about to break. It stays put off, and its row has both marks, so it
-  goes to the back if a shorter warning means that it can wait.
-- **When several agents are free,** the first ticket that any of them may answer goes to whoever's own
-  language comes up latest in the queue, and then to one who can finish it before going home. Ties go
-  by the order of the team.
-- **Another exchange today** is a reply that comes before the customer's bedtime and before the hub
-  next closes. The ranking knows a customer's usual pace and a topic's length, but not how long a
-  reply will really take. Customers reply whenever they're awake, weekends included. One who's asleep
-  has no chance until they wake, however soon that is. A chance is rounded up, but only reads 100% when
-  it's certain.
-- **Translation** takes twice as long. While a fluent agent is on shift, a ticket waits for them, even
-  if it's about to break and others are free.
-- **A handover** happens when a shift ends or the lead asks. The draft keeps its progress, and the next
-  agent spends up to four minutes reading in, or eight by translation. The lead can't take an agent off
-  a ticket that's about to break by handing them another.
-- **A draft that's about to break** may only be handed to an agent who would finish it by its deadline
-  and within their shift, counting reading in and translation. The very last minute of either is in
-  time. That holds even if its present writer will be late too. Any other agent's button says "Would
-  miss the deadline" if they'd finish after it, and otherwise "Goes home before it’s done". The other
-  reasons for refusing come first. The rule looks only at the answer that's being written, so a handover
-  may still use up time that later answers need. It doesn't apply to a waiting ticket, to a draft that's
-  broken or isn't about to break, or to the end of a shift.
-- **Days to resolution** run from the first message to the final thanks, by the calendar. The forecast
-  is exact, since it's the same simulation played on.
-- **The week** is in January, with no clock changes or holidays. Tickets arrive from Monday to Friday,
-  and you take over on Monday at 11:00. Messages are shown in English.
+- The page has only been tried in Chromium, and touch only as Chromium emulates it. The sliders haven't
+  been tried with a screen reader's explore-by-touch.
+- No priority can save a promise that starts and runs out while the hub is closed. On the standard rota,
+  about eleven promises in a busy week run out in closed hours.
+- Awake first doesn't always beat Oldest first. On the standard rota it's quicker in each of busy weeks 1
+  to 1,000, but breaks more promises in 13 of them.
+- A handover that's allowed can break a promise that would have been kept, and its button doesn't warn
+  you. It may use up time that later answers need, or give a waiting ticket to someone who's about to leave.
+- Once in a long while, a promise that can't be met takes the agent who could have kept another.
+- Near closing time, a last answer can read "too late for a reply", though the reply is only the thanks,
+  which needs nobody in the hub. Pinning it may save the customer a night.
+- Moves that are replaced can't be got back. "Redo the week with these" drops them all without saying so,
+  and after a rewind, even pressing the preset that's already chosen drops the later ones.
+- Changes at different minutes are separate moves, so one drag of a slider during Play counts as many.
+- The Console may not keep up with 4 h/s in a swamped week.
 
 ## The code
 
-site/src/rules/ has the rules, with no vars or views. Read hours, shifts, rota, promise, ticket, ranking
-and hub in that order. model.tests there is the plain model, which must never share code with them.
-site/src/session.stet has the page's state, and site/src/views/ draws it. Every slider is a
-`Slider` from there, since a bare range input takes a scroll for a choice.
+    stet test       # runs the tests, a few of them in Chromium
+    stet prove      # proves the claims
+    stet release    # writes the site to site/dist
+
+site/src/rules/ has the rules, with no vars or views. Read hours, shifts, rota, promise, ticket, writing,
+warning, ranking and hub in that order. model.tests there is the plain model, which must never share code
+with them.
+
+In site/src/, session.stet holds the week, playback.stet plays it, and places.stet remembers it.
+site/src/views/ draws it, and its controls act through lead.stet. Every slider is a `Slider`, since a bare
+range input takes a scroll for a choice. The page's tests reach a moment through moments.tests, find a
+ticket through screens.tests, and drag through hands.tests.
 
 The page uses Stet's look, data_table, dialog, tabs, toasts, tooltips, shortcuts, avatar and icons. It
 leaves these parts:
 
-- extra/data_table for the queue, which is a ranked list. Sorting it by a column would hide its order.
-- extra/sortable, since dragging a ticket to any place could break the first rule of the queue, and
-  the priorities are weights and not an order. Shifts move in time, and not in an order either.
-- widgets/menus and widgets/range_slider, since plain selects and sliders with one thumb are enough. A
-  shift's length is fixed, so it's one wide thumb and not two.
-- extra/gestures for the sliders, since it takes every finger, and here those that go up or down must scroll.
-- extra/data_table for the shifts and the promises by the hour, which are drawings on one time scale.
+- It leaves extra/data_table for the queue, since sorting by a column would hide its order, and for the
+  shifts and the promises by the hour, which are drawings on one time scale.
+- It leaves extra/sortable, since dragging a ticket anywhere could break the queue's first rule. The
+  priorities are weights and the shifts move in time, so neither is an order.
+- It leaves widgets/menus and widgets/range_slider, since plain selects and sliders with one thumb are
+  enough. A shift's length is fixed, so it's one wide thumb and not two.
+- It leaves extra/gestures, which takes every finger, since here those that go up or down must scroll.

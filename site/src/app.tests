@@ -1,8 +1,23 @@
 import random
 import test_tabs { BrowserTab, css, open_blank_tab, open_tab, wait }
 import ./hands { Pointer, drag, open_phone, swipe }
+import ./screens { queued_names }
 
 with test_tabs
+
+test "README.md's example runs as it's shown" {
+  tab = open_tab("/")
+  expect tab.texts(css(".clock")) == ["Mon 11:00 in Lisbon, sample week 47"]
+  expect tab.texts(css(".scoreboard h2, .figure, .presets [aria-pressed=true]"))
+    == ["Where your week is heading", "15", "0.59", "Awake first"]
+
+  before = queued_names(tab)
+  tab.click("Promises first")
+  expect queued_names(tab) != before and tab.texts(css(".figure")) == ["12", "0.68"]
+
+  tab.click("Skip to the end")
+  expect tab.texts(css(".figure")) == ["12", "0.68"]
+}
 
 test "the clock runs at the chosen speed, and stops when paused" {
   tab = open_tab("/")
