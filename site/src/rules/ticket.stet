@@ -338,8 +338,8 @@ spec fn Ticket.sleeps_through(self, first: Int, last: Int) -> Bool {
   every minute in first..=last { not @request.customer.waking.includes(minute) }
 }
 
-// Whether any putting off has begun by now, and is over if the customer has been awake since then,
-// even for this one minute.
+// Whether, if it's put off, its customer has slept ever since the lead did that, this minute
+// included.
 pub spec fn Ticket.is_only_put_off_asleep(self, now: Int) -> Bool {
   span = @put_off_during else return not @is_put_off(now)
   span.from <= now and (@sleeps_through(span.from, now) or not @is_put_off(now))
